@@ -1,0 +1,11 @@
+// Short ways for tests to write kicks, in metres.
+import ./ground { Spot, metre }
+import ./kick { Kick }
+
+pub fn spot(across: Int, out: Int) -> Spot { Spot { across: across * metre, out: out * metre } }
+
+pub fn crossing(from: Spot, metres_right: F64) -> Kick {
+  Kick { from, ending: :crossed((metres_right * 10.0).round().to_int_clamped()) }
+}
+
+pub fn falling(from: Spot, landing: Spot) -> Kick { Kick { from, ending: :fell(landing) } }

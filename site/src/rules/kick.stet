@@ -1,0 +1,48 @@
+// One shot at goal, and what the posts make of it.
+import json { Json }
+import ./ground { Across, Spot, behind_post, goal_post }
+
+// A ball whose middle passes within 10 cm of a post's has hit it.
+const post_reach = 1
+
+// The ball either crossed the goal line, between the posts or not, or came down in front of it.
+pub type Ending = crossed(Across) | fell(Spot)
+pub Ending is Json
+
+pub data Kick { from: Spot, ending: Ending }
+pub Kick is Json
+
+pub table Outcome | label: Str | points: Int {
+  goal            | "Goal"     | 6
+  behind          | "Behind"   | 1
+  poster          | "Poster"   | 1
+  wide            | "Wide"     | 0
+  short           | "Short"    | 0
+}
+
+pub fn Kick.outcome(self) -> Outcome {
+  // These spell out the laws of the game in their own numbers, so that they check the constants.
+  claim (result.points == 6) == (@ending is :crossed(across) and -30 <= across <= 30)
+  claim (result.points == 1) == (@ending is :crossed(across) and 31 <= across.abs() <= 94)
+  claim if result == :short { @ending is :fell(_) }
+
+  match @ending {
+    :crossed(across) => outcome_at(across)
+    :fell(landing) => if has_the_legs(@from, landing) { :wide } else { :short }
+  }
+}
+
+// Hitting a goal post scores a point, and hitting a behind post scores nothing.
+fn outcome_at(across: Across) -> Outcome {
+  gap = across.abs()
+  if gap < goal_post - post_reach { return :goal }
+  if gap <= goal_post + post_reach { return :poster }
+  if gap < behind_post - post_reach { :behind } else { :wide }
+}
+
+// A ball that flew beyond the farthest post, and never crossed the line, went across the face of
+// goal. It was its direction that let it down.
+fn has_the_legs(from: Spot, landing: Spot) -> Bool {
+  farthest_post = if from.across > 0 { -behind_post } else { behind_post }
+  from.distance_to(landing) > from.distance_to_line(farthest_post)
+}
