@@ -1,0 +1,46 @@
+import ./helpers { crossing, falling, spot }
+
+expect miss_of(crossing(spot(0, 30), 2.0)) == 20
+expect miss_of(crossing(spot(0, 15), -2.0)) == -40
+expect miss_of(crossing(spot(0, 60), 2.0)) == 10
+expect miss_of(crossing(spot(0, 10), 20.0)) == 150
+expect miss_of(crossing(spot(0, 9), 0.0)) is none
+expect miss_of(falling(spot(0, 45), spot(-20, 15))) is none
+
+// From the right pocket, the ball that goes across the face has gone to the kicker's left.
+expect miss_of(falling(spot(30, 10), spot(-20, 10))) == -100
+
+// This one went backwards, and out of bounds.
+expect miss_of(crossing(spot(20, 2), 30.0)) == 150
+
+test "a miss agrees with trigonometry" (from: Spot, across: Across) {
+  miss = miss_of(Kick { from, ending: :crossed(across) }) else return
+  to_goal = F64(-from.across).atan2(F64(from.out))
+  to_ball = F64(across - from.across).atan2(F64(from.out))
+  angle = (to_ball - to_goal).clamp(-1.5, 1.5)
+  expect F64(miss).is_near((300.0 * angle.tan()).clamp(-150.0, 150.0), 1.001)
+}
+
+test "with no kicks, a kicker is typical" {
+  expect Aim.learn([]) == Aim { drift: 0, spread: 34, kicks_judged: 0 }
+  expect not Aim.learn([]).has_a_lean()
+}
+
+test "drift and spread are learned, with a pull toward the typical" {
+  // The misses add up to -720 over 36 + 4 kicks. Around -18 their squares add up to 3,744, and
+  // the typical kicks add 4,624, so the variance is 209.
+  kicks = List.filled_by(36, i => crossing(spot(0, 30), if i % 2 == 0 { -1.0 } else { -3.0 }))
+  aim = Aim.learn(kicks)
+  expect aim == Aim { drift: -18, spread: 14, kicks_judged: 36 }
+  expect aim.has_a_lean()
+}
+
+test "two kicks to the left aren't a lean" {
+  expect not Aim.learn([crossing(spot(0, 30), -4.0), crossing(spot(0, 30), -5.0)]).has_a_lean()
+}
+
+test "an old habit fades" {
+  hooked = List.filled(30, crossing(spot(0, 30), -6.0))
+  straight = List.filled(kicks_remembered, crossing(spot(0, 30), 0.0))
+  expect Aim.learn(hooked + straight) == Aim.learn(straight)
+}
