@@ -36,6 +36,9 @@ pub fn Spot.distance_to(self, other: Spot) -> Int {
 // How far it is to the middle of the goal.
 pub fn Spot.distance(self) -> Int { @distance_to_line(0) }
 
+// A length to the nearest metre.
+pub fn in_metres(decimetres: Int) -> Int { (decimetres + metre / 2) / metre }
+
 fn length(across: Int, out: Int) -> Int { (across * across + out * out).isqrt() }
 
 expect Spot { across: -300, out: 400 }.distance() == 500

@@ -32,6 +32,14 @@ pub fn Kick.outcome(self) -> Outcome {
   }
 }
 
+// How far the ball is known to have flown. One that crossed the line may have gone on much farther.
+pub fn Kick.flight(self) -> Int {
+  match @ending {
+    :crossed(across) => @from.distance_to_line(across)
+    :fell(landing) => @from.distance_to(landing)
+  }
+}
+
 // Hitting a goal post scores a point, and hitting a behind post scores nothing.
 fn outcome_at(across: Across) -> Outcome {
   gap = across.abs()

@@ -1,0 +1,40 @@
+import ./helpers { crossing, falling, spot }
+
+fn made(metres: Int) -> Kick { crossing(spot(0, metres), 0.0) }
+
+fn short(metres: Int, carried: Int) -> Kick { falling(spot(0, metres), spot(0, metres - carried)) }
+
+expect Range.learn([]) == Range { metres: 0, is_limit: false }
+
+test "until a kick falls short, the range is only a least" {
+  expect Range.learn([made(20), made(35)]) == Range { metres: 35, is_limit: false }
+}
+
+test "short kicks set the limit at the middle carry" {
+  kicks = [made(30), short(50, 38), short(50, 44), short(50, 41)]
+  expect Range.learn(kicks) == Range { metres: 41, is_limit: true }
+}
+
+test "one mis-hit doesn't set the limit, and nor does one freak" {
+  expect Range.learn([made(40), short(40, 12), made(40)]).metres == 40
+  expect Range.learn([short(45, 36), short(45, 36), made(55)]).metres == 36
+}
+
+test "a crooked short kick counts for the distance that it flew" {
+  expect Range.learn([falling(spot(0, 50), spot(-18, 26))]).metres == 30
+}
+
+test "a kick that's sliced out of bounds isn't credited with the distance to goal" {
+  expect Range.learn([crossing(spot(40, 20), 40.0)]) == Range { metres: 20, is_limit: false }
+}
+
+test "a stronger leg replaces the old limit" {
+  weak = List.filled(30, short(45, 35))
+  expect Range.learn(weak + List.filled(4, made(45))).metres == 35
+  expect Range.learn(weak + List.filled(5, made(45))) == Range { metres: 45, is_limit: false }
+}
+
+test "a season of close goals doesn't push the short kicks out of memory" {
+  kicks = List.filled(3, short(45, 33)) + List.filled(200, made(20))
+  expect Range.learn(kicks) == Range { metres: 33, is_limit: true }
+}
