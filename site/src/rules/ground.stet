@@ -26,6 +26,24 @@ pub fn Spot.nearest(across: Int, out: Int) -> Spot {
   Spot { across: across.clamp(-widest, widest), out: out.clamp(1, deepest) }
 }
 
+// The spot that's this far from the middle of the goal, and this many degrees right of straight
+// out.
+pub fn Spot.at(degrees: Int, distance: Int) -> Spot {
+  angle = F64(degrees).to_radians()
+  Spot.nearest(whole(F64(distance) * angle.sin()), whole(F64(distance) * angle.cos()))
+}
+
+// How many degrees right of straight out the spot is.
+pub fn Spot.degrees(self) -> Int { whole(F64(@across).atan2(F64(@out)).to_degrees()) }
+
+// How many radians right of the middle of the goal a point on the goal line looks from here.
+pub fn Spot.angle_to(self, across: Int) -> F64 {
+  F64(across - @across).atan2(F64(@out)) - F64(-@across).atan2(F64(@out))
+}
+
+// How many degrees wide the gap between the goal posts looks from here.
+pub fn Spot.goal_face(self) -> F64 { (@angle_to(goal_post) - @angle_to(-goal_post)).to_degrees() }
+
 // How far it is to a point on the goal line, rounded down.
 pub fn Spot.distance_to_line(self, across: Across) -> Int { length(@across - across, @out) }
 
@@ -39,9 +57,14 @@ pub fn Spot.distance(self) -> Int { @distance_to_line(0) }
 // A length to the nearest metre.
 pub fn in_metres(decimetres: Int) -> Int { (decimetres + metre / 2) / metre }
 
+pub fn whole(number: F64) -> Int { number.round().to_int() else panic("not a finite number") }
+
 fn length(across: Int, out: Int) -> Int { (across * across + out * out).isqrt() }
 
 expect Spot { across: -300, out: 400 }.distance() == 500
 expect Spot { across: 62, out: 40 }.distance_to_line(goal_post) == 50
 expect Spot { across: 10, out: 10 }.distance_to(Spot { across: 60, out: 130 }) == 130
 expect Spot.nearest(-900, -5) == Spot { across: -widest, out: 1 }
+expect Spot.at(-30, 400) == Spot { across: -200, out: 346 }
+expect Spot { across: -200, out: 200 }.degrees() == -45
+expect Spot { across: 0, out: 32 }.goal_face().is_near(90.0, 1e-9)

@@ -3,7 +3,7 @@ import json { Json }
 import ./ground { Across, Spot, behind_post, goal_post }
 
 // A ball whose middle passes within 10 cm of a post's has hit it.
-const post_reach = 1
+pub const post_reach = 1
 
 // The ball either crossed the goal line, between the posts or not, or came down in front of it.
 pub type Ending = crossed(Across) | fell(Spot)

@@ -1,0 +1,66 @@
+// What the diary has learned about a kicker, and what that predicts from any spot.
+import ./aim { Aim, replay_distance, typical_spread }
+import ./ground { Spot, behind_post, goal_post, metre }
+import ./kick { Kick, post_reach }
+import ./range { Range }
+
+// The standard deviation of how far a full-blooded kick carries, in metres.
+const carry_spread = 4.0
+
+// Someone who hasn't yet found their limit is taken to have this many metres in hand.
+const metres_in_hand = 6
+
+pub data Profile { aim: Aim, range: Range }
+
+// Par is what this kicker would average.
+pub const typical = Profile {
+  aim: Aim { drift: 0, spread: typical_spread, kicks_judged: 0 },
+  range: Range { metres: 45, is_limit: true },
+}
+
+pub fn Profile.learn(kicks: [Kick]) -> Profile {
+  Profile { aim: Aim.learn(kicks), range: Range.learn(kicks) }
+}
+
+pub fn Profile.chance_of_goal(self, from: Spot) -> F64 {
+  @chance_to_carry(from) * @chance_between(from, goal_post - post_reach)
+}
+
+pub fn Profile.expected_points(self, from: Spot) -> F64 {
+  chance_of_score = @chance_to_carry(from) * @chance_between(from, behind_post - post_reach)
+
+  // Every score is worth one point, and a goal is worth five more.
+  chance_of_score + 5.0 * @chance_of_goal(from)
+}
+
+// Whether a spot is so far beyond anything tried that its chances would be a guess.
+pub fn Profile.is_untried(self, from: Spot) -> Bool {
+  not @range.is_limit and from.distance() > (@range.metres + metres_in_hand / 2) * metre
+}
+
+// The chance that a kick heads left of this point on the goal line.
+pub fn Profile.chance_left_of(self, from: Spot, across: Int) -> F64 {
+  // Beyond a right angle the tangent changes sign, and no kick is expected to go that way.
+  angle = from.angle_to(across).clamp(-1.5, 1.5)
+  miss = F64(replay_distance) * angle.tan()
+  normal_below((miss - F64(@aim.drift)) / F64(@aim.spread))
+}
+
+fn Profile.chance_between(self, from: Spot, half_width: Int) -> F64 {
+  @chance_left_of(from, half_width) - @chance_left_of(from, -half_width)
+}
+
+fn Profile.chance_to_carry(self, from: Spot) -> F64 {
+  usual_carry = @range.metres + (if @range.is_limit { 0 } else { metres_in_hand })
+  to_spare = F64(usual_carry * metre - from.distance()) / F64(metre)
+  normal_below(to_spare / carry_spread)
+}
+
+fn normal_below(deviations: F64) -> F64 { 0.5 * (-deviations / 2.0.sqrt()).erfc() }
+
+pub fn par(from: Spot) -> F64 { typical.expected_points(from) }
+
+// The points that these kicks scored over par. A hard goal earns much, and an easy one little.
+pub fn credit(kicks: [Kick]) -> F64 {
+  kicks.sum(kick => F64(kick.outcome().points) - par(kick.from))
+}

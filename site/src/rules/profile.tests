@@ -1,0 +1,57 @@
+import random
+import ./helpers { crossing, falling, spot }
+import ./simulate { Boot }
+
+const hooker = Boot { drift: -2.0, spread: 2.5, carry: 40.0 }
+
+const hooker_profile = Profile {
+  aim: Aim { drift: -20, spread: 25, kicks_judged: 60 },
+  range: Range { metres: 40, is_limit: true },
+}
+
+test "a known kicker is learned from a season's kicks" {
+  var rng = random.new(each(0..20))
+  var kicks = List<Kick>()
+  for _ in 0..150 {
+    from = Spot.at(rng.between(-45, 45), rng.between(150, 500))
+    kicks.push(hooker.kick(from, edit rng))
+  }
+
+  learned = Profile.learn(kicks)
+  expect -30 <= learned.aim.drift <= -10 and 18 <= learned.aim.spread <= 33
+  expect 36 <= learned.range.metres <= 44 and learned.range.is_limit
+}
+
+test "the chances match what a simulated kicker scores" {
+  from = each(spot(0, 20), spot(0, 38), spot(-20, 20), spot(20, 20), spot(12, 4), spot(-12, 4))
+  var rng = random.new(1)
+  var goals = 0, points = 0
+  for _ in 0..10_000 {
+    outcome = hooker.kick(from, edit rng).outcome()
+    if outcome == :goal { goals += 1 }
+    points += outcome.points
+  }
+
+  expect hooker_profile.chance_of_goal(from).is_near(F64(goals) / 10_000.0, 0.025)
+  expect hooker_profile.expected_points(from).is_near(F64(points) / 10_000.0, 0.12)
+}
+
+test "par is between nothing and a goal, and is the same on both sides" (from: Spot) {
+  expect 0.0 <= par(from) <= 6.0
+  expect par(from).is_near(par(Spot { ..from, across: -from.across }), 1e-9)
+}
+
+test "a goal earns more from a sharper angle, and from farther out" {
+  credits = [(0, 150), (0, 300), (30, 300), (60, 300), (60, 400)].map(
+    ((degrees, distance)) => credit([crossing(Spot.at(degrees, distance), 0.0)])
+  )
+
+  for i in 1..credits.size { expect credits[i] > credits[i - 1] }
+}
+
+test "credit is points less par" {
+  // From 30 m the goal is 3.1 / 3.4 of a spread each way, which is 63.8%, and 99.5% score.
+  expect par(spot(0, 30)).is_near(4.185, 0.005)
+  kicks = [crossing(spot(0, 30), 0.0), falling(spot(0, 30), spot(0, 5))]
+  expect credit(kicks).is_near(6.0 - 2.0 * 4.185, 0.01)
+}

@@ -1,0 +1,30 @@
+import ./aim { Aim }
+import ./profile { typical }
+import ./range { Range }
+
+type Bearing = Int where -87 <= it <= 87
+
+test "a typical kicker is dependable to 28 m in front, and less on an angle" {
+  // Two kicks in three are within 0.967 of a spread, and 30 × 3.1 / (0.967 × 3.4) is 28.27.
+  expect reach(typical, :dependable, 0) == 282
+  expect 135 <= reach(typical, :dependable, 60) <= 150
+}
+
+test "the territory is close to the circle through both goal posts" {
+  // Every spot on such a circle sees the same goal face. One that's 28.6 m across covers 643 m².
+  expect 630 <= area(typical, :dependable) <= 650
+}
+
+test "the zones nest" (degrees: Bearing) {
+  expect reach(typical, :certain, degrees) <= reach(typical, :dependable, degrees)
+  expect reach(typical, :dependable, degrees) <= reach(typical, :even, degrees)
+}
+
+test "a drift costs territory, and so does a short leg" {
+  drifter = Profile { ..typical, aim: Aim { ..typical.aim, drift: 25 } }
+  junior = Profile { ..typical, range: Range { metres: 18, is_limit: false } }
+  expect reach(drifter, :dependable, 0) < 240
+  expect reach(junior, :dependable, 0) == 180
+}
+
+expect area(Profile.learn([]), :even) == 0
