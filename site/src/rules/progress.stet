@@ -1,0 +1,109 @@
+// Whether someone is kicking better than they were.
+//
+// Goals can't tell, since anyone kicks more of them from closer in. Two things keep this fair. A
+// kick is marked on its angle alone, and it's compared only with kicks of the same difficulty.
+import ./aim { miss_of }
+import ./ground { Spot, in_metres }
+import ./kick { Kick }
+
+// With fewer like-for-like kicks than this on each side, there's no verdict.
+pub const fewest_compared = 10
+
+// Marks have a standard deviation of about 20. So over n kicks a side, a change is two standard
+// errors from nothing when n times its square reaches 2² × 2 × 20².
+const beyond_luck = 3200
+
+pub table Difficulty | label: Str   | plays_like: Str {
+  simple             | "Simple"     | "under 20 m"
+  regulation         | "Regulation" | "20 to 29 m"
+  testing            | "Testing"    | "30 to 44 m"
+  tough              | "Tough"      | "45 m or more"
+}
+
+// The distance in front, in metres, from which the goals look as narrow as they do from here.
+pub fn plays_like(from: Spot) -> Int {
+  in_metres((from.across * from.across + from.out * from.out) / from.out)
+}
+
+pub fn Difficulty.of(from: Spot) -> Difficulty {
+  match plays_like(from) {
+    0..=19 => :simple
+    20..=29 => :regulation
+    30..=44 => :testing
+    else => :tough
+  }
+}
+
+// A dead straight kick gets 100, and it loses one for each 10 cm by which its replay misses.
+fn mark_of(kick: Kick) -> Int? {
+  miss = try miss_of(kick)
+  max(100 - miss.abs(), 0)
+}
+
+pub data Marks { count: Int, total: Int } where count >= 0 and total >= 0
+
+pub fn Marks.of(kicks: [Kick]) -> Marks {
+  marks = kicks.filter_map(mark_of)
+  Marks { count: marks.size, total: marks.sum() }
+}
+
+// The average mark, to the nearest whole one.
+pub fn Marks.accuracy(self) -> Int? {
+  if @count == 0 { return none }
+  (2 * @total + @count) / (2 * @count)
+}
+
+pub fn marks_at(kicks: [Kick], difficulty: Difficulty) -> Marks {
+  Marks.of(kicks.filter(kick => Difficulty.of(kick.from) == difficulty))
+}
+
+pub type Verdict = unknown | slipping | steady | improving
+
+// `change` is in marks, and `compared` is how many kicks on each side it rests on.
+pub data Progress { verdict: Verdict, change: Int, compared: Int }
+
+pub fn Progress.between(before: [Kick], after: [Kick]) -> Progress {
+  // However the mix of shots has changed, nobody improves without kicking some kind straighter.
+  claim if result.verdict == :improving {
+    any difficulty: Difficulty {
+      is_straighter(marks_at(after, difficulty), marks_at(before, difficulty))
+    }
+  }
+
+  // Nor does anyone slip just by taking on harder shots.
+  claim if result.verdict == :slipping {
+    any difficulty: Difficulty {
+      is_straighter(marks_at(before, difficulty), marks_at(after, difficulty))
+    }
+  }
+
+  var compared = 0, gained = 0
+  for difficulty in Difficulty.all {
+    (earlier, later) = (marks_at(before, difficulty), marks_at(after, difficulty))
+    compared += min(earlier.count, later.count)
+    gained += weighted_gain(earlier, later)
+  }
+
+  change = if compared == 0 { 0 } else { gained / compared }
+  Progress { verdict: verdict_on(change, compared), change, compared }
+}
+
+spec fn is_straighter(these: Marks, those: Marks) -> Bool {
+  these.count > 0 and those.count > 0 and these.total * those.count > those.total * these.count
+}
+
+// The change in accuracy, once for each kick that has a counterpart on the other side.
+fn weighted_gain(earlier: Marks, later: Marks) -> Int {
+  claim if result > 0 { is_straighter(later, earlier) }
+  claim if result < 0 { is_straighter(earlier, later) }
+
+  was = earlier.accuracy() else return 0
+  now = later.accuracy() else return 0
+  (now - was) * min(earlier.count, later.count)
+}
+
+fn verdict_on(change: Int, compared: Int) -> Verdict {
+  if compared < fewest_compared { return :unknown }
+  if change * change * compared < beyond_luck { return :steady }
+  if change > 0 { :improving } else { :slipping }
+}

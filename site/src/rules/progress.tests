@@ -1,0 +1,77 @@
+import random { Rng }
+import ./helpers { crossing, falling, spot }
+import ./simulate { Boot }
+
+// Kicks from in front, whose replays all miss by this many metres.
+fn kicks(count: Size, from_metres: Int, miss: F64) -> List<Kick> {
+  List.filled(count, crossing(spot(0, from_metres), miss * F64(from_metres) / 30.0))
+}
+
+expect plays_like(spot(0, 30)) == 30
+expect plays_like(spot(-20, 20)) == 40
+
+expect [19, 20, 29, 30, 44, 45].map(metres => Difficulty.of(spot(0, metres)))
+  == [:simple, :regulation, :regulation, :testing, :testing, :tough]
+
+test "accuracy averages the marks, and leaves out short and point-blank kicks" {
+  unmarked = [falling(spot(0, 40), spot(20, 20)), crossing(spot(0, 5), 0.0)]
+  expect Marks.of(unmarked).accuracy() is none
+  expect Marks.of(unmarked + kicks(2, 30, -1.5) + kicks(1, 30, 14.0)).accuracy() == 57
+}
+
+test "straighter kicking is improvement, and the reverse is a slip" {
+  (loose, tight) = (kicks(20, 30, 4.0), kicks(25, 30, -2.0))
+  expect Progress.between(loose, tight)
+    == Progress { verdict: :improving, change: 20, compared: 20 }
+  expect Progress.between(tight, loose)
+    == Progress { verdict: :slipping, change: -20, compared: 20 }
+}
+
+test "a small change needs many kicks" {
+  expect Progress.between(kicks(49, 30, 3.0), kicks(49, 30, 2.2)).verdict == :steady
+  expect Progress.between(kicks(50, 30, 3.0), kicks(50, 30, 2.2)).verdict == :improving
+  expect Progress.between(kicks(9, 30, 9.0), kicks(50, 30, 0.0)).verdict == :unknown
+  expect Progress.between([], []).verdict == :unknown
+}
+
+test "walking in turns behinds into goals, and isn't improvement" {
+  (far, near) = (kicks(40, 28, 4.5), kicks(40, 20, 4.5))
+  expect far[0].outcome() == :behind and near[0].outcome() == :goal
+  expect Progress.between(far, near) == Progress { verdict: :steady, change: 0, compared: 40 }
+}
+
+test "someone who's always been straighter from close in gains nothing by staying there" {
+  before = kicks(10, 15, 1.0) + kicks(40, 45, 6.0)
+  after = kicks(40, 15, 1.0) + kicks(10, 45, 6.0)
+  expect Marks.of(before).accuracy() == 50 and Marks.of(after).accuracy() == 80
+  expect Progress.between(before, after) == Progress { verdict: :steady, change: 0, compared: 20 }
+  expect Progress.between(kicks(40, 45, 6.0), kicks(40, 15, 1.0)).verdict == :unknown
+}
+
+fn month(boot: Boot, nearest: Int, farthest: Int, edit rng: Rng) -> List<Kick> {
+  var taken = List<Kick>()
+  for _ in 0..80 {
+    from = Spot.at(rng.between(-40, 40), 10 * rng.between(nearest, farthest))
+    taken.push(boot.kick(from, edit rng))
+  }
+
+  taken
+}
+
+test "of 200 simulated kickers, luck flatters few and real gains are seen in most" {
+  var rng = random.new(7), flattered = 0, recognised = 0
+  (same, better) =
+    (Boot { drift: 1.0, spread: 3.8, carry: 42.0 }, Boot { drift: 0.0, spread: 2.2, carry: 42.0 })
+  for _ in 0..200 {
+    before = month(same, 20, 45, edit rng)
+    if Progress.between(before, month(same, 12, 28, edit rng)).verdict == :improving {
+      flattered += 1
+    }
+
+    if Progress.between(before, month(better, 20, 45, edit rng)).verdict == :improving {
+      recognised += 1
+    }
+  }
+
+  expect flattered <= 10 and recognised >= 180
+}
