@@ -1,4 +1,5 @@
 // Short ways for tests to write kicks, in metres.
+import time { Date }
 import ./ground { Spot, metre }
 import ./kick { Kick }
 
@@ -9,3 +10,5 @@ pub fn crossing(from: Spot, metres_right: F64) -> Kick {
 }
 
 pub fn falling(from: Spot, landing: Spot) -> Kick { Kick { from, ending: :fell(landing) } }
+
+pub fn date(text: Str) -> Date { Date.parse(text) else panic("not a date") }

@@ -1,0 +1,38 @@
+import ./helpers { crossing, date, spot }
+
+fn entry(id: Str, kicker_id: Str, day: Str, turn: Int) -> Entry {
+  Entry { id, kicker_id, day: date(day), turn, kick: crossing(spot(0, 30), 0.0) }
+}
+
+const club = Club {
+  kickers: [Kicker { id: "t", name: "Tash" }, Kicker { id: "m", name: "Mick" }],
+  entries: [
+    entry("c", "t", "2027-02-09", 3),
+    entry("x", "m", "2027-02-09", 2),
+    entry("a", "t", "2027-02-02", 7),
+    entry("b", "t", "2027-02-09", 1),
+  ],
+}
+
+test "a kicker's sessions are in date order, even if one was logged late" {
+  sessions = club.sessions_of("t")
+  expect sessions.map(session => "{session.day}") == ["2027-02-02", "2027-02-09"]
+  expect sessions.map(session => session.entries.map(it => it.id).join("")) == ["a", "bc"]
+  expect club.sessions_of("nobody").is_empty()
+  expect club.next_turn() == 8
+}
+
+test "halves share out every session" {
+  sessions = List.filled(each(0..6), Session { day: date("2027-02-02"), entries: [] })
+  (before, after) = halves(sessions)
+  expect before.size + after.size == sessions.size and before.size - after.size is 0 | 1
+}
+
+test "a name is trimmed, and has to be the only one of its kind" {
+  expect club.check_name("  Zoë ", "new") == "Zoë"
+  expect club.check_name("TASH", "t") == "TASH"
+  expect club.check_name("tash", "new") fails NameProblem.taken
+  expect club.check_name("\u{a0} ", "new") fails NameProblem.blank
+  expect club.check_name("é".repeat(30), "new") == "é".repeat(30)
+  expect club.check_name("e".repeat(31), "new") fails NameProblem.too_long
+}

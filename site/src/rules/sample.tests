@@ -1,0 +1,13 @@
+import ./club { progress_over }
+import ./helpers { date }
+
+test "each of the sample's kickers tells the story that they're there for" {
+  sample = sample_club(date("2027-03-01"))
+  verdicts = sample.kickers.map(kicker => progress_over(sample.sessions_of(kicker.id)).verdict)
+  expect verdicts == [:improving, :steady, :steady, :steady, :slipping]
+}
+
+test "the sample trains weekly, up to today" {
+  days = sample_club(date("2027-03-01")).sessions_of("sample-0").map(session => session.day)
+  expect days.size == 8 and days[0] == date("2027-01-11") and days[7] == date("2027-03-01")
+}
