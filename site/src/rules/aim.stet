@@ -59,9 +59,11 @@ fn replay(flight: Heading) -> Miss {
 // `drift` is the usual miss, and `spread` is the standard deviation around it.
 pub data Aim { drift: Int, spread: Int, kicks_judged: Int }
 
-pub fn Aim.learn(kicks: [Kick]) -> Aim {
+pub fn Aim.learn(kicks: [Kick]) -> Aim { Aim.fit(latest_misses(kicks)) }
+
+pub fn latest_misses(kicks: [Kick]) -> List<Miss> {
   misses = kicks.filter_map(miss_of)
-  Aim.fit(misses[max(misses.size - kicks_remembered, 0)..])
+  misses[max(misses.size - kicks_remembered, 0)..]
 }
 
 fn Aim.fit(misses: [Miss]) -> Aim {

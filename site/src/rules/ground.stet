@@ -12,6 +12,12 @@ pub const behind_post = 96
 pub const widest = 520
 pub const deepest = 620
 
+// The oval is 130 m by 160 m, and the goal line cuts a sliver off its end.
+pub const half_width = 650
+pub const half_length = 800
+pub const centre_out = 791
+pub const room_to_fence = 40
+
 // To the right of the middle, or to the left if it's negative.
 pub type Across = Int where -widest <= it <= widest
 
@@ -54,6 +60,13 @@ pub fn Spot.distance_to(self, other: Spot) -> Int {
 // How far it is to the middle of the goal.
 pub fn Spot.distance(self) -> Int { @distance_to_line(0) }
 
+// A shot may be taken from outside the boundary line, but not from among the cars.
+pub fn Spot.is_inside_fence(self) -> Bool {
+  across = F64(@across) / F64(half_width + room_to_fence)
+  along = F64(@out - centre_out) / F64(half_length + room_to_fence)
+  across.hypot(along) <= 1.0
+}
+
 // A length to the nearest metre.
 pub fn in_metres(decimetres: Int) -> Int { (decimetres + metre / 2) / metre }
 
@@ -68,3 +81,5 @@ expect Spot.nearest(-900, -5) == Spot { across: -widest, out: 1 }
 expect Spot.at(-30, 400) == Spot { across: -200, out: 346 }
 expect Spot { across: -200, out: 200 }.degrees() == -45
 expect Spot { across: 0, out: 32 }.goal_face().is_near(90.0, 1e-9)
+expect Spot { across: 400, out: 120 }.is_inside_fence()
+expect not Spot { across: -500, out: 120 }.is_inside_fence()

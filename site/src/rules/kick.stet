@@ -41,7 +41,7 @@ pub fn Kick.flight(self) -> Int {
 }
 
 // Hitting a goal post scores a point, and hitting a behind post scores nothing.
-fn outcome_at(across: Across) -> Outcome {
+pub fn outcome_at(across: Across) -> Outcome {
   gap = across.abs()
   if gap < goal_post - post_reach { return :goal }
   if gap <= goal_post + post_reach { return :poster }

@@ -1,0 +1,15 @@
+.mark { stroke: #12261b; stroke-width: 1.5; stroke-linejoin: round }
+.mark[data-outcome=goal] { fill: var(--wattle) }
+.mark:is([data-outcome=behind], [data-outcome=poster]) { fill: var(--chalk) }
+.mark[data-outcome=wide] { fill: #ff7a66 }
+.mark[data-outcome=short] { fill: #8fd3ff }
+.icon { width: 1rem; height: 1rem; flex: none }
+
+.zone { fill: #f4f7a8; fill-opacity: 0.22; stroke-linejoin: round }
+.zone[data-zone=certain] { fill-opacity: 0.42 }
+polygon.zone[data-zone=dependable] { stroke: var(--wattle); stroke-width: 4 }
+.swatch { border-radius: 3px; background: #357a41 }
+
+@media (max-width: 40rem) {
+  svg:not(.icon) .mark path { scale: 1.5 }
+}

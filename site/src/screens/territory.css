@@ -1,0 +1,16 @@
+figcaption:has(ul) { display: flex; flex-wrap: wrap; justify-content: space-between }
+
+.figures { display: grid; gap: 0; margin: 0; padding-block: 0.25rem }
+
+.figures > div {
+  display: grid;
+  grid-template-columns: auto 1fr;
+  align-items: baseline;
+  padding-block: 0.7rem;
+}
+
+.figures > div + div { border-top: 1px solid var(--border) }
+dt { font-weight: 600; color: var(--foreground) }
+dd { margin: 0 }
+.value { font: 700 1.7rem/1.1 var(--font-heading); text-align: end }
+.muted { grid-column: 1 / -1; font-size: 0.875rem }
