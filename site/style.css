@@ -15,9 +15,9 @@
 
 body, .shell { background: var(--paper) }
 
-h1, h2, h3 { font-weight: 700; letter-spacing: 0 }
+h1, h2, h3 { font-family: var(--font-heading); font-weight: 700; letter-spacing: 0 }
 h1 { font-size: 2rem }
-h2 { font-size: 1.3rem }
+h2 { font-size: 1.4rem }
 
 main.flow { max-width: 76rem }
 

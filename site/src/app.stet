@@ -1,6 +1,7 @@
 // A football club's log of shots at goal. Each screen has a file in screens/.
 import calls { CallError }
 import ./layout { Layout }
+import ./screens/log
 import ./screens/territory
 
 view NotFound(error: CallError) at else in Layout {

@@ -1,6 +1,7 @@
 // What every screen has around it.
 import icons { Icon }
 import router
+import widgets/toasts
 import ./diary
 
 pub view Layout(children: view()) {
@@ -8,12 +9,14 @@ pub view Layout(children: view()) {
     <header class="dark">
       <a class="brand" href="/"><img src="/ball.svg" alt=""/>"Goal Kicking Diary"</a>
       <nav>
+        <a href="/" aria-current={current("")}><Icon name={icons.crosshair}/>"Log"</a>
         <a href="/territory" aria-current={current("territory")}>
           <Icon name={icons.map}/>"Territory"
         </a>
       </nav>
     </header>
     <main class="flow">children()</main>
+    <toasts.ToastList/>
   </div>
 }
 

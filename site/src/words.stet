@@ -1,6 +1,8 @@
 // How the page puts measurements into words.
 import ./rules/aim { Aim }
-import ./rules/ground { whole }
+import ./rules/ground { Spot, in_metres, whole }
+import ./rules/kick { Kick }
+import ./rules/profile { Profile }
 import ./rules/range { Range }
 
 // A length to a tenth of a metre, without its sign.
@@ -10,7 +12,10 @@ pub fn side(across: Int) -> Str {
   if across < 0 { "left" } else { "right" }
 }
 
-pub fn percent(chance: F64) -> Text { "{whole(100.0 * chance)}%" }
+pub fn chance(profile: Profile, from: Spot) -> Text {
+  if profile.is_untried(from) { return "Untried" }
+  "{whole(100.0 * profile.chance_of_goal(from))}%"
+}
 
 pub fn range(known: Range) -> Text {
   if known.is_limit { "{known.metres} m" } else { "{known.metres}+ m" }
@@ -20,6 +25,33 @@ pub fn drift(aim: Aim) -> Text {
   if aim.drift == 0 { "None" } else { "{metres(aim.drift)} {side(aim.drift)}" }
 }
 
+// Points over or under par, such as "+2.4".
+pub fn credit(points: F64) -> Text {
+  tenths = whole(10.0 * points)
+  "{sign(tenths)}{tenths.abs() / 10}.{tenths.abs() % 10}"
+}
+
+fn sign(number: Int) -> Str {
+  if number > 0 { "+" } else if number < 0 { "−" } else { "" }
+}
+
+pub fn spot(from: Spot) -> Text {
+  degrees = from.degrees()
+  angle = if degrees.abs() < 3 { "in front" } else { "{degrees.abs()}° {side(degrees)}" }
+  "{in_metres(from.distance())} m, {angle}"
+}
+
+pub fn ending(kick: Kick) -> Text {
+  match kick.ending {
+    :crossed(0) => "dead centre"
+    :crossed(across) => "{metres(across)} {side(across)}"
+    :fell(_) if kick.outcome() == :short => "carried {in_metres(kick.flight())} m"
+    :fell(_) => "across the face"
+  }
+}
+
+expect [2.44, -0.25, -0.04].map(credit) == ["+2.4", "−0.3", "0.0"]
+expect spot(Spot { across: -300, out: 400 }) == "50 m, 37° left"
 expect metres(-7) == "0.7 m" and metres(120) == "12.0 m"
 expect drift(Aim { drift: -18, spread: 30, kicks_judged: 9 }) == "1.8 m left"
 expect range(Range { metres: 35, is_limit: false }) == "35+ m"

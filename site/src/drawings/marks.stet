@@ -1,6 +1,7 @@
 // What's drawn on the ground: kicks, and the territory that's learned from them.
-import ../rules/ground { Spot }
-import ../rules/kick { Outcome }
+import ../rules/ground { Spot, goal_post }
+import ../rules/kick { Kick, Outcome }
+import ../rules/pad { point_of }
 import ../rules/profile { Profile }
 import ../rules/territory { Zone, outline }
 
@@ -30,7 +31,28 @@ pub view OutcomeLegend() {
   </ul>
 }
 
-pub fn points(spots: [Spot]) -> Text { spots.map(spot => "{spot.across},{spot.out}").join(" ") }
+pub view Flight(kick: Kick, ...line) {
+  live end = point_of(kick.ending)
+
+  <line class="flight" x1={kick.from.across} y1={kick.from.out} x2={@end.0} y2={@end.1} .../>
+}
+
+pub view Ball(at: Spot) {
+  <g class="ball" transform="translate({at.across} {at.out})">
+    <circle r="24"/>
+    <g transform="rotate({-at.degrees()})">
+      <ellipse rx="9" ry="14"/>
+      <path d="M 0 -7 V 7 M -3 -4 h 6 M -3 0 h 6 M -3 4 h 6"/>
+    </g>
+  </g>
+}
+
+// The slice of the goals that can be seen from a spot.
+pub view GoalFace(from: Spot) {
+  <polygon class="goal-face" points="{from.across},{from.out} {-goal_post},0 {goal_post},0"/>
+}
+
+fn points(spots: [Spot]) -> Text { spots.map(spot => "{spot.across},{spot.out}").join(" ") }
 
 pub view ZoneShape(profile: Profile, zone: Zone) {
   <polygon class="zone" data-zone={zone.name} points={points(outline(profile, zone))}/>

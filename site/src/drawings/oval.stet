@@ -1,7 +1,8 @@
 // The ground from above, with the goals at the top. One unit of the drawing is one decimetre, so a
 // spot is drawn at its own coordinates.
 import ../rules/ground {
-  behind_post, centre_out, deepest, goal_post, half_length, half_width, room_to_fence, widest,
+  behind_post, centre_out, deepest, goal_post, half_length, half_width, room_to_fence, whole,
+  widest,
 }
 
 const behind_the_line = 60
@@ -17,6 +18,12 @@ const parking = [-47, -44, -38, -35, -32, -25, -22, 21, 24, 31, 34, 37, 43, 46]
 const trees = [
   (-490, -25, 46), (-425, -45, 34), (-505, 45, 30), (485, -30, 50), (415, -52, 30), (512, 50, 26),
 ]
+
+// Where on the ground a pointer is, as how far across and how far out.
+pub fn ground_point(event: PointerEvent) -> (Int, Int) {
+  scale = F64(2 * widest) / event.width
+  (whole(event.x * scale) - widest, whole(event.y * scale) - behind_the_line)
+}
 
 pub view Oval(children: view(), ...svg) {
   <svg viewBox="{-widest} {-behind_the_line} {2 * widest} {deepest + behind_the_line}" ...>

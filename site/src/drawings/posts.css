@@ -15,3 +15,15 @@ text {
 @media (max-width: 40rem) {
   text { font-size: 8px }
 }
+
+.sight { stroke: var(--wattle); stroke-width: 0.6; stroke-dasharray: 2 1.5 }
+.legs { stroke: #14181c; stroke-width: 1.8 }
+.coat { fill: var(--chalk) }
+.face { fill: #d9a47c }
+.flag { fill: var(--chalk); stroke: var(--chalk); stroke-width: 0.9; stroke-linejoin: round }
+
+@media (prefers-reduced-motion: no-preference) {
+  .flag { animation: wave 0.35s ease-in-out 4 alternate }
+}
+
+@keyframes wave { to { rotate: -55deg } }

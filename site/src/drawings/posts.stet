@@ -1,12 +1,17 @@
 // The four posts, close up, as the kicker sees them. One unit across is one decimetre of goal line.
-import ../rules/ground { Spot, behind_post, goal_post }
+import ../rules/ground { Across, Spot, behind_post, goal_post, whole }
 import ../rules/kick { Outcome }
 import ../rules/profile { Profile }
 import ./marks { Mark }
 
-pub const half_view = 160
+const half_view = 160
 const turf = 54
 const height = 64
+
+// How far along the goal line a pointer is.
+pub fn line_point(event: PointerEvent) -> Across {
+  (whole(event.x * F64(2 * half_view) / event.width) - half_view).clamp(-half_view, half_view)
+}
 
 pub view Posts(children: view(), ...svg) {
   <svg viewBox="{-half_view} 0 {2 * half_view} {height}" ...>
@@ -17,7 +22,10 @@ pub view Posts(children: view(), ...svg) {
     </linearGradient>
     <rect fill="url(#dusk)" x={-half_view} width="100%" height="100%"/>
     <path class="hills" d="M -160 47 Q -120 36 -70 46 T 30 46 T 160 42 V {turf} H -160 Z"/>
-    <path class="silos" d="M 118 50 V 32 l 4 -3 l 4 3 l 4 -3 l 4 3 V 27 h 5 V 50 Z"/>
+    <path
+      class="silos"
+      d="M 116 50 V 33 q 4 -5 8 0 V 50 h 1 V 33 q 4 -5 8 0 V 50 h 1 V 33 q 4 -5 8 0 V 50 Z"
+    />
     <rect class="turf" x={-half_view} y={turf} width="100%" height={height - turf}/>
     <rect class="mouth" x={-goal_post} width={2 * goal_post} height={turf}/>
     for (across, top) in [(-behind_post, 22), (-goal_post, 3), (goal_post, 3), (behind_post, 22)]
@@ -64,4 +72,32 @@ pub view Crossing(across: Int, outcome: Outcome, number: Int) {
     y={turf - 6 - number * 13 % 36}
     scale={0.3}
   />
+}
+
+// The goal umpire waves two flags for a goal, and one for a behind.
+pub view Umpire(outcome: Outcome) {
+  live flags = match outcome.points {
+    6 => 2
+    1 => 1
+    else => 0
+  }
+
+  <g class="umpire" transform="translate(0 {turf})">
+    <path class="legs" d="M -1.2 0 V -6 M 1.2 0 V -6"/>
+    <path
+      class="coat"
+      d="M -3 -5 L -2.4 -13 H 2.4 L 3 -5 Z M -3.4 -16.4 H 3.4 L 1.6 -18.4 H -1.6 Z"
+    />
+    <circle class="face" cy="-14.8" r="1.7"/>
+    for side in [-1, 1][..@flags] {
+      <g transform="translate({2 * side} -12) scale({side} 1)">
+        <path class="flag" d="M 0 0 L 8 -10 L 13 -6 L 9.6 -1.8 L 4.6 -5.8"/>
+      </g>
+    }
+  </g>
+}
+
+// Shows where a tap would put the ball.
+pub view Sight(across: Int) {
+  <path class="sight" d="M {across} 0 V {turf}"/>
 }

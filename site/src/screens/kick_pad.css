@@ -1,0 +1,25 @@
+/* The prompt keeps one height, so that the ground never moves between two taps. */
+.prompt { display: flex; align-items: center; gap: 0.75rem; height: 3rem; padding-inline: 1rem }
+.prompt p { flex: 1; margin: 0; line-height: 1.2; color: var(--chalk) }
+.prompt strong { margin-inline-end: 0.25rem; font: 700 1.2rem var(--font-heading); color: var(--wattle) }
+.prompt button { flex: none }
+
+@media (max-width: 70rem) {
+  .prompt { height: 4.5rem }
+  .prompt span { display: block; font-size: 0.85rem }
+}
+
+#pad { cursor: crosshair; touch-action: manipulation; -webkit-tap-highlight-color: transparent }
+#pad :global(svg) { display: block; width: 100%; user-select: none }
+#pad:focus-visible { outline: 3px solid var(--wattle); outline-offset: -3px }
+.closed #pad { cursor: not-allowed; opacity: 0.5 }
+
+.cursor { fill: none; stroke: var(--chalk); stroke-width: 3 }
+line.flight.preview { stroke-width: 3; stroke-dasharray: 2 9; opacity: 1 }
+line.flight.latest { stroke: var(--wattle); stroke-width: 4; stroke-dasharray: 1; opacity: 1 }
+
+@media (prefers-reduced-motion: no-preference) {
+  .latest { animation: fly 0.45s ease-out }
+}
+
+@keyframes fly { from { stroke-dashoffset: 1 } }

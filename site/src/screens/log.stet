@@ -1,0 +1,109 @@
+// One kicker's session: the pad to tap kicks in on, the score, and the kicks so far.
+import icons { Icon }
+import time { Date }
+import widgets/toasts
+import ../diary
+import ../drawings/marks { MarkIcon }
+import ../layout { Heading, Layout }
+import ../rules/club { Entry, Session }
+import ../rules/ground { Spot }
+import ../rules/profile { credit, par }
+import ../rules/progress { Difficulty }
+import ../rules/score { Score }
+import ../words
+import ./kick_pad { KickPad }
+
+pub view LogScreen(edit day: Date? = none) at "/" in Layout {
+  live shown_day = @day else diary.today
+  live session = diary.sessions.first_where(it => it.day == @shown_day)
+    else Session { day: @shown_day, entries: [] }
+
+  <Heading title="Log">"Two taps a kick: where from, and where to."</Heading>
+  <div class="spread">
+    <KickPad day={@shown_day} entries={@session.entries}/>
+    <div class="stack">
+      <Scoreboard session={@session}>
+        <input
+          type="date"
+          aria-label="Day"
+          max="{diary.today}"
+          value={@shown_day}
+          on.change={@day = if value == diary.today { none } else { value }}
+        />
+      </Scoreboard>
+      <Shot from={kick_pad.spot_in_view}/>
+      <Kicks entries={@session.entries}/>
+    </div>
+  </div>
+}
+
+view Scoreboard(session: Session, children: view()) {
+  live score = Score.of(session.kicks())
+
+  <div class="scoreboard dark">
+    <header><h2>{diary.kicker.name}</h2>children()</header>
+    <dl>
+      <div><dt>"Goals"</dt><dd>"{@score.goals}"</dd></div>
+      <div><dt>"Behinds"</dt><dd>"{@score.behinds}"</dd></div>
+      <div class="total"><dt>"Points"</dt><dd>"{@score.total}"</dd></div>
+    </dl>
+    <p>
+      "{session.entries.size.with_noun("kick", "kicks")}, {words.credit(credit(session.kicks()))} against par"
+    </p>
+  </div>
+}
+
+view Shot(from: Spot?) {
+  <div class="card shot">
+    if from is some(spot) {
+      <header>
+        <h2>{words.spot(spot)}</h2>
+        <span class="badge">{Difficulty.of(spot).label}</span>
+      </header>
+      <dl>
+        <div><dt>"Goal face"</dt><dd>"{spot.goal_face().to_fixed(1)}°"</dd></div>
+        <div><dt>"Par"</dt><dd>"{par(spot).to_fixed(1)} points"</dd></div>
+        <div><dt>"Your chance"</dt><dd>{words.chance(diary.profile, spot)}</dd></div>
+      </dl>
+    } else {
+      <p class="muted">
+        "Pick a spot to see how hard the shot is. Par is what a typical club kicker averages from there, so a goal from the pocket earns more than one from the square."
+      </p>
+    }
+  </div>
+}
+
+action remove(entry: Entry) {
+  overlap if running
+
+  diary.remove_entry(entry.id)
+  if await toasts.show_with_button("Kick removed.", "Put it back") { diary.put_entry(entry) }
+}
+
+view Kicks(entries: [Entry]) {
+  if entries.is_empty() {
+    <p class="empty">"No kicks logged on this day."</p>
+  } else {
+    <ol class="card kicks" aria-label="Kicks, latest first" tabindex="-1">
+      for i, entry in reverse entries {
+        kick = entry.kick
+        <li>
+          <MarkIcon outcome={kick.outcome()}/>
+          <div>
+            <strong>{kick.outcome().label}</strong>
+            " from {words.spot(kick.from)} "
+            <small>{words.ending(kick)}</small>
+          </div>
+          <span class="number">{words.credit(credit([kick]))}</span>
+          <button
+            class="ghost icon small"
+            aria-label="Remove kick {i + 1}"
+            on.click={remove(entry)}
+          >
+            <Icon name={icons.x}/>
+          </button>
+        </li>
+      }
+    </ol>
+  }
+}

@@ -1,0 +1,129 @@
+import test_tabs { BrowserTab, css, open_blank_tab, open_tab, wait }
+import ../steps { scoreboard, tap_ground, tap_posts }
+
+with test_tabs
+
+// The sample club didn't train on this day.
+const quiet_day = "/?day=2027-02-28"
+
+fn outcomes(tab: BrowserTab) -> List<Text> { tab.texts(css(".kicks strong")) }
+
+fn prompt(tab: BrowserTab) -> Text { tab.texts(css(".prompt strong")).join("") }
+
+test "each kind of kick is tapped in, and the board adds them up" {
+  tab = open_tab(quiet_day)
+  expect scoreboard(tab) == ["0", "0", "0"] and tab.is_visible("No kicks logged on this day.")
+  tap_ground(tab, 0.0, 30.0)
+  for across in [1.0, -2.0, 3.2, -6.0, 7.0, 13.0] { tap_posts(tab, across) }
+  tap_ground(tab, -20.0, 45.0)
+  tap_ground(tab, -5.0, 9.0)
+  expect outcomes(tab) == ["Short", "Wide", "Behind", "Behind", "Poster", "Goal", "Goal"]
+  expect scoreboard(tab) == ["2", "3", "15"]
+  expect tab.texts(css(".kicks li div"))[0] == "Short from 49 m, 24° left carried 39 m"
+  expect tab.count(css("#ground .mark")) == 7 and tab.count(css("#posts .mark")) == 6
+}
+
+test "the keys log a kick, and its figures and drawing are exact" {
+  tab = open_tab(quiet_day)
+  tab.press_in(css("#pad"), "enter")
+  expect tab.texts(css(".shot h2")) == ["30 m, in front"]
+  expect tab.texts(css(".shot dd"))[..2] == ["12.2°", "4.2 points"]
+  tab.press("shift+left")
+  expect tab.texts(css("#pending")) == ["Behind, 5.0 m left"]
+  for key in ["right", "right", "right", "enter"] { tab.press(key) }
+  expect prompt(tab) == "Goal, +1.8 against par."
+  expect tab.texts(css(".kicks li")) == ["Goal from 30 m, in front 2.0 m left +1.8"]
+  expect ["x1", "y1", "x2", "y2"].map(name => tab.attribute(css(".latest"), name) else "")
+    == ["0", "300", "-20", "0"]
+  expect tab.count(css(".flag")) == 2
+
+  for key in ["enter", "shift+right", "enter"] { tab.press(key) }
+  expect tab.texts(css(".scoreboard p")) == ["2 kicks, −1.4 against par"]
+  expect tab.count(css(".flag")) == 1
+}
+
+test "the small posts on the ground take a tap too" {
+  tab = open_tab(quiet_day)
+  tap_ground(tab, 25.0, 20.0)
+  tap_ground(tab, 0.0, -2.0)
+  expect scoreboard(tab) == ["1", "0", "6"]
+}
+
+test "taps that make no kick log nothing, and say why" {
+  tab = open_tab(quiet_day)
+  tap_posts(tab, 0.0)
+  expect tab.is_visible("First tap the ground where the kick was taken.")
+  tap_ground(tab, -48.0, 5.0)
+  expect tab.is_visible("That's over the fence. Tap a spot on the ground.")
+  tap_ground(tab, 0.0, 30.0)
+  tap_ground(tab, 0.0, 40.0)
+  expect tab.texts(css(".shot h2")) == ["40 m, in front"]
+  tab.click("Change spot")
+  tap_ground(tab, 0.0, 20.0)
+  expect prompt(tab) == "Where did it go?"
+  tab.press("escape")
+  expect prompt(tab) == "Where did you kick from?" and outcomes(tab).is_empty()
+}
+
+test "a double click is one kick" {
+  tab = open_tab(quiet_day)
+  tap_ground(tab, 0.0, 30.0)
+  tab.double_click(css("#posts"))
+  expect outcomes(tab) == ["Goal"]
+}
+
+test "a finger logs a kick, and an interrupted touch doesn't" {
+  tab = open_blank_tab()
+  tab.add_touch_screen()
+  tab.resize(390, 800)
+  tab.visit(quiet_day)
+  tab.finger_down(css("#ground"), 100.0, 350.0)
+  tab.finger_up()
+  tab.finger_down(css("#posts"), 60.0, 30.0)
+  tab.cancel_touch()
+  expect outcomes(tab).is_empty()
+  tab.tap(css("#posts"))
+  expect outcomes(tab) == ["Goal"]
+}
+
+test "Undo takes back the last kick and keeps its spot" {
+  tab = open_tab(quiet_day)
+  tap_ground(tab, 0.0, 30.0)
+  for across in [0.0, 6.0] { tap_posts(tab, across) }
+  tab.click("Undo")
+  expect outcomes(tab) == ["Goal"] and prompt(tab) == "Where did it go?"
+  tap_ground(tab, 0.0, 5.0)
+  expect outcomes(tab) == ["Short", "Goal"]
+}
+
+test "a removed kick can be put back in its place" {
+  tab = open_tab(quiet_day)
+  tap_ground(tab, 0.0, 30.0)
+  for across in [0.0, 6.0, 14.0] { tap_posts(tab, across) }
+  tab.click("Remove kick 2")
+  expect outcomes(tab) == ["Wide", "Goal"] and scoreboard(tab) == ["1", "0", "6"]
+  tab.click("Put it back")
+  expect outcomes(tab) == ["Wide", "Behind", "Goal"]
+}
+
+test "kickers can take turns from one spot, and can't undo each other's kicks" {
+  tab = open_tab(quiet_day)
+  tap_ground(tab, 0.0, 30.0)
+  tap_posts(tab, 0.0)
+  tab.type("Kicker", "Mick Russo")
+  expect outcomes(tab).is_empty() and not tab.is_visible("Undo")
+  tap_posts(tab, 6.0)
+  expect outcomes(tab) == ["Behind"] and tab.is_visible("Undo")
+  tab.type("Kicker", "Tash Kelly")
+  expect outcomes(tab) == ["Goal"]
+}
+
+test "nothing is logged on a day that hasn't come, until it does" {
+  tab = open_tab("/")
+  tab.type("Day", "2027-03-02")
+  tap_ground(tab, 0.0, 30.0)
+  tap_posts(tab, 0.0)
+  expect prompt(tab) == "That day hasn't come yet." and outcomes(tab).is_empty()
+  wait(16h)
+  expect prompt(tab) == "Where did you kick from?"
+}
