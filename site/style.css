@@ -57,3 +57,5 @@ figure { margin: 0 }
 
 .legend li { display: flex; align-items: center; gap: 0.35rem; margin: 0 }
 .legend svg { width: 1rem; height: 1rem }
+
+hgroup { display: flex; flex-wrap: wrap; align-items: baseline; gap: 0 0.9rem }

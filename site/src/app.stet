@@ -1,8 +1,14 @@
 // A football club's log of shots at goal. Each screen has a file in screens/.
 import calls { CallError }
+import widgets/dialog
+import ./diary
 import ./layout { Layout }
+import ./screens/ladder
 import ./screens/log
 import ./screens/territory
+
+// Removing a kicker takes their whole diary with them.
+claim before diary.remove_kicker(_) { dialog.confirm returned true }
 
 view NotFound(error: CallError) at else in Layout {
   <title>"Not found · Goal Kicking Diary"</title>

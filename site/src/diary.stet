@@ -1,27 +1,46 @@
-// The club that the page shows, and whose diary is open.
+// The club, which is saved in the browser, and whose diary is open. Other files can change these
+// only by calling the functions here.
 import locale
 import page
 import storage
 import time { Date }
-import ./rules/club { Entry, Kicker, Session, kicks_in }
+import ./rules/club { Club, Entry, Kicker, Session, kicks_in }
 import ./rules/kick { Kick }
 import ./rules/profile { Profile }
 import ./rules/sample { sample_club }
 
 pub var today = local_today()
 
+// Each kick has a record of its own, so that two tabs can log at once and lose nothing.
+live saved_kickers = storage.records<Kicker>("kickers")
+live saved_entries = storage.records<Entry>("kicks")
+
+// The sample stands in until the club has a kicker. It can be played with, and is never saved.
 var sample = sample_club(@today)
 
 // Each tab has its own choice, so that one tab can't switch kickers under another's finger.
 live chosen_id = storage.slot("kicker", "", area: :tab)
 
-pub live club = @sample
+pub live is_loading = @saved_kickers.is_loading or @saved_entries.is_loading
+pub live is_unavailable = @saved_kickers.is_unavailable or @saved_entries.is_unavailable
+pub live unreadable_count = @saved_kickers.unreadable.size + @saved_entries.unreadable.size
 
-pub live kicker: Kicker =
-  @club.kickers.first_where(it => it.id == @chosen_id.value) else @club.kickers[0]
+pub live own_club = Club {
+  kickers: by_name(@saved_kickers.all.values()),
+  entries: @saved_entries.all.values(),
+}
 
+pub live is_sample = @saved_kickers.all.is_empty()
+pub live club = if @is_sample { @sample } else { @own_club }
+
+pub live kicker: Kicker = @club.kicker(@chosen_id.value) else @club.kickers[0]
 pub live sessions: List<Session> = @club.sessions_of(@kicker.id)
 pub live profile = Profile.learn(kicks_in(@sessions))
+
+fn by_name(take kickers: List<Kicker>) -> List<Kicker> {
+  locale.sort_by(edit kickers, it => it.name)
+  kickers
+}
 
 fn local_today() -> Date {
   locale.local_date(Clock.now()) else panic("the device's clock is out of range")
@@ -35,7 +54,35 @@ task follow_the_calendar {
   }
 }
 
+// Whoever is shown for being first in the list has to stay shown when a new name sorts above
+// theirs.
+task keep_the_kicker {
+  run while not @is_loading
+  restart on @kicker.id
+
+  choose(@kicker.id)
+}
+
 pub fn choose(kicker_id: Str) { @chosen_id.set(kicker_id) }
+
+pub fn add_kicker(typed_name: Str) {
+  id = page.uuid()
+  @saved_kickers.set(id, Kicker { id, name: @own_club.check_name(typed_name, id) })
+  choose(id)
+}
+
+pub fn rename_kicker(id: Str, typed_name: Str) {
+  name = @own_club.check_name(typed_name, id)
+  @saved_kickers.change(id, it => it.name = copy name)
+}
+
+pub fn remove_kicker(id: Str) {
+  for entry in @own_club.entries.filter(it => it.kicker_id == id) {
+    @saved_entries.remove(entry.id)
+  }
+
+  @saved_kickers.remove(id)
+}
 
 pub fn log(day: Date, kick: Kick) -> Entry {
   entry = Entry { id: page.uuid(), kicker_id: @kicker.id, day, turn: @club.next_turn(), kick }
@@ -43,6 +90,16 @@ pub fn log(day: Date, kick: Kick) -> Entry {
   entry
 }
 
-pub fn put_entry(entry: Entry) { @sample.entries.push(entry) }
+pub fn put_entry(entry: Entry) {
+  // A kick may be put back after its kicker has gone, or after the sample has.
+  if @club.kicker(entry.kicker_id) is none { return }
+  if @is_sample { @sample.entries.push(entry) } else { @saved_entries.set(entry.id, entry) }
+}
 
-pub fn remove_entry(id: Str) { @sample.entries.retain(entry => entry.id != id) }
+pub fn remove_entry(id: Str) {
+  if @is_sample {
+    @sample.entries.retain(entry => entry.id != id)
+  } else {
+    @saved_entries.remove(id)
+  }
+}

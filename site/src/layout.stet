@@ -1,8 +1,10 @@
 // What every screen has around it.
 import icons { Icon }
 import router
+import widgets/dialog
 import widgets/toasts
 import ./diary
+import ./naming { NameDialog }
 
 pub view Layout(children: view()) {
   <div class="shell">
@@ -13,9 +15,17 @@ pub view Layout(children: view()) {
         <a href="/territory" aria-current={current("territory")}>
           <Icon name={icons.map}/>"Territory"
         </a>
+        <a href="/club" aria-current={current("club")}><Icon name={icons.users}/>"Club"</a>
       </nav>
     </header>
-    <main class="flow">children()</main>
+    <main class="flow" aria-busy={diary.is_loading}>
+      if not diary.is_loading {
+        <Notices/>
+        children()
+      }
+    </main>
+    <NameDialog/>
+    <dialog.ConfirmDialog/>
     <toasts.ToastList/>
   </div>
 }
@@ -24,13 +34,42 @@ fn current(segment: Str) -> Str? {
   if (router.segments().first() else "") == segment { "page" } else { none }
 }
 
+view Notices() {
+  if diary.is_unavailable {
+    <p class="alert danger" role="alert">"This browser won't let the diary save anything."</p>
+  }
+  if diary.unreadable_count > 0 {
+    <p class="alert warning" role="alert">
+      "The figures leave out {diary.unreadable_count.with_noun("saved record", "saved records")} that couldn't be read."
+    </p>
+  }
+  if diary.is_sample {
+    <p class="sample">
+      <span>"This is a sample club. Have a kick: nothing here is saved."</span>
+      <button class="primary small" on.click={naming.ask_for_new_kicker()}>"Start your own"</button>
+    </p>
+  }
+}
+
 // The top of a screen that's about one kicker.
 pub view Heading(title: Str, children: view()) {
   <title>"{title} · Goal Kicking Diary"</title>
-  <header>
-    <hgroup><h1>{title}</h1><p>children()</p></hgroup>
+  <header class="heading">
+    <h1>{title}</h1>
+    <p class="muted">children()</p>
     <select aria-label="Kicker" value={diary.kicker.id} on.change={diary.choose(value)}>
       for kicker in diary.club.kickers { <option value={kicker.id}>{kicker.name}</option> }
     </select>
+    <button class="icon" aria-label="Add kicker" on.click={naming.ask_for_new_kicker()}>
+      <Icon name={icons.user_plus}/>
+    </button>
   </header>
+}
+
+// Stands in for a screen that has nothing to go on.
+pub view NoKicksYet() {
+  <div class="empty">
+    <p>"{diary.kicker.name} hasn't logged a kick yet."</p>
+    <a class="button primary" href="/">"Log the first"</a>
+  </div>
 }

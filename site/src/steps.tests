@@ -1,5 +1,30 @@
 // Things that a person does on the page, for its tests. Places are in metres.
-import test_tabs { BrowserTab, css }
+import json
+import test_tabs { BrowserTab, css, open_tab }
+import ./rules/club { Entry, Kicker }
+import ./rules/helpers { date }
+import ./rules/kick { Kick }
+
+// Opens the page with a saved kicker, Jo, who has a session on each of these days.
+pub fn open_diary(address: Str, sessions: [(Text, List<Kick>)]) -> BrowserTab {
+  tab = open_tab(address)
+  tab.store_file("kickers/jo", json.encode(Kicker { id: "jo", name: "Jo" }).bytes)
+  for (day, kicks) in sessions {
+    for turn, kick in kicks {
+      entry = Entry { id: "{day}-{turn}", kicker_id: "jo", day: date(day), turn, kick }
+      tab.store_file("kicks/{entry.id}", json.encode(entry).bytes)
+    }
+  }
+
+  tab.reload()
+  tab
+}
+
+pub fn enter_kicker(tab: BrowserTab, name: Str) {
+  tab.click("Add kicker")
+  tab.type("Name", name)
+  tab.click("Save")
+}
 
 pub fn tap_ground(tab: BrowserTab, across: F64, out: F64) {
   tab.point_at(css("#ground"), across * 10.0, out * 10.0)

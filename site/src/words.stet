@@ -3,6 +3,7 @@ import ./rules/aim { Aim }
 import ./rules/ground { Spot, in_metres, whole }
 import ./rules/kick { Kick }
 import ./rules/profile { Profile }
+import ./rules/progress { Verdict }
 import ./rules/range { Range }
 
 // A length to a tenth of a metre, without its sign.
@@ -23,6 +24,24 @@ pub fn range(known: Range) -> Text {
 
 pub fn drift(aim: Aim) -> Text {
   if aim.drift == 0 { "None" } else { "{metres(aim.drift)} {side(aim.drift)}" }
+}
+
+pub fn accuracy(mark: Int?) -> Text {
+  if mark is some(known) { "{known}" } else { "–" }
+}
+
+pub table verdict(form: Verdict) -> Str {
+  :unknown   => "Can't tell yet"
+  :slipping  => "Slipping"
+  :steady    => "Steady"
+  :improving => "Improving"
+}
+
+// The class that colours a verdict.
+pub table tone(form: Verdict) -> Literal {
+  :improving => "success"
+  :slipping  => "warning"
+  else       => "plain-verdict"
 }
 
 // Points over or under par, such as "+2.4".

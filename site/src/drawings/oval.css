@@ -14,3 +14,6 @@
   font: 700 34px var(--font-heading);
   text-anchor: middle;
 }
+
+.thumbnail { background: #357a41 }
+.thumbnail .line { stroke-width: 5 }

@@ -78,8 +78,21 @@ view Markings() {
   <path class="line" d="M -451 216 A 500 500 0 0 0 451 216"/>
   <text class="fifty" transform="translate(-398 352) rotate(48)">"50"</text>
   <text class="fifty" transform="translate(398 352) rotate(-48)">"50"</text>
+  <FourPosts/>
+}
+
+view FourPosts() {
   <path
     class="post"
     d="M {-goal_post} 0 v -48 M {goal_post} 0 v -48 M {-behind_post} 0 v -30 M {behind_post} 0 v -30"
   />
+}
+
+// The middle of the same ground, with few enough details to be drawn small.
+pub view Thumbnail(children: view()) {
+  <svg class="thumbnail" viewBox="-400 -70 800 600" aria-hidden="true">
+    <path class="line" d="M -400 300 A 500 500 0 0 0 400 300 M {-behind_post} 0 H {behind_post}"/>
+    children()
+    <FourPosts/>
+  </svg>
 }

@@ -38,6 +38,8 @@ pub fn Club.sessions_of(self, kicker_id: Str) -> List<Session> {
   by_day.map((day, entries) => Session { day, entries })
 }
 
+pub fn Club.kicker(self, id: Str) -> Kicker? { @kickers.first_where(it => it.id == id) }
+
 pub fn Club.next_turn(self) -> Int { (@entries.map(entry => entry.turn).max() else 0) + 1 }
 
 pub fn latest(sessions: [Session], count: Size) -> [Session] {

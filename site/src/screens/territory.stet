@@ -3,7 +3,7 @@ import ../diary
 import ../drawings/marks { Mark, OutcomeLegend, ZoneLegend, ZoneShape }
 import ../drawings/oval { Oval }
 import ../drawings/posts { Crossing, Posts, Scatter }
-import ../layout { Heading, Layout }
+import ../layout { Heading, Layout, NoKicksYet }
 import ../rules/aim { Aim, kicks_remembered, latest_misses, replay_distance }
 import ../rules/club { kicks_in }
 import ../rules/ground { Spot, in_metres }
@@ -21,13 +21,17 @@ pub view TerritoryScreen() at "/territory" in Layout {
   <Heading title="Territory">
     "Where {diary.kicker.name} can be relied on to kick the goal."
   </Heading>
-  <div class="spread">
-    <TerritoryMap kicks={@kicks}/>
-    <div class="stack">
-      <Figures/>
-      <AimPicture kicks={@kicks}/>
+  if @kicks.is_empty() {
+    <NoKicksYet/>
+  } else {
+    <div class="spread">
+      <TerritoryMap kicks={@kicks}/>
+      <div class="stack">
+        <Figures/>
+        <AimPicture kicks={@kicks}/>
+      </div>
     </div>
-  </div>
+  }
 }
 
 view TerritoryMap(kicks: [Kick]) {

@@ -1,0 +1,76 @@
+import test_tabs { css, open_blank_tab, open_tab }
+import ./rules/helpers { crossing, spot }
+import ./steps { enter_kicker, open_diary, scoreboard, tap_ground, tap_posts }
+
+with test_tabs
+
+test "the sample saves nothing, and the first kicker replaces it for good" {
+  tab = open_tab("/?day=2027-02-28")
+  tap_ground(tab, 0.0, 30.0)
+  tap_posts(tab, 0.0)
+  tab.reload()
+  expect scoreboard(tab) == ["0", "0", "0"]
+
+  tab.click("Start your own")
+  tab.type("Name", "Jo")
+  tab.press("enter")
+  tap_ground(tab, 0.0, 30.0)
+  tap_posts(tab, 6.0)
+  tab.reload()
+  expect tab.texts(css(".scoreboard h2")) == ["Jo"] and scoreboard(tab) == ["0", "1", "1"]
+  expect tab.count(css("option")) == 1 and not tab.is_visible("Start your own")
+}
+
+test "a sample kick can't be put back into a real club" {
+  tab = open_tab("/")
+  tab.click("Remove kick 18")
+  enter_kicker(tab, "Jo")
+  tab.click("Put it back")
+  expect tab.stored_file("kicks/sample-kick-143") is none
+}
+
+test "a name has to be given, short and new" {
+  tab = open_diary("/", [])
+  enter_kicker(tab, "  ")
+  expect tab.is_visible("Give the kicker a name.")
+  tab.type("Name", "x".repeat(31))
+  tab.click("Save")
+  expect tab.is_visible("A name can have up to 30 characters.")
+  tab.type("Name", " JO")
+  tab.click("Save")
+  expect tab.is_visible("The club already has a kicker with that name.")
+  tab.click("Cancel")
+  tab.click("Add kicker")
+  expect tab.value("Name") == "" and tab.count(css("option")) == 1
+}
+
+test "two tabs log in turn, each for its own kicker, and lose nothing" {
+  first = open_diary("/", [])
+  tap_ground(first, 0.0, 30.0)
+  second = open_tab("/")
+  enter_kicker(second, "Al")
+  tap_ground(second, 0.0, 30.0)
+  for _ in 0..2 {
+    tap_posts(first, 0.0)
+    tap_posts(second, 6.0)
+  }
+
+  expect scoreboard(first) == ["2", "0", "12"] and scoreboard(second) == ["0", "2", "2"]
+  first.type("Kicker", "Al")
+  expect scoreboard(first) == ["0", "2", "2"]
+}
+
+test "a damaged record is reported, and the rest still count" {
+  tab = open_diary("/", [("2027-03-01", [crossing(spot(0, 30), 0.0)])])
+  tab.store_file("kicks/bad", "\{".bytes)
+  tab.reload()
+  expect tab.is_visible("The figures leave out 1 saved record that couldn't be read.")
+  expect scoreboard(tab) == ["1", "0", "6"]
+}
+
+test "today is the kicker's own day, and not the day in UTC" {
+  tab = open_blank_tab()
+  tab.set_time_zone("Pacific/Honolulu")
+  tab.visit("/")
+  expect tab.value("Day") == "2027-02-28"
+}

@@ -1,0 +1,38 @@
+// The club's kickers, side by side.
+import fields
+import ./club { Club, Kicker, kicks_in, latest, progress_over, sessions_in_form }
+import ./profile { Profile }
+import ./progress { Marks, Verdict }
+import ./score { Score }
+import ./territory { area }
+
+// Accuracy and form are over the latest sessions, and the score is over all of them.
+pub data Standing {
+  kicker: Kicker,
+  kicks: Int,
+  points: Int,
+  score: Text,
+  accuracy: Int?,
+  profile: Profile,
+  territory: Int,
+  form: Verdict,
+}
+
+pub Standing is fields.Fields
+
+pub fn Standing.of(club: Club, kicker: Kicker) -> Standing {
+  sessions = club.sessions_of(kicker.id)
+  recent = latest(sessions, sessions_in_form)
+  kicks = kicks_in(sessions)
+  (profile, score) = (Profile.learn(kicks), Score.of(kicks))
+  Standing {
+    kicker,
+    kicks: kicks.size,
+    points: score.total,
+    score: score.written(),
+    accuracy: Marks.of(kicks_in(recent)).accuracy(),
+    profile,
+    territory: area(profile, :dependable),
+    form: progress_over(recent).verdict,
+  }
+}

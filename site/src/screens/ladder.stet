@@ -1,0 +1,106 @@
+// The whole club in one table, where kickers are also added, renamed and removed.
+import icons { Icon }
+import extra/data_table { actions_column, column }
+import widgets/dialog
+import widgets/menus
+import ../diary
+import ../drawings/marks { ZoneShape }
+import ../drawings/oval { Thumbnail }
+import ../layout { Layout }
+import ../naming
+import ../rules/club { sessions_in_form }
+import ../rules/ladder { Standing }
+import ../rules/territory { Zone }
+import ../words
+
+pub view LadderScreen() at "/club" in Layout {
+  live standings = diary.club.kickers.map(kicker => Standing.of(diary.club, kicker))
+  live columns = [
+    column("kicker.name", "Kicker"),
+    column("accuracy", "Accuracy"),
+    column("form", "Form"),
+    column("territory", "Territory"),
+    column("profile.range.metres", "Range"),
+    column("profile.aim.spread", "Spread"),
+    column("profile.aim.drift", "Drift"),
+    column("kicks", "Kicks"),
+    column("points", "Score"),
+    actions_column("Changes"),
+  ]
+  live table = data_table.table(@standings, it => it.kicker.id, @columns, default_sort: "-accuracy")
+
+  <title>"Club · Goal Kicking Diary"</title>
+  <header>
+    <hgroup>
+      <h1>"Club"</h1><p>"Everyone's territory, and a ladder that easy shots can't climb."</p>
+    </hgroup>
+    <button on.click={naming.ask_for_new_kicker()}>
+      <Icon name={icons.plus}/>"Add kicker"
+    </button>
+  </header>
+  <div class="gallery">
+    for standing in @standings key standing.kicker.id { <TerritoryTile standing={standing}/> }
+  </div>
+  <div class="card ladder">
+    <data_table.Table table={@table} label="Ladder">
+      view cell(standing, field) { <Cell standing={standing} field={field}/> }
+    </data_table.Table>
+    if @table.page_count > 1 { <data_table.Footer table={@table}/> }
+  </div>
+  <p class="muted">
+    "Accuracy is a mark out of 100 for how straight the kicks were. It and form cover each kicker's last {sessions_in_form} sessions."
+  </p>
+}
+
+view TerritoryTile(standing: Standing) {
+  <a class="frame" href="/territory" on.click={diary.choose(standing.kicker.id)}>
+    <Thumbnail>
+      for zone in Zone.all { <ZoneShape profile={standing.profile} zone={zone}/> }
+    </Thumbnail>
+    <span>
+      <strong>{standing.kicker.name}</strong>
+      <small>"{standing.territory.with_commas()} m²"</small>
+    </span>
+  </a>
+}
+
+view Cell(standing: Standing, field: Str) {
+  live aim = standing.profile.aim
+
+  match field {
+    "kicker.name" => <a href="/territory" on.click={diary.choose(standing.kicker.id)}>
+      {standing.kicker.name}
+    </a>
+    "actions" => if not diary.is_sample { <Changes standing={standing}/> }
+    "kicks" => "{standing.kicks.with_commas()}"
+    "points" => "{standing.score}"
+    "accuracy" => <strong>{words.accuracy(standing.accuracy)}</strong>
+    "form" => <span class="badge {words.tone(standing.form)}">{words.verdict(standing.form)}</span>
+    "territory" if standing.kicks > 0 => "{standing.territory.with_commas()} m²"
+    "profile.range.metres" if standing.kicks > 0 => "{words.range(standing.profile.range)}"
+    "profile.aim.spread" if @aim.kicks_judged > 0 => "±{words.metres(@aim.spread)}"
+    "profile.aim.drift" if @aim.kicks_judged > 0 => "{words.drift(@aim)}"
+    else => "–"
+  }
+}
+
+view Changes(standing: Standing) {
+  <menus.Menu class="ghost icon small" aria-label="Change {standing.kicker.name}">
+    view label() { <Icon name={icons.ellipsis}/> }
+    <menus.MenuItem on.click={naming.ask_to_rename(standing.kicker)}>"Rename"</menus.MenuItem>
+    <menus.MenuItem on.click={ask_to_remove(standing)}>"Remove"</menus.MenuItem>
+  </menus.Menu>
+}
+
+action ask_to_remove(standing: Standing) {
+  skip if running
+
+  is_sure = await dialog.confirm(
+    "Remove {standing.kicker.name}?",
+    detail: "Their diary of {standing.kicks.with_noun("kick", "kicks")} goes too, and can't be put back.",
+    accept: "Remove kicker",
+    is_destructive: true,
+  )
+
+  if is_sure { diary.remove_kicker(standing.kicker.id) }
+}
