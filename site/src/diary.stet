@@ -103,3 +103,14 @@ pub fn remove_entry(id: Str) {
     @saved_entries.remove(id)
   }
 }
+
+// Returns what was added.
+pub fn restore(backup: Club) -> Club {
+  missing = @own_club.missing_from(backup)
+  for found in missing.kickers {
+    @saved_kickers.set(found.id, Kicker { ..found, name: @own_club.free_name(found) })
+  }
+
+  for entry in missing.entries { @saved_entries.set(entry.id, entry) }
+  missing
+}

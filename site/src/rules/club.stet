@@ -64,9 +64,43 @@ pub fn Club.check_name(self, typed: Str, kicker_id: Str) -> Name {
   trimmed = unicode.trim(typed)
   if trimmed.is_empty() { fail NameProblem.blank }
   name = Name.of(trimmed) else fail NameProblem.too_long
-  others = @kickers.filter(kicker => kicker.id != kicker_id)
-  if others.any(other => unicode.name_key(other.name) == unicode.name_key(name)) {
-    fail NameProblem.taken
+  if @is_taken(name, kicker_id) { fail NameProblem.taken }
+  name
+}
+
+fn Club.is_taken(self, name: Str, kicker_id: Str) -> Bool {
+  @kickers.any(
+    other => other.id != kicker_id and unicode.name_key(other.name) == unicode.name_key(name)
+  )
+}
+
+// The part of a backup that this club lacks. Restoring only ever adds, so it can't lose a kick, and
+// doing it twice changes nothing.
+pub fn Club.missing_from(self, backup: Club) -> Club {
+  claim every kicker in result.kickers { not @kickers.any(it => it.id == kicker.id) }
+  claim every entry in result.entries { not @entries.any(it => it.id == entry.id) }
+
+  known_entries = Set.of(@entries.map(entry => entry.id))
+  Club {
+    kickers: backup.kickers.filter(kicker => @kicker(kicker.id) is none),
+    entries: backup.entries.filter(entry => not known_entries.has(entry.id)),
+  }
+}
+
+// Whether every id is its owner's alone, and every kick has a kicker.
+pub fn Club.is_sound(self) -> Bool {
+  kicker_ids = Set.of(@kickers.map(kicker => kicker.id))
+  kicker_ids.size == @kickers.size
+    and Set.of(@entries.map(entry => entry.id)).size == @entries.size
+    and @entries.all(entry => kicker_ids.has(entry.kicker_id))
+}
+
+// A backup from another device may have a different kicker of the same name. They get a number.
+pub fn Club.free_name(self, kicker: Kicker) -> Name {
+  var name: Text = kicker.name, number = 1
+  while @is_taken(name, kicker.id) {
+    number += 1
+    name = "{kicker.name.first_bytes(longest_name - 8)} ({number})"
   }
 
   name

@@ -36,3 +36,25 @@ test "a name is trimmed, and has to be the only one of its kind" {
   expect club.check_name("é".repeat(30), "new") == "é".repeat(30)
   expect club.check_name("e".repeat(31), "new") fails NameProblem.too_long
 }
+
+test "a backup adds only what's missing" {
+  late = entry("d", "z", "2027-02-16", 1)
+  zoe = Kicker { id: "z", name: "Zoe" }
+  backup = Club {
+    kickers: [Kicker { id: "t", name: "Old name" }, zoe],
+    entries: [club.entries[0], late],
+  }
+
+  expect club.missing_from(backup) == Club { kickers: [zoe], entries: [late] }
+  expect club.missing_from(club) == Club { kickers: [], entries: [] }
+}
+
+test "a club is unsound with a repeated id or a kick that's nobody's" {
+  expect club.is_sound()
+  expect not Club { ..club, kickers: club.kickers + club.kickers }.is_sound()
+  expect not Club { ..club, entries: club.entries + club.entries }.is_sound()
+  expect not Club { ..club, kickers: [club.kickers[0]] }.is_sound()
+}
+
+expect club.free_name(Kicker { id: "z", name: "tash" }) == "tash (2)"
+expect club.free_name(Kicker { id: "z", name: "Zoe" }) == "Zoe"

@@ -12,6 +12,7 @@ import ../rules/club { sessions_in_form }
 import ../rules/ladder { Standing }
 import ../rules/territory { Zone }
 import ../words
+import ./backup { Backup }
 
 pub view LadderScreen() at "/club" in Layout {
   live standings = diary.club.kickers.map(kicker => Standing.of(diary.club, kicker))
@@ -50,6 +51,7 @@ pub view LadderScreen() at "/club" in Layout {
   <p class="muted">
     "Accuracy is a mark out of 100 for how straight the kicks were. It and form cover each kicker's last {sessions_in_form} sessions."
   </p>
+  <Backup/>
 }
 
 view TerritoryTile(standing: Standing) {
