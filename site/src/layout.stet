@@ -15,6 +15,9 @@ pub view Layout(children: view()) {
         <a href="/territory" aria-current={current("territory")}>
           <Icon name={icons.map}/>"Territory"
         </a>
+        <a href="/progress" aria-current={current("progress")}>
+          <Icon name={icons.trending_up}/>"Progress"
+        </a>
         <a href="/club" aria-current={current("club")}><Icon name={icons.users}/>"Club"</a>
       </nav>
     </header>

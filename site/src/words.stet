@@ -30,6 +30,10 @@ pub fn accuracy(mark: Int?) -> Text {
   if mark is some(known) { "{known}" } else { "–" }
 }
 
+pub fn change(marks: Int?) -> Text {
+  if marks is some(known) { "{sign(known)}{known.abs()}" } else { "–" }
+}
+
 pub table verdict(form: Verdict) -> Str {
   :unknown   => "Can't tell yet"
   :slipping  => "Slipping"

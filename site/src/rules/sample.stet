@@ -6,7 +6,7 @@ import ./ground { Spot, metre, whole }
 import ./kick { Kick }
 import ./simulate { Boot }
 
-const seed = 1
+const seed = 16
 const weeks = 8
 const kicks_a_night = 18
 

@@ -1,0 +1,60 @@
+// The plain figures for a run of kicks, and for each session of a diary.
+import fields
+import time { Date }
+import ./club { Session, kicks_in }
+import ./ground { in_metres }
+import ./kick { Kick }
+import ./progress { Difficulty, Marks, marks_at }
+import ./range { Range }
+import ./score { Score }
+
+// Points against par are left out. Someone who is below par gets nearer to it just by walking in,
+// so they would make a false trend.
+pub data Summary {
+  kicks: Int,
+  points: Int,
+  score: Text,
+  goal_percent: Int,
+  accuracy: Int?,
+  average_metres: Int,
+}
+
+pub fn Summary.of(kicks: [Kick]) -> Summary {
+  require not kicks.is_empty()
+
+  score = Score.of(kicks)
+  Summary {
+    kicks: kicks.size,
+    points: score.total,
+    score: score.written(),
+    goal_percent: (200 * score.goals + kicks.size) / (2 * kicks.size),
+    accuracy: Marks.of(kicks).accuracy(),
+    average_metres: in_metres(kicks.sum(kick => kick.from.distance()) / kicks.size),
+  }
+}
+
+// `range` is as it stood at the end of that day.
+pub data Night { key day: Date, summary: Summary, range: Range }
+pub Night is fields.Fields
+
+pub fn nights(sessions: [Session]) -> List<Night> {
+  List.filled_by(sessions.size, i => Night {
+    day: sessions[i].day,
+    summary: Summary.of(sessions[i].kicks()),
+    range: Range.learn(kicks_in(sessions[..=i])),
+  })
+}
+
+// Earlier and later kicks of one difficulty.
+pub data Comparison { difficulty: Difficulty, before: Marks, after: Marks }
+pub Comparison is fields.Fields
+
+pub fn comparisons(before: [Kick], after: [Kick]) -> List<Comparison> {
+  Difficulty.all.map(difficulty => Comparison {
+    difficulty,
+    before: marks_at(before, difficulty),
+    after: marks_at(after, difficulty),
+  })
+}
+
+pub fn Comparison.change(self) -> Int? { (try @after.accuracy()) - (try @before.accuracy()) }

@@ -1,0 +1,66 @@
+import test_tabs { BrowserTab, css }
+import ../rules/helpers { crossing, falling, spot }
+import ../rules/kick { Kick }
+import ../steps { open_diary, scoreboard }
+
+with test_tabs
+
+fn ten(metres_out: Int, metres_right: F64) -> List<Kick> {
+  List.filled(10, crossing(spot(0, metres_out), metres_right))
+}
+
+fn heights(tab: BrowserTab, shapes: Str, attribute: Str) -> List<Text> {
+  List.filled_by(tab.count(css(shapes)), i => {
+    tab.attribute(css(":nth-child({i + 1} of {shapes})"), attribute) else ""
+  })
+}
+
+test "walking in raises the goals, and the verdict says why that isn't improvement" {
+  tab = open_diary("/progress", [("2027-02-01", ten(28, 4.2)), ("2027-02-08", ten(20, 3.0))])
+  expect tab.texts(css(".judgement > :is(h2, p)")) == [
+    "Steady",
+    "This sets the latest 1 session against the 1 before. Over 10 matched shots, accuracy is unchanged.",
+    "Goals rose from 0% to 100%, but the shots were 8 metres closer.",
+  ]
+  expect heights(tab, ".accuracy circle", "cy") == ["45%", "45%"]
+  expect heights(tab, ".goals circle", "cy") == ["100%", "0%"]
+  expect heights(tab, "line.distance", "y2") == ["72%", "80%"]
+}
+
+test "straighter kicking is improvement, and the tables have the figures" {
+  short = falling(spot(0, 52), spot(15, 16))
+  tab = open_diary("/progress", [
+    ("2027-02-01", ten(30, -5.0)),
+    ("2027-02-08", ten(30, 1.0) + [short]),
+  ])
+  expect tab.texts(css(".judgement h2")) == ["Improving"]
+  expect tab.has_text(css(".judgement"), "Over 10 matched shots, accuracy is up 40 marks")
+  expect tab.texts(css("#like-for-like tbody tr"))[1..3] == [
+    "Regulation 20 to 29 m – 0 kicks – 0 kicks –",
+    "Testing 30 to 44 m 50 10 kicks 90 10 kicks +40",
+  ]
+
+  expect tab.texts(css("#sessions tbody tr"))
+    == ["Feb 8, 2027 11 10.0 (60) 91% 32 m 90 39 m", "Feb 1, 2027 10 0.10 (10) 0% 30 m 50 30+ m"]
+  tab.click("Feb 1, 2027")
+  expect scoreboard(tab) == ["0", "10", "10"]
+}
+
+test "the last eight sessions are judged, unless all are asked for" {
+  sessions = List.filled_by(10, i => ("2027-02-{10 + i}", ten(30, if i < 2 { 9.0 } else { 2.0 })))
+  tab = open_diary("/progress", sessions)
+  expect tab.texts(css(".judgement h2")) == ["Steady"] and tab.count(css(".accuracy circle")) == 8
+  tab.click("All")
+  expect tab.texts(css(".judgement h2")) == ["Improving"]
+    and tab.count(css(".accuracy circle")) == 10
+}
+
+test "too little to go on gets no verdict" {
+  var tab = open_diary("/progress", [])
+  expect tab.is_visible("Jo hasn't logged a kick yet.")
+  tab = open_diary("/progress", [("2027-02-01", ten(5, 0.0))])
+  expect tab.is_visible("There's only one session so far. Come back after the next.")
+  expect tab.count(css(".accuracy circle")) == 0
+  tab = open_diary("/progress", [("2027-02-08", ten(30, 0.0))])
+  expect tab.texts(css(".judgement h2")) == ["Can't tell yet"]
+}

@@ -1,0 +1,66 @@
+// The figures behind the progress screen's verdict and chart.
+import locale
+import extra/data_table { column }
+import ../rules/progress { Marks }
+import ../rules/summary { Comparison, Night }
+import ../words
+
+pub view LikeForLike(comparisons: List<Comparison>) {
+  live columns = [
+    column("difficulty", "Shots", sortable: false),
+    column("before", "Before", numeric: true, has_data: false),
+    column("after", "Lately", numeric: true, has_data: false),
+    column("change", "Change", numeric: true, has_data: false),
+  ]
+  live table = data_table.table(comparisons, it => it.difficulty.name, @columns)
+
+  <data_table.Table id="like-for-like" table={@table} label="Accuracy by difficulty" cards={false}>
+    view cell(row, field) {
+      match field {
+        "difficulty" => <span>
+          "{row.difficulty.label} " <small>{row.difficulty.plays_like}</small>
+        </span>
+        "before" => <MarksCell marks={row.before}/>
+        "after" => <MarksCell marks={row.after}/>
+        else => <strong>{words.change(row.change())}</strong>
+      }
+    }
+  </data_table.Table>
+  <small>
+    "A shot on an angle is graded by the distance in front from which the goals look as narrow."
+  </small>
+}
+
+view MarksCell(marks: Marks) {
+  <span>
+    "{words.accuracy(marks.accuracy())} " <small>{marks.count.with_noun("kick", "kicks")}</small>
+  </span>
+}
+
+pub view SessionTable(nights: List<Night>) {
+  live columns = [
+    column("day", "Session"),
+    column("summary.kicks", "Kicks"),
+    column("summary.points", "Score"),
+    column("summary.goal_percent", "Goals"),
+    column("summary.average_metres", "Average distance"),
+    column("summary.accuracy", "Accuracy"),
+    column("range.metres", "Range"),
+  ]
+  live table = data_table.table(nights, night => "{night.day}", @columns, default_sort: "-day")
+
+  <data_table.Table id="sessions" table={@table} label="Sessions">
+    view cell(night, field) {
+      match field {
+        "day" => <a href="/?day={night.day}">{locale.date(night.day)}</a>
+        "summary.points" => "{night.summary.score}"
+        "summary.goal_percent" => "{night.summary.goal_percent}%"
+        "summary.average_metres" => "{night.summary.average_metres} m"
+        "summary.accuracy" => <strong>{words.accuracy(night.summary.accuracy)}</strong>
+        "range.metres" => "{words.range(night.range)}"
+        else => "{@table.cell_text(night, field)}"
+      }
+    }
+  </data_table.Table>
+  if @table.page_count > 1 { <data_table.Footer table={@table}/> }
+}
