@@ -5,6 +5,7 @@ import ./diary
 import ./layout { Layout }
 import ./screens/ladder
 import ./screens/log
+import ./screens/practice
 import ./screens/progress
 import ./screens/territory
 

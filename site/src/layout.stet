@@ -18,6 +18,9 @@ pub view Layout(children: view()) {
         <a href="/progress" aria-current={current("progress")}>
           <Icon name={icons.trending_up}/>"Progress"
         </a>
+        <a href="/practice" aria-current={current("practice")}>
+          <Icon name={icons.traffic_cone}/>"Practice"
+        </a>
         <a href="/club" aria-current={current("club")}><Icon name={icons.users}/>"Club"</a>
       </nav>
     </header>

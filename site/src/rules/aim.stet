@@ -74,6 +74,9 @@ fn Aim.fit(misses: [Miss]) -> Aim {
   Aim { drift, spread: variance.isqrt(), kicks_judged: misses.size }
 }
 
+// How far the drift carries a ball sideways over this distance.
+pub fn Aim.drift_at(self, distance: Int) -> Int { @drift * distance / replay_distance }
+
 // Whether the drift is more than two standard errors from straight, and so more than luck.
 pub fn Aim.has_a_lean(self) -> Bool { @drift * @drift * @kicks_judged > 4 * @spread * @spread }
 

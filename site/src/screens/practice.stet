@@ -1,0 +1,119 @@
+// The spots for the chosen kicker's next practice, on a map and as a card to take out.
+import icons { Icon }
+import time { Date }
+import ../diary
+import ../drawings/marks { ZoneLegend, ZoneShape }
+import ../drawings/oval { Oval }
+import ../layout { Heading, Layout }
+import ../rules/club { kicks_in }
+import ../rules/ground { Spot, whole }
+import ../rules/kick { Kick }
+import ../rules/practice { Drill, Purpose, kicks_a_drill, plan }
+import ../rules/profile { Profile }
+import ../rules/territory { Zone }
+import ../words
+import ./kick_pad
+
+// Every kick changes the plan. So once someone starts logging from theirs, it's held for the day,
+// by keeping the kicks that it was made from under their id and the date.
+var held = Map<(Text, Date), List<Kick>>()
+
+live plan_key = (diary.kicker.id, diary.today)
+live all_kicks = kicks_in(diary.sessions)
+live planned_from: List<Kick> = @held.get(@plan_key) else @all_kicks
+live learned = Profile.learn(@planned_from)
+
+fn start_logging(spot: Spot) {
+  @held[@plan_key] = @planned_from
+  kick_pad.line_up(spot)
+}
+
+pub view PracticeScreen() at "/practice" in Layout {
+  live drills = plan(@planned_from)
+
+  <Heading title="Practice">
+    "{@drills.size} spots for {diary.kicker.name}, with {kicks_a_drill} kicks from each."
+  </Heading>
+  <div class="spread">
+    <figure class="frame">
+      <Oval id="ground" role="img" aria-label="The practice spots, numbered as in the list">
+        for zone in Zone.all { <ZoneShape profile={@learned} zone={zone}/> }
+        for i, drill in @drills {
+          <g class="cone" transform="translate({drill.spot.across} {drill.spot.out})">
+            <circle r="19"/>
+            <text dy="0.35em">"{i + 1}"</text>
+          </g>
+        }
+      </Oval>
+      <figcaption>
+        <ZoneLegend/>
+        <button class="small dark" on.click={Window.print()}>
+          <Icon name={icons.printer}/>"Print"
+        </button>
+      </figcaption>
+    </figure>
+    <div class="stack">
+      <ol class="card drills">
+        for i, drill in @drills { <DrillRow number={i + 1} drill={drill}/> }
+      </ol>
+      if @planned_from != @all_kicks {
+        <p class="row muted">
+          "These spots stay put while you log them."
+          <button class="small" on.click={_ = @held.swap_remove(@plan_key)}>
+            "Plan the next practice"
+          </button>
+        </p>
+      }
+    </div>
+  </div>
+}
+
+view DrillRow(number: Int, drill: Drill) {
+  <li>
+    <span class="numeral" aria-hidden="true">"{number}"</span>
+    <hgroup><h2>{title(drill.purpose)}</h2><strong>{words.spot(drill.spot)}</strong></hgroup>
+    <p class="muted">"{reason(drill, @learned)} {target(drill, @learned)}"</p>
+    <a
+      class="button small"
+      href="/"
+      aria-label="Log from spot {number}"
+      on.click={start_logging(drill.spot)}
+    >
+      "Log"
+    </a>
+  </li>
+}
+
+table title(purpose: Purpose) -> Str {
+  :groove     => "Find your line"
+  :left_edge  => "Push out left"
+  :right_edge => "Push out right"
+  :stretch    => "Stretch the leg"
+  :rematch    => "Unfinished business"
+}
+
+fn reason(drill: Drill, profile: Profile) -> Text {
+  match drill.purpose {
+    :groove if profile.aim.has_a_lean() =>
+      "You drift {words.side(profile.aim.drift)}, so {correction(drill.spot, profile)}."
+    :groove => "Settle into your routine from straight in front."
+    :left_edge | :right_edge => "This is your least practised angle on that side."
+    :stretch if profile.range.is_limit =>
+      "Your kicks start to drop short at {profile.range.metres} m."
+    :stretch => "You haven't found your limit yet."
+    :rematch => "You missed from here lately, and would usually kick it."
+  }
+}
+
+fn correction(from: Spot, profile: Profile) -> Text {
+  offset = profile.aim.drift_at(from.distance())
+  "aim {words.metres(offset)} {words.side(-offset)} of the middle"
+}
+
+// The target is one goal more than the kicker would usually get, where there's room for it.
+fn target(drill: Drill, profile: Profile) -> Text {
+  if drill.purpose == :stretch { return "Try to make the distance {kicks_a_drill / 2} times." }
+  if profile.is_untried(drill.spot) { return "See how many you get." }
+  usual = whole(F64(kicks_a_drill) * profile.chance_of_goal(drill.spot))
+  "Try for {min(usual + 1, kicks_a_drill).with_noun("goal", "goals")}."
+}
