@@ -1,4 +1,6 @@
 import test_tabs { css, open_tab }
+import ./rules/helpers { crossing, spot }
+import ./steps { open_diary }
 
 with test_tabs
 
@@ -13,4 +15,25 @@ test "the chosen kicker's territory is shown, and they stay chosen after a reloa
 test "a wrong address leads back to the ground" {
   tab = open_tab("/nowhere")
   expect tab.is_visible("Out of bounds") and tab.is_visible("Go back to the ground.")
+}
+
+test "every screen fits a small phone, even with a long name" {
+  kicks = [crossing(spot(0, 30), 1.0), crossing(spot(20, 20), -6.0)]
+  tab = open_diary("/club", [("2027-02-22", kicks), ("2027-03-01", kicks)])
+  tab.click("Change Jo")
+  tab.click("Rename")
+  tab.type("Name", "Bartholomew Featherstonehaugh")
+  tab.click("Save")
+  tab.resize(340, 700)
+  for screen in ["Log", "Territory", "Progress", "Practice", "Club"] {
+    tab.click(css("nav a", text: screen))
+    expect tab.texts(css("h1")) == [screen] and not tab.overflows_horizontally(css("html"))
+  }
+}
+
+test "nothing that a wandering finger does breaks the page" {
+  set_time_limit(120s)
+  address = each("/", "/practice", "/club")
+  open_tab(address).run_random_steps(30)
+  open_diary(address, [("2027-03-01", [crossing(spot(0, 30), 1.0)])]).run_random_steps(30)
 }

@@ -52,7 +52,7 @@ pub view GoalFace(from: Spot) {
   <polygon class="goal-face" points="{from.across},{from.out} {-goal_post},0 {goal_post},0"/>
 }
 
-fn points(spots: [Spot]) -> Text { spots.map(spot => "{spot.across},{spot.out}").join(" ") }
+pub fn points(spots: [Spot]) -> Text { spots.map(spot => "{spot.across},{spot.out}").join(" ") }
 
 pub view ZoneShape(profile: Profile, zone: Zone) {
   <polygon class="zone" data-zone={zone.name} points={points(outline(profile, zone))}/>

@@ -39,10 +39,11 @@ pub fn outline(profile: Profile, zone: Zone) -> List<Spot> {
   bearings().map(degrees => Spot.at(degrees, reach(profile, zone, degrees)))
 }
 
-// In square metres, as the sum of a thin wedge on each bearing.
+// The sum of a thin wedge on each bearing, to the nearest 10 m², since it's no surer than that.
 pub fn area(profile: Profile, zone: Zone) -> Int {
   squares = bearings().sum(degrees => reach(profile, zone, degrees).pow(2))
-  whole(pi * F64(squares * degrees_apart) / 360.0 / F64(metre * metre))
+  square_metres = pi * F64(squares * degrees_apart) / 360.0 / F64(metre * metre)
+  10 * whole(square_metres / 10.0)
 }
 
 fn bearings() -> List<Int> {

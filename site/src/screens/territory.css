@@ -1,4 +1,7 @@
-figcaption:has(ul) { display: flex; flex-wrap: wrap; justify-content: space-between }
+figcaption:has(ul) { display: flex; flex-wrap: wrap; padding-block: 0.35rem }
+figcaption :global(.legend) { padding-block: 0.25rem }
+p.legend { align-items: center; gap: 0.35rem }
+.earlier { fill: none; stroke: var(--chalk); stroke-width: 3; stroke-dasharray: 8 8 }
 
 .figures { display: grid; gap: 0; margin: 0; padding-block: 0.25rem }
 

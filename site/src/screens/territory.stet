@@ -1,15 +1,16 @@
 // What the diary has learned about the chosen kicker, and where that makes them dependable.
 import ../diary
-import ../drawings/marks { Mark, OutcomeLegend, ZoneLegend, ZoneShape }
+import ../drawings/marks { Mark, OutcomeLegend, ZoneLegend, ZoneShape, points }
 import ../drawings/oval { Oval }
 import ../drawings/posts { Crossing, Posts, Scatter }
 import ../layout { Heading, Layout, NoKicksYet }
 import ../rules/aim { Aim, kicks_remembered, latest_misses, replay_distance }
-import ../rules/club { kicks_in }
+import ../rules/club { halves, kicks_in, latest, sessions_in_form }
 import ../rules/ground { Spot, in_metres }
 import ../rules/kick { Kick, outcome_at }
+import ../rules/profile { Profile }
 import ../rules/range { Range }
-import ../rules/territory { Zone, area, reach }
+import ../rules/territory { Zone, area, outline, reach }
 import ../words
 
 // With fewer kicks than this, the figures are still close to a typical kicker's.
@@ -35,14 +36,32 @@ pub view TerritoryScreen() at "/territory" in Layout {
 }
 
 view TerritoryMap(kicks: [Kick]) {
+  // The earlier outline is from where the progress screen divides "before" from "lately".
+  live sessions_ago = halves(latest(diary.sessions, sessions_in_form)).1.size
+  live earlier = Profile.learn(kicks_in(diary.sessions[..diary.sessions.size - @sessions_ago]))
+
   <figure class="frame">
     <Oval id="ground" role="img" aria-label="{diary.kicker.name}'s territory">
       for zone in Zone.all { <ZoneShape profile={diary.profile} zone={zone}/> }
+      if @sessions_ago > 0 {
+        <polygon class="earlier" points={points(outline(@earlier, :dependable))}/>
+      }
       for i, kick in kicks[max(kicks.size - kicks_remembered, 0)..] key i {
         <Mark outcome={kick.outcome()} x={kick.from.across} y={kick.from.out} scale={0.8}/>
       }
     </Oval>
-    <figcaption><ZoneLegend/><OutcomeLegend/></figcaption>
+    <figcaption>
+      <ZoneLegend/>
+      if @sessions_ago > 0 {
+        <p class="legend">
+          <svg viewBox="0 0 40 40" aria-hidden="true">
+            <circle class="earlier" cx="20" cy="20" r="17"/>
+          </svg>
+          "Dependable {@sessions_ago.with_noun("session", "sessions")} ago"
+        </p>
+      }
+      <OutcomeLegend/>
+    </figcaption>
   </figure>
 }
 
