@@ -2,7 +2,7 @@
 import fields
 import ./club { Club, Kicker, kicks_in, latest, progress_over, sessions_in_form }
 import ./profile { Profile }
-import ./progress { Marks, Verdict }
+import ./progress { Marks, Verdict, fewest_compared }
 import ./score { Score }
 import ./territory { area }
 
@@ -25,12 +25,14 @@ pub fn Standing.of(club: Club, kicker: Kicker) -> Standing {
   recent = latest(sessions, sessions_in_form)
   kicks = kicks_in(sessions)
   (profile, score) = (Profile.learn(kicks), Score.of(kicks))
+  marks = Marks.of(kicks_in(recent))
   Standing {
     kicker,
     kicks: kicks.size,
     points: score.total,
     score: score.written(),
-    accuracy: Marks.of(kicks_in(recent)).accuracy(),
+    // One lucky kick shouldn't top the ladder.
+    accuracy: if marks.count >= fewest_compared { marks.accuracy() } else { none },
     profile,
     territory: area(profile, :dependable),
     form: progress_over(recent).verdict,

@@ -10,6 +10,7 @@ import ../layout { Layout }
 import ../naming
 import ../rules/club { sessions_in_form }
 import ../rules/ladder { Standing }
+import ../rules/progress { fewest_compared }
 import ../rules/territory { Zone }
 import ../words
 import ./backup { Backup }
@@ -49,7 +50,7 @@ pub view LadderScreen() at "/club" in Layout {
     if @table.page_count > 1 { <data_table.Footer table={@table}/> }
   </div>
   <p class="muted">
-    "Accuracy is a mark out of 100 for how straight the kicks were. It and form cover each kicker's last {sessions_in_form} sessions."
+    "Accuracy is a mark out of 100 for how straight the kicks were, once {fewest_compared} have been marked. It and form cover each kicker's last {sessions_in_form} sessions."
   </p>
   <Backup/>
 }

@@ -5,15 +5,20 @@ import ../steps { enter_kicker, open_diary }
 with test_tabs
 
 test "a kicker's row has their figures, and one with no kicks has none" {
-  // The marks are 90, 90 and 50. The misses add up to 70 over 3 + 4 kicks, for a drift of 1 m.
+  // The marks are 90 and 50. The misses add up to 280 over 12 + 4 kicks: a drift of 1.7 m.
   from = spot(0, 30)
-  kicks = [crossing(from, 1.0), crossing(from, 1.0), crossing(from, 5.0)]
+  kicks = List.filled(8, crossing(from, 1.0)) + List.filled(4, crossing(from, 5.0))
   tab = open_diary("/club", [("2027-02-01", kicks + [falling(spot(0, 45), spot(0, 10))])])
   enter_kicker(tab, "Al")
   cells = tab.texts(css("tbody tr td:not(:last-child)"))
   expect cells[..3] == ["Jo", "77", "Can't tell yet"]
-  expect cells[4..9] == ["35 m", "±2.9 m", "1.0 m right", "4", "2.1 (13)"]
+  expect cells[4..9] == ["35 m", "±2.4 m", "1.7 m right", "13", "8.4 (52)"]
   expect cells[9..] == ["Al", "–", "Can't tell yet", "–", "–", "–", "–", "0", "0.0 (0)"]
+}
+
+test "nine perfect kicks aren't enough to be ranked" {
+  tab = open_diary("/club", [("2027-02-01", List.filled(9, crossing(spot(0, 30), 0.0)))])
+  expect tab.texts(css("tbody td"))[..2] == ["Jo", "–"]
 }
 
 test "the ladder is led by the straightest, and a name opens their territory" {
@@ -31,7 +36,7 @@ test "a kicker is renamed, and is removed with their kicks only after a yes" {
   tab.type("Name", "Joey")
   tab.click("Save")
   for answer in ["Cancel", "Remove kicker"] {
-    expect tab.texts(css("tbody a")) == ["Joey", "Al"]
+    expect tab.texts(css("tbody a")) == ["Al", "Joey"]
     expect tab.stored_file("kicks/2027-02-01-0") is not none
     tab.click("Change Joey")
     tab.click("Remove")

@@ -67,7 +67,7 @@ view Shot(from: Spot?) {
       </dl>
     } else {
       <p class="muted">
-        "Pick a spot to see how hard the shot is. Par is what a typical club kicker averages from there, so a goal from the pocket earns more than one from the square."
+        "Pick a spot to see its par: what a typical club kicker averages from there. A goal from the pocket earns more than one from the square. The yellow ring, once you have one, is your dependable territory."
       </p>
     }
   </div>
