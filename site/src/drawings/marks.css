@@ -10,12 +10,13 @@
 polygon.zone[data-zone=dependable] { stroke: var(--wattle); stroke-width: 4 }
 .swatch { border-radius: 3px; background: #357a41 }
 
-@media (max-width: 40rem) {
-  svg:not(.icon) .mark path { scale: 1.5 }
-}
-
 .flight { stroke: var(--chalk); stroke-width: 1.5; stroke-linecap: round; opacity: 0.3 }
 .goal-face { fill: var(--chalk); opacity: 0.22 }
 .ball circle { fill: rgb(0 0 0 / 0.2); stroke: var(--chalk); stroke-width: 2.5 }
 .ball ellipse { fill: var(--leather); stroke: #5e1210; stroke-width: 1.5 }
 .ball path { stroke: var(--chalk); stroke-width: 1.5 }
+
+@media (max-width: 40rem) {
+  .mark path, .ball > * { scale: 1.5 }
+  .icon .mark path { scale: 1 }
+}

@@ -53,6 +53,12 @@ pub fn Marks.accuracy(self) -> Int? {
   (2 * @total + @count) / (2 * @count)
 }
 
+// A short kick costs no marks, however crooked it was.
+pub proof fn short_kicks_leave_marks_alone(earlier: [Kick], kick: Kick, later: [Kick]) {
+  require kick.outcome() == :short, earlier.size + later.size < Size.max_items()
+  claim Marks.of(earlier + [kick] + later) == Marks.of(earlier + later)
+}
+
 pub fn marks_at(kicks: [Kick], difficulty: Difficulty) -> Marks {
   Marks.of(kicks.filter(kick => Difficulty.of(kick.from) == difficulty))
 }

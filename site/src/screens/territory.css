@@ -1,5 +1,5 @@
-figcaption:has(ul) { display: flex; flex-wrap: wrap; padding-block: 0.35rem }
-figcaption :global(.legend) { padding-block: 0.25rem }
+.keys { display: flex; flex-wrap: wrap; padding-block: 0.35rem }
+.keys :global(.legend) { padding-block: 0.25rem; padding-inline-end: 0 }
 p.legend { align-items: center; gap: 0.35rem }
 .earlier { fill: none; stroke: var(--chalk); stroke-width: 3; stroke-dasharray: 8 8 }
 

@@ -50,7 +50,7 @@ view TerritoryMap(kicks: [Kick]) {
         <Mark outcome={kick.outcome()} x={kick.from.across} y={kick.from.out} scale={0.8}/>
       }
     </Oval>
-    <figcaption>
+    <figcaption class="keys">
       <ZoneLegend/>
       if @sessions_ago > 0 {
         <p class="legend">
