@@ -1,4 +1,4 @@
-import ./helpers { crossing, falling, spot }
+import ./helpers { crossing, falling, hooked, spot }
 
 expect miss_of(crossing(spot(0, 30), 2.0)) == 20
 expect miss_of(crossing(spot(0, 15), -2.0)) == -40
@@ -27,10 +27,9 @@ test "with no kicks, a kicker is typical" {
 }
 
 test "drift and spread are learned, with a pull toward the typical" {
-  // The misses add up to -720 over 36 + 4 kicks. Around -18 their squares add up to 3,744, and
-  // the typical kicks add 4,624, so the variance is 209.
-  kicks = List.filled_by(36, i => crossing(spot(0, 30), if i % 2 == 0 { -1.0 } else { -3.0 }))
-  aim = Aim.learn(kicks)
+  // Half miss by -10 and half by -30, adding up to -720 over 36 + 4 kicks. Around -18 their squares
+  // add up to 3,744, and the typical kicks add 4,624, so the variance is 209.
+  aim = Aim.learn(hooked)
   expect aim == Aim { drift: -18, spread: 14, kicks_judged: 36 }
   expect aim.has_a_lean()
 }
@@ -40,7 +39,7 @@ test "two kicks to the left aren't a lean" {
 }
 
 test "an old habit fades" {
-  hooked = List.filled(30, crossing(spot(0, 30), -6.0))
+  habit = List.filled(30, crossing(spot(0, 30), -6.0))
   straight = List.filled(kicks_remembered, crossing(spot(0, 30), 0.0))
-  expect Aim.learn(hooked + straight) == Aim.learn(straight)
+  expect Aim.learn(habit + straight) == Aim.learn(straight)
 }

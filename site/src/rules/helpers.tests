@@ -12,3 +12,8 @@ pub fn crossing(from: Spot, metres_right: F64) -> Kick {
 pub fn falling(from: Spot, landing: Spot) -> Kick { Kick { from, ending: :fell(landing) } }
 
 pub fn date(text: Str) -> Date { Date.parse(text) else panic("not a date") }
+
+// Kicks from 30 m in front that make a drift of 1.8 m left and a spread of 1.4 m. The sums are in
+// aim.tests.
+pub const hooked =
+  List.filled_by(36, i => crossing(spot(0, 30), if i % 2 == 0 { -1.0 } else { -3.0 }))

@@ -11,9 +11,27 @@ test "a kicker's row has their figures, and one with no kicks has none" {
   tab = open_diary("/club", [("2027-02-01", kicks + [falling(spot(0, 45), spot(0, 10))])])
   enter_kicker(tab, "Al")
   cells = tab.texts(css("tbody tr td:not(:last-child)"))
-  expect cells[..3] == ["Jo", "77", "Can't tell yet"]
+
+  // Counting the 10 cm squares that have a two in three chance gives 725.05 m².
+  expect cells[..4] == ["Jo", "77", "Can't tell yet", "730 m²"]
+  expect tab.texts(css(".gallery a")) == ["Al 0 m²", "Jo 730 m²"]
   expect cells[4..9] == ["35 m", "±2.4 m", "1.7 m right", "13", "8.4 (52)"]
   expect cells[9..] == ["Al", "–", "Can't tell yet", "–", "–", "–", "–", "0", "0.0 (0)"]
+}
+
+test "accuracy and form forget all but the last eight sessions" {
+  sessions = List.filled_by(
+    10,
+    i => ("2027-02-{10 + i}", List.filled(5, crossing(spot(0, 30), if i < 2 { 9.0 } else { 2.0 }))),
+  )
+  expect open_diary("/club", sessions).texts(css("tbody td"))[..3] == ["Jo", "80", "Steady"]
+}
+
+test "removing one kicker leaves another's kicks" {
+  tab = open_diary("/club", [("2027-02-01", [crossing(spot(0, 30), 0.0)])])
+  enter_kicker(tab, "Al")
+  for step in ["Change Al", "Remove", "Remove kicker"] { tab.click(step) }
+  expect tab.texts(css("tbody a")) == ["Jo"] and tab.has_text(css("tbody"), "1.0 (6)")
 }
 
 test "nine perfect kicks aren't enough to be ranked" {

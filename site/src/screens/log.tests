@@ -1,5 +1,6 @@
 import test_tabs { BrowserTab, css, open_blank_tab, open_tab, wait }
-import ../steps { scoreboard, tap_ground, tap_posts }
+import ../rules/helpers { hooked }
+import ../steps { open_diary, scoreboard, tap_ground, tap_posts }
 
 with test_tabs
 
@@ -40,6 +41,22 @@ test "the keys log a kick, and its figures and drawing are exact" {
   for key in ["enter", "shift+right", "enter"] { tab.press(key) }
   expect tab.texts(css(".scoreboard p")) == ["2 kicks, −1.4 against par"]
   expect tab.count(css(".flag")) == 1
+}
+
+test "a spot on an angle is sized up for the kicker, and one beyond their experience isn't" {
+  tab = open_diary("/", [("2027-02-22", hooked)])
+  expect tab.attribute(css("#ground .zone"), "data-zone") == "dependable"
+  tab.press_in(css("#pad"), "shift+down")
+  expect tab.texts(css(".shot dd"))[2] == "Untried"
+
+  for key in ["shift+up", "shift+right"] {
+    for _ in 0..3 { tab.press(key) }
+  }
+
+  expect tab.texts(css(".shot header")) == ["25 m, 37° right Testing"]
+  expect tab.texts(css(".shot dd")) == ["11.8°", "4.1 points", "75%"]
+  for _ in 0..2 { tab.press("enter") }
+  expect tab.attribute(css("#ground .mark"), "transform") == "translate(150 200) scale(1)"
 }
 
 test "the small posts on the ground take a tap too" {

@@ -1,5 +1,5 @@
 import test_tabs { css }
-import ../rules/helpers { crossing, falling, spot }
+import ../rules/helpers { crossing, falling, hooked, spot }
 import ../steps { open_diary, scoreboard, tap_posts }
 
 with test_tabs
@@ -13,10 +13,8 @@ test "a newcomer gets a plan, with no targets that would be guesses" {
 }
 
 test "the plan answers a kicker's drift, range and misses, and a spot opens ready to log" {
-  // Jo drifts 1.8 m left with a spread of 1.4 m, as in aim.tests, and has a range of 36 m.
-  kicks = List.filled_by(36, i => crossing(spot(0, 30), if i % 2 == 0 { -1.0 } else { -3.0 }))
   tab = open_diary("/practice", [
-    ("2027-02-22", kicks + [falling(spot(0, 50), spot(0, 14)), falling(spot(5, 15), spot(2, 5))]),
+    ("2027-02-22", hooked + [falling(spot(0, 50), spot(0, 14)), falling(spot(5, 15), spot(2, 5))]),
   ])
   reasons = tab.texts(css(".drills p"))
   expect reasons[0] == "You drift left, so aim 1.9 m right of the middle. Try for 5 goals."

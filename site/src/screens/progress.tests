@@ -50,6 +50,7 @@ test "the last eight sessions are judged, unless all are asked for" {
   sessions = List.filled_by(10, i => ("2027-02-{10 + i}", ten(30, if i < 2 { 9.0 } else { 2.0 })))
   tab = open_diary("/progress", sessions)
   expect tab.texts(css(".judgement h2")) == ["Steady"] and tab.count(css(".accuracy circle")) == 8
+  expect heights(tab, ".accuracy circle", "cy") == List.filled(8, "20%")
   tab.click("All")
   expect tab.texts(css(".judgement h2")) == ["Improving"]
     and tab.count(css(".accuracy circle")) == 10

@@ -1,11 +1,8 @@
 import test_tabs { BrowserTab, css }
-import ../rules/helpers { crossing, falling, spot }
+import ../rules/helpers { crossing, falling, hooked, spot }
 import ../steps { open_diary }
 
 with test_tabs
-
-// As in aim.tests, these make a drift of 1.8 m left and a spread of 1.4 m.
-const hooked = List.filled_by(36, i => crossing(spot(0, 30), if i % 2 == 0 { -1.0 } else { -3.0 }))
 
 // The corner of an outline that's straight in front of goal.
 fn front_of(tab: BrowserTab, shape: Str) -> Text {
@@ -23,16 +20,19 @@ test "the figures and the drawings are those of the kicker's diary" {
   // The odd kick that drops short takes another 30 cm off that.
   expect front_of(tab, "[data-zone=certain]") == "0,256"
   expect front_of(tab, "[data-zone=dependable]") == "0,300"
+  expect (tab.attribute(css(".scatter"), "points") else "").contains(" -18,10.0 ")
   expect tab.count(css("#replays .mark")) == 36 and tab.count(css(".earlier")) == 0
   expect tab.attribute(css("#replays :nth-child(2 of .mark)"), "transform")
     == "translate(-30 35) scale(0.3)"
 }
 
 test "a crooked short kick sets the range, and leaves the spread and drift alone" {
-  shank = falling(spot(0, 45), spot(21, 17))
+  shank = falling(spot(-9, 44), spot(12, 16))
   tab = open_diary("/territory", [("2027-02-22", hooked), ("2027-03-01", [shank])])
   expect tab.texts(css(".value"))[1..] == ["35 m", "±1.4 m", "1.8 m left"]
   expect tab.count(css("#replays .mark")) == 36 and tab.count(css("#ground .mark")) == 37
+  expect tab.attribute(css("#ground [data-outcome=short]"), "transform")
+    == "translate(-90 440) scale(0.8)"
   expect tab.is_visible("Dependable 1 session ago") and front_of(tab, ".earlier") == "0,300"
   expect front_of(tab, "[data-zone=dependable]") != "0,300"
 }
