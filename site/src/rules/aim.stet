@@ -105,8 +105,6 @@ pub proof fn walking_in_changes_no_miss(
   far_flight = heading(far, :crossed(far_crossing))
   near_flight = heading(near, :crossed(near_crossing))
   (far_square, near_square) = (far.out * far.out, near.out * near.out)
-  prove near_flight.right * far_square == far_flight.right * near_square
-  prove near_flight.forward * far_square == far_flight.forward * near_square
   same_ratio_same_replay(near_flight, far_square, far_flight, near_square)
 }
 
