@@ -65,3 +65,69 @@ test "too little to go on gets no verdict" {
   tab = open_diary("/progress", [("2027-02-08", ten(30, 0.0))])
   expect tab.texts(css(".judgement h2")) == ["Can't tell yet"]
 }
+
+// Kicks from in front, which cross this far to the left and right of the middle in turn.
+fn shots(count: Size, metres_out: Int, metres_off: F64) -> List<Kick> {
+  List.filled_by(
+    count,
+    i => crossing(spot(0, metres_out), if i % 2 == 0 { -metres_off } else { metres_off }),
+  )
+}
+
+// Jo's marks are 70 from 44 m and 90 from 30 m, on both of these nights.
+const mostly_long = shots(30, 44, 4.4) + shots(10, 30, 1.0)
+const mostly_close = shots(10, 44, 4.4) + shots(30, 30, 1.0)
+
+fn open_two_nights(first: List<Kick>, second: List<Kick>) -> BrowserTab {
+  open_diary("/progress", [("2027-02-01", first), ("2027-02-08", second)])
+}
+
+// The verdict on this screen, and then the form on the ladder.
+fn verdict_and_form(tab: BrowserTab) -> List<Text> {
+  verdict = tab.texts(css(".judgement h2"))
+  tab.click("Club")
+  verdict + tab.texts(css(".ladder .badge"))
+}
+
+test "taking more of the close shots raises accuracy, but not the verdict or its table" {
+  tab = open_two_nights(mostly_long, mostly_close)
+  expect tab.texts(css("#sessions tbody tr")) == [
+    "Feb 8, 2027 40 30.10 (190) 75% 34 m 85 44+ m",
+    "Feb 1, 2027 40 10.30 (90) 25% 41 m 75 44+ m",
+  ]
+  expect tab.has_text(css(".judgement"), "Over 20 matched shots, accuracy is unchanged.")
+  expect tab.texts(css("#like-for-like tbody tr"))[2]
+    == "Testing 30 to 44 m 80 20 kicks 80 20 kicks 0"
+  expect verdict_and_form(tab) == ["Steady", "Steady"]
+}
+
+test "taking more of the long shots isn't slipping" {
+  expect verdict_and_form(open_two_nights(mostly_close, mostly_long)) == ["Steady", "Steady"]
+}
+
+test "walking in among the toughest shots isn't improvement either" {
+  tab = open_two_nights(
+    shots(30, 55, 5.5) + shots(10, 45, 1.5),
+    shots(10, 55, 5.5) + shots(30, 45, 1.5),
+  )
+  expect verdict_and_form(tab) == ["Steady", "Steady"]
+}
+
+test "shots of one grade aren't matched if their distances are far apart" {
+  (far, far_off, near, near_off) = each((44, 4.4, 30, 1.0), (40, 4.0, 36, 1.2))
+  tab = open_two_nights(shots(20, far, far_off), shots(20, near, near_off))
+  expect tab.texts(css("#like-for-like tbody tr"))[2] == "Testing 30 to 44 m – 0 kicks – 0 kicks –"
+  expect tab.has_text(css(".judgement"), "there are 0.")
+  expect verdict_and_form(tab) == ["Can't tell yet", "Can't tell yet"]
+}
+
+test "straighter kicking from the same spot is improvement" {
+  tab = open_two_nights(shots(20, 40, 4.0), shots(20, 40, 1.2))
+  expect tab.has_text(css(".judgement"), "Over 20 matched shots, accuracy is up 21 marks")
+  expect verdict_and_form(tab) == ["Improving", "Improving"]
+}
+
+test "walking in doesn't hide straighter kicking from both spots" {
+  tab = open_two_nights(mostly_long, shots(10, 44, 0.0) + shots(30, 30, 0.0))
+  expect verdict_and_form(tab) == ["Improving", "Improving"]
+}
