@@ -83,6 +83,11 @@ pub fn Progress.between(before: [Kick], after: [Kick]) -> Progress {
     }
   }
 
+  // However the mix of shots has changed, nobody improves without being straighter from some spot
+  // than they were from one like it. Nor does anyone slip just by taking on longer or harder shots.
+  claim if result.verdict == :improving { is_straighter_like_for_like(after, before) }
+  claim if result.verdict == :slipping { is_straighter_like_for_like(before, after) }
+
   var compared = 0, gained = 0
   for difficulty in Difficulty.all {
     (earlier, later) = (marks_at(before, difficulty), marks_at(after, difficulty))
@@ -92,6 +97,24 @@ pub fn Progress.between(before: [Kick], after: [Kick]) -> Progress {
 
   change = if compared == 0 { 0 } else { gained / compared }
   Progress { verdict: verdict_on(change, compared), change, compared }
+}
+
+spec fn is_straighter_like_for_like(these: [Kick], those: [Kick]) -> Bool {
+  any this in these {
+    any that in those {
+      are_like_for_like(this.from, that.from)
+        and is_straighter(marks_from(these, this.from), marks_from(those, that.from))
+    }
+  }
+}
+
+// This has its own number for the 3 m, so that it checks the code's.
+spec fn are_like_for_like(one: Spot, other: Spot) -> Bool {
+  Difficulty.of(one) == Difficulty.of(other) and (one.distance() - other.distance()).abs() <= 30
+}
+
+spec fn marks_from(kicks: [Kick], spot: Spot) -> Marks {
+  Marks.of(kicks.filter(kick => kick.from == spot))
 }
 
 spec fn is_straighter(these: Marks, those: Marks) -> Bool {

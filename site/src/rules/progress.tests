@@ -48,6 +48,45 @@ test "someone who's always been straighter from close in gains nothing by stayin
   expect Progress.between(kicks(40, 45, 6.0), kicks(40, 15, 1.0)).verdict == :unknown
 }
 
+type Metres = Int where 26 <= it <= 50
+type Tries = Int where 1 <= it <= 200
+type Looseness = Int where 0 <= it <= 6
+
+// By how many metres someone's replays miss from one spot, and how often they kick from it in the
+// earlier sessions and the later.
+data Habit { miss: Looseness, before: Tries, after: Tries }
+
+test "no mix of a kicker's spots changes their form" (habits: Map<Metres, Habit>) {
+  var before = List<Kick>(), after = List<Kick>()
+  for metres, habit in habits {
+    before += kicks(habit.before, metres, F64(habit.miss))
+    after += kicks(habit.after, metres, F64(habit.miss))
+  }
+
+  progress = Progress.between(before, after)
+  expect progress.change == 0
+  expect progress.verdict == if progress.compared < 10 { :unknown } else { :steady }
+}
+
+test "no mix of a kicker's spots hides straighter kicking" (habits: Map<Metres, Habit>) {
+  var before = kicks(10, 15, 3.0), after = kicks(10, 15, 0.0)
+  for metres, habit in habits {
+    before += kicks(habit.before, metres, F64(habit.miss) + 3.0)
+    after += kicks(habit.after, metres, F64(habit.miss))
+  }
+
+  // A crossing is kept to the nearest 10 cm, which can add or cost a mark.
+  progress = Progress.between(before, after)
+  expect progress.verdict == :improving and 29 <= progress.change <= 31
+}
+
+test "a move of more than 3 m earns no verdict" (far: Metres, near: Metres, miss: Looseness) {
+  if far - near <= 3 { return }
+  (long, close) = (kicks(40, far, F64(miss) + 3.0), kicks(40, near, 0.0))
+  expect Progress.between(long, close) == Progress { verdict: :unknown, change: 0, compared: 0 }
+  expect Progress.between(close, long) == Progress { verdict: :unknown, change: 0, compared: 0 }
+}
+
 fn month(boot: Boot, nearest: Int, farthest: Int, edit rng: Rng) -> List<Kick> {
   var taken = List<Kick>()
   for _ in 0..80 {
