@@ -1,10 +1,13 @@
 // Whether someone is kicking better than they were.
 //
 // Goals can't tell, since anyone kicks more of them from closer in. Two things keep this fair. A
-// kick is marked on its angle alone, and it's compared only with kicks of the same difficulty.
+// kick is marked on its angle alone, and it's compared only with a kick of the same difficulty from
+// about the same distance.
+import fields
 import ./aim { miss_of }
 import ./ground { Spot, in_metres }
 import ./kick { Kick }
+import ./pairing { pair_up }
 
 // With fewer like-for-like kicks than this on each side, there's no verdict.
 pub const fewest_compared = 10
@@ -59,8 +62,39 @@ pub proof fn short_kicks_leave_marks_alone(earlier: [Kick], kick: Kick, later: [
   claim Marks.of(earlier + [kick] + later) == Marks.of(earlier + later)
 }
 
-pub fn marks_at(kicks: [Kick], difficulty: Difficulty) -> Marks {
-  Marks.of(kicks.filter(kick => Difficulty.of(kick.from) == difficulty))
+// The earlier and later kicks of one difficulty that were matched with each other.
+pub data Comparison { difficulty: Difficulty, before: Marks, after: Marks }
+pub Comparison is fields.Fields
+
+// A matched kick counts as the average from its spot, so it doesn't matter which of them it was.
+pub fn comparisons(before: [Kick], after: [Kick]) -> List<Comparison> {
+  (was, now) = (accuracy_by_spot(before), accuracy_by_spot(after))
+  pairs = pair_up(marked_spots(before), marked_spots(after))
+  Difficulty.all.map(difficulty => {
+    graded = pairs.filter(pair => Difficulty.of(pair.earlier) == difficulty)
+    Comparison {
+      difficulty,
+      before: Marks { count: graded.size, total: graded.sum(pair => was[pair.earlier]) },
+      after: Marks { count: graded.size, total: graded.sum(pair => now[pair.later]) },
+    }
+  })
+}
+
+pub fn Comparison.change(self) -> Int? { (try @after.accuracy()) - (try @before.accuracy()) }
+
+fn marked_spots(kicks: [Kick]) -> List<Spot> {
+  kicks.filter(kick => mark_of(kick) is not none).map(kick => kick.from)
+}
+
+fn accuracy_by_spot(kicks: [Kick]) -> Map<Spot, Int> {
+  var by_spot = Map<Spot, List<Kick>>()
+  for kick in kicks { by_spot.get_or_insert(kick.from, []).push(kick) }
+  var accuracies = Map<Spot, Int>()
+  for spot, taken in by_spot {
+    if Marks.of(taken).accuracy() is some(accuracy) { accuracies[spot] = accuracy }
+  }
+
+  accuracies
 }
 
 pub type Verdict = unknown | slipping | steady | improving
@@ -69,28 +103,14 @@ pub type Verdict = unknown | slipping | steady | improving
 pub data Progress { verdict: Verdict, change: Int, compared: Int }
 
 pub fn Progress.between(before: [Kick], after: [Kick]) -> Progress {
-  // However the mix of shots has changed, nobody improves without kicking some kind straighter.
-  claim if result.verdict == :improving {
-    any difficulty: Difficulty {
-      is_straighter(marks_at(after, difficulty), marks_at(before, difficulty))
-    }
-  }
-
-  // Nor does anyone slip just by taking on harder shots.
-  claim if result.verdict == :slipping {
-    any difficulty: Difficulty {
-      is_straighter(marks_at(before, difficulty), marks_at(after, difficulty))
-    }
-  }
-
   // However the mix of shots has changed, nobody improves without being straighter from some spot
   // than they were from one like it. Nor does anyone slip just by taking on longer or harder shots.
   claim if result.verdict == :improving { is_straighter_like_for_like(after, before) }
   claim if result.verdict == :slipping { is_straighter_like_for_like(before, after) }
 
   var compared = 0, gained = 0
-  for difficulty in Difficulty.all {
-    (earlier, later) = (marks_at(before, difficulty), marks_at(after, difficulty))
+  for comparison in comparisons(before, after) {
+    (earlier, later) = (comparison.before, comparison.after)
     compared += min(earlier.count, later.count)
     gained += weighted_gain(earlier, later)
   }

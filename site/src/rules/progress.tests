@@ -37,7 +37,23 @@ test "a small change needs many kicks" {
 test "walking in turns behinds into goals, and isn't improvement" {
   (far, near) = (kicks(40, 28, 4.5), kicks(40, 20, 4.5))
   expect far[0].outcome() == :behind and near[0].outcome() == :goal
-  expect Progress.between(far, near) == Progress { verdict: :steady, change: 0, compared: 40 }
+  expect Progress.between(far, near) == Progress { verdict: :unknown, change: 0, compared: 0 }
+  expect Progress.between(kicks(40, 23, 4.5), near)
+    == Progress { verdict: :steady, change: 0, compared: 40 }
+}
+
+test "it doesn't matter which of a spot's kicks came first" {
+  (loose, tight) = (kicks(20, 30, 6.0), kicks(20, 30, 0.0))
+  for before in [loose + tight, tight + loose] {
+    expect Progress.between(before, kicks(20, 30, 3.0))
+      == Progress { verdict: :steady, change: 0, compared: 20 }
+  }
+}
+
+test "short and point-blank kicks are never matched" {
+  unmarked = List.filled(10, falling(spot(0, 30), spot(0, 10))) + kicks(10, 9, 0.0)
+  expect Progress.between(unmarked + kicks(4, 30, 5.0), kicks(10, 30, 0.0) + kicks(10, 11, 0.0))
+    == Progress { verdict: :unknown, change: 50, compared: 4 }
 }
 
 test "someone who's always been straighter from close in gains nothing by staying there" {
@@ -113,4 +129,31 @@ test "of 200 simulated kickers, luck flatters few and real gains are seen in mos
   }
 
   expect flattered <= 10 and recognised >= 180
+}
+
+// Forty scattered kicks, by someone whose spread grows by 30 cm for each metre that they go back.
+fn straining(spread_at_30: F64, long_shots: Int, edit rng: Rng) -> List<Kick> {
+  var taken = List<Kick>()
+  for i in 0..40 {
+    distance = if i < long_shots { rng.between(370, 440) } else { rng.between(300, 370) }
+    spread = spread_at_30 + 0.03 * F64(distance - 300)
+    boot = Boot { drift: 0.0, spread, carry: 60.0 }
+    taken.push(boot.kick(Spot.at(rng.between(-8, 8), distance), edit rng))
+  }
+
+  taken
+}
+
+test "of 200 who spray their long shots, few get a verdict for moving within a grade" {
+  var rng = random.new(7), flattered = 0, blamed = 0, recognised = 0
+  for _ in 0..200 {
+    (long, close) = (straining(1.0, 35, edit rng), straining(1.0, 5, edit rng))
+    if Progress.between(long, close).verdict == :improving { flattered += 1 }
+    if Progress.between(close, long).verdict == :slipping { blamed += 1 }
+    if Progress.between(straining(4.0, 35, edit rng), long).verdict == :improving {
+      recognised += 1
+    }
+  }
+
+  expect flattered <= 10 and blamed <= 10 and recognised >= 180
 }

@@ -4,7 +4,7 @@ import time { Date }
 import ./club { Session, kicks_in }
 import ./ground { in_metres }
 import ./kick { Kick }
-import ./progress { Difficulty, Marks, marks_at }
+import ./progress { Marks }
 import ./range { Range }
 import ./score { Score }
 
@@ -44,17 +44,3 @@ pub fn nights(sessions: [Session]) -> List<Night> {
     range: Range.learn(kicks_in(sessions[..=i])),
   })
 }
-
-// Earlier and later kicks of one difficulty.
-pub data Comparison { difficulty: Difficulty, before: Marks, after: Marks }
-pub Comparison is fields.Fields
-
-pub fn comparisons(before: [Kick], after: [Kick]) -> List<Comparison> {
-  Difficulty.all.map(difficulty => Comparison {
-    difficulty,
-    before: marks_at(before, difficulty),
-    after: marks_at(after, difficulty),
-  })
-}
-
-pub fn Comparison.change(self) -> Int? { (try @after.accuracy()) - (try @before.accuracy()) }

@@ -3,8 +3,10 @@ import ../diary
 import ../drawings/chart { Chart }
 import ../layout { Heading, Layout, NoKicksYet }
 import ../rules/club { Session, halves, kicks_in, latest, progress_over, sessions_in_form }
-import ../rules/progress { Progress, fewest_compared }
-import ../rules/summary { Summary, comparisons, nights }
+import ../rules/ground { in_metres }
+import ../rules/pairing { widest_gap }
+import ../rules/progress { Progress, comparisons, fewest_compared }
+import ../rules/summary { Summary, nights }
 import ../words
 import ./progress_tables { LikeForLike, SessionTable }
 
@@ -77,7 +79,7 @@ fn explain(progress: Progress) -> Text {
   direction = if progress.change < 0 { "down" } else { "up" }
   finding = "Over {progress.compared} matched shots, accuracy is {direction} {progress.change.abs().with_noun("mark", "marks")}"
   match progress.verdict {
-    :unknown => "It takes {fewest_compared} shots of matching difficulty in each, and there are {progress.compared}."
+    :unknown => "It takes {fewest_compared} shots in each that match in difficulty and to within {in_metres(widest_gap)} m in distance, and there are {progress.compared}."
     :steady if progress.change == 0 =>
       "Over {progress.compared} matched shots, accuracy is unchanged."
     :steady => "{finding}, which could be luck."

@@ -18,13 +18,22 @@ fn heights(tab: BrowserTab, shapes: Str, attribute: Str) -> List<Text> {
 test "walking in raises the goals, and the verdict says why that isn't improvement" {
   tab = open_diary("/progress", [("2027-02-01", ten(28, 4.2)), ("2027-02-08", ten(20, 3.0))])
   expect tab.texts(css(".judgement > :is(h2, p)")) == [
-    "Steady",
-    "This sets the latest 1 session against the 1 before. Over 10 matched shots, accuracy is unchanged.",
+    "Can't tell yet",
+    "This sets the latest 1 session against the 1 before. It takes 10 shots in each that match in difficulty and to within 3 m in distance, and there are 0.",
     "Goals rose from 0% to 100%, but the shots were 8 metres closer.",
   ]
   expect heights(tab, ".accuracy circle", "cy") == ["45%", "45%"]
   expect heights(tab, ".goals circle", "cy") == ["100%", "0%"]
   expect heights(tab, "line.distance", "y2") == ["72%", "80%"]
+}
+
+test "a few steps in are still matched, and the goals that they bring are explained" {
+  tab = open_two_nights(ten(23, 3.4), ten(20, 3.0))
+  expect tab.texts(css(".judgement > :is(h2, p)")) == [
+    "Steady",
+    "This sets the latest 1 session against the 1 before. Over 10 matched shots, accuracy is down 1 mark, which could be luck.",
+    "Goals rose from 0% to 100%, but the shots were 3 metres closer.",
+  ]
 }
 
 test "straighter kicking is improvement, and the tables have the figures" {

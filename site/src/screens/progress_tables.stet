@@ -1,8 +1,10 @@
 // The figures behind the progress screen's verdict and chart.
 import locale
 import extra/data_table { column }
-import ../rules/progress { Marks }
-import ../rules/summary { Comparison, Night }
+import ../rules/ground { in_metres }
+import ../rules/pairing { widest_gap }
+import ../rules/progress { Comparison, Marks }
+import ../rules/summary { Night }
 import ../words
 
 pub view LikeForLike(comparisons: List<Comparison>) {
@@ -27,7 +29,7 @@ pub view LikeForLike(comparisons: List<Comparison>) {
     }
   </data_table.Table>
   <small>
-    "A shot on an angle is graded by the distance in front from which the goals look as narrow."
+    "Only matched shots count here: those of the same grade, and within {in_metres(widest_gap)} m in distance. A shot on an angle is graded by the distance in front from which the goals look as narrow."
   </small>
 }
 
