@@ -7,7 +7,7 @@ import fields
 import ./aim { miss_of }
 import ./ground { Spot, in_metres }
 import ./kick { Kick }
-import ./pairing { pair_up }
+import ./pairing { are_like_for_like, pair_up }
 
 // With fewer like-for-like kicks than this on each side, there's no verdict.
 pub const fewest_compared = 10
@@ -45,10 +45,14 @@ fn mark_of(kick: Kick) -> Int? {
 
 pub data Marks { count: Int, total: Int } where count >= 0 and total >= 0
 
+const no_marks = Marks { count: 0, total: 0 }
+
 pub fn Marks.of(kicks: [Kick]) -> Marks {
   marks = kicks.filter_map(mark_of)
   Marks { count: marks.size, total: marks.sum() }
 }
+
+fn Marks.plus(self, mark: Int) -> Marks { Marks { count: @count + 1, total: @total + mark } }
 
 // The average mark, to the nearest whole one.
 pub fn Marks.accuracy(self) -> Int? {
@@ -68,33 +72,61 @@ pub Comparison is fields.Fields
 
 // A matched kick counts as the average from its spot, so it doesn't matter which of them it was.
 pub fn comparisons(before: [Kick], after: [Kick]) -> List<Comparison> {
-  (was, now) = (accuracy_by_spot(before), accuracy_by_spot(after))
-  pairs = pair_up(marked_spots(before), marked_spots(after))
-  Difficulty.all.map(difficulty => {
-    graded = pairs.filter(pair => Difficulty.of(pair.earlier) == difficulty)
-    Comparison {
-      difficulty,
-      before: Marks { count: graded.size, total: graded.sum(pair => was[pair.earlier]) },
-      after: Marks { count: graded.size, total: graded.sum(pair => now[pair.later]) },
-    }
-  })
+  claim every row in result {
+    (if row.after.total > row.before.total { is_straighter_like_for_like(after, before) })
+      and (if row.after.total < row.before.total { is_straighter_like_for_like(before, after) })
+      and (if is_unchanged_at_every_spot(before, after) { row.after.total == row.before.total })
+      and row.after.count == row.before.count
+  }
+
+  (earlier, later) = (marks_by_spot(before), marks_by_spot(after))
+  var rows =
+    Difficulty.all.map(difficulty => Comparison { difficulty, before: no_marks, after: no_marks })
+  for pair in pair_up(marked_spots(before), marked_spots(after)) {
+    was = earlier[pair.earlier].accuracy() else panic("an unmarked kick was paired")
+    now = later[pair.later].accuracy() else panic("an unmarked kick was paired")
+    prove accuracy_from(before, pair.earlier) == was and accuracy_from(after, pair.later) == now
+    prove if now > was { is_straighter_like_for_like(after, before) }
+    prove if now < was { is_straighter_like_for_like(before, after) }
+    prove if is_unchanged_at_every_spot(before, after) { pair.earlier == pair.later }
+    edit row = rows[Int(Difficulty.of(pair.earlier))]
+    row.before = row.before.plus(was)
+    row.after = row.after.plus(now)
+  }
+
+  rows
 }
 
-pub fn Comparison.change(self) -> Int? { (try @after.accuracy()) - (try @before.accuracy()) }
+pub fn Comparison.change(self) -> Int? {
+  claim if result is some(gain) and @after.count == @before.count {
+    (if gain > 0 { @after.total > @before.total })
+      and (if gain < 0 { @after.total < @before.total })
+  }
+
+  (try @after.accuracy()) - (try @before.accuracy())
+}
 
 fn marked_spots(kicks: [Kick]) -> List<Spot> {
+  claim every spot: Spot { result.has(spot) == (count_from(kicks, spot) > 0) }
+
   kicks.filter(kick => mark_of(kick) is not none).map(kick => kick.from)
 }
 
-fn accuracy_by_spot(kicks: [Kick]) -> Map<Spot, Int> {
-  var by_spot = Map<Spot, List<Kick>>()
-  for kick in kicks { by_spot.get_or_insert(kick.from, []).push(kick) }
-  var accuracies = Map<Spot, Int>()
-  for spot, taken in by_spot {
-    if Marks.of(taken).accuracy() is some(accuracy) { accuracies[spot] = accuracy }
+fn marks_by_spot(kicks: [Kick]) -> Map<Spot, Marks> {
+  claim every spot, marks in result { marks.accuracy() == accuracy_from(kicks, spot) }
+
+  var by_spot = Map<Spot, Marks>()
+  for at, kick in kicks {
+    invariant every spot: Spot {
+      marks = by_spot.get(spot) else no_marks
+      marks.count == count_from(kicks[..at], spot) and marks.total == total_from(kicks[..at], spot)
+    }
+
+    mark = mark_of(kick) else continue
+    by_spot[kick.from] = (by_spot.get(kick.from) else no_marks).plus(mark)
   }
 
-  accuracies
+  by_spot
 }
 
 pub type Verdict = unknown | slipping | steady | improving
@@ -108,11 +140,19 @@ pub fn Progress.between(before: [Kick], after: [Kick]) -> Progress {
   claim if result.verdict == :improving { is_straighter_like_for_like(after, before) }
   claim if result.verdict == :slipping { is_straighter_like_for_like(before, after) }
 
+  // Someone who's just as straight as before from each of their spots hasn't changed at all.
+  claim if is_unchanged_at_every_spot(before, after) {
+    result.change == 0 and result.verdict is :steady | :unknown
+  }
+
   var compared = 0, gained = 0
-  for comparison in comparisons(before, after) {
-    (earlier, later) = (comparison.before, comparison.after)
-    compared += min(earlier.count, later.count)
-    gained += weighted_gain(earlier, later)
+  for row in comparisons(before, after) {
+    invariant if gained > 0 { is_straighter_like_for_like(after, before) }
+    invariant if gained < 0 { is_straighter_like_for_like(before, after) }
+
+    gain = row.change() else continue
+    compared += row.before.count
+    gained += gain * row.before.count
   }
 
   change = if compared == 0 { 0 } else { gained / compared }
@@ -120,35 +160,31 @@ pub fn Progress.between(before: [Kick], after: [Kick]) -> Progress {
 }
 
 spec fn is_straighter_like_for_like(these: [Kick], those: [Kick]) -> Bool {
-  any this in these {
-    any that in those {
-      are_like_for_like(this.from, that.from)
-        and is_straighter(marks_from(these, this.from), marks_from(those, that.from))
+  any here: Spot {
+    any there: Spot {
+      are_like_for_like(here, there)
+        and accuracy_from(these, here) is some(better)
+        and accuracy_from(those, there) is some(worse)
+        and better > worse
     }
   }
 }
 
-// This has its own number for the 3 m, so that it checks the code's.
-spec fn are_like_for_like(one: Spot, other: Spot) -> Bool {
-  Difficulty.of(one) == Difficulty.of(other) and (one.distance() - other.distance()).abs() <= 30
+spec fn is_unchanged_at_every_spot(before: [Kick], after: [Kick]) -> Bool {
+  every spot: Spot { accuracy_from(before, spot) == accuracy_from(after, spot) }
 }
 
-spec fn marks_from(kicks: [Kick], spot: Spot) -> Marks {
-  Marks.of(kicks.filter(kick => kick.from == spot))
+spec fn accuracy_from(kicks: [Kick], spot: Spot) -> Int? {
+  (count, total) = (count_from(kicks, spot), total_from(kicks, spot))
+  if count == 0 { none } else { (2 * total + count) / (2 * count) }
 }
 
-spec fn is_straighter(these: Marks, those: Marks) -> Bool {
-  these.count > 0 and those.count > 0 and these.total * those.count > those.total * these.count
+spec fn count_from(kicks: [Kick], spot: Spot) -> Int {
+  kicks.count(kick => kick.from == spot and mark_of(kick) is not none)
 }
 
-// The change in accuracy, once for each kick that has a counterpart on the other side.
-fn weighted_gain(earlier: Marks, later: Marks) -> Int {
-  claim if result > 0 { is_straighter(later, earlier) }
-  claim if result < 0 { is_straighter(earlier, later) }
-
-  was = earlier.accuracy() else return 0
-  now = later.accuracy() else return 0
-  (now - was) * min(earlier.count, later.count)
+spec fn total_from(kicks: [Kick], spot: Spot) -> Int {
+  kicks.sum(kick => if kick.from == spot { mark_of(kick) else 0 } else { 0 })
 }
 
 fn verdict_on(change: Int, compared: Int) -> Verdict {
