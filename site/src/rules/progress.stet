@@ -86,8 +86,10 @@ pub fn comparisons(before: [Kick], after: [Kick]) -> List<Comparison> {
     was = earlier[pair.earlier].accuracy() else panic("an unmarked kick was paired")
     now = later[pair.later].accuracy() else panic("an unmarked kick was paired")
     prove accuracy_from(before, pair.earlier) == was and accuracy_from(after, pair.later) == now
-    prove if now > was { is_straighter_like_for_like(after, before) }
-    prove if now < was { is_straighter_like_for_like(before, after) }
+
+    // Whichever way a pair differs, its own two spots bear that out.
+    prove (if now > was { is_straighter_like_for_like(after, before) })
+      and (if now < was { is_straighter_like_for_like(before, after) })
     prove if is_unchanged_at_every_spot(before, after) { pair.earlier == pair.later }
     edit row = rows[Int(Difficulty.of(pair.earlier))]
     row.before = row.before.plus(was)
