@@ -9,7 +9,9 @@ import ../drawings/oval { Thumbnail }
 import ../layout { Layout }
 import ../naming
 import ../rules/club { sessions_in_form }
+import ../rules/ground { in_metres }
 import ../rules/ladder { Standing }
+import ../rules/pairing { widest_gap }
 import ../rules/progress { fewest_compared }
 import ../rules/territory { Zone }
 import ../words
@@ -34,7 +36,7 @@ pub view LadderScreen() at "/club" in Layout {
   <title>"Club · Goal Kicking Diary"</title>
   <header>
     <hgroup>
-      <h1>"Club"</h1><p>"Everyone's territory, and a ladder that easy shots can't climb."</p>
+      <h1>"Club"</h1><p>"Everyone's territory, and a ladder whose form is judged like for like."</p>
     </hgroup>
     <button on.click={naming.ask_for_new_kicker()}>
       <Icon name={icons.plus}/>"Add kicker"
@@ -50,7 +52,7 @@ pub view LadderScreen() at "/club" in Layout {
     if @table.page_count > 1 { <data_table.Footer table={@table}/> }
   </div>
   <p class="muted">
-    "Accuracy is a mark out of 100 for how straight the kicks were, once {fewest_compared} have been marked. It and form cover each kicker's last {sessions_in_form} sessions."
+    "Accuracy is a mark out of 100 for how straight the kicks were, once {fewest_compared} have been marked. It and form cover each kicker's last {sessions_in_form} sessions. Walking in can raise accuracy, and so a place on the ladder. Form compares only shots of the same difficulty, within {in_metres(widest_gap)} m in distance."
   </p>
   <Backup/>
 }

@@ -27,6 +27,23 @@ test "accuracy and form forget all but the last eight sessions" {
   expect open_diary("/club", sessions).texts(css("tbody td"))[..3] == ["Jo", "80", "Steady"]
 }
 
+fn square_metres(cell: Str) -> Int {
+  cell.replace(",", "").replace(" m²", "").to_int() else panic("not an area")
+}
+
+test "walking in can raise accuracy and territory, and the ladder owns up to it" {
+  (long, close) = (crossing(spot(0, 44), 4.4), crossing(spot(0, 30), 1.0))
+  var tab = open_diary("/club", [("2027-02-01", List.filled(30, long) + List.filled(10, close))])
+  before = tab.texts(css("tbody td"))
+  tab = open_diary("/club", [("2027-02-01", List.filled(10, long) + List.filled(30, close))])
+  after = tab.texts(css("tbody td"))
+  expect before[1] == "75" and after[1] == "85"
+  expect square_metres(after[3]) > square_metres(before[3])
+  expect tab.texts(css("hgroup p"))
+    == ["Everyone's territory, and a ladder whose form is judged like for like."]
+  expect tab.has_text(css("main"), "Walking in can raise accuracy, and so a place on the ladder.")
+}
+
 test "removing one kicker leaves another's kicks" {
   tab = open_diary("/club", [("2027-02-01", [crossing(spot(0, 30), 0.0)])])
   enter_kicker(tab, "Al")

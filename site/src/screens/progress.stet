@@ -23,7 +23,9 @@ pub view ProgressScreen() at "/progress" in Layout {
     min(sessions_in_form, diary.sessions.size)
   }
 
-  <Heading title="Progress">"Judged like for like, so walking in doesn't count."</Heading>
+  <Heading title="Progress">
+    "The verdict is like for like, though walking in can raise accuracy."
+  </Heading>
   if diary.sessions.is_empty() {
     <NoKicksYet/>
   } else {

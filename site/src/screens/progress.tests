@@ -107,7 +107,26 @@ test "taking more of the close shots raises accuracy, but not the verdict or its
   expect tab.has_text(css(".judgement"), "Over 20 matched shots, accuracy is unchanged.")
   expect tab.texts(css("#like-for-like tbody tr"))[2]
     == "Testing 30 to 44 m 80 20 kicks 80 20 kicks 0"
+  expect tab.has_text(css(".judgement"), "those of the same grade, and within 3 m in distance.")
+  expect tab.is_visible("The verdict is like for like, though walking in can raise accuracy.")
   expect verdict_and_form(tab) == ["Steady", "Steady"]
+}
+
+test "each grade has its own row, of scattered shots that were matched" {
+  // The kicks from 60 m and 52 m have no match, and nor do two of those from 26 m.
+  tab = open_two_nights(
+    shots(4, 15, 1.5) + shots(6, 24, 2.4) + shots(5, 60, 12.0) + shots(2, 45, 1.5),
+    shots(4, 12, 0.4) + shots(8, 26, 0.0) + shots(5, 52, 0.0) + shots(2, 48, 3.2),
+  )
+  expect tab.texts(css("#like-for-like tbody tr")) == [
+    "Simple under 20 m 70 4 kicks 90 4 kicks +20",
+    "Regulation 20 to 29 m 70 6 kicks 100 6 kicks +30",
+    "Testing 30 to 44 m – 0 kicks – 0 kicks –",
+    "Tough 45 m or more 90 2 kicks 80 2 kicks −10",
+  ]
+
+  // That's (4 × 20 + 6 × 30 − 2 × 10) / 12.
+  expect tab.has_text(css(".judgement"), "Over 12 matched shots, accuracy is up 20 marks")
 }
 
 test "taking more of the long shots isn't slipping" {
