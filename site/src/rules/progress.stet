@@ -7,14 +7,16 @@ import fields
 import ./aim { miss_of }
 import ./ground { Spot, in_metres }
 import ./kick { Kick }
-import ./pairing { are_like_for_like, pair_up }
+import ./luck { Gains, hundredths }
+import ./pairing { Pair, are_like_for_like, pair_up }
 
 // With fewer like-for-like kicks than this on each side, there's no verdict.
 pub const fewest_compared = 10
 
-// Marks have a standard deviation of about 20. So over n kicks a side, a change is two standard
-// errors from nothing when n times its square reaches 2² × 2 × 20².
-const beyond_luck = 3200
+// A typical kicker's marks have a standard deviation of about 20. So over n kicks a side, a change
+// is two standard errors from nothing when n times its square reaches 2² × 2 × 20². A few kicks can
+// bunch by chance, so nobody is allowed less luck than this.
+const typical_luck = 3200
 
 pub table Difficulty | label: Str   | plays_like: Str {
   simple             | "Simple"     | "under 20 m"
@@ -43,21 +45,30 @@ fn mark_of(kick: Kick) -> Int? {
   max(100 - miss.abs(), 0)
 }
 
-pub data Marks { count: Int, total: Int } where count >= 0 and total >= 0
+pub data Marks { count: Int, total: Int, squares: Int } where count >= 0 and total >= 0
 
-const no_marks = Marks { count: 0, total: 0 }
+const no_marks = Marks { count: 0, total: 0, squares: 0 }
 
 pub fn Marks.of(kicks: [Kick]) -> Marks {
   marks = kicks.filter_map(mark_of)
-  Marks { count: marks.size, total: marks.sum() }
+  Marks { count: marks.size, total: marks.sum(), squares: marks.sum(mark => mark * mark) }
 }
 
-fn Marks.plus(self, mark: Int) -> Marks { Marks { count: @count + 1, total: @total + mark } }
+fn Marks.plus(self, mark: Int) -> Marks {
+  Marks { count: @count + 1, total: @total + mark, squares: @squares + mark * mark }
+}
 
 // The average mark, to the nearest whole one.
 pub fn Marks.accuracy(self) -> Int? {
   if @count == 0 { return none }
   (2 * @total + @count) / (2 * @count)
+}
+
+// The average again, in hundredths of a mark.
+fn Marks.fine_average(self) -> Int { hundredths * @total / @count }
+
+fn Marks.fine_variance(self) -> Int {
+  hundredths * hundredths * @squares / @count - @fine_average() * @fine_average()
 }
 
 // A short kick costs no marks, however crooked it was.
@@ -70,7 +81,16 @@ pub proof fn short_kicks_leave_marks_alone(earlier: [Kick], kick: Kick, later: [
 pub data Comparison { difficulty: Difficulty, before: Marks, after: Marks }
 pub Comparison is fields.Fields
 
-// A matched kick counts as the average from its spot, so it doesn't matter which of them it was.
+// A pair of kicks, with the marks of all the kicks from each one's spot. A matched kick counts as
+// the average from its spot, so it doesn't matter which of them it was.
+data Match { pair: Pair, before: Marks, after: Marks }
+
+fn match_up(before: [Kick], after: [Kick]) -> List<Match> {
+  (earlier, later) = (marks_by_spot(before), marks_by_spot(after))
+  pair_up(marked_spots(before), marked_spots(after))
+    .map(pair => Match { pair, before: earlier[pair.earlier], after: later[pair.later] })
+}
+
 pub fn comparisons(before: [Kick], after: [Kick]) -> List<Comparison> {
   claim every row in result {
     (if row.after.total > row.before.total { is_straighter_like_for_like(after, before) })
@@ -79,24 +99,36 @@ pub fn comparisons(before: [Kick], after: [Kick]) -> List<Comparison> {
       and row.after.count == row.before.count
   }
 
-  (earlier, later) = (marks_by_spot(before), marks_by_spot(after))
+  by_difficulty(match_up(before, after))
+}
+
+fn by_difficulty(matches: [Match]) -> List<Comparison> {
   var rows =
     Difficulty.all.map(difficulty => Comparison { difficulty, before: no_marks, after: no_marks })
-  for pair in pair_up(marked_spots(before), marked_spots(after)) {
-    was = earlier[pair.earlier].accuracy() else panic("an unmarked kick was paired")
-    now = later[pair.later].accuracy() else panic("an unmarked kick was paired")
-    prove accuracy_from(before, pair.earlier) == was and accuracy_from(after, pair.later) == now
-
-    // Whichever way a pair differs, its own two spots bear that out.
-    prove (if now > was { is_straighter_like_for_like(after, before) })
-      and (if now < was { is_straighter_like_for_like(before, after) })
-    prove if is_unchanged_at_every_spot(before, after) { pair.earlier == pair.later }
-    edit row = rows[Int(Difficulty.of(pair.earlier))]
+  for found in matches {
+    was = found.before.accuracy() else panic("an unmarked kick was paired")
+    now = found.after.accuracy() else panic("an unmarked kick was paired")
+    edit row = rows[Int(Difficulty.of(found.pair.earlier))]
     row.before = row.before.plus(was)
     row.after = row.after.plus(now)
   }
 
   rows
+}
+
+fn Match.fine_gain(self) -> Int { @after.fine_average() - @before.fine_average() }
+
+// Averaging hides how much the kicks from one spot differ, so their variance is added back.
+fn Match.fine_square(self) -> Int {
+  @fine_gain() * @fine_gain() + @before.fine_variance() + @after.fine_variance()
+}
+
+fn gains_in(matches: [Match]) -> Gains {
+  Gains {
+    count: matches.size,
+    total: matches.sum(Match.fine_gain),
+    squares: matches.sum(Match.fine_square),
+  }
 }
 
 pub fn Comparison.change(self) -> Int? {
@@ -147,8 +179,9 @@ pub fn Progress.between(before: [Kick], after: [Kick]) -> Progress {
     result.change == 0 and result.verdict is :steady | :unknown
   }
 
+  matches = match_up(before, after)
   var compared = 0, gained = 0
-  for row in comparisons(before, after) {
+  for row in by_difficulty(matches) {
     invariant if gained > 0 { is_straighter_like_for_like(after, before) }
     invariant if gained < 0 { is_straighter_like_for_like(before, after) }
 
@@ -158,7 +191,7 @@ pub fn Progress.between(before: [Kick], after: [Kick]) -> Progress {
   }
 
   change = if compared == 0 { 0 } else { gained / compared }
-  Progress { verdict: verdict_on(change, compared), change, compared }
+  Progress { verdict: verdict_on(change, gains_in(matches)), change, compared }
 }
 
 spec fn is_straighter_like_for_like(these: [Kick], those: [Kick]) -> Bool {
@@ -189,8 +222,10 @@ spec fn total_from(kicks: [Kick], spot: Spot) -> Int {
   kicks.sum(kick => if kick.from == spot { mark_of(kick) else 0 } else { 0 })
 }
 
-fn verdict_on(change: Int, compared: Int) -> Verdict {
-  if compared < fewest_compared { return :unknown }
-  if change * change * compared < beyond_luck { return :steady }
-  if change > 0 { :improving } else { :slipping }
+// `change` is from the rounded figures that the page shows, and `gains` has to bear it out.
+fn verdict_on(change: Int, gains: Gains) -> Verdict {
+  if gains.count < fewest_compared { return :unknown }
+  if change * change * gains.count < typical_luck or not gains.is_beyond_luck() { return :steady }
+  if change > 0 and gains.total > 0 { return :improving }
+  if change < 0 and gains.total < 0 { :slipping } else { :steady }
 }

@@ -155,5 +155,87 @@ test "of 200 who spray their long shots, few get a verdict for moving within a g
     }
   }
 
-  expect flattered <= 10 and blamed <= 10 and recognised >= 180
+  // These kickers start out wild, so forty kicks are only just enough to tell a gain from luck.
+  expect flattered <= 10 and blamed <= 10 and recognised >= 170
+}
+
+test "of 200 wild kickers who straighten up, nearly all are noticed after eighty kicks" {
+  var rng = random.new(7), recognised = 0
+  for _ in 0..200 {
+    before = straining(4.0, 35, edit rng) + straining(4.0, 35, edit rng)
+    after = straining(1.0, 35, edit rng) + straining(1.0, 35, edit rng)
+    if Progress.between(before, after).verdict == :improving { recognised += 1 }
+  }
+
+  expect recognised >= 195
+}
+
+// Makes up both halves of a diary for 2,000 kickers who don't change. No more than 1 in 20 may be
+// told that they're improving, and no more than 1 in 20 that they're slipping.
+fn expect_little_luck(one_half: fn(edit Rng) -> List<Kick>) {
+  var rng = random.new(7), flattered = 0, blamed = 0, steady = 0
+  for _ in 0..2000 {
+    (before, after) = (one_half(edit rng), one_half(edit rng))
+    match Progress.between(before, after).verdict {
+      :improving => flattered += 1
+      :slipping => blamed += 1
+      :steady => steady += 1
+      :unknown => {}
+    }
+  }
+
+  expect flattered <= 100 and blamed <= 100
+
+  // "Can't tell yet" for everyone would show nothing.
+  expect steady >= 1500
+}
+
+fn unchanging(spread: F64) -> Boot { Boot { drift: 0.0, spread, carry: 60.0 } }
+
+test "luck earns few verdicts from scattered spots, however wild the kicker" {
+  (boot, count) = (unchanging(each(3.4, 5.0, 6.0, 7.0, 15.0)), each(20, 80))
+  expect_little_luck(
+    (edit rng) => List.filled_by(count, _ => boot.kick(Spot.at(0, rng.between(200, 420)), edit rng))
+  )
+}
+
+test "luck earns few verdicts from set spots, whose averages hide the scatter" {
+  boot = unchanging(each(3.4, 7.0, 15.0))
+  (count, spots) = each((11, 1), (12, 6), (60, 5))
+  expect_little_luck(
+    (edit rng) => List.filled_by(count, i => boot.kick(spot(0, 20 + 4 * (i % spots)), edit rng))
+  )
+}
+
+test "luck earns few verdicts for someone who's either dead straight or shanks it" {
+  (shanks_in_20, count, spots) = (each(1, 3, 6, 10), each(10, 30), each(1, 30))
+  expect_little_luck((edit rng) => List.filled_by(count, i => {
+    from = Spot { across: 0, out: 300 + i % spots }
+    crossing(from, if rng.below(20) < shanks_in_20 { 15.0 } else { 0.0 })
+  }))
+}
+
+test "luck earns few verdicts over a long diary" {
+  set_time_limit(120s)
+  expect_little_luck(
+    (edit rng) => List.filled_by(800, _ => unchanging(3.4).kick(spot(0, 30), edit rng))
+  )
+}
+
+test "a gain that's only rounding is no verdict, over any number of kicks" {
+  // The averages are 80.49 and 80.5.
+  before = kicks(1632, 30, 2.0) + kicks(1568, 30, 1.9)
+  after = kicks(1600, 30, 2.0) + kicks(1600, 30, 1.9)
+  expect Progress.between(before, after) == Progress { verdict: :steady, change: 1, compared: 3200 }
+}
+
+test "the same gain takes a wild kicker more kicks than a steady one" {
+  expect Progress.between(kicks(10, 30, 6.0), kicks(10, 30, 4.0)).verdict == :improving
+
+  // These go from 40 to 60 too. Of a wild kicker's pairs, 52 in 100 differ by 100 marks, so the
+  // variance is held to 5,000, and 20² × n reaches 1.9² × 5,000 at 45.1 pairs.
+  (fives, verdict) = each((9, Verdict.steady), (10, Verdict.improving))
+  before = kicks(2 * fives, 30, 0.0) + kicks(3 * fives, 30, 10.0)
+  after = kicks(3 * fives, 30, 0.0) + kicks(2 * fives, 30, 10.0)
+  expect Progress.between(before, after) == Progress { verdict, change: 20, compared: 5 * fives }
 }
