@@ -62,3 +62,30 @@ test "no kick is used twice, and no two that could be paired are left over" (
     }
   }
 }
+
+// Each kick's spot, with how far its partner's distance is from its own. One with no partner is
+// counted as 100 m off.
+fn with_gaps(spots: [Spot], pairs: [Pair], side: fn(Pair) -> Spot) -> List<(Spot, Int)> {
+  var alone: List<Spot> = copy spots
+  for pair in pairs {
+    alone.remove(alone.find(side(pair)) else panic("a kick was used twice"))
+  }
+
+  pairs.map(pair => (side(pair), (pair.earlier.distance() - pair.later.distance()).abs()))
+    + alone.map(it => (it, 1000))
+}
+
+test "no two kicks that could be paired are nearer each other than both are to their partners" (
+  first: List<(Sideways, Depth)>,
+  second: List<(Sideways, Depth)>,
+) {
+  before = first.map(((across, out)) => spot(8 * across, out))
+  after = second.map(((across, out)) => spot(8 * across, out))
+  pairs = pair_up(before, after)
+  for (one, its_gap) in with_gaps(before, pairs, pair => pair.earlier) {
+    for (other, other_gap) in with_gaps(after, pairs, pair => pair.later) {
+      if not are_alike(one, other) or (after.has(one) and before.has(other)) { continue }
+      expect (one.distance() - other.distance()).abs() >= min(its_gap, other_gap)
+    }
+  }
+}
