@@ -72,7 +72,11 @@ pub fn in_metres(decimetres: Int) -> Int { (decimetres + metre / 2) / metre }
 
 pub fn whole(number: F64) -> Int { number.round().to_int() else panic("not a finite number") }
 
-fn length(across: Int, out: Int) -> Int { (across * across + out * out).isqrt() }
+fn length(across: Int, out: Int) -> Int {
+  claim result >= 0 and result * result <= across * across + out * out < (result + 1) * (result + 1)
+
+  (across * across + out * out).isqrt()
+}
 
 expect Spot { across: -300, out: 400 }.distance() == 500
 expect Spot { across: 62, out: 40 }.distance_to_line(goal_post) == 50

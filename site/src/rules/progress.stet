@@ -7,8 +7,10 @@ import fields
 import ./aim { miss_of }
 import ./ground { Spot, in_metres }
 import ./kick { Kick }
-import ./luck { Gains, hundredths }
-import ./pairing { Pair, are_like_for_like, pair_up }
+import ./luck { Gains, beats_any_luck, hundredths, squares_keep_order }
+import ./pairing { Pair, are_like_for_like, kicks_from, own_uses, pair_up }
+
+part proofs/progress
 
 // With fewer like-for-like kicks than this on each side, there's no verdict.
 pub const fewest_compared = 10
@@ -31,6 +33,10 @@ pub fn plays_like(from: Spot) -> Int {
 }
 
 pub fn Difficulty.of(from: Spot) -> Difficulty {
+  // Each grade is a circle that touches the middle of the goal line, 19.5, 29.5 or 44.5 m across.
+  spec square = from.across * from.across + from.out * from.out
+  claim Int(result) == [195, 295, 445].count(diameter => square >= diameter * from.out)
+
   match plays_like(from) {
     0..=19 => :simple
     20..=29 => :regulation
@@ -41,6 +47,11 @@ pub fn Difficulty.of(from: Spot) -> Difficulty {
 
 // A dead straight kick gets 100, and it loses one for each 10 cm by which its replay misses.
 fn mark_of(kick: Kick) -> Int? {
+  claim (result is none) == (miss_of(kick) is none)
+  claim if result is some(mark) and miss_of(kick) is some(miss) {
+    mark + min(miss.abs(), 100) == 100
+  }
+
   miss = try miss_of(kick)
   max(100 - miss.abs(), 0)
 }
@@ -65,7 +76,11 @@ pub fn Marks.accuracy(self) -> Int? {
 }
 
 // The average again, in hundredths of a mark.
-fn Marks.fine_average(self) -> Int { hundredths * @total / @count }
+fn Marks.fine_average(self) -> Int {
+  claim (result - 100 * rounded(self)).abs() <= 50
+
+  hundredths * @total / @count
+}
 
 fn Marks.fine_variance(self) -> Int {
   hundredths * hundredths * @squares / @count - @fine_average() * @fine_average()
@@ -83,12 +98,56 @@ pub Comparison is fields.Fields
 
 // A pair of kicks, with the marks of all the kicks from each one's spot. A matched kick counts as
 // the average from its spot, so it doesn't matter which of them it was.
-data Match { pair: Pair, before: Marks, after: Marks }
+type Match { pair: Pair, before: Marks, after: Marks }
+  claim @before.count > 0 and @after.count > 0
+
+// The later spot's accuracy less the earlier one's.
+spec fn Match.gain(self) -> Int { rounded(@after) - rounded(@before) }
+
+spec fn rounded(marks: Marks) -> Int {
+  if marks.count == 0 { 0 } else { (2 * marks.total + marks.count) / (2 * marks.count) }
+}
+
+spec fn are_from(marks: Marks, kicks: [Kick], spot: Spot) -> Bool {
+  marks.count == count_from(kicks, spot) and marks.total == total_from(kicks, spot)
+}
 
 fn match_up(before: [Kick], after: [Kick]) -> List<Match> {
+  claim result.map(found => found.pair) == pair_up(marked_spots(before), marked_spots(after))
+  claim every found in result {
+    are_from(found.before, before, found.pair.earlier)
+      and are_from(found.after, after, found.pair.later)
+  }
+
+  claim every spot: Spot {
+    result.size >= min(count_from(before, spot), count_from(after, spot))
+  }
+
+  claim if is_unchanged_at_every_spot(before, after) {
+    every found in result { found.gain() == 0 }
+  }
+
+  claim every found in result {
+    (if found.gain() > 0 { is_straighter_like_for_like(after, before) })
+      and (if found.gain() < 0 { is_straighter_like_for_like(before, after) })
+  }
+
   (earlier, later) = (marks_by_spot(before), marks_by_spot(after))
-  pair_up(marked_spots(before), marked_spots(after))
+  matches = pair_up(marked_spots(before), marked_spots(after))
     .map(pair => Match { pair, before: earlier[pair.earlier], after: later[pair.later] })
+
+  // Whichever way a pair differs, its own two spots bear that out.
+  prove every found in matches {
+    (if found.gain() > 0 { is_straighter_like_for_like(after, before) })
+      and (if found.gain() < 0 { is_straighter_like_for_like(before, after) })
+  } by {
+    prove accuracy_from(before, found.pair.earlier) == rounded(found.before)
+    prove accuracy_from(after, found.pair.later) == rounded(found.after)
+    prove are_like_for_like(found.pair.earlier, found.pair.later)
+      and are_like_for_like(found.pair.later, found.pair.earlier)
+  }
+
+  matches
 }
 
 pub fn comparisons(before: [Kick], after: [Kick]) -> List<Comparison> {
@@ -103,11 +162,23 @@ pub fn comparisons(before: [Kick], after: [Kick]) -> List<Comparison> {
 }
 
 fn by_difficulty(matches: [Match]) -> List<Comparison> {
+  claim result.size == 4
+  claim every i, row in result { Int(row.difficulty) == i and adds_up(row, matches) }
+  claim result.sum(row => row.before.count) == matches.size
+  claim result.sum(row => row.after.total - row.before.total) == matches.sum(it => it.gain())
+
   var rows =
     Difficulty.all.map(difficulty => Comparison { difficulty, before: no_marks, after: no_marks })
-  for found in matches {
+  for at, found in matches {
+    invariant rows.size == 4
+    invariant every i, row in rows { Int(row.difficulty) == i and adds_up(row, matches[..at]) }
+    invariant rows.sum(row => row.before.count) == at
+    invariant rows.sum(row => row.after.total - row.before.total)
+      == matches[..at].sum(it => it.gain())
+
     was = found.before.accuracy() else panic("an unmarked kick was paired")
     now = found.after.accuracy() else panic("an unmarked kick was paired")
+    prove now - was == found.gain()
     edit row = rows[Int(Difficulty.of(found.pair.earlier))]
     row.before = row.before.plus(was)
     row.after = row.after.plus(now)
@@ -116,7 +187,11 @@ fn by_difficulty(matches: [Match]) -> List<Comparison> {
   rows
 }
 
-fn Match.fine_gain(self) -> Int { @after.fine_average() - @before.fine_average() }
+fn Match.fine_gain(self) -> Int {
+  claim (result - 100 * @gain()).abs() <= 100
+
+  @after.fine_average() - @before.fine_average()
+}
 
 // Averaging hides how much the kicks from one spot differ, so their variance is added back.
 fn Match.fine_square(self) -> Int {
@@ -124,14 +199,26 @@ fn Match.fine_square(self) -> Int {
 }
 
 fn gains_in(matches: [Match]) -> Gains {
-  Gains {
-    count: matches.size,
-    total: matches.sum(Match.fine_gain),
-    squares: matches.sum(Match.fine_square),
+  claim result.count == matches.size
+  claim (result.total - 100 * matches.sum(it => it.gain())).abs() <= 100 * matches.size
+
+  var total = 0, squares = 0
+  for at, found in matches {
+    invariant (total - 100 * matches[..at].sum(it => it.gain())).abs() <= 100 * at
+
+    total += found.fine_gain()
+    squares += found.fine_square()
   }
+
+  Gains { count: matches.size, total, squares }
 }
 
 pub fn Comparison.change(self) -> Int? {
+  claim (result is none) == (@before.count == 0 or @after.count == 0)
+  claim if result is some(gain) and @after.count == @before.count {
+    (gain * @before.count - (@after.total - @before.total)).abs() < @before.count
+  }
+
   claim if result is some(gain) and @after.count == @before.count {
     (if gain > 0 { @after.total > @before.total })
       and (if gain < 0 { @after.total < @before.total })
@@ -142,12 +229,14 @@ pub fn Comparison.change(self) -> Int? {
 
 fn marked_spots(kicks: [Kick]) -> List<Spot> {
   claim every spot: Spot { result.has(spot) == (count_from(kicks, spot) > 0) }
+  claim every spot: Spot { kicks_from(result, spot) == count_from(kicks, spot) }
 
   kicks.filter(kick => mark_of(kick) is not none).map(kick => kick.from)
 }
 
 fn marks_by_spot(kicks: [Kick]) -> Map<Spot, Marks> {
   claim every spot, marks in result { marks.accuracy() == accuracy_from(kicks, spot) }
+  claim every spot, marks in result { marks.count > 0 and are_from(marks, kicks, spot) }
 
   var by_spot = Map<Spot, Marks>()
   for at, kick in kicks {
@@ -169,6 +258,36 @@ pub type Verdict = unknown | slipping | steady | improving
 pub data Progress { verdict: Verdict, change: Int, compared: Int }
 
 pub fn Progress.between(before: [Kick], after: [Kick]) -> Progress {
+  spec all = match_up(before, after)
+  spec whole_gain = all.sum(it => it.gain())
+
+  // "Can't tell yet" means just that fewer than ten kicks were matched.
+  claim result.compared == all.size
+  claim (result.verdict == :unknown) == (all.size < 10)
+  claim every spot: Spot {
+    if count_from(before, spot) >= 10 and count_from(after, spot) >= 10 {
+      result.verdict != :unknown
+    }
+  }
+
+  // The change is the average over all of the matched kicks, but for rounding.
+  claim all.size == 0 or (result.change * all.size - whole_gain).abs() < 2 * all.size
+
+  // A verdict goes the way that they do, taken together, and by more than luck.
+  claim if result.verdict == :improving { whole_gain > 0 and result.change > 0 }
+  claim if result.verdict == :slipping { whole_gain < 0 and result.change < 0 }
+  claim if result.verdict is :improving | :slipping {
+    result.change * result.change * all.size >= 3200 and gains_in(all).is_beyond_luck()
+  }
+
+  // A clear change is never missed: 45 marks over 10 kicks, for instance, or 16 over 100.
+  claim every marks in 3..=100 {
+    if is_clear(marks, all.size) {
+      (if whole_gain >= marks * all.size { result.verdict == :improving })
+        and (if whole_gain <= -marks * all.size { result.verdict == :slipping })
+    }
+  }
+
   // However the mix of shots has changed, nobody improves without being straighter from some spot
   // than they were from one like it. Nor does anyone slip just by taking on longer or harder shots.
   claim if result.verdict == :improving { is_straighter_like_for_like(after, before) }
@@ -180,18 +299,51 @@ pub fn Progress.between(before: [Kick], after: [Kick]) -> Progress {
   }
 
   matches = match_up(before, after)
+  change = average_change(by_difficulty(matches))
+  gains = gains_in(matches)
+  verdict = verdict_on(change, gains)
+  prove every marks in 3..=100 {
+    if is_clear(marks, all.size) {
+      (if whole_gain >= marks * all.size { verdict == :improving })
+        and (if whole_gain <= -marks * all.size { verdict == :slipping })
+    }
+  } by {
+    clear_changes_get_a_verdict(marks, whole_gain, change, gains)
+  }
+
+  Progress { verdict, change, compared: matches.size }
+}
+
+// The average of the rows' changes, with each counted once for each of its pairs.
+fn average_change(rows: [Comparison]) -> Int {
+  proved require every row in rows {
+    row.after.count == row.before.count
+      and (if row.before.count == 0 { row.after.total == row.before.total })
+  }
+
+  spec pairs = rows.sum(row => row.before.count)
+  spec whole_gain = rows.sum(row => row.after.total - row.before.total)
+  claim if pairs > 0 { (result * pairs - whole_gain).abs() < 2 * pairs } else { result == 0 }
+  claim (if result > 0 { whole_gain > 0 }) and (if result < 0 { whole_gain < 0 })
+
   var compared = 0, gained = 0
-  for row in by_difficulty(matches) {
-    invariant if gained > 0 { is_straighter_like_for_like(after, before) }
-    invariant if gained < 0 { is_straighter_like_for_like(before, after) }
+  for at, row in rows {
+    invariant compared == rows[..at].sum(it => it.before.count) and compared >= 0
+    invariant (gained - rows[..at].sum(it => it.after.total - it.before.total)).abs()
+      < max(compared, 1)
 
     gain = row.change() else continue
     compared += row.before.count
     gained += gain * row.before.count
   }
 
-  change = if compared == 0 { 0 } else { gained / compared }
-  Progress { verdict: verdict_on(change, gains_in(matches)), change, compared }
+  if compared == 0 { 0 } else { gained / compared }
+}
+
+// Whether an average change of this many marks is more than even the wildest kicker's luck, with
+// two marks to spare for rounding.
+spec fn is_clear(marks: Int, pairs: Int) -> Bool {
+  pairs >= 10 and beats_any_luck(marks - 2, pairs)
 }
 
 spec fn is_straighter_like_for_like(these: [Kick], those: [Kick]) -> Bool {

@@ -1,5 +1,6 @@
 import random { Rng }
 import ./helpers { crossing, falling, spot }
+import ./pairing { pair_up }
 import ./simulate { Boot }
 
 // Kicks from in front, whose replays all miss by this many metres.
@@ -238,4 +239,62 @@ test "the same gain takes a wild kicker more kicks than a steady one" {
   before = kicks(2 * fives, 30, 0.0) + kicks(3 * fives, 30, 10.0)
   after = kicks(3 * fives, 30, 0.0) + kicks(2 * fives, 30, 10.0)
   expect Progress.between(before, after) == Progress { verdict, change: 20, compared: 5 * fives }
+}
+
+// The rule for a verdict as README.md gives it, in floats, for kicks that cross the line from in
+// front. It's none if the gain is within a hair of 1.9 standard errors.
+fn plain_progress(before: [Kick], after: [Kick]) -> Progress? {
+  pairs = pair_up(before.map(kick => kick.from), after.map(kick => kick.from))
+  var gain = 0.0, squares = 0.0, shown = [(0.0, 0.0, 0.0); 4]
+  for pair in pairs {
+    (were, are) = (plain_marks(before, pair.earlier), plain_marks(after, pair.later))
+    gain += mean(are) - mean(were)
+    squares += mean(were.flat_map(was => are.map(now => (now - was) * (now - was))))
+    edit row = shown[Int(Difficulty.of(pair.earlier))]
+    row = (row.0 + 1.0, row.1 + mean(were).round(), row.2 + mean(are).round())
+  }
+
+  (compared, count) = (pairs.size, F64(pairs.size))
+  gained = shown
+    .filter(row => row.0 > 0.0)
+    .sum(((size, was, now)) => size * ((now / size).round() - (was / size).round()))
+  change = if compared == 0 { 0 } else { (gained / count).trunc().to_int_clamped() }
+  if compared < 10 { return Progress { verdict: :unknown, change, compared } }
+
+  own_luck = 1.9 * (min(squares / count, 5000.0) / count).sqrt()
+  if ((gain / count).abs() - own_luck).abs() < 0.1 { return none }
+  is_real = (gain / count).abs() > own_luck
+    and F64(change.abs()) >= 2.0 * 20.0 * (2.0 / count).sqrt() - 1e-9
+  verdict: Verdict = if not is_real { :steady } else if gain > 0.0 { :improving } else { :slipping }
+  Progress { verdict, change, compared }
+}
+
+fn plain_marks(all: [Kick], from: Spot) -> List<F64> {
+  all.filter(kick => kick.from == from).map(kick => {
+    :crossed(across) = kick.ending else panic("the kick didn't cross the line")
+    max(100.0 - (F64(across.abs()) * 300.0 / F64(from.out)).floor(), 0.0)
+  })
+}
+
+fn mean(numbers: [F64]) -> F64 { numbers.sum() / F64(numbers.size) }
+
+// Up to forty kicks from a few spots in two grades, by someone who's anything from neat to wild.
+fn any_half(edit rng: Rng) -> List<Kick> {
+  (count, looseness) = (rng.between(5, 40), rng.between(20, 200))
+  List.filled_by(count, _ => Kick {
+    from: spot(0, rng.between(27, 33)),
+    ending: :crossed(rng.between(-looseness, looseness)),
+  })
+}
+
+test "verdicts agree with a plain working of the rule" {
+  var rng = random.new(3), seen = List<Verdict>()
+  for _ in 0..2000 {
+    (before, after) = (any_half(edit rng), any_half(edit rng))
+    expected = plain_progress(before, after) else continue
+    expect Progress.between(before, after) == expected
+    seen.push(expected.verdict)
+  }
+
+  expect Verdict.all.all(verdict => seen.count(it => it == verdict) >= 200)
 }
