@@ -27,32 +27,123 @@ pub data Session { key day: Date, entries: List<Entry> }
 
 pub fn Session.kicks(self) -> List<Kick> { @entries.map(entry => entry.kick) }
 
-pub fn kicks_in(sessions: [Session]) -> List<Kick> { sessions.flat_map(session => session.kicks()) }
+pub fn kicks_in(sessions: [Session]) -> List<Kick> {
+  claim result == sessions.flat_map(session => session.entries.map(entry => entry.kick))
+
+  sessions.flat_map(session => session.kicks())
+}
 
 // The oldest comes first, in whatever order they were logged.
 pub fn Club.sessions_of(self, kicker_id: Str) -> List<Session> {
+  claim every later in 0..result.size {
+    every earlier in 0..later { result[earlier].day < result[later].day }
+  }
+
+  // A session has just that kicker's kicks on that day, each once and in turn.
+  claim every session in result {
+    session.entries.size > 0
+      and is_permutation(
+        session.entries,
+        @entries.filter(it => it.kicker_id == kicker_id and it.day == session.day),
+      )
+  }
+
+  claim every session in result {
+    every i in 1..session.entries.size { session.entries[i - 1].turn <= session.entries[i].turn }
+  }
+
+  // No day of theirs is left out.
+  claim every entry in @entries {
+    if entry.kicker_id == kicker_id {
+      any session in result { session.day == entry.day }
+    }
+  }
+
   var own = @entries.filter(entry => entry.kicker_id == kicker_id)
   own.sort_by(entry => (entry.day, entry.turn))
-  var by_day = Map<Date, List<Entry>>()
-  for entry in take own { by_day.get_or_insert(entry.day, []).push(entry) }
-  by_day.map((day, entries) => Session { day, entries })
+  sessions = split_by_day(own)
+  prove every session in sessions {
+    is_permutation(
+      session.entries,
+      @entries.filter(it => it.kicker_id == kicker_id and it.day == session.day),
+    )
+  } by {
+    permutation_filter(
+      own,
+      @entries.filter(entry => entry.kicker_id == kicker_id),
+      it => it.day == session.day,
+    )
+  }
+
+  sessions
+}
+
+fn split_by_day(entries: [Entry]) -> List<Session> {
+  proved require every later in 0..entries.size {
+    every earlier in 0..later {
+      (entries[earlier].day, entries[earlier].turn) <= (entries[later].day, entries[later].turn)
+    }
+  }
+
+  claim are_the_days_of(result, entries)
+
+  var sessions = List<Session>()
+  for at, entry in entries {
+    invariant are_the_days_of(sessions, entries[..at])
+    invariant every session in sessions { at > 0 and session.day <= entries[at - 1].day }
+
+    if edit sessions.last() is some(session) and session.day == entry.day {
+      session.entries.push(entry)
+    } else {
+      sessions.push(Session { day: entry.day, entries: [entry] })
+    }
+  }
+
+  sessions
+}
+
+spec fn are_the_days_of(sessions: [Session], entries: [Entry]) -> Bool {
+  (every later in 0..sessions.size {
+    every earlier in 0..later { sessions[earlier].day < sessions[later].day }
+  })
+    and (every session in sessions {
+      session.entries.size > 0
+        and identical(session.entries, entries.filter(it => it.day == session.day))
+    })
+    and every entry in entries {
+      any session in sessions { session.day == entry.day }
+    }
 }
 
 pub fn Club.kicker(self, id: Str) -> Kicker? { @kickers.first_where(it => it.id == id) }
 
-pub fn Club.next_turn(self) -> Int { (@entries.map(entry => entry.turn).max() else 0) + 1 }
+pub fn Club.next_turn(self) -> Int {
+  claim every entry in @entries { entry.turn < result }
+
+  (@entries.map(entry => entry.turn).max() else 0) + 1
+}
 
 pub fn latest(sessions: [Session], count: Size) -> [Session] {
+  claim result.size == min(count, sessions.size)
+  claim result == sessions[sessions.size - result.size..]
+
   sessions[max(sessions.size - count, 0)..]
 }
 
 // The earlier half of some sessions and the later half. An odd one goes with the earlier.
 pub fn halves(sessions: [Session]) -> ([Session], [Session]) {
+  claim result.0 + result.1 == sessions and result.1.size == sessions.size / 2
+
   middle = sessions.size.ceil_div(2)
   (sessions[..middle], sessions[middle..])
 }
 
 pub fn progress_over(sessions: [Session]) -> Progress {
+  // The newest half of the sessions are set against all of those before them.
+  spec middle_session = sessions.size - sessions.size / 2
+  claim result
+    == Progress.between(kicks_in(sessions[..middle_session]), kicks_in(sessions[middle_session..]))
+
   (before, after) = halves(sessions)
   Progress.between(kicks_in(before), kicks_in(after))
 }

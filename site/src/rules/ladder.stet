@@ -21,6 +21,10 @@ pub data Standing {
 pub Standing is fields.Fields
 
 pub fn Standing.of(club: Club, kicker: Kicker) -> Standing {
+  spec theirs = club.sessions_of(kicker.id)
+  claim result.form == progress_over(theirs[max(theirs.size - 8, 0)..]).verdict
+  claim result.points == kicks_in(theirs).sum(kick => kick.outcome().points)
+
   sessions = club.sessions_of(kicker.id)
   recent = latest(sessions, sessions_in_form)
   kicks = kicks_in(sessions)

@@ -65,6 +65,41 @@ test "the last eight sessions are judged, unless all are asked for" {
     and tab.count(css(".accuracy circle")) == 10
 }
 
+test "the verdict and its table split the same sessions, and an odd one counts as earlier" {
+  // The nights' marks are 10, 20 and so on up to 90, and they were logged newest first.
+  tab = open_diary("/progress", List.filled_by(9, i => ("2027-02-{20 - i}", ten(30, F64(i + 1)))))
+  expect tab.has_text(
+    css(".judgement"),
+    "This sets the latest 4 sessions against the 4 before. Over 40 matched shots, accuracy is up 40 marks",
+  )
+  expect tab.texts(css("#like-for-like tbody tr"))[2]
+    == "Testing 30 to 44 m 35 40 kicks 75 40 kicks +40"
+
+  tab.click("All")
+  expect tab.has_text(
+    css(".judgement"),
+    "This sets the latest 4 sessions against the 5 before. Over 40 matched shots, accuracy is up 45 marks",
+  )
+  expect tab.texts(css("#like-for-like tbody tr"))[2]
+    == "Testing 30 to 44 m 30 40 kicks 75 40 kicks +45"
+
+  // The ladder's accuracy is the average of 20 to 90.
+  tab.click("Club")
+  expect tab.texts(css("tbody td"))[..3] == ["Jo", "55", "Improving"]
+}
+
+test "a wild kicker's better night could be luck" {
+  tab = open_two_nights(
+    ten(30, 0.0)[..4] + ten(30, 12.0)[..6],
+    ten(30, 0.0)[..7] + ten(30, 12.0)[..3],
+  )
+  expect tab.has_text(
+    css(".judgement"),
+    "Over 10 matched shots, accuracy is up 30 marks, which could be luck.",
+  )
+  expect verdict_and_form(tab) == ["Steady", "Steady"]
+}
+
 test "too little to go on gets no verdict" {
   var tab = open_diary("/progress", [])
   expect tab.is_visible("Jo hasn't logged a kick yet.")
