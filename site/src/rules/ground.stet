@@ -58,7 +58,11 @@ pub fn Spot.distance_to(self, other: Spot) -> Int {
 }
 
 // How far it is to the middle of the goal.
-pub fn Spot.distance(self) -> Int { @distance_to_line(0) }
+pub fn Spot.distance(self) -> Int {
+  claim is_length_of(result, @across, @out)
+
+  @distance_to_line(0)
+}
 
 // A shot may be taken from outside the boundary line, but not from among the cars.
 pub fn Spot.is_inside_fence(self) -> Bool {
@@ -68,12 +72,21 @@ pub fn Spot.is_inside_fence(self) -> Bool {
 }
 
 // A length to the nearest metre.
-pub fn in_metres(decimetres: Int) -> Int { (decimetres + metre / 2) / metre }
+pub fn in_metres(decimetres: Int) -> Int {
+  claim if decimetres >= 0 { -5 <= decimetres - 10 * result < 5 }
+
+  (decimetres + metre / 2) / metre
+}
 
 pub fn whole(number: F64) -> Int { number.round().to_int() else panic("not a finite number") }
 
+// Pythagoras, rounded down.
+pub spec fn is_length_of(side: Int, across: Int, out: Int) -> Bool {
+  side >= 0 and side * side <= across * across + out * out < (side + 1) * (side + 1)
+}
+
 fn length(across: Int, out: Int) -> Int {
-  claim result >= 0 and result * result <= across * across + out * out < (result + 1) * (result + 1)
+  claim is_length_of(result, across, out)
 
   (across * across + out * out).isqrt()
 }

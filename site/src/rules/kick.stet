@@ -1,6 +1,6 @@
 // One shot at goal, and what the posts make of it.
 import json { Json }
-import ./ground { Across, Spot, behind_post, goal_post }
+import ./ground { Across, Spot, behind_post, goal_post, is_length_of }
 
 // A ball whose middle passes within 10 cm of a post's has hit it.
 pub const post_reach = 1
@@ -26,6 +26,13 @@ pub fn Kick.outcome(self) -> Outcome {
   claim (result.points == 1) == (@ending is :crossed(across) and 31 <= across.abs() <= 94)
   claim if result == :short { @ending is :fell(_) }
 
+  // A ball that comes down in play is short, unless it has outflown both behind posts.
+  claim if @ending is :fell(landing) {
+    flown = @from.distance_to(landing)
+    (result == :short)
+      == (flown <= @from.distance_to_line(-96) or flown <= @from.distance_to_line(96))
+  }
+
   match @ending {
     :crossed(across) => outcome_at(across)
     :fell(landing) => if has_the_legs(@from, landing) { :wide } else { :short }
@@ -34,6 +41,11 @@ pub fn Kick.outcome(self) -> Outcome {
 
 // How far the ball is known to have flown. One that crossed the line may have gone on much farther.
 pub fn Kick.flight(self) -> Int {
+  claim match @ending {
+    :crossed(across) => is_length_of(result, across - @from.across, @from.out)
+    :fell(landing) => is_length_of(result, landing.across - @from.across, landing.out - @from.out)
+  }
+
   match @ending {
     :crossed(across) => @from.distance_to_line(across)
     :fell(landing) => @from.distance_to(landing)
@@ -53,4 +65,13 @@ pub fn outcome_at(across: Across) -> Outcome {
 fn has_the_legs(from: Spot, landing: Spot) -> Bool {
   farthest_post = if from.across > 0 { -behind_post } else { behind_post }
   from.distance_to(landing) > from.distance_to_line(farthest_post)
+}
+
+// Nobody is marked down for their aim when the ball never had the legs. However crooked it was,
+// it's short if it flew no farther than the middle of the goal is, or dropped in front of the
+// posts.
+pub proof fn kicks_that_drop_early_are_short(from: Spot, landing: Spot) {
+  spec is_short = Kick { from, ending: :fell(landing) }.outcome() == :short
+  claim if from.distance_to(landing) <= from.distance() { is_short }
+  claim if landing.across.abs() <= 96 and landing.out <= from.out { is_short }
 }

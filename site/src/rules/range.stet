@@ -5,6 +5,8 @@
 import ./ground { in_metres }
 import ./kick { Kick }
 
+part proofs/range
+
 pub const trials_remembered = 10
 
 // What a kick was asked to carry, and how much of that it did, in metres.
@@ -14,6 +16,12 @@ fn trial_of(kick: Kick) -> Trial {
   claim result.carried <= result.asked <= in_metres(kick.from.distance())
   claim result.carried <= in_metres(kick.flight())
   claim (result.carried < result.asked) == (kick.outcome() == :short)
+
+  // A short kick counts for all that it flew, up to a metre short of the goal.
+  claim if kick.outcome() == :short {
+    result.asked == in_metres(kick.from.distance())
+      and result.carried == min(in_metres(kick.flight()), result.asked - 1)
+  }
 
   distance = in_metres(kick.from.distance())
   flight = in_metres(kick.flight())
@@ -41,6 +49,7 @@ pub fn Range.learn(kicks: [Kick]) -> Range {
   claim result.metres >= 0
   claim every metres in 1..=result.metres { is_in_range(kicks.map(trial_of), metres) }
   claim not is_in_range(kicks.map(trial_of), result.metres + 1)
+  claim result.is_limit == any kick in kicks { trial_of(kick).asked > result.metres }
 
   // Nobody is credited with a distance that they've never kicked.
   claim result.metres == 0 or any kick in kicks { in_metres(kick.flight()) >= result.metres }
@@ -56,4 +65,51 @@ pub proof fn close_kicks_add_no_range(kicks: [Kick], kick: Kick) {
   require kicks.size < Size.max_items()
   require in_metres(kick.from.distance()) <= Range.learn(kicks).metres
   claim Range.learn(kicks + [kick]).metres <= Range.learn(kicks).metres
+}
+
+// Nor can a short kick that flew no farther than the range.
+pub proof fn short_kicks_add_no_range(kicks: [Kick], kick: Kick) {
+  require kicks.size < Size.max_items()
+  require kick.outcome() == :short, in_metres(kick.flight()) <= Range.learn(kicks).metres
+  claim Range.learn(kicks + [kick]).metres <= Range.learn(kicks).metres
+
+  (trials, trial, next) = (kicks.map(trial_of), trial_of(kick), Range.learn(kicks).metres + 1)
+  prove (kicks + [kick]).map(trial_of) == trials + [trial]
+  a_failure_brings_nothing_into_range(trials, trial, next)
+}
+
+// Whatever went before, six short kicks in a row from at least some distance, none of which flew
+// that far, bring the range below it. It's then shown as a limit.
+pub proof fn short_kicks_lower_range(kicks: [Kick], lately: [Kick], metres: Int) {
+  require lately.size >= 6, kicks.size + lately.size < Size.max_items()
+  require every kick in lately {
+    kick.outcome() == :short
+      and in_metres(kick.flight()) < metres <= in_metres(kick.from.distance())
+  }
+
+  claim Range.learn(kicks + lately).metres < metres
+  claim Range.learn(kicks + lately).is_limit
+
+  prove (kicks + lately).map(trial_of) == kicks.map(trial_of) + lately.map(trial_of)
+  prove trial_of(lately[0]).asked >= metres >= 1
+
+  the_latest_trials_decide(kicks.map(trial_of), lately.map(trial_of), metres)
+}
+
+// And five in a row that carry a distance, from at least that far out, bring it into range.
+pub proof fn long_kicks_raise_range(kicks: [Kick], lately: [Kick], metres: Int) {
+  require lately.size >= 5, kicks.size + lately.size < Size.max_items()
+  require every kick in lately {
+    metres <= in_metres(kick.flight())
+      and metres <= in_metres(kick.from.distance())
+      and kick.outcome() != :short
+  }
+
+  claim Range.learn(kicks + lately).metres >= metres
+
+  next = Range.learn(kicks + lately).metres + 1
+  prove (kicks + lately).map(trial_of) == kicks.map(trial_of) + lately.map(trial_of)
+  if next <= metres {
+    the_latest_trials_decide(kicks.map(trial_of), lately.map(trial_of), next)
+  }
 }

@@ -34,6 +34,18 @@ test "a stronger leg replaces the old limit" {
   expect Range.learn(weak + List.filled(5, made(45))) == Range { metres: 45, is_limit: false }
 }
 
+test "a weaker leg replaces the old range, on the sixth short kick" {
+  strong = List.filled(30, made(45))
+  expect Range.learn(strong + List.filled(5, short(45, 35)))
+    == Range { metres: 45, is_limit: false }
+  expect Range.learn(strong + List.filled(6, short(45, 35))) == Range { metres: 35, is_limit: true }
+}
+
+test "one short kick can tip the range down" {
+  expect Range.learn([made(40), short(40, 30)]).metres == 40
+  expect Range.learn([made(40), short(40, 30), short(40, 25)]).metres == 30
+}
+
 test "a season of close goals doesn't push the short kicks out of memory" {
   kicks = List.filled(3, short(45, 33)) + List.filled(200, made(20))
   expect Range.learn(kicks) == Range { metres: 33, is_limit: true }
