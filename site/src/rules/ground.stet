@@ -66,9 +66,12 @@ pub fn Spot.distance(self) -> Int {
 
 // A shot may be taken from outside the boundary line, but not from among the cars.
 pub fn Spot.is_inside_fence(self) -> Bool {
-  across = F64(@across) / F64(half_width + room_to_fence)
-  along = F64(@out - centre_out) / F64(half_length + room_to_fence)
-  across.hypot(along) <= 1.0
+  // That leaves plenty of room in front of the goals.
+  claim if @out >= 70 and @across.abs() <= min(2 * @out, 420) { result }
+
+  (width, reach) = (half_width + room_to_fence, half_length + room_to_fence)
+  (across, along) = (@across * reach, (@out - centre_out) * width)
+  across * across + along * along <= (width * reach) * (width * reach)
 }
 
 // A length to the nearest metre.
@@ -100,3 +103,7 @@ expect Spot { across: -200, out: 200 }.degrees() == -45
 expect Spot { across: 0, out: 32 }.goal_face().is_near(90.0, 1e-9)
 expect Spot { across: 400, out: 120 }.is_inside_fence()
 expect not Spot { across: -500, out: 120 }.is_inside_fence()
+
+// The fence crosses the goal line 23.4 m from the middle.
+expect Spot { across: -234, out: 1 }.is_inside_fence()
+expect not Spot { across: 235, out: 1 }.is_inside_fence()

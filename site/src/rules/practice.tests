@@ -45,3 +45,10 @@ test "any diary gets the four set drills, and only the stretch is out of range" 
   within = max(Profile.learn(kicks).range.metres * metre, nearest) + 1
   expect drills.all(drill => drill.purpose == :stretch or drill.spot.distance() <= within)
 }
+
+test "an edge is where trigonometry puts it, at every angle and distance" {
+  (angle, side) = (each(Angle.all), each(-1, 1))
+  for distance in nearest..=farthest_edge {
+    expect on_angle(angle, side, distance) == Spot.at(side * angle.degrees, distance)
+  }
+}

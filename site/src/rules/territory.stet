@@ -21,6 +21,11 @@ pub fn reach(profile: Profile, zone: Zone, degrees: Int) -> Int {
   // A straight kicker's territory still stops where their leg does.
   claim 0 <= result <= profile.range.metres * metre
 
+  // Its edge has the odds that it's named for, and 10 cm farther back hasn't.
+  claim result == 0 or profile.chance_of_goal(Spot.at(degrees, result)) >= zone.chance
+  claim result == profile.range.metres * metre
+    or not (profile.chance_of_goal(Spot.at(degrees, result + 1)) >= zone.chance)
+
   var inside = 0, outside = profile.range.metres * metre + 1
   while outside - inside > 1 {
     middle = (inside + outside) / 2
