@@ -10,6 +10,9 @@ pub const longest_name = 30
 // A kicker's form is judged over this many of their latest sessions.
 pub const sessions_in_form = 8
 
+// Turns go up by one a kick, so only a damaged backup has one beyond this.
+const highest_turn = 1_000_000_000_000_000
+
 pub type Name = Text where 1 <= it.char_count() <= longest_name
 
 pub data Kicker { key id: Text, name: Name }
@@ -171,6 +174,11 @@ pub fn Club.missing_from(self, backup: Club) -> Club {
   claim every kicker in result.kickers { not @kickers.any(it => it.id == kicker.id) }
   claim every entry in result.entries { not @entries.any(it => it.id == entry.id) }
 
+  // Everything else in the backup comes back just as it was, and nothing is made up.
+  claim result.kickers
+    == backup.kickers.filter(kicker => not @kickers.any(it => it.id == kicker.id))
+  claim result.entries == backup.entries.filter(entry => not @entries.any(it => it.id == entry.id))
+
   known_entries = Set.of(@entries.map(entry => entry.id))
   Club {
     kickers: backup.kickers.filter(kicker => @kicker(kicker.id) is none),
@@ -178,16 +186,53 @@ pub fn Club.missing_from(self, backup: Club) -> Club {
   }
 }
 
-// Whether every id is its owner's alone, and every kick has a kicker.
+// Once what's missing has been added, every kick in the backup is in the club, and restoring it
+// again adds nothing.
+pub proof fn restoring_twice_adds_nothing(club: Club, backup: Club, restored: Club) {
+  require restored.kickers == club.kickers + club.missing_from(backup).kickers
+  require restored.entries == club.entries + club.missing_from(backup).entries
+  claim restored.missing_from(backup).kickers.is_empty()
+  claim restored.missing_from(backup).entries.is_empty()
+}
+
+// A kick can outlast its kicker, if one tab logs it just as another removes them, or if their
+// record is damaged. No screen shows it, and it mustn't spoil the rest of a backup.
+pub fn Club.without_strays(self) -> Club {
+  claim result.kickers == @kickers
+  claim result.entries == @entries.filter(entry => @kickers.any(it => it.id == entry.kicker_id))
+
+  kicker_ids = Set.of(@kickers.map(kicker => kicker.id))
+  Club { kickers: @kickers, entries: @entries.filter(entry => kicker_ids.has(entry.kicker_id)) }
+}
+
+// Whether every id is its owner's alone, and every kick has a kicker and leaves room for more
+// turns.
 pub fn Club.is_sound(self) -> Bool {
+  claim result
+    == (has_distinct_ids(self) and every entry in @entries {
+      @kickers.any(it => it.id == entry.kicker_id) and entry.turn <= highest_turn
+    })
+
   kicker_ids = Set.of(@kickers.map(kicker => kicker.id))
   kicker_ids.size == @kickers.size
     and Set.of(@entries.map(entry => entry.id)).size == @entries.size
-    and @entries.all(entry => kicker_ids.has(entry.kicker_id))
+    and @entries.all(entry => kicker_ids.has(entry.kicker_id) and entry.turn <= highest_turn)
+}
+
+spec fn has_distinct_ids(club: Club) -> Bool {
+  (every later in 0..club.kickers.size {
+    every earlier in 0..later { club.kickers[earlier].id != club.kickers[later].id }
+  })
+    and every later in 0..club.entries.size {
+      every earlier in 0..later { club.entries[earlier].id != club.entries[later].id }
+    }
 }
 
 // A backup from another device may have a different kicker of the same name. They get a number.
 pub fn Club.free_name(self, kicker: Kicker) -> Name {
+  claim not @is_taken(result, kicker.id)
+  claim if not @is_taken(kicker.name, kicker.id) { result == kicker.name }
+
   var name: Text = kicker.name, number = 1
   while @is_taken(name, kicker.id) {
     number += 1

@@ -15,7 +15,8 @@ action restore(file: File) {
   queue if running
 
   text = (await Files.read_text(file)) else ""
-  if json.try_decode<Club>(text) is some(backup) and backup.is_sound() {
+  decoded = json.try_decode<Club>(text).map(club => club.without_strays())
+  if decoded is some(backup) and backup.is_sound() {
     added = diary.restore(backup)
     kickers = added.kickers.size.with_noun("kicker", "kickers")
     toasts.show(

@@ -1,6 +1,8 @@
+import json
 import test_tabs { BrowserTab, css, open_tab }
-import ../rules/helpers { crossing, falling, spot }
-import ../steps { enter_kicker, open_diary, scoreboard }
+import ../rules/club { Club, Entry, Kicker }
+import ../rules/helpers { crossing, date, falling, spot }
+import ../steps { enter_kicker, open_diary, scoreboard, tap_ground, tap_posts }
 
 with test_tabs
 
@@ -39,4 +41,82 @@ test "a file that isn't a sound backup changes nothing" {
   )
   expect tab.is_visible("That file isn't a backup of this diary. Nothing was changed.")
   expect tab.is_visible("Start your own") and tab.is_disabled("Download a backup")
+}
+
+fn entry(id: Str, kicker_id: Str, turn: Int, metres_right: F64) -> Entry {
+  Entry { id, kicker_id, day: date("2027-03-01"), turn, kick: crossing(spot(0, 30), metres_right) }
+}
+
+fn restore_club(tab: BrowserTab, kickers: List<Kicker>, entries: List<Entry>) {
+  choose_file(tab, json.encode(Club { kickers, entries }).bytes)
+}
+
+// Each kicker's name and score, from the ladder.
+fn scores(tab: BrowserTab) -> List<Text> {
+  (names, totals) = (tab.texts(css("tbody a")), tab.texts(css("tbody td:nth-last-child(2)")))
+  List.filled_by(names.size, i => "{names[i]} {totals[i]}").sorted()
+}
+
+test "restoring brings back what's gone, and changes nothing that's here" {
+  tab = open_diary("/club", [
+    ("2027-03-01", [crossing(spot(0, 30), 0.0), crossing(spot(0, 30), 5.0)]),
+  ])
+
+  // The backup has another name for Jo, a wide for her goal, no behind, and a goal that she's lost.
+  restore_club(
+    tab,
+    [Kicker { id: "jo", name: "Joanne" }],
+    [entry("2027-03-01-0", "jo", 0, 20.0), entry("lost", "jo", 5, 1.0)],
+  )
+  expect tab.is_visible("Added 0 kickers and 1 kick.")
+  tab.reload()
+  expect scores(tab) == ["Jo 2.1 (13)"]
+}
+
+test "restored kickers don't take each other's names either" {
+  tab = open_diary("/club", [])
+  restore_club(
+    tab,
+    [Kicker { id: "a", name: "JO" }, Kicker { id: "b", name: "Jo (2)" }],
+    [entry("1", "b", 1, 0.0)],
+  )
+  expect scores(tab) == ["JO (2) 0.0 (0)", "Jo (2) (2) 1.0 (6)", "Jo 0.0 (0)"]
+}
+
+test "two tabs that restore one backup add it once" {
+  tabs = [open_diary("/club", []), open_tab("/club")]
+  for tab in tabs {
+    restore_club(tab, [Kicker { id: "a", name: "Al" }], [entry("1", "a", 1, 0.0)])
+  }
+
+  for tab in tabs { expect scores(tab) == ["Al 1.0 (6)", "Jo 0.0 (0)"] }
+}
+
+test "a backup can be restored even if the diary had a kick whose kicker has gone" {
+  // One tab may log a kick just as another removes its kicker, or a kicker's record may be damaged.
+  home = open_diary("/club", [("2027-03-01", [crossing(spot(0, 30), 0.0)])])
+  home.store_file("kicks/stray", json.encode(entry("stray", "gone", 9, 0.0)).bytes)
+  home.reload()
+  home.click("Download a backup")
+  phone = open_tab("/club", browser: "phone")
+  choose_file(phone, home.downloads()[0].body)
+  expect phone.is_visible("Added 1 kicker and 1 kick.")
+}
+
+test "a record survives a reload whatever its id in the backup was" {
+  id = each("", "a/b", "..", "x".repeat(2000))
+  tab = open_diary("/club", [])
+  restore_club(tab, [Kicker { id, name: "Al" }], [entry(id, id, 1, 0.0)])
+  tab.reload()
+  expect scores(tab) == ["Al 1.0 (6)", "Jo 0.0 (0)"]
+}
+
+test "a backup that would leave no turn for the next kick is refused" {
+  tab = open_diary("/club", [])
+  restore_club(tab, [Kicker { id: "jo", name: "Jo" }], [entry("1", "jo", Int.max_value(), 0.0)])
+  expect tab.is_visible("That file isn't a backup of this diary. Nothing was changed.")
+  tab.visit("/")
+  tap_ground(tab, 0.0, 30.0)
+  tap_posts(tab, 5.0)
+  expect scoreboard(tab) == ["0", "1", "1"]
 }
