@@ -183,7 +183,6 @@ fn pair_at_gap(gap: Int, edit waiting: List<Leftover>, edit spare: Groups, edit 
 
   for at, edit one in waiting {
     invariant groups_have_shrunk(spare, old spare)
-    invariant have_shrunk(waiting, old waiting)
     invariant every i in 0..at { is_spent_within(gap + 1, waiting[i], spare) }
     invariant if are_shared(old waiting)
         and every distance: Int { are_shared(group_at(old spare, distance)) } {

@@ -170,11 +170,7 @@ fn by_difficulty(matches: [Match]) -> List<Comparison> {
   var rows =
     Difficulty.all.map(difficulty => Comparison { difficulty, before: no_marks, after: no_marks })
   for at, found in matches {
-    invariant rows.size == 4
     invariant every i, row in rows { Int(row.difficulty) == i and adds_up(row, matches[..at]) }
-    invariant rows.sum(row => row.before.count) == at
-    invariant rows.sum(row => row.after.total - row.before.total)
-      == matches[..at].sum(it => it.gain())
 
     was = found.before.accuracy() else panic("an unmarked kick was paired")
     now = found.after.accuracy() else panic("an unmarked kick was paired")
@@ -203,9 +199,7 @@ fn gains_in(matches: [Match]) -> Gains {
   claim (result.total - 100 * matches.sum(it => it.gain())).abs() <= 100 * matches.size
 
   var total = 0, squares = 0
-  for at, found in matches {
-    invariant (total - 100 * matches[..at].sum(it => it.gain())).abs() <= 100 * at
-
+  for found in matches {
     total += found.fine_gain()
     squares += found.fine_square()
   }

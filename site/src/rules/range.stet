@@ -74,7 +74,6 @@ pub proof fn short_kicks_add_no_range(kicks: [Kick], kick: Kick) {
   claim Range.learn(kicks + [kick]).metres <= Range.learn(kicks).metres
 
   (trials, trial, next) = (kicks.map(trial_of), trial_of(kick), Range.learn(kicks).metres + 1)
-  prove (kicks + [kick]).map(trial_of) == trials + [trial]
   a_failure_brings_nothing_into_range(trials, trial, next)
 }
 
@@ -89,9 +88,6 @@ pub proof fn short_kicks_lower_range(kicks: [Kick], lately: [Kick], metres: Int)
 
   claim Range.learn(kicks + lately).metres < metres
   claim Range.learn(kicks + lately).is_limit
-
-  prove (kicks + lately).map(trial_of) == kicks.map(trial_of) + lately.map(trial_of)
-  prove trial_of(lately[0]).asked >= metres >= 1
 
   the_latest_trials_decide(kicks.map(trial_of), lately.map(trial_of), metres)
 }
@@ -108,7 +104,6 @@ pub proof fn long_kicks_raise_range(kicks: [Kick], lately: [Kick], metres: Int) 
   claim Range.learn(kicks + lately).metres >= metres
 
   next = Range.learn(kicks + lately).metres + 1
-  prove (kicks + lately).map(trial_of) == kicks.map(trial_of) + lately.map(trial_of)
   if next <= metres {
     the_latest_trials_decide(kicks.map(trial_of), lately.map(trial_of), next)
   }

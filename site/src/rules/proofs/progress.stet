@@ -25,12 +25,5 @@ proof fn clear_changes_get_a_verdict(marks: Int, whole_gain: Int, change: Int, g
       and (if whole_gain <= -marks * gains.count { verdict == :slipping })
   }
 
-  if whole_gain.abs() >= marks * gains.count {
-    prove change.abs() >= marks - 2 and gains.total.abs() >= 100 * (marks - 2) * gains.count
-    squares_keep_order(marks - 2, change, gains.count)
-    prove change * change * gains.count >= 3200
-    prove beats_any_luck(marks - 2, gains.count)
-    prove if gains.is_beyond_luck() returns is_beyond { is_beyond }
-    prove (change > 0) == (whole_gain > 0) and (gains.total > 0) == (whole_gain > 0)
-  }
+  if whole_gain.abs() >= marks * gains.count { squares_keep_order(marks - 2, change, gains.count) }
 }

@@ -7,16 +7,12 @@ proof fn a_failure_brings_nothing_into_range(trials: [Trial], trial: Trial, metr
 
   tried = trials.filter(it => it.asked >= metres)
   if trial.asked >= metres {
-    prove (trials + [trial]).filter(it => it.asked >= metres) == tried + [trial]
     start = max(tried.size + 1 - trials_remembered, 0)
     prove (tried + [trial])[start..] == tried[start..] + [trial]
     if start > 0 {
       prove tried[start - 1..] == [tried[start - 1]] + tried[start..]
     }
 
-    prove (tried[start..] + [trial]).count(it => it.carried >= metres)
-      == tried[start..].count(it => it.carried >= metres)
-    prove 2 * tried[start..].count(it => it.carried >= metres) < tried.size + 1 - start
     prove not mostly_carried(tried + [trial], metres)
   }
 }
