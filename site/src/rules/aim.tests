@@ -38,6 +38,12 @@ test "two kicks to the left aren't a lean" {
   expect not Aim.learn([crossing(spot(0, 30), -4.0), crossing(spot(0, 30), -5.0)]).has_a_lean()
 }
 
+test "a lean takes a drift of more than two standard errors" {
+  // Over 16 kicks, a spread of 4 m makes a standard error of 1 m.
+  leans = [-21, -20, 20, 21].map(drift => Aim { drift, spread: 40, kicks_judged: 16 }.has_a_lean())
+  expect leans == [true, false, false, true]
+}
+
 test "an old habit fades" {
   habit = List.filled(30, crossing(spot(0, 30), -6.0))
   straight = List.filled(kicks_remembered, crossing(spot(0, 30), 0.0))

@@ -25,6 +25,9 @@ pub fn Standing.of(club: Club, kicker: Kicker) -> Standing {
   claim result.form == progress_over(theirs[max(theirs.size - 8, 0)..]).verdict
   claim result.points == kicks_in(theirs).sum(kick => kick.outcome().points)
 
+  // The ladder learns from the whole diary, as the other screens do.
+  claim result.profile == Profile.learn(kicks_in(theirs))
+
   sessions = club.sessions_of(kicker.id)
   recent = latest(sessions, sessions_in_form)
   kicks = kicks_in(sessions)

@@ -21,6 +21,12 @@ test "a second tap on, beside or behind the spot only moves it" {
   expect Pad.lined_up(from).meaning_of(:fell(tapped)) == :lines_up(tapped)
 }
 
+test "a ball that gains 3 m is a kick, and less is a slip of the finger" {
+  pad = Pad.lined_up(spot(0, 40))
+  expect pad.meaning_of(:fell(spot(0, 37))) == :logs(falling(spot(0, 40), spot(0, 37)))
+  expect pad.meaning_of(:fell(Spot { across: 0, out: 371 })) is :lines_up(_)
+}
+
 test "after a kick, the posts log another and the ground picks a new spot" {
   expect Pad.kicked(from).meaning_of(:crossed(50)) == :logs(crossing(from, 5.0))
   expect Pad.kicked(from).meaning_of(:fell(spot(4, 8))) == :lines_up(spot(4, 8))

@@ -1,4 +1,4 @@
-import ./helpers { crossing, falling, spot }
+import ./helpers { crossing, falling, hooked, spot }
 
 fn spot_for(purpose: Purpose, kicks: [Kick]) -> Spot? {
   plan(kicks).first_where(drill => drill.purpose == purpose)?.spot
@@ -28,6 +28,20 @@ test "the rematch is with the easiest miss, and a hard miss gets none" {
   easy = [crossing(spot(8, 20), 4.0), crossing(spot(-3, 14), 4.0), crossing(spot(0, 5), 4.0)]
   expect spot_for(:rematch, hard) is none
   expect spot_for(:rematch, hard[..] + easy) == spot(-3, 14)
+}
+
+test "a miss is forgotten after forty kicks" {
+  (miss, goal) = (crossing(spot(-3, 14), 4.0), crossing(spot(0, 45), 0.0))
+  expect spot_for(:rematch, [miss][..] + List.filled(39, goal)) == spot(-3, 14)
+  expect spot_for(:rematch, [miss][..] + List.filled(40, goal)) is none
+}
+
+test "the groove is where two in three go through, and each edge is where one in two does" {
+  kicks = hooked + [crossing(spot(0, 55), 0.0)]
+  (profile, drills) = (Profile.learn(kicks), plan(kicks))
+  for i, odds in [2.0 / 3.0, 0.5, 0.5] {
+    expect profile.chance_of_goal(drills[i].spot).is_near(odds, 0.005)
+  }
 }
 
 test "a miss from beyond the range gets no rematch" {

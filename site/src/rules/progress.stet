@@ -268,8 +268,14 @@ pub fn Progress.between(before: [Kick], after: [Kick]) -> Progress {
   claim all.size == 0 or (result.change * all.size - whole_gain).abs() < 2 * all.size
 
   // A verdict goes the way that they do, taken together, and by more than luck.
-  claim if result.verdict == :improving { whole_gain > 0 and result.change > 0 }
-  claim if result.verdict == :slipping { whole_gain < 0 and result.change < 0 }
+  claim if result.verdict == :improving {
+    whole_gain > 0 and result.change > 0 and gains_in(all).total > 0
+  }
+
+  claim if result.verdict == :slipping {
+    whole_gain < 0 and result.change < 0 and gains_in(all).total < 0
+  }
+
   claim if result.verdict is :improving | :slipping {
     result.change * result.change * all.size >= 3200 and gains_in(all).is_beyond_luck()
   }

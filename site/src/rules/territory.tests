@@ -20,6 +20,18 @@ test "the zones nest" (degrees: Bearing) {
   expect reach(typical, :dependable, degrees) <= reach(typical, :even, degrees)
 }
 
+test "each zone is drawn where its odds hold, even for a kicker who's better on one side" {
+  (zone, odds) = each((Zone.even, 0.5), (Zone.dependable, 2.0 / 3.0), (Zone.certain, 0.9))
+  drifter = Profile { ..typical, aim: Aim { ..typical.aim, drift: 25 } }
+
+  edge = outline(drifter, zone)
+  expect edge.size == 59
+  for i, spot in edge {
+    expect drifter.chance_of_goal(spot) >= odds
+    expect drifter.chance_of_goal(Spot.at(3 * i - 87, spot.distance() + 10)) < odds
+  }
+}
+
 test "a drift costs territory, and so does a short leg" {
   drifter = Profile { ..typical, aim: Aim { ..typical.aim, drift: 25 } }
   junior = Profile { ..typical, range: Range { metres: 18, is_limit: false } }

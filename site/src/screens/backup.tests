@@ -73,6 +73,16 @@ test "restoring brings back what's gone, and changes nothing that's here" {
   expect scores(tab) == ["Jo 2.1 (13)"]
 }
 
+test "a backup has every kicker's kicks, and not just those of the one who's chosen" {
+  kickers = [Kicker { id: "a", name: "Al" }, Kicker { id: "b", name: "Bo" }]
+  entries = [entry("1", "a", 1, 0.0), Entry { ..entry("2", "b", 2, 5.0), day: date("2019-06-01") }]
+  tab = open_tab("/club")
+  restore_club(tab, kickers, entries)
+  tab.click("Download a backup")
+  saved = json.decode<Club>(tab.downloads()[0].body.utf8_lossy())
+  expect saved.kickers == kickers and saved.entries.sorted_by(it => it.turn) == entries
+}
+
 test "restored kickers don't take each other's names either" {
   tab = open_diary("/club", [])
   restore_club(

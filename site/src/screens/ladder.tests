@@ -56,6 +56,11 @@ test "nine perfect kicks aren't enough to be ranked" {
   expect tab.texts(css("tbody td"))[..2] == ["Jo", "–"]
 }
 
+test "ten kicks are enough to be ranked" {
+  tab = open_diary("/club", [("2027-02-01", List.filled(10, crossing(spot(0, 30), 0.0)))])
+  expect tab.texts(css("tbody td"))[..2] == ["Jo", "100"]
+}
+
 test "the ladder is led by the straightest, and a name opens their territory" {
   tab = open_tab("/club")
   expect tab.texts(css("tbody a"))[0] == "Priya Nair"
