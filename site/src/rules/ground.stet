@@ -66,6 +66,12 @@ pub fn Spot.distance(self) -> Int {
 
 // A shot may be taken from outside the boundary line, but not from among the cars.
 pub fn Spot.is_inside_fence(self) -> Bool {
+  // The fence is an oval of 138 m by 168 m, whose centre is 79.1 m out.
+  spec along_ground = @out - 791
+  claim result
+    == (@across * @across * 840 * 840 + along_ground * along_ground * 690 * 690
+      <= 690 * 690 * 840 * 840)
+
   // That leaves plenty of room in front of the goals.
   claim if @out >= 70 and @across.abs() <= min(2 * @out, 420) { result }
 

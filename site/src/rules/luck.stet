@@ -15,6 +15,11 @@ pub data Gains { count: Int, total: Int, squares: Int } where count >= 0
 // Whether the average gain is 1.9 standard errors or more from nothing. Luck gives that in each
 // direction about 1 time in 35, and up to 1 in 23 if every mark is either 0 or 100.
 pub fn Gains.is_beyond_luck(self) -> Bool {
+  // The more the gains are scattered, the more it takes.
+  claim if result {
+    @count > 0 and 100 * @total * @total >= 361 * @count * min(@squares / @count, 50_000_000)
+  }
+
   claim every marks in 1..=100 {
     if @total.abs() >= 100 * marks * @count and beats_any_luck(marks, @count) { result }
   }
@@ -28,6 +33,8 @@ pub fn Gains.is_beyond_luck(self) -> Bool {
   } by {
     squares_keep_order(100 * marks, average, @count)
   }
+
+  proof squares_keep_order((average * @count).abs(), @total, 1)
 
   // If nothing has changed, the gains are scattered around nothing.
   variance = min(@squares / @count, widest_variance)

@@ -34,6 +34,8 @@ pub fn Pad.spot(self) -> Spot? {
 // What a tap would do, which the page also shows before the tap is made.
 pub fn Pad.meaning_of(self, target: Ending) -> Tap {
   claim if result is :logs(kick) { @spot() == kick.from and kick.ending == target }
+  claim if target is :crossed(_) { (result is :logs(_)) == (@spot() is not none) }
+  claim if result is :lines_up(spot) { target == :fell(spot) and spot.is_inside_fence() }
 
   :fell(tapped) = target else {
     from = @spot() else return :needs_a_spot

@@ -151,6 +151,11 @@ fn match_up(before: [Kick], after: [Kick]) -> List<Match> {
 }
 
 pub fn comparisons(before: [Kick], after: [Kick]) -> List<Comparison> {
+  // The table has the same kicks as the verdict.
+  spec all = match_up(before, after)
+  claim result.sum(row => row.before.count) == all.size
+  claim result.sum(row => row.after.total - row.before.total) == all.sum(it => it.gain())
+
   claim every row in result {
     (if row.after.total > row.before.total { is_straighter_like_for_like(after, before) })
       and (if row.after.total < row.before.total { is_straighter_like_for_like(before, after) })
