@@ -50,3 +50,15 @@ test "a season of close goals doesn't push the short kicks out of memory" {
   kicks = List.filled(3, short(45, 33)) + List.filled(200, made(20))
   expect Range.learn(kicks) == Range { metres: 33, is_limit: true }
 }
+
+test "a snap that flies past the goals and stays in play isn't a weak leg" {
+  // These are from 15 m in the pocket, and fly 22 m.
+  snaps = List.filled(6, falling(spot(13, 7), spot(-8, 2)))
+  expect snaps[0].outcome() == :short
+  expect Range.learn(List.filled(20, made(45)) + snaps) == Range { metres: 45, is_limit: false }
+}
+
+test "a kick that flies 42 m doesn't set a limit of 39" {
+  expect Range.learn([made(30), falling(spot(28, 28), spot(-4, 1))])
+    == Range { metres: 40, is_limit: false }
+}
