@@ -77,6 +77,17 @@ pub proof fn short_kicks_add_no_range(kicks: [Kick], kick: Kick) {
   a_failure_brings_nothing_into_range(trials, trial, next)
 }
 
+// A kick that flew as far as the goal never shortens the range, wherever it came down.
+pub proof fn full_kicks_cost_no_range(kicks: [Kick], kick: Kick) {
+  require kicks.size < Size.max_items()
+  require kick.flight() >= kick.from.distance()
+  claim Range.learn(kicks + [kick]).metres >= Range.learn(kicks).metres
+
+  (trials, trial) = (kicks.map(trial_of), trial_of(kick))
+  next = Range.learn(kicks + [kick]).metres + 1
+  if next <= Range.learn(kicks).metres { a_success_takes_nothing_out_of_range(trials, trial, next) }
+}
+
 // Whatever went before, six short kicks in a row from at least some distance, none of which flew
 // that far, bring the range below it. It's then shown as a limit.
 pub proof fn short_kicks_lower_range(kicks: [Kick], lately: [Kick], metres: Int) {

@@ -17,6 +17,22 @@ proof fn a_failure_brings_nothing_into_range(trials: [Trial], trial: Trial, metr
   }
 }
 
+proof fn a_success_takes_nothing_out_of_range(trials: [Trial], trial: Trial, metres: Int) {
+  require trials.size < Size.max_items(), trial.carried >= trial.asked, is_in_range(trials, metres)
+  claim is_in_range(trials + [trial], metres)
+
+  tried = trials.filter(it => it.asked >= metres)
+  if trial.asked >= metres {
+    start = max(tried.size + 1 - trials_remembered, 0)
+    prove (tried + [trial])[start..] == tried[start..] + [trial]
+    if start > 0 {
+      prove tried[start - 1..] == [tried[start - 1]] + tried[start..]
+    }
+
+    prove mostly_carried(tried + [trial], metres)
+  }
+}
+
 proof fn the_latest_trials_decide(trials: [Trial], lately: [Trial], metres: Int) {
   require trials.size + lately.size < Size.max_items()
   require every trial in lately { trial.asked >= metres }
