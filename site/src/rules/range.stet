@@ -15,17 +15,20 @@ data Trial { asked: Int, carried: Int }
 fn trial_of(kick: Kick) -> Trial {
   claim result.carried <= result.asked <= in_metres(kick.from.distance())
   claim result.carried <= in_metres(kick.flight())
-  claim (result.carried < result.asked) == (kick.outcome() == :short)
 
-  // A short kick counts for all that it flew, up to a metre short of the goal.
-  claim if kick.outcome() == :short {
+  // A kick that fails counts for all that it flew, up to a metre short of the goal.
+  spec has_failed = kick.outcome() == :short and kick.flight() < kick.from.distance()
+  claim (result.carried < result.asked) == has_failed
+  claim if has_failed {
     result.asked == in_metres(kick.from.distance())
       and result.carried == min(in_metres(kick.flight()), result.asked - 1)
   }
 
   distance = in_metres(kick.from.distance())
   flight = in_metres(kick.flight())
-  if kick.outcome() == :short {
+
+  // A crooked ball can fly as far as the goal and still land in play. The leg wasn't to blame.
+  if kick.outcome() == :short and kick.flight() < kick.from.distance() {
     return Trial { asked: distance, carried: min(flight, distance - 1) }
   }
 
