@@ -46,3 +46,19 @@ test "a new kicker is told that there's little to go on" {
   // Counting the 10 cm squares that have a two in three chance, within 20 m, gives 454.65 m².
   expect tab.texts(css(".value")) == ["450 m²", "20+ m", "±3.0 m", "0.3 m right"]
 }
+
+test "a spot from which half of the kicks drop short isn't dependable, however straight the rest" {
+  (goal, short) = (crossing(spot(0, 30), 0.5), falling(spot(0, 30), spot(0, 4)))
+  kicks = List.filled_by(40, i => if i % 2 == 0 { goal } else { short })
+
+  // One lucky kick from farther out makes no difference.
+  lucky = List.filled(each(0, 1), crossing(spot(0, 36), 0.5))
+  tab = open_diary("/territory", [("2027-02-22", kicks + lucky)])
+  expect tab.is_visible("Kicks two goals in three from up to 26 m in front.")
+  expect front_of(tab, "[data-zone=certain]") == "0,264"
+
+  // Six in eleven carry, counting one for the benefit of the doubt, and 98% of those are straight.
+  tab.click("Log")
+  tab.press_in(css("#pad"), "enter")
+  expect tab.texts(css(".shot dd"))[2] == "53%"
+}
