@@ -55,3 +55,35 @@ test "credit is points less par" {
   kicks = [crossing(spot(0, 30), 0.0), falling(spot(0, 30), spot(0, 5))]
   expect credit(kicks).is_near(6.0 - 2.0 * 4.185, 0.01)
 }
+
+type Metres = Int where 12 <= it <= 55
+type Shortfall = Int where 0 <= it <= 9
+
+// Kicks from in front, which are dead straight, and drop this many metres short.
+fn straight_kicks(tries: [(Metres, Shortfall)]) -> List<Kick> {
+  tries.map(((metres, shortfall)) => {
+    from = spot(0, metres)
+    if shortfall == 0 { crossing(from, 0.0) } else { falling(from, spot(0, shortfall)) }
+  })
+}
+
+test "no chance is better than the kicker's record of carrying that far, with one kick added" (
+  tries: List<(Metres, Shortfall)>,
+) {
+  learned = Profile.learn(straight_kicks(tries))
+  for metres in 1..=60 {
+    tried = tries.filter(it => it.0 >= metres)
+    latest = tried[max(tried.size - 10, 0)..]
+    carried = latest.count(((from, shortfall)) => from - shortfall >= metres)
+    expect learned.chance_of_goal(spot(0, metres)) <= F64(carried + 1) / F64(latest.size + 1)
+  }
+}
+
+test "a chance never rises as a kicker backs away, which finding a zone's edge relies on" (
+  tries: List<(Metres, Shortfall)>,
+) {
+  learned = Profile.learn(straight_kicks(tries))
+  for metres in 1..60 {
+    expect learned.chance_of_goal(spot(0, metres + 1)) <= learned.chance_of_goal(spot(0, metres))
+  }
+}

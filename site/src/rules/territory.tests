@@ -1,6 +1,8 @@
+import random
 import ./aim { Aim }
 import ./profile { typical }
 import ./range { Range }
+import ./simulate { Boot }
 
 type Bearing = Int where -87 <= it <= 87
 
@@ -40,3 +42,28 @@ test "a drift costs territory, and so does a short leg" {
 }
 
 expect area(Profile.learn([]), :even) == 0
+
+test "simulated kickers get nine goals in ten from the edge of that zone, or near it" {
+  // A junior at the end of their range, and a senior who mis-hits three kicks in ten. Ten kicks
+  // sometimes hide how often that happens, so the senior's zone is less sure.
+  (carry, farthest, mis_hits_in_10, percent) = each((30.0, 300, 0, 88), (45.0, 400, 3, 80))
+  (sound, duffed) =
+    (Boot { drift: 0.0, spread: 1.5, carry }, Boot { drift: 0.0, spread: 1.5, carry: 18.0 })
+  var rng = random.new(1), goals = 0, edges = 0
+  for _ in 0..100 {
+    kicks = List.filled_by(60, _ => {
+      boot = if rng.below(10) < mis_hits_in_10 { duffed } else { sound }
+      boot.kick(Spot.at(rng.between(-20, 20), rng.between(farthest - 100, farthest)), edit rng)
+    })
+
+    edge = reach(Profile.learn(kicks), :certain, 0)
+    edges += edge
+    for _ in 0..100 {
+      boot = if rng.below(10) < mis_hits_in_10 { duffed } else { sound }
+      if boot.kick(Spot.at(0, edge), edit rng).outcome() == :goal { goals += 1 }
+    }
+  }
+
+  // An edge that hugged the goal line would be safe, and no use.
+  expect goals / 100 >= percent and edges / 100 >= 15 * metre
+}
