@@ -1,8 +1,8 @@
 // What the diary has learned about a kicker, and what that predicts from any spot.
 import ./aim { Aim, replay_distance, typical_spread }
-import ./ground { Spot, behind_post, goal_post, metre }
+import ./ground { Spot, behind_post, goal_post, in_metres, metre }
 import ./kick { Kick, post_reach }
-import ./range { Range }
+import ./range { Carry, Range }
 
 // The standard deviation of how far a full-blooded kick carries, in metres.
 const carry_spread = 4.0
@@ -10,7 +10,7 @@ const carry_spread = 4.0
 // Someone who hasn't yet found their limit is taken to have this many metres in hand.
 const metres_in_hand = 6
 
-pub data Profile { aim: Aim, range: Range }
+pub data Profile { aim: Aim, range: Range, carry: Carry = Carry.learn([]) }
 
 // Par is what this kicker would average.
 pub const typical = Profile {
@@ -19,7 +19,7 @@ pub const typical = Profile {
 }
 
 pub fn Profile.learn(kicks: [Kick]) -> Profile {
-  Profile { aim: Aim.learn(kicks), range: Range.learn(kicks) }
+  Profile { aim: Aim.learn(kicks), range: Range.learn(kicks), carry: Carry.learn(kicks) }
 }
 
 pub fn Profile.chance_of_goal(self, from: Spot) -> F64 {
@@ -53,7 +53,7 @@ fn Profile.chance_between(self, from: Spot, half_width: Int) -> F64 {
 fn Profile.chance_to_carry(self, from: Spot) -> F64 {
   usual_carry = @range.metres + (if @range.is_limit { 0 } else { metres_in_hand })
   to_spare = F64(usual_carry * metre - from.distance()) / F64(metre)
-  normal_below(to_spare / carry_spread)
+  min(normal_below(to_spare / carry_spread), @carry.best_chance(in_metres(from.distance())))
 }
 
 fn normal_below(deviations: F64) -> F64 { 0.5 * (-deviations / 2.0.sqrt()).erfc() }

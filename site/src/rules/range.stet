@@ -9,6 +9,8 @@ part proofs/range
 
 pub const trials_remembered = 10
 
+const thousand = 1000
+
 // What a kick was asked to carry, and how much of that it did, in metres.
 data Trial { asked: Int, carried: Int }
 
@@ -61,6 +63,30 @@ pub fn Range.learn(kicks: [Kick]) -> Range {
   var metres = 0
   while is_in_range(trials, metres + 1) { metres += 1 }
   Range { metres, is_limit: trials.any(trial => trial.asked > metres) }
+}
+
+// A distance can be in range while half of the kicks from there drop short. So this has the best
+// odds of carrying each whole metre that the diary bears out, in thousandths.
+pub data Carry { odds: List<Int> } where not odds.is_empty()
+
+pub fn Carry.learn(kicks: [Kick]) -> Carry {
+  trials = kicks.map(trial_of)
+  var odds: List<Int> = [thousand]
+  for metres in 1..=(trials.map(trial => trial.asked).max() else 0) {
+    tried = trials.filter(trial => trial.asked >= metres)
+    latest = tried[max(tried.size - trials_remembered, 0)..]
+    carried = latest.count(trial => trial.carried >= metres)
+
+    // One more kick is taken to have carried, so that a lone mis-hit isn't the whole story. And
+    // nobody is likelier to carry a distance than a shorter one.
+    odds.push(min(thousand * (carried + 1) / (latest.size + 1), odds[metres - 1]))
+  }
+
+  Carry { odds }
+}
+
+pub fn Carry.best_chance(self, metres: Int) -> F64 {
+  F64(@odds[min(metres, @odds.size - 1)]) / F64(thousand)
 }
 
 // No kick from inside a kicker's range can lengthen it, however well it's struck.

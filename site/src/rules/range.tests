@@ -62,3 +62,11 @@ test "a kick that flies 42 m doesn't set a limit of 39" {
   expect Range.learn([made(30), falling(spot(28, 28), spot(-4, 1))])
     == Range { metres: 40, is_limit: false }
 }
+
+test "a mis-hit lowers the odds beyond where it landed, until ten kicks have followed it" {
+  (mis_hit, metres) = ([short(40, 12)].list(), [12, 13, 40, 60])
+  lately = Carry.learn(mis_hit + List.filled(9, made(40)))
+  expect metres.map(it => lately.best_chance(it)) == [1.0, 0.909, 0.909, 0.909]
+  long_ago = Carry.learn(mis_hit + List.filled(10, made(40)))
+  expect metres.all(it => long_ago.best_chance(it) == 1.0)
+}
