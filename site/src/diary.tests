@@ -1,4 +1,5 @@
-import test_tabs { css, open_blank_tab, open_tab }
+import clock { FakeClock }
+import test_tabs { css, open_blank_tab, open_tab, wait }
 import ./rules/helpers { crossing, spot }
 import ./steps { enter_kicker, open_diary, scoreboard, tap_ground, tap_posts }
 
@@ -73,4 +74,19 @@ test "today is the kicker's own day, and not the day in UTC" {
   tab.set_time_zone("Pacific/Honolulu")
   tab.visit("/")
   expect tab.value("Day") == "2027-02-28"
+}
+
+// It's 23:59:30 on 1 March, so the date will change halfway through the page's first minute, with
+// no timer to say so. That's also what a phone sees as it wakes, days later.
+fn nearly_midnight() -> FakeClock { FakeClock { ms: 1_803_945_570_000 } }
+
+test "a kick that's logged as soon as the date has changed goes on the new day"
+    with Clock = nearly_midnight() {
+  tab = open_diary("/", [])
+  expect tab.value("Day") == "2027-03-01"
+  wait(40s)
+  tab.press_in(css("#pad"), "enter")
+  tab.press("enter")
+  tab.click("Progress")
+  expect tab.texts(css("#sessions tbody a")) == ["Mar 2, 2027"]
 }
