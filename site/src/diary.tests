@@ -90,3 +90,26 @@ test "a kick that's logged as soon as the date has changed goes on the new day"
   tab.click("Progress")
   expect tab.texts(css("#sessions tbody a")) == ["Mar 2, 2027"]
 }
+
+test "whenever a kick is logged, it goes on the day that was chosen, or else on that moment's"
+    with Clock = nearly_midnight() {
+  (delay, date_then) = each((20s, "Mar 1"), (35s, "Mar 2"), (55s, "Mar 2"), (90s, "Mar 2"))
+  (address, day) = each(("/", date_then), ("/?day=2027-02-22", "Feb 22"))
+  tab = open_diary(address, [])
+
+  // The spot is still chosen from before, so the very next press logs a kick.
+  tab.press_in(css("#pad"), "enter")
+  wait(delay)
+  tab.press("enter")
+  expect scoreboard(tab) == ["1", "0", "6"]
+  tab.click("Progress")
+  expect tab.texts(css("#sessions tbody a")) == ["{day}, 2027"]
+}
+
+test "a page that's brought back shows the new day at once" with Clock = nearly_midnight() {
+  tab = open_diary("/", [])
+  tab.hide()
+  wait(40s)
+  tab.show()
+  expect tab.value("Day") == "2027-03-02"
+}
