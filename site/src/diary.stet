@@ -46,11 +46,21 @@ fn local_today() -> Date {
   locale.local_date(Clock.now()) else panic("the device's clock is out of range")
 }
 
-// A phone may have the page open from one training night to the next.
+pub fn read_the_calendar() { @today = local_today() }
+
 task follow_the_calendar {
   loop {
     await sleep(1m)
-    @today = local_today()
+    read_the_calendar()
+  }
+}
+
+// A phone may have the page open from one training night to the next, and its timers stand still
+// while it's asleep.
+task catch_up_on_waking {
+  loop {
+    await Window.wait_for(["visibilitychange"])
+    read_the_calendar()
   }
 }
 

@@ -29,7 +29,10 @@ pub live spot_in_view: Spot? = match (@pad, @pending) {
 
 pub fn line_up(spot: Spot) { (@pad, @cursor) = (:lined_up(spot), none) }
 
-fn tap(target: Ending, day: Date) {
+// With no day chosen, a kick goes on the day that it is now, which may not be the one last drawn.
+fn tap(target: Ending, chosen_day: Date?) {
+  diary.read_the_calendar()
+  day = chosen_day else diary.today
   if day > diary.today { return }
   match @pad.meaning_of(target) {
     :lines_up(spot) => line_up(spot)
@@ -42,9 +45,9 @@ fn tap(target: Ending, day: Date) {
   }
 }
 
-fn click(event: PointerEvent, target: Ending, day: Date) {
+fn click(event: PointerEvent, target: Ending, chosen_day: Date?) {
   // A double click is one kick, and not two.
-  if event.click_count <= 1 { tap(target, day) }
+  if event.click_count <= 1 { tap(target, chosen_day) }
 }
 
 fn hover(event: PointerEvent, target: Ending) {
@@ -65,7 +68,7 @@ fn key_cursor() -> Ending {
   }
 }
 
-fn press(event: KeyEvent, day: Date) {
+fn press(event: KeyEvent, chosen_day: Date?) {
   (across, out) = point_of(key_cursor())
   step = if event.shift { 5 * metre } else { metre }
   match event.key {
@@ -73,7 +76,7 @@ fn press(event: KeyEvent, day: Date) {
     "ArrowRight" => @cursor = target_at(across + step, out)
     "ArrowUp" => @cursor = target_at(across, out - step)
     "ArrowDown" => @cursor = target_at(across, out + step)
-    "Enter" | " " => if not event.repeat { tap(key_cursor(), day) }
+    "Enter" | " " => if not event.repeat { tap(key_cursor(), chosen_day) }
     "Escape" => (@pad, @cursor) = (:empty, none)
     else => return
   }
@@ -86,33 +89,34 @@ fn undo(entry: Entry) {
   line_up(entry.kick.from)
 }
 
-pub view KickPad(day: Date, entries: [Entry]) {
+pub view KickPad(chosen_day: Date?, entries: [Entry]) {
+  live day = chosen_day else diary.today
   live just_logged = if @pad is :kicked(_) {
     entries.first_where(it => it.id == @last_logged_id)
   } else {
     none
   }
 
-  <div class="frame" class.closed={day > diary.today}>
-    <Prompt day={day} just_logged={@just_logged}/>
+  <div class="frame" class.closed={@day > diary.today}>
+    <Prompt day={@day} just_logged={@just_logged}/>
     <div
       id="pad"
       role="application"
       aria-label="Kick pad. Move with the arrow keys, and press Enter to tap."
       tabindex="0"
-      on.keydown={press(event, day)}
+      on.keydown={press(event, chosen_day)}
       on.pointerleave={@cursor = none}
     >
       <div
         role="presentation"
-        on.click={click(event, :crossed(line_point(event)), day)}
+        on.click={click(event, :crossed(line_point(event)), chosen_day)}
         on.pointermove={hover(event, :crossed(line_point(event)))}
       >
         <CloseUp entries={entries} just_logged={@just_logged}/>
       </div>
       <div
         role="presentation"
-        on.click={click(event, ground_target(event), day)}
+        on.click={click(event, ground_target(event), chosen_day)}
         on.pointermove={hover(event, ground_target(event))}
       >
         <Ground entries={entries} just_logged={@just_logged}/>

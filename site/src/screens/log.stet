@@ -20,7 +20,7 @@ pub view LogScreen(edit day: Date? = none) at "/" in Layout {
 
   <Heading title="Log">"Two taps a kick: where from, and where to."</Heading>
   <div class="spread">
-    <KickPad day={@shown_day} entries={@session.entries}/>
+    <KickPad chosen_day={@day} entries={@session.entries}/>
     <div class="stack">
       <Scoreboard session={@session}>
         <input
