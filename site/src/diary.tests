@@ -113,3 +113,14 @@ test "a page that's brought back shows the new day at once" with Clock = nearly_
   tab.show()
   expect tab.value("Day") == "2027-03-02"
 }
+
+const not_saved = "Your latest changes aren't saved. Free some space, or download a backup before you close this page."
+
+test "kicks that can't be saved are still warned of after the first notice is dismissed" {
+  tab = open_diary("/", [])
+  tab.set_storage_full(true)
+  for _ in 0..2 { tab.press_in(css("#pad"), "enter") }
+  tab.click("Dismiss")
+  for _ in 0..2 { tab.press_in(css("#pad"), "enter") }
+  expect scoreboard(tab) == ["2", "0", "12"] and tab.is_visible(not_saved)
+}
