@@ -1,5 +1,5 @@
 import clock { FakeClock }
-import test_tabs { css, open_blank_tab, open_tab, wait }
+import test_tabs { BrowserTab, css, open_blank_tab, open_tab, wait }
 import ./rules/helpers { crossing, spot }
 import ./steps { enter_kicker, open_diary, scoreboard, tap_ground, tap_posts }
 
@@ -123,4 +123,44 @@ test "kicks that can't be saved are still warned of after the first notice is di
   tab.click("Dismiss")
   for _ in 0..2 { tab.press_in(css("#pad"), "enter") }
   expect scoreboard(tab) == ["2", "0", "12"] and tab.is_visible(not_saved)
+}
+
+type Change = log_kick | remove_kick | add_kicker | rename_kicker | remove_kicker
+
+fn make(tab: BrowserTab, change: Change) {
+  match change {
+    :log_kick => for _ in 0..2 { tab.press_in(css("#pad"), "enter") }
+    :remove_kick => tab.click("Remove kick 1")
+    :add_kicker => enter_kicker(tab, "Al")
+    :rename_kicker => {
+      for step in ["Club", "Change Jo", "Rename"] { tab.click(step) }
+      tab.type("Name", "Joey")
+      tab.click("Save")
+    }
+    :remove_kicker => for step in ["Club", "Change Jo", "Remove", "Remove kicker"] {
+      tab.click(step)
+    }
+  }
+}
+
+// Every kicker's row of the ladder.
+fn whole_club(tab: BrowserTab) -> List<Text> {
+  tab.click("Club")
+  tab.texts(css("tbody tr"))
+}
+
+test "on a full device, the page warns just while it shows something that isn't saved" {
+  set_time_limit(120s)
+  tab = open_diary("/", [("2027-03-01", [crossing(spot(0, 30), 0.0)])])
+  expect not tab.is_visible(not_saved)
+  tab.set_storage_full(true)
+  make(tab, each(Change.all))
+  expect (whole_club(tab) != whole_club(open_tab("/"))) == tab.is_visible(not_saved)
+
+  // Once there's room, the next kicker and the next kick take the earlier change with them.
+  tab.set_storage_full(false)
+  enter_kicker(tab, "Bo")
+  tab.click("Log")
+  make(tab, :log_kick)
+  expect whole_club(tab) == whole_club(open_tab("/")) and not tab.is_visible(not_saved)
 }
