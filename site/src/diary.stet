@@ -23,6 +23,7 @@ live chosen_id = storage.slot("kicker", "", area: :tab)
 
 pub live is_loading = @saved_kickers.is_loading or @saved_entries.is_loading
 pub live is_unavailable = @saved_kickers.is_unavailable or @saved_entries.is_unavailable
+pub live has_failed_to_save = @saved_kickers.has_failed or @saved_entries.has_failed
 pub live unreadable_count = @saved_kickers.unreadable.size + @saved_entries.unreadable.size
 
 pub live own_club = Club {

@@ -43,6 +43,10 @@ fn current(segment: Str) -> Str? {
 view Notices() {
   if diary.is_unavailable {
     <p class="alert danger" role="alert">"This browser won't let the diary save anything."</p>
+  } else if diary.has_failed_to_save {
+    <p class="alert danger" role="alert">
+      "Your latest changes aren't saved. Free some space, or download a backup before you close this page."
+    </p>
   }
   if diary.unreadable_count > 0 {
     <p class="alert warning" role="alert">
