@@ -144,3 +144,10 @@ test "nothing is logged on a day that hasn't come, until it does" {
   wait(16h)
   expect prompt(tab) == "Where did you kick from?"
 }
+
+test "the keys can log a poster" {
+  tab = open_tab(quiet_day)
+  tab.press_in(css("#pad"), "enter")
+  for key in ["right", "right", "right", "alt+right", "alt+right", "enter"] { tab.press(key) }
+  expect tab.texts(css(".kicks li div")) == ["Poster from 30 m, in front 3.2 m right"]
+}
