@@ -1,3 +1,4 @@
+import random
 import test_tabs { BrowserTab, css, open_blank_tab, open_tab, wait }
 import ../rules/helpers { hooked }
 import ../steps { open_diary, scoreboard, tap_ground, tap_posts }
@@ -150,4 +151,32 @@ test "the keys can log a poster" {
   tab.press_in(css("#pad"), "enter")
   for key in ["right", "right", "right", "alt+right", "alt+right", "enter"] { tab.press(key) }
   expect tab.texts(css(".kicks li div")) == ["Poster from 30 m, in front 3.2 m right"]
+}
+
+// Moves the cursor by this many decimetres, with the longest steps that fit.
+fn steer(tab: BrowserTab, decimetres: Int, less: Str, more: Str) {
+  var left = decimetres.abs()
+  for (held, step) in [("shift+", 50), ("", 10), ("alt+", 1)] {
+    for _ in 0..left / step {
+      tab.press("{held}{if decimetres < 0 { less } else { more }}")
+    }
+
+    left %= step
+  }
+}
+
+test "the keys reach every place that a pointer can, to the nearest 10 cm" {
+  var rng = random.new(each(0..8))
+  (across, out) = (rng.between(-200, 200), rng.between(100, 500))
+  (end_across, end_out) = (rng.between(-160, 160), each(0, rng.between(1, 30)))
+  tab = open_diary("/", [])
+  tab.focus(css("#pad"))
+  steer(tab, across, "left", "right")
+  steer(tab, out - 300, "up", "down")
+  tab.press("enter")
+  steer(tab, end_across, "left", "right")
+  steer(tab, end_out, "up", "down")
+  tab.press("enter")
+  expect ["x1", "y1", "x2", "y2"].map(name => tab.attribute(css(".latest"), name)?.to_int())
+    == [across, out, end_across, end_out].map(it => some(it))
 }
