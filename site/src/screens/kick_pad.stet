@@ -70,7 +70,9 @@ fn key_cursor() -> Ending {
 
 fn press(event: KeyEvent, chosen_day: Date?) {
   (across, out) = point_of(key_cursor())
-  step = if event.shift { 5 * metre } else { metre }
+
+  // A post is narrower than a metre, so it takes the finest step to hit one.
+  step = if event.shift { 5 * metre } else if event.alt { 1 } else { metre }
   match event.key {
     "ArrowLeft" => @cursor = target_at(across - step, out)
     "ArrowRight" => @cursor = target_at(across + step, out)
@@ -102,7 +104,7 @@ pub view KickPad(chosen_day: Date?, entries: [Entry]) {
     <div
       id="pad"
       role="application"
-      aria-label="Kick pad. Move with the arrow keys, and press Enter to tap."
+      aria-label="Kick pad. Move with the arrow keys, farther with Shift or less far with Alt, and press Enter to tap."
       tabindex="0"
       on.keydown={press(event, chosen_day)}
       on.pointerleave={@cursor = none}
