@@ -8,7 +8,6 @@ proof fn a_failure_brings_nothing_into_range(trials: [Trial], trial: Trial, metr
   tried = trials.filter(it => it.asked >= metres)
   if trial.asked >= metres {
     start = max(tried.size + 1 - trials_remembered, 0)
-    prove (tried + [trial])[start..] == tried[start..] + [trial]
     if start > 0 {
       prove tried[start - 1..] == [tried[start - 1]] + tried[start..]
     }
@@ -24,7 +23,6 @@ proof fn a_success_takes_nothing_out_of_range(trials: [Trial], trial: Trial, met
   tried = trials.filter(it => it.asked >= metres)
   if trial.asked >= metres {
     start = max(tried.size + 1 - trials_remembered, 0)
-    prove (tried + [trial])[start..] == tried[start..] + [trial]
     if start > 0 {
       prove tried[start - 1..] == [tried[start - 1]] + tried[start..]
     }
