@@ -180,3 +180,49 @@ test "the keys reach every place that a pointer can, to the nearest 10 cm" {
   expect ["x1", "y1", "x2", "y2"].map(name => tab.attribute(css(".latest"), name)?.to_int())
     == [across, out, end_across, end_out].map(it => some(it))
 }
+
+fn kicks(tab: BrowserTab) -> List<Text> { tab.texts(css(".kicks li div")) }
+
+fn expect_three_short_from_45(tab: BrowserTab) {
+  expect kicks(tab) == [40, 35, 37].map(it => "Short from 45 m, in front carried {it} m")
+  tab.click("Club")
+  expect tab.texts(css("tbody td"))[3..5] == ["620 m²", "37 m"]
+}
+
+test "three short kicks from one spot are logged as just those" {
+  tab = open_diary("/", [])
+  for out in [45.0, 8.0] { tap_ground(tab, 0.0, out) }
+  for out in [10.0, 5.0] {
+    expect tab.has_text(css(".prompt p"), "Same spot")
+    tab.click("Same spot")
+    tap_ground(tab, 0.0, out)
+  }
+
+  expect_three_short_from_45(tab)
+}
+
+test "the keys alone log three short kicks from one spot" {
+  tab = open_diary("/", [])
+  tab.focus(css("#pad"))
+  steer(tab, 150, "up", "down")
+  tab.press("enter")
+  for out in [80, 100, 50] {
+    if out != 80 {
+      for _ in 0..2 { tab.press("shift+tab") }
+      expect tab.is_focused("Same spot")
+      tab.press("enter")
+    }
+
+    steer(tab, out, "up", "down")
+    tab.press("enter")
+  }
+
+  expect_three_short_from_45(tab)
+}
+
+test "a landing that's tapped without Same spot is a new spot, and the prompt says so" {
+  tab = open_diary("/", [])
+  for out in [45.0, 8.0, 10.0] { tap_ground(tab, 0.0, out) }
+  expect kicks(tab) == ["Short from 45 m, in front carried 37 m"]
+  expect prompt(tab) == "Where did it go from 10 m, in front?"
+}
