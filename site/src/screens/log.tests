@@ -1,7 +1,7 @@
 import random
 import test_tabs { BrowserTab, css, open_blank_tab, open_tab, wait }
 import ../rules/helpers { hooked }
-import ../steps { open_diary, scoreboard, tap_ground, tap_posts }
+import ../steps { enter_kicker, open_diary, scoreboard, tap_ground, tap_posts }
 
 with test_tabs
 
@@ -225,4 +225,39 @@ test "a landing that's tapped without Same spot is a new spot, and the prompt sa
   for out in [45.0, 8.0, 10.0] { tap_ground(tab, 0.0, out) }
   expect kicks(tab) == ["Short from 45 m, in front carried 37 m"]
   expect prompt(tab) == "Where did it go from 10 m, in front?"
+}
+
+test "whoever follows the prompt logs just the kicks that were taken, wherever they ended" {
+  set_time_limit(120s)
+  var rng = random.new(each(0..4))
+  tab = open_diary("/", [])
+  enter_kicker(tab, "Al")
+  var kicker = "Al", taken = Map<Text, List<Text>>(), metres = 0
+  for turn in 0..10 {
+    if rng.below(3) == 0 {
+      kicker = if kicker == "Al" { "Jo" } else { "Al" }
+      tab.type("Kicker", kicker)
+    }
+
+    (is_new_spot, lands_in_play) = (turn == 0 or rng.below(3) == 0, rng.below(3) > 0)
+    if is_new_spot {
+      metres = rng.between(25, 55)
+      tap_ground(tab, 0.0, F64(metres))
+    } else if lands_in_play {
+      tab.click("Same spot")
+    }
+
+    from = "from {metres} m, in front"
+    if is_new_spot or lands_in_play { expect prompt(tab) == "Where did it go {from}?" }
+    carried = rng.between(5, metres - 2)
+    if lands_in_play { tap_ground(tab, 0.0, F64(metres - carried)) } else { tap_posts(tab, 6.0) }
+    taken.get_or_insert(kicker, []).push(
+      if lands_in_play { "Short {from} carried {carried} m" } else { "Behind {from} 6.0 m right" }
+    )
+  }
+
+  for name, theirs in taken {
+    tab.type("Kicker", name)
+    expect kicks(tab) == theirs.reversed()
+  }
 }
