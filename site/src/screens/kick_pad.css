@@ -9,6 +9,15 @@
   .prompt span { display: block; font-size: 0.85rem }
 }
 
+/* A phone has no room for the hint beside two buttons, so it goes under them. */
+@media (max-width: 32rem) {
+  .prompt { display: grid; grid-template: 3rem 2.25rem / 1fr auto auto; gap: 0; height: 5.75rem; padding: 0.25rem 0.75rem }
+  .prompt p { display: contents }
+  .prompt strong { line-height: 1.1 }
+  .prompt span { grid-area: 2 / 1 / auto / -1; align-self: start }
+  .prompt button { margin-inline-start: 0.5rem }
+}
+
 #pad { cursor: crosshair; touch-action: manipulation; -webkit-tap-highlight-color: transparent }
 #pad :global(svg) { display: block; width: 100%; user-select: none }
 #pad:focus-visible { outline: 3px solid var(--wattle); outline-offset: -3px }

@@ -13,6 +13,8 @@ import ../rules/pad { Pad, Tap, point_of, target_at }
 import ../rules/profile { credit }
 import ../words
 
+const after_a_kick = "Tap the posts for another, or pick a new spot. Press Same spot first if it lands in play."
+
 var pad = Pad.empty
 
 // Where the mouse is, or where the arrow keys have got to.
@@ -91,6 +93,13 @@ fn undo(entry: Entry) {
   line_up(entry.kick.from)
 }
 
+fn kick_again(event: PointerEvent, spot: Spot) {
+  line_up(spot)
+
+  // The keys go on from the pad. For a finger, moving the focus could scroll the ground away.
+  if event.click_count == 0 { Window.focus("pad") }
+}
+
 pub view KickPad(chosen_day: Date?, entries: [Entry]) {
   live day = chosen_day else diary.today
   live just_logged = if @pad is :kicked(_) {
@@ -138,15 +147,18 @@ view Prompt(day: Date, just_logged: Entry?) {
         <strong>
           "{entry.kick.outcome().label}, {words.credit(credit([entry.kick]))} against par. "
         </strong>
-        <span>"Tap the posts for another from here, or pick a new spot."</span>
-      } else if @pad is :lined_up(_) {
-        <strong>"Where did it go? "</strong>
-        <span>"Tap where it crossed the line, or the ground if it fell short."</span>
+        <span>{after_a_kick}</span>
+      } else if @pad is :lined_up(from) {
+        <strong>"Where did it go from {words.spot(from)}? "</strong>
+        <span>"Tap where it crossed the line, or the ground if it landed in play."</span>
       } else {
         <strong>"Where did you kick from? "</strong>
-        <span>"Tap the spot on the ground."</span>
+        <span>if @pad is :kicked(_) { {after_a_kick} } else { "Tap the spot on the ground." }</span>
       }
     </p>
+    if @pad is :kicked(spot) and day <= diary.today {
+      <button class="small" on.click={kick_again(event, spot)}>"Same spot"</button>
+    }
     if just_logged is some(entry) {
       <button class="small" on.click={undo(entry)}><Icon name={icons.undo_2}/>"Undo"</button>
     } else if @pad is :lined_up(_) {

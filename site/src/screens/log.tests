@@ -78,7 +78,7 @@ test "taps that make no kick log nothing, and say why" {
   expect tab.texts(css(".shot h2")) == ["40 m, in front"]
   tab.click("Change spot")
   tap_ground(tab, 0.0, 20.0)
-  expect prompt(tab) == "Where did it go?"
+  expect prompt(tab) == "Where did it go from 20 m, in front?"
   tab.press("escape")
   expect prompt(tab) == "Where did you kick from?" and outcomes(tab).is_empty()
 }
@@ -109,7 +109,7 @@ test "Undo takes back the last kick and keeps its spot" {
   tap_ground(tab, 0.0, 30.0)
   for across in [0.0, 6.0] { tap_posts(tab, across) }
   tab.click("Undo")
-  expect outcomes(tab) == ["Goal"] and prompt(tab) == "Where did it go?"
+  expect outcomes(tab) == ["Goal"] and prompt(tab) == "Where did it go from 30 m, in front?"
   tap_ground(tab, 0.0, 5.0)
   expect outcomes(tab) == ["Short", "Goal"]
 }
@@ -260,4 +260,34 @@ test "whoever follows the prompt logs just the kicks that were taken, wherever t
     tab.type("Kicker", name)
     expect kicks(tab) == theirs.reversed()
   }
+}
+
+fn expect_prompt_to_fit(tab: BrowserTab) {
+  frame = tab.bounding_box(css(".prompt"))
+  for part in tab.bounding_boxes(css(".prompt :is(strong, span, button)")) {
+    expect frame.y <= part.y and part.y + part.height <= frame.y + frame.height
+    expect frame.x <= part.x and part.x + part.width <= frame.x + frame.width
+  }
+}
+
+test "the prompt fits its frame, and Same spot doesn't move the posts" {
+  tab = open_diary("/", [])
+  tab.resize(each(340, 520, 900, 1130), 800)
+  tap_ground(tab, 30.0, 30.0)
+  tap_posts(tab, 6.0)
+  posts = tab.bounding_box(css("#posts"))
+  expect_prompt_to_fit(tab)
+  tab.click("Same spot")
+  expect_prompt_to_fit(tab)
+  expect tab.bounding_box(css("#posts")) == posts
+}
+
+test "a double click on Same spot leaves the spot lined up, with or without Undo beside it" {
+  tab = open_diary("/", [])
+  tab.resize(each(340, 1130), 800)
+  tap_ground(tab, 0.0, 30.0)
+  for across in [6.0, 0.0] { tap_posts(tab, across) }
+  if each(false, true) { tab.click("Remove kick 2") }
+  tab.double_click("Same spot")
+  expect prompt(tab) == "Where did it go from 30 m, in front?"
 }
