@@ -130,3 +130,77 @@ test "a backup that would leave no turn for the next kick is refused" {
   tap_posts(tab, 5.0)
   expect scoreboard(tab) == ["0", "1", "1"]
 }
+
+const al = Kicker { id: "al", name: "Al" }
+const jo = Kicker { id: "jo", name: "Jo" }
+const als_goal = entry("a1", "al", 1, 0.0)
+
+const jos_kicks: List<Entry> = [
+  entry("j1", "jo", 2, 0.0), entry("j2", "jo", 3, 1.0), entry("j3", "jo", 4, 5.0),
+]
+
+// Opens Club with Al and Jo, and then damages Jo's record.
+fn open_without_jos_name() -> BrowserTab {
+  tab = open_tab("/club")
+  restore_club(tab, [al, jo], [als_goal] + jos_kicks)
+  tab.store_file("kickers/jo", "\{".bytes)
+  tab.reload()
+  tab
+}
+
+fn backup_of(tab: BrowserTab) -> List<u8> {
+  tab.click("Download a backup")
+  tab.downloads().last()?.body else panic("nothing was downloaded")
+}
+
+fn rename(tab: BrowserTab, name: Str, new_name: Str) {
+  for step in ["Change {name}", "Rename"] { tab.click(step) }
+  tab.type("Name", new_name)
+  tab.click("Save")
+}
+
+fn remove(tab: BrowserTab, name: Str) {
+  for step in ["Change {name}", "Remove", "Remove kicker"] { tab.click(step) }
+}
+
+fn warnings(tab: BrowserTab) -> List<Text> { tab.texts(css("main .alert")) }
+
+test "a kicker whose record is damaged keeps their kicks, here and on another phone" {
+  tab = open_without_jos_name()
+  expect scores(tab) == ["Al 1.0 (6)", "Unknown kicker 2.1 (13)"]
+  expect warnings(tab) == [
+    "“Unknown kicker” stands in for a kicker whose record couldn't be read. Their kicks still count. Rename them on Club, or restore an earlier backup.",
+  ]
+
+  phone = open_tab("/club", browser: "phone")
+  choose_file(phone, backup_of(tab))
+  expect phone.is_visible("Added 2 kickers and 4 kicks.") and scores(phone) == scores(tab)
+
+  rename(tab, "Unknown kicker", "Jo")
+  tab.reload()
+  expect scores(tab) == ["Al 1.0 (6)", "Jo 2.1 (13)"] and warnings(tab).is_empty()
+}
+
+test "an unknown kicker alone is a club, and can be logged for" {
+  tab = open_without_jos_name()
+  remove(tab, "Al")
+  tab.visit("/")
+  for _ in 0..2 { tab.press_in(css("#pad"), "enter") }
+  tab.visit("/club")
+  expect scores(tab) == ["Unknown kicker 3.1 (19)"] and not tab.is_visible("Start your own")
+}
+
+test "an earlier backup brings back an unknown kicker's name" {
+  tab = open_without_jos_name()
+  restore_club(tab, [jo], [])
+  expect tab.is_visible("Added 0 kickers and 0 kicks. Brought back 1 name.")
+  tab.reload()
+  expect scores(tab) == ["Al 1.0 (6)", "Jo 2.1 (13)"] and warnings(tab).is_empty()
+}
+
+test "a restore says how many kicks it passed over" {
+  tab = open_tab("/club")
+  restore_club(tab, [al], [als_goal] + jos_kicks[..2])
+  expect tab.is_visible("Added 1 kicker and 1 kick.") and scores(tab) == ["Al 1.0 (6)"]
+  expect tab.is_visible("Passed over 2 kicks whose kicker isn't in the backup.")
+}
