@@ -1,4 +1,5 @@
 import json
+import random
 import test_tabs { BrowserTab, css, open_tab }
 import ../rules/club { Club, Entry, Kicker }
 import ../rules/helpers { crossing, date, falling, spot }
@@ -203,4 +204,97 @@ test "a restore says how many kicks it passed over" {
   restore_club(tab, [al], [als_goal] + jos_kicks[..2])
   expect tab.is_visible("Added 1 kicker and 1 kick.") and scores(tab) == ["Al 1.0 (6)"]
   expect tab.is_visible("Passed over 2 kicks whose kicker isn't in the backup.")
+}
+
+// Each has a number of goals of their own, by which their row is known whatever it's called.
+table Player | goals: Int {
+  al         | 1
+  jo         | 2
+  bo         | 3
+}
+
+type Mishap = damage(Player) | rename(Player) | remove(Player) | back_up | restore(u8) | new_phone
+
+fn any_mishap(edit rng: random.Rng) -> Mishap {
+  player = Player.all[rng.below(Player.all.size)]
+  match rng.below(10) {
+    0..=2 => :damage(player)
+    3 => :rename(player)
+    4 => :remove(player)
+    5 => :back_up
+    6..=8 => :restore(u8(rng.below(256)))
+    else => :new_phone
+  }
+}
+
+fn Player.score(self) -> Text { "{@goals}.0 ({6 * @goals})" }
+
+fn shown_name(tab: BrowserTab, player: Player) -> Text? {
+  scores(tab).filter_map(row => row.strip_suffix(" {player.score()}").map(it => "{it}")).first()
+}
+
+// `names` has everyone who should be in the club, with none for a name that has been lost.
+fn expect_club(tab: BrowserTab, names: Map<Player, Text?>) {
+  expect tab.is_visible("Start your own") == names.is_empty()
+  expect warnings(tab).is_empty() == names.all((_, name) => name is not none)
+  if names.is_empty() { return }
+  expect Set.of(tab.texts(css("tbody a"))).size == names.size and scores(tab).size == names.size
+  for player, name in names {
+    shown = shown_name(tab, player) else panic("{player.name}'s kicks are hidden")
+    expect if name is some(real) { shown == real } else { shown.starts_with("Unknown kicker") }
+  }
+}
+
+test "whatever is damaged, renamed, removed or restored, only a removal hides anyone's kicks" {
+  set_time_limit(120s)
+  var rng = random.new(each(0..8))
+  var tab = open_tab("/club")
+  restore_club(
+    tab,
+    Player.all.map(it => Kicker { id: it.name, name: it.name }),
+    Player.all.flat_map(
+      it => List.filled_by(it.goals, i => entry("{it.name}{i}", it.name, i, 0.0))
+    ),
+  )
+
+  var names = Map.of(Player.all, it => (it, some("{it.name}")))
+  var backups = [(backup_of(tab), names)].list()
+  for step in 0..12 {
+    match any_mishap(edit rng) {
+      :damage(player) => if names.has(player) {
+        tab.store_file("kickers/{player.name}", `{"name":""}`.bytes)
+        names[player] = none
+      }
+      :rename(player) => if shown_name(tab, player) is some(shown) {
+        rename(tab, shown, "Name {step}")
+        names[player] = some("Name {step}")
+      }
+      :remove(player) => if shown_name(tab, player) is some(shown) {
+        remove(tab, shown)
+        names.retain((other, _) => other != player)
+
+        // Another tab logs a last kick for them, which mustn't bring them back.
+        late = entry("{player.name}0", player.name, 0, 0.0)
+        tab.store_file("kicks/{late.id}", json.encode(late).bytes)
+      }
+      :back_up => if not names.is_empty() { backups.push((backup_of(tab), names)) }
+      :restore(pick) => {
+        (file, saved_names) = backups[Int(pick) % backups.size]
+        choose_file(tab, file)
+        for player, name in saved_names {
+          if names.get(player) is not some(some(_)) { names[player] = name }
+        }
+      }
+      :new_phone => if not names.is_empty() {
+        file = backup_of(tab)
+        tab = open_tab("/club", browser: "phone {step}")
+        choose_file(tab, file)
+      }
+    }
+
+    expect_club(tab, names)
+  }
+
+  tab.reload()
+  expect_club(tab, names)
 }
