@@ -4,7 +4,7 @@ import locale
 import page
 import storage
 import time { Date }
-import ./rules/club { Club, Entry, Kicker, Session, kicks_in }
+import ./rules/club { Club, Entry, Kicker, Session, kicks_in, with_stand_ins }
 import ./rules/kick { Kick }
 import ./rules/profile { Profile }
 import ./rules/sample { sample_club }
@@ -24,14 +24,13 @@ live chosen_id = storage.slot("kicker", "", area: :tab)
 pub live is_loading = @saved_kickers.is_loading or @saved_entries.is_loading
 pub live is_unavailable = @saved_kickers.is_unavailable or @saved_entries.is_unavailable
 pub live has_failed_to_save = @saved_kickers.has_failed or @saved_entries.has_failed
-pub live unreadable_count = @saved_kickers.unreadable.size + @saved_entries.unreadable.size
+pub live unreadable_count = @saved_entries.unreadable.size
 
-pub live own_club = Club {
-  kickers: by_name(@saved_kickers.all.values()),
-  entries: @saved_entries.all.values(),
-}
+live own_kickers = by_name(with_stand_ins(@saved_kickers.all.values(), @saved_kickers.unreadable))
+pub live own_club = Club { kickers: @own_kickers, entries: @saved_entries.all.values() }
+pub live stand_in_count = @own_kickers.count(it => it.is_stand_in)
 
-pub live is_sample = @saved_kickers.all.is_empty()
+pub live is_sample = @own_kickers.is_empty()
 pub live club = if @is_sample { @sample } else { @own_club }
 
 pub live kicker: Kicker = @club.kicker(@chosen_id.value) else @club.kickers[0]
@@ -83,8 +82,9 @@ pub fn add_kicker(typed_name: Str) {
 }
 
 pub fn rename_kicker(id: Str, typed_name: Str) {
-  name = @own_club.check_name(typed_name, id)
-  @saved_kickers.change(id, it => it.name = copy name)
+  // Another tab may have removed them while the name was being typed.
+  if @own_club.kicker(id) is none { return }
+  @saved_kickers.set(id, Kicker { id, name: @own_club.check_name(typed_name, id) })
 }
 
 pub fn remove_kicker(id: Str) {
@@ -115,13 +115,13 @@ pub fn remove_entry(id: Str) {
   }
 }
 
-// Returns what was added.
-pub fn restore(backup: Club) -> Club {
-  missing = @own_club.missing_from(backup)
-  for found in missing.kickers {
+// Returns what was added, and how many stand-ins got their names back.
+pub fn restore(backup: Club) -> (Club, Int) {
+  (missing, named) = (@own_club.missing_from(backup), @own_club.names_lost_since(backup))
+  for found in named + missing.kickers {
     @saved_kickers.set(found.id, Kicker { ..found, name: @own_club.free_name(found) })
   }
 
   for entry in missing.entries { @saved_entries.set(entry.id, entry) }
-  missing
+  (missing, named.size)
 }

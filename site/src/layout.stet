@@ -5,6 +5,7 @@ import widgets/dialog
 import widgets/toasts
 import ./diary
 import ./naming { NameDialog }
+import ./rules/club { stand_in_name }
 
 pub view Layout(children: view()) {
   <div class="shell">
@@ -51,6 +52,11 @@ view Notices() {
   if diary.unreadable_count > 0 {
     <p class="alert warning" role="alert">
       "The figures leave out {diary.unreadable_count.with_noun("saved record", "saved records")} that couldn't be read."
+    </p>
+  }
+  if diary.stand_in_count > 0 {
+    <p class="alert warning" role="alert">
+      "“{stand_in_name}” stands in for {diary.stand_in_count.with_noun("kicker whose record", "kickers whose records")} couldn't be read. Their kicks still count. Rename them on Club, or restore an earlier backup."
     </p>
   }
   if diary.is_sample {

@@ -15,7 +15,11 @@ const highest_turn = 1_000_000_000_000_000
 
 pub type Name = Text where 1 <= it.char_count() <= longest_name
 
-pub data Kicker { key id: Text, name: Name }
+pub const stand_in_name = "Unknown kicker"
+
+// A stand-in's name is made up, because their record was damaged. A backup says so, and the real
+// name can then come back on any phone.
+pub data Kicker { key id: Text, name: Name, is_stand_in: Bool = false }
 pub Kicker is Json
 
 // `turn` puts a day's kicks in the order that they were logged.
@@ -168,6 +172,30 @@ fn Club.is_taken(self, name: Str, kicker_id: Str) -> Bool {
   )
 }
 
+// Only a damaged record gets a stand-in. Someone who was removed has no record at all.
+pub fn with_stand_ins(kickers: [Kicker], damaged_ids: [Text]) -> List<Kicker> {
+  claim every kicker in kickers { result.has(kicker) }
+  claim every id in damaged_ids { result.any(it => it.id == id) }
+  claim every kicker in result {
+    kickers.has(kicker) or (kicker.is_stand_in and damaged_ids.has(kicker.id))
+  }
+
+  var club = Club { kickers, entries: [] }
+  for id in damaged_ids {
+    stand_in = Kicker { id, name: stand_in_name, is_stand_in: true }
+    club.kickers.push(Kicker { ..stand_in, name: club.free_name(stand_in) })
+  }
+
+  club.kickers
+}
+
+// The kickers in a backup who have a real name there, and only a stand-in's here.
+pub fn Club.names_lost_since(self, backup: Club) -> List<Kicker> {
+  backup.kickers.filter(
+    kicker => not kicker.is_stand_in and @kickers.any(it => it.id == kicker.id and it.is_stand_in)
+  )
+}
+
 // The part of a backup that this club lacks. Restoring only ever adds, so it can't lose a kick, and
 // doing it twice changes nothing.
 pub fn Club.missing_from(self, backup: Club) -> Club {
@@ -195,8 +223,8 @@ pub proof fn restoring_twice_adds_nothing(club: Club, backup: Club, restored: Cl
   claim restored.missing_from(backup).entries.is_empty()
 }
 
-// A kick can outlast its kicker, if one tab logs it just as another removes them, or if their
-// record is damaged. No screen shows it, and it mustn't spoil the rest of a backup.
+// A kick can outlast its kicker, if one tab logs it just as another removes them. No screen shows
+// it, and it mustn't spoil the rest of a backup.
 pub fn Club.without_strays(self) -> Club {
   claim result.kickers == @kickers
   claim result.entries == @entries.filter(entry => @kickers.any(it => it.id == entry.kicker_id))

@@ -15,18 +15,34 @@ action restore(file: File) {
   queue if running
 
   text = (await Files.read_text(file)) else ""
-  decoded = json.try_decode<Club>(text).map(club => club.without_strays())
-  if decoded is some(backup) and backup.is_sound() {
-    added = diary.restore(backup)
-    kickers = added.kickers.size.with_noun("kicker", "kickers")
-    toasts.show(
-      "Added {kickers} and {added.entries.size.with_noun("kick", "kicks")}.",
-      kind: :success,
-    )
+  if json.try_decode<Club>(text) is some(whole) and whole.without_strays().is_sound() {
+    add_from(whole)
   } else {
     toasts.show("That file isn't a backup of this diary. Nothing was changed.", kind: :error)
   }
 }
+
+fn add_from(whole: Club) {
+  backup = whole.without_strays()
+  (added, names) = diary.restore(backup)
+  var report = "Added {added.kickers.size.with_noun("kicker", "kickers")} and {kick_count(added.entries.size)}."
+  if names > 0 {
+    report += " Brought back {names.with_noun("name", "names")}."
+  }
+
+  toasts.show(report, kind: :success)
+
+  strays = whole.entries.size - backup.entries.size
+  if strays > 0 {
+    toasts.show(
+      "Passed over {kick_count(strays)} whose kicker isn't in the backup.",
+      kind: :warning,
+      duration: 0s,
+    )
+  }
+}
+
+fn kick_count(count: Int) -> Text { count.with_noun("kick", "kicks") }
 
 pub view Backup() {
   <section>

@@ -104,7 +104,7 @@ test "two tabs that restore one backup add it once" {
 }
 
 test "a backup can be restored even if the diary had a kick whose kicker has gone" {
-  // One tab may log a kick just as another removes its kicker, or a kicker's record may be damaged.
+  // One tab may log a kick just as another removes its kicker.
   home = open_diary("/club", [("2027-03-01", [crossing(spot(0, 30), 0.0)])])
   home.store_file("kicks/stray", json.encode(entry("stray", "gone", 9, 0.0)).bytes)
   home.reload()
@@ -112,6 +112,7 @@ test "a backup can be restored even if the diary had a kick whose kicker has gon
   phone = open_tab("/club", browser: "phone")
   choose_file(phone, home.downloads()[0].body)
   expect phone.is_visible("Added 1 kicker and 1 kick.")
+  expect phone.is_visible("Passed over 1 kick whose kicker isn't in the backup.")
 }
 
 test "a record survives a reload whatever its id in the backup was" {
@@ -170,7 +171,7 @@ test "a kicker whose record is damaged keeps their kicks, here and on another ph
   tab = open_without_jos_name()
   expect scores(tab) == ["Al 1.0 (6)", "Unknown kicker 2.1 (13)"]
   expect warnings(tab) == [
-    "“Unknown kicker” stands in for a kicker whose record couldn't be read. Their kicks still count. Rename them on Club, or restore an earlier backup.",
+    "“Unknown kicker” stands in for 1 kicker whose record couldn't be read. Their kicks still count. Rename them on Club, or restore an earlier backup.",
   ]
 
   phone = open_tab("/club", browser: "phone")
@@ -197,6 +198,46 @@ test "an earlier backup brings back an unknown kicker's name" {
   expect tab.is_visible("Added 0 kickers and 0 kicks. Brought back 1 name.")
   tab.reload()
   expect scores(tab) == ["Al 1.0 (6)", "Jo 2.1 (13)"] and warnings(tab).is_empty()
+}
+
+test "a stand-in is numbered if the name is taken, whatever their id" {
+  id = each("b", "", "a/b", "..", "x".repeat(2000))
+  tab = open_tab("/club")
+  restore_club(
+    tab,
+    [Kicker { id: "a", name: "unknown KICKER" }, Kicker { id, name: "Bo" }],
+    [entry("1", id, 1, 0.0)],
+  )
+  tab.store_file("kickers/{id}", "".bytes)
+  tab.reload()
+  expect scores(tab) == ["Unknown kicker (2) 1.0 (6)", "unknown KICKER 0.0 (0)"]
+}
+
+test "a name comes back on another phone too, unless it was chosen there" {
+  phone = open_tab("/club", browser: "phone")
+  choose_file(phone, backup_of(open_without_jos_name()))
+  chosen = each(none, some("Joey"), some("Unknown kicker"))
+  if chosen is some(name) { rename(phone, "Unknown kicker", name) }
+  restore_club(phone, [jo], [])
+  expect scores(phone) == ["Al 1.0 (6)", "{chosen else "Jo"} 2.1 (13)"]
+}
+
+test "renaming doesn't bring back someone whom another tab has just removed" {
+  tab = open_without_jos_name()
+  for step in ["Change Unknown kicker", "Rename"] { tab.click(step) }
+  remove(open_tab("/club"), "Unknown kicker")
+  tab.type("Name", "Jo")
+  tab.click("Save")
+  tab.reload()
+  expect scores(tab) == ["Al 1.0 (6)"] and warnings(tab).is_empty()
+}
+
+test "records and backups from before there were stand-ins still open" {
+  tab = open_tab("/club")
+  tab.store_file("kickers/al", `{"id":"al","name":"Al"}`.bytes)
+  choose_file(tab, `{"kickers":[{"id":"jo","name":"Jo"}],"entries":[]}`.bytes)
+  tab.reload()
+  expect scores(tab) == ["Al 0.0 (0)", "Jo 0.0 (0)"] and warnings(tab).is_empty()
 }
 
 test "a restore says how many kicks it passed over" {
