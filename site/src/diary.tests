@@ -61,6 +61,27 @@ test "two tabs log in turn, each for its own kicker, and lose nothing" {
   expect scoreboard(first) == ["0", "2", "2"]
 }
 
+fn remove_kicker_in(tab: BrowserTab, name: Str) {
+  for step in ["Club", "Change {name}", "Remove", "Remove kicker"] { tab.click(step) }
+}
+
+fn notices(tab: BrowserTab) -> List<Text> { tab.texts(css("[data-kind=warning]")) }
+
+test "a spot goes with its kicker when another tab removes them" {
+  first = open_diary("/", [])
+  tap_ground(first, 0.0, 30.0)
+  second = open_tab("/")
+  enter_kicker(second, "Al")
+  remove_kicker_in(second, "Jo")
+
+  // The first tab may not be looked at for a while.
+  wait(10m)
+  expect first.is_visible("Jo was removed in another tab. This is now Al's diary.")
+  expect first.is_visible("Where did you kick from?")
+  tap_posts(first, 0.0)
+  expect first.texts(css(".scoreboard h2")) == ["Al"] and first.count(css(".kicks li")) == 0
+}
+
 test "a damaged record is reported, and the rest still count" {
   tab = open_diary("/", [("2027-03-01", [crossing(spot(0, 30), 0.0)])])
   tab.store_file("kicks/bad", "\{".bytes)
