@@ -1,7 +1,9 @@
 import clock { FakeClock }
 import test_tabs { BrowserTab, css, open_blank_tab, open_tab, wait }
 import ./rules/helpers { crossing, spot }
-import ./steps { enter_kicker, open_diary, scoreboard, tap_ground, tap_posts }
+import ./steps {
+  enter_kicker, open_diary, remove, rename, restore_club, scoreboard, tap_ground, tap_posts,
+}
 
 with test_tabs
 
@@ -61,10 +63,6 @@ test "two tabs log in turn, each for its own kicker, and lose nothing" {
   expect scoreboard(first) == ["0", "2", "2"]
 }
 
-fn remove_kicker_in(tab: BrowserTab, name: Str) {
-  for step in ["Club", "Change {name}", "Remove", "Remove kicker"] { tab.click(step) }
-}
-
 fn notices(tab: BrowserTab) -> List<Text> { tab.texts(css("[data-kind=warning]")) }
 
 test "a spot goes with its kicker when another tab removes them" {
@@ -72,7 +70,8 @@ test "a spot goes with its kicker when another tab removes them" {
   tap_ground(first, 0.0, 30.0)
   second = open_tab("/")
   enter_kicker(second, "Al")
-  remove_kicker_in(second, "Jo")
+  second.click("Club")
+  remove(second, "Jo")
 
   // The first tab may not be looked at for a while.
   wait(10m)
@@ -80,6 +79,51 @@ test "a spot goes with its kicker when another tab removes them" {
   expect first.is_visible("Where did you kick from?")
   tap_posts(first, 0.0)
   expect first.texts(css(".scoreboard h2")) == ["Al"] and first.count(css(".kicks li")) == 0
+}
+
+// Something that can change who's in the club, or whose diary is open.
+type Shuffle = choose(Str) | add(Str) | rename(Str) | remove(Str) | restore(Str)
+
+fn shuffle(tab: BrowserTab, how: Shuffle) {
+  match how {
+    :choose(name) => tab.type("Kicker", name)
+    :add(name) => enter_kicker(tab, name)
+    :rename(name) => rename(tab, name, "Zed")
+    :remove(name) => remove(tab, name)
+    :restore(name) => restore_club(tab, [Kicker { id: name, name }], [])
+  }
+
+  tab.click("Log")
+}
+
+test "a tab keeps its spot just while the open kicker is there, or the next was chosen in it" {
+  set_time_limit(120s)
+
+  // The last kicker to be added is the open one. With none, it's the sample's first.
+  (names, how, loses_kicker) = each(
+    ("Al Jo", Shuffle.choose("Al"), false),
+    ("Al Jo", Shuffle.add("Bo"), false),
+    ("Al Jo", Shuffle.rename("Jo"), false),
+    ("Al Jo", Shuffle.remove("Al"), false),
+    ("Al Jo", Shuffle.restore("Abe"), false),
+    ("Al Jo", Shuffle.remove("Jo"), true),
+    ("Jo", Shuffle.remove("Jo"), true),
+    ("", Shuffle.add("Bo"), true),
+    ("", Shuffle.restore("Bo"), true),
+  )
+
+  (has_kicked, is_elsewhere) = each((false, false), (true, true))
+  tab = open_tab("/")
+  for name in names.words() { enter_kicker(tab, name) }
+  tab.press_in(css("#pad"), "enter")
+  if has_kicked { tab.press("enter") }
+  actor = if is_elsewhere { open_tab("/") } else { tab }
+  if how is not :choose(_) { actor.click("Club") }
+  shuffle(actor, how)
+
+  was_chosen_here = how is :add(_) and not is_elsewhere
+  expect tab.is_visible("Tap the spot on the ground.") == (loses_kicker and not was_chosen_here)
+  expect notices(tab).size == if loses_kicker and is_elsewhere { 1 } else { 0 }
 }
 
 test "a damaged record is reported, and the rest still count" {

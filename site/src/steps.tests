@@ -1,7 +1,7 @@
 // Things that a person does on the page, for its tests. Places are in metres.
 import json
 import test_tabs { BrowserTab, css, open_tab }
-import ./rules/club { Entry, Kicker }
+import ./rules/club { Club, Entry, Kicker }
 import ./rules/helpers { date }
 import ./rules/kick { Kick }
 
@@ -24,6 +24,25 @@ pub fn enter_kicker(tab: BrowserTab, name: Str) {
   tab.click("Add kicker")
   tab.type("Name", name)
   tab.click("Save")
+}
+
+pub fn choose_file(tab: BrowserTab, contents: [u8]) {
+  tab.add_file("backup.json", "application/json", contents)
+  tab.type(css("input[type=file]"), "backup.json")
+}
+
+pub fn restore_club(tab: BrowserTab, kickers: List<Kicker>, entries: List<Entry>) {
+  choose_file(tab, json.encode(Club { kickers, entries }).bytes)
+}
+
+pub fn rename(tab: BrowserTab, name: Str, new_name: Str) {
+  for step in ["Change {name}", "Rename"] { tab.click(step) }
+  tab.type("Name", new_name)
+  tab.click("Save")
+}
+
+pub fn remove(tab: BrowserTab, name: Str) {
+  for step in ["Change {name}", "Remove", "Remove kicker"] { tab.click(step) }
 }
 
 pub fn tap_ground(tab: BrowserTab, across: F64, out: F64) {

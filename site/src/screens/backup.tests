@@ -3,14 +3,12 @@ import random
 import test_tabs { BrowserTab, css, open_tab }
 import ../rules/club { Club, Entry, Kicker }
 import ../rules/helpers { crossing, date, falling, spot }
-import ../steps { enter_kicker, open_diary, scoreboard, tap_ground, tap_posts }
+import ../steps {
+  choose_file, enter_kicker, open_diary, remove, rename, restore_club, scoreboard, tap_ground,
+  tap_posts,
+}
 
 with test_tabs
-
-fn choose_file(tab: BrowserTab, contents: [u8]) {
-  tab.add_file("backup.json", "application/json", contents)
-  tab.type(css("input[type=file]"), "backup.json")
-}
 
 test "a backup carries a diary to another phone, once, beside a kicker of the same name" {
   kicks = [
@@ -46,10 +44,6 @@ test "a file that isn't a sound backup changes nothing" {
 
 fn entry(id: Str, kicker_id: Str, turn: Int, metres_right: F64) -> Entry {
   Entry { id, kicker_id, day: date("2027-03-01"), turn, kick: crossing(spot(0, 30), metres_right) }
-}
-
-fn restore_club(tab: BrowserTab, kickers: List<Kicker>, entries: List<Entry>) {
-  choose_file(tab, json.encode(Club { kickers, entries }).bytes)
 }
 
 // Each kicker's name and score, from the ladder.
@@ -153,16 +147,6 @@ fn open_without_jos_name() -> BrowserTab {
 fn backup_of(tab: BrowserTab) -> List<u8> {
   tab.click("Download a backup")
   tab.downloads().last()?.body else panic("nothing was downloaded")
-}
-
-fn rename(tab: BrowserTab, name: Str, new_name: Str) {
-  for step in ["Change {name}", "Rename"] { tab.click(step) }
-  tab.type("Name", new_name)
-  tab.click("Save")
-}
-
-fn remove(tab: BrowserTab, name: Str) {
-  for step in ["Change {name}", "Remove", "Remove kicker"] { tab.click(step) }
 }
 
 fn warnings(tab: BrowserTab) -> List<Text> { tab.texts(css("main .alert")) }
