@@ -4,6 +4,7 @@ import locale
 import page
 import storage
 import time { Date }
+import widgets/toasts
 import ./rules/club { Club, Entry, Kicker, Session, kicks_in, with_stand_ins }
 import ./rules/kick { Kick }
 import ./rules/profile { Profile }
@@ -12,7 +13,7 @@ import ./rules/sample { sample_club }
 pub var today = local_today()
 
 // Each kick has a record of its own, so that two tabs can log at once and lose nothing.
-live saved_kickers = storage.records<Kicker>("kickers")
+live saved_kickers = storage.records<Kicker>("kickers", on.outside_change: report_a_lost_kicker())
 live saved_entries = storage.records<Entry>("kicks")
 
 // The sample stands in until the club has a kicker. It can be played with, and is never saved.
@@ -20,6 +21,12 @@ var sample = sample_club(@today)
 
 // Each tab has its own choice, so that one tab can't switch kickers under another's finger.
 live chosen_id = storage.slot("kicker", "", area: :tab)
+
+// The open kicker and whether they're the sample's, kept to say who it was once they've gone.
+var last_shown: (Kicker, Bool)? = none
+
+// How often the open kicker has gone, and left someone in their place who wasn't chosen.
+pub var kickers_lost = 0
 
 pub live is_loading = @saved_kickers.is_loading or @saved_entries.is_loading
 pub live is_unavailable = @saved_kickers.is_unavailable or @saved_entries.is_unavailable
@@ -68,9 +75,25 @@ task catch_up_on_waking {
 // theirs.
 task keep_the_kicker {
   run while not @is_loading
-  restart on @kicker.id
+  restart on @kicker
 
+  if has_lost_the_kicker() { @kickers_lost += 1 }
+  @last_shown = (@kicker, @is_sample)
   choose(@kicker.id)
+}
+
+fn has_lost_the_kicker() -> Bool { @club.kicker(@chosen_id.value) is none }
+
+// The notice stays, since this tab may not be looked at for some time.
+fn report_a_lost_kicker() {
+  (lost, was_sample) = @last_shown else return
+  if not has_lost_the_kicker() { return }
+  cause = if was_sample { "The sample was replaced" } else { "{lost.name} was removed" }
+  toasts.show(
+    "{cause} in another tab, so this one moved to {@kicker.name}.",
+    kind: :warning,
+    duration: 0s,
+  )
 }
 
 pub fn choose(kicker_id: Str) { @chosen_id.set(kicker_id) }

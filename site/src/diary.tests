@@ -75,7 +75,7 @@ test "a spot goes with its kicker when another tab removes them" {
 
   // The first tab may not be looked at for a while.
   wait(10m)
-  expect first.is_visible("Jo was removed in another tab. This is now Al's diary.")
+  expect first.is_visible("Jo was removed in another tab, so this one moved to Al.")
   expect first.is_visible("Where did you kick from?")
   tap_posts(first, 0.0)
   expect first.texts(css(".scoreboard h2")) == ["Al"] and first.count(css(".kicks li")) == 0

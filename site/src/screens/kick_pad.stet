@@ -31,6 +31,15 @@ pub live spot_in_view: Spot? = match (@pad, @pending) {
 
 pub fn line_up(spot: Spot) { (@pad, @cursor) = (:lined_up(spot), none) }
 
+fn clear_spot() { (@pad, @cursor) = (:empty, none) }
+
+// Otherwise the next tap would log one person's kick for another.
+task clear_a_lost_kickers_spot {
+  restart on diary.kickers_lost
+
+  clear_spot()
+}
+
 // With no day chosen, a kick goes on the day that it is now, which may not be the one last drawn.
 fn tap(target: Ending, chosen_day: Date?) {
   diary.read_the_calendar()
@@ -81,7 +90,7 @@ fn press(event: KeyEvent, chosen_day: Date?) {
     "ArrowUp" => @cursor = target_at(across, out - step)
     "ArrowDown" => @cursor = target_at(across, out + step)
     "Enter" | " " => if not event.repeat { tap(key_cursor(), chosen_day) }
-    "Escape" => (@pad, @cursor) = (:empty, none)
+    "Escape" => clear_spot()
     else => return
   }
 
