@@ -127,6 +127,17 @@ test "a backup that would leave no turn for the next kick is refused" {
   expect scoreboard(tab) == ["0", "1", "1"]
 }
 
+test "a backup still restores after a kick is logged on top of a turn of 10¹⁵" {
+  home = open_tab("/club")
+  restore_club(home, [jo], [entry("1", "jo", 1_000_000_000_000_000, 0.0)])
+  home.visit("/")
+  for _ in 0..2 { home.press_in(css("#pad"), "enter") }
+  home.click("Club")
+  phone = open_tab("/club", browser: "phone")
+  choose_file(phone, backup_of(home))
+  expect phone.is_visible("Added 1 kicker and 2 kicks.")
+}
+
 const al = Kicker { id: "al", name: "Al" }
 const jo = Kicker { id: "jo", name: "Jo" }
 const als_goal = entry("a1", "al", 1, 0.0)
