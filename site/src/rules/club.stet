@@ -11,7 +11,7 @@ pub const longest_name = 30
 pub const sessions_in_form = 8
 
 // Turns go up by one a kick, so only a damaged backup has one beyond this.
-const highest_turn = 1_000_000_000_000_000
+pub const highest_turn = 1_000_000_000_000_000
 
 pub type Name = Text where 1 <= it.char_count() <= longest_name
 

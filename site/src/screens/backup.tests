@@ -1,7 +1,7 @@
 import json
 import random
 import test_tabs { BrowserTab, css, open_tab }
-import ../rules/club { Club, Entry, Kicker }
+import ../rules/club { Club, Entry, Kicker, highest_turn }
 import ../rules/helpers { crossing, date, falling, spot }
 import ../steps {
   choose_file, enter_kicker, open_diary, remove, rename, restore_club, scoreboard, tap_ground,
@@ -136,6 +136,36 @@ test "a backup still restores after a kick is logged on top of a turn of 10¹⁵
   phone = open_tab("/club", browser: "phone")
   choose_file(phone, backup_of(home))
   expect phone.is_visible("Added 1 kicker and 2 kicks.")
+}
+
+// Jo's kicks as Log lists them, and then everyone's score.
+fn all_that_shows(tab: BrowserTab) -> List<Text> {
+  tab.click("Log")
+  listed = tab.texts(css(".kicks li div"))
+  tab.click("Club")
+  listed + scores(tab)
+}
+
+test "whatever its records hold, a club's backup restores with all that it showed, in order" {
+  set_time_limit(120s)
+  turn = each(Int.min_value(), 1_000_000_000_000_000, highest_turn - 1, Int.max_value() - 9)
+
+  // A record that's damaged may still be readable, and then may have another's id.
+  (kick_id, kicker_id) = each(("second", "zed"), ("first", "jo"))
+  home = open_diary("/", [])
+  home.store_file("kicks/first", json.encode(entry("first", "jo", turn + 1, 1.0)).bytes)
+  home.store_file("kicks/second", json.encode(entry(kick_id, "jo", turn, 5.0)).bytes)
+  home.store_file("kickers/zed", json.encode(Kicker { id: kicker_id, name: "Zed" }).bytes)
+  for _ in 0..4 { home.press_in(css("#pad"), "enter") }
+  shown = all_that_shows(home)
+  expect shown[2..] == [
+    "Goal from 30 m, in front 1.0 m right", "Behind from 30 m, in front 5.0 m right",
+    "Jo 3.1 (19)", "Zed 0.0 (0)",
+  ]
+
+  phone = open_tab("/club", browser: "phone")
+  choose_file(phone, backup_of(home))
+  expect phone.is_visible("Added 2 kickers and 4 kicks.") and all_that_shows(phone) == shown
 }
 
 const al = Kicker { id: "al", name: "Al" }
