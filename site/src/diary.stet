@@ -33,8 +33,12 @@ pub live is_unavailable = @saved_kickers.is_unavailable or @saved_entries.is_una
 pub live has_failed_to_save = @saved_kickers.has_failed or @saved_entries.has_failed
 pub live unreadable_count = @saved_entries.unreadable.size
 
-live own_kickers = by_name(with_stand_ins(@saved_kickers.all.values(), @saved_kickers.unreadable))
-pub live own_club = Club { kickers: @own_kickers, entries: @saved_entries.all.values() }
+// A record goes by the key that it's saved under, so that damage can't give two of them one id.
+live readable_kickers = @saved_kickers.all.map((id, saved) => Kicker { ..saved, id })
+live own_entries = @saved_entries.all.map((id, saved) => Entry { ..saved, id })
+
+live own_kickers = by_name(with_stand_ins(@readable_kickers, @saved_kickers.unreadable))
+pub live own_club = Club { kickers: @own_kickers, entries: @own_entries }
 pub live stand_in_count = @own_kickers.count(it => it.is_stand_in)
 
 pub live is_sample = @own_kickers.is_empty()

@@ -10,8 +10,9 @@ pub const longest_name = 30
 // A kicker's form is judged over this many of their latest sessions.
 pub const sessions_in_form = 8
 
-// Turns go up by one a kick, so only a damaged backup has one beyond this.
-pub const highest_turn = 1_000_000_000_000_000
+// Turns go up by one a kick, so only a damaged backup has one beyond this. Earlier versions of the
+// page wrote backups with turns a little over 10¹⁵, which have to restore.
+pub const highest_turn = 2_000_000_000_000_000
 
 pub type Name = Text where 1 <= it.char_count() <= longest_name
 
@@ -245,6 +246,34 @@ pub fn Club.is_sound(self) -> Bool {
   kicker_ids.size == @kickers.size
     and Set.of(@entries.map(entry => entry.id)).size == @entries.size
     and @entries.all(entry => kicker_ids.has(entry.kicker_id) and entry.turn <= highest_turn)
+}
+
+// A club can log its way past the highest turn. Its backup then counts the turns afresh.
+pub fn Club.for_backup(self) -> Club {
+  claim if @entries.size <= highest_turn {
+    every entry in result.entries { entry.turn <= highest_turn }
+  }
+
+  // Nothing changes but the turns, and they keep their order.
+  claim result.kickers == @kickers and result.entries.size == @entries.size
+  claim every i, entry in @entries { Entry { ..result.entries[i], turn: entry.turn } == entry }
+  claim every i, one in @entries {
+    every j, other in @entries {
+      (one.turn < other.turn) == (result.entries[i].turn < result.entries[j].turn)
+    }
+  }
+
+  if @entries.all(entry => entry.turn <= highest_turn) { return self }
+  turns = @entries.map(entry => entry.turn).sorted()
+  entries =
+    @entries.map(entry => Entry { ..entry, turn: turns.partition_point(it => it < entry.turn) })
+  Club { kickers: @kickers, entries }
+}
+
+// A restore never refuses the page's own backup.
+pub proof fn backups_are_sound(club: Club) {
+  require has_distinct_ids(club), club.entries.size <= highest_turn
+  claim club.for_backup().without_strays().is_sound()
 }
 
 spec fn has_distinct_ids(club: Club) -> Bool {

@@ -1,3 +1,4 @@
+import json
 import ./helpers { crossing, date, spot }
 
 fn entry(id: Str, kicker_id: Str, day: Str, turn: Int) -> Entry {
@@ -54,6 +55,11 @@ test "a club is unsound with a repeated id or a kick that's nobody's" {
   expect not Club { ..club, kickers: club.kickers + club.kickers }.is_sound()
   expect not Club { ..club, entries: club.entries + club.entries }.is_sound()
   expect not Club { ..club, kickers: [club.kickers[0]] }.is_sound()
+}
+
+test "any club's backup reads back just as it was written" (any_club: Club) {
+  backup = any_club.for_backup()
+  expect json.try_decode<Club>(json.encode(backup)) == backup
 }
 
 expect club.free_name(Kicker { id: "z", name: "tash" }) == "tash (2)"

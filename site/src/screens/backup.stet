@@ -8,7 +8,8 @@ import ../diary
 import ../rules/club { Club }
 
 fn download() {
-  Files.download(File([json.encode(diary.own_club)], "goal-kicking-{diary.today}.json"))
+  text = json.encode(diary.own_club.for_backup())
+  Files.download(File([text], "goal-kicking-{diary.today}.json"))
 }
 
 action restore(file: File) {

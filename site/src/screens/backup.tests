@@ -138,6 +138,12 @@ test "a backup still restores after a kick is logged on top of a turn of 10¹⁵
   expect phone.is_visible("Added 1 kicker and 2 kicks.")
 }
 
+test "a backup that was downloaded with a turn just over 10¹⁵ restores" {
+  tab = open_tab("/club")
+  restore_club(tab, [jo], [entry("1", "jo", 1_000_000_000_000_001, 0.0)])
+  expect scores(tab) == ["Jo 1.0 (6)"]
+}
+
 // Jo's kicks as Log lists them, and then everyone's score.
 fn all_that_shows(tab: BrowserTab) -> List<Text> {
   tab.click("Log")
