@@ -26,11 +26,11 @@ pub fn Kick.outcome(self) -> Outcome {
   claim (result.points == 1) == (@ending is :crossed(across) and 31 <= across.abs() <= 94)
   claim if result == :short { @ending is :fell(_) }
 
-  // A ball that comes down in play is short, unless it has outflown both behind posts.
+  // A ball that comes down in play is short, unless it has outflown both goal posts.
   claim if @ending is :fell(landing) {
     flown = @from.distance_to(landing)
     (result == :short)
-      == (flown <= @from.distance_to_line(-96) or flown <= @from.distance_to_line(96))
+      == (flown <= @from.distance_to_line(-32) or flown <= @from.distance_to_line(32))
   }
 
   match @ending {
@@ -60,18 +60,18 @@ pub fn outcome_at(across: Across) -> Outcome {
   if gap < behind_post - post_reach { :behind } else { :wide }
 }
 
-// A ball that flew beyond the farthest post, and never crossed the line, went across the face of
+// A ball that flew beyond the far goal post, and never crossed the line, went across the face of
 // goal. It was its direction that let it down.
 fn has_the_legs(from: Spot, landing: Spot) -> Bool {
-  farthest_post = if from.across > 0 { -behind_post } else { behind_post }
-  from.distance_to(landing) > from.distance_to_line(farthest_post)
+  far_post = if from.across > 0 { -goal_post } else { goal_post }
+  from.distance_to(landing) > from.distance_to_line(far_post)
 }
 
 // Nobody is marked down for their aim when the ball never had the legs. However crooked it was,
 // it's short if it flew no farther than the middle of the goal is, or dropped in front of the
-// posts.
+// goal posts.
 pub proof fn kicks_that_drop_early_are_short(from: Spot, landing: Spot) {
   spec is_short = Kick { from, ending: :fell(landing) }.outcome() == :short
   claim if from.distance_to(landing) <= from.distance() { is_short }
-  claim if landing.across.abs() <= 96 and landing.out <= from.out { is_short }
+  claim if landing.across.abs() <= 32 and landing.out <= from.out { is_short }
 }

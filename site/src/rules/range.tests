@@ -52,9 +52,10 @@ test "a season of close goals doesn't push the short kicks out of memory" {
 }
 
 test "a snap that flies past the goals and stays in play isn't a weak leg" {
-  // These are from 15 m in the pocket, and fly 22 m.
-  snaps = List.filled(6, falling(spot(13, 7), spot(-8, 2)))
-  expect snaps[0].outcome() == :short
+  // These are from 15 m in the pocket, and fly 22 m or 17 m.
+  (landing, outcome) = each((spot(-8, 2), "Wide"), (spot(-3, 2), "Short"))
+  snaps = List.filled(6, falling(spot(13, 7), landing))
+  expect snaps[0].outcome().label == outcome
   expect Range.learn(List.filled(20, made(45)) + snaps) == Range { metres: 45, is_limit: false }
 }
 

@@ -13,7 +13,8 @@ import ../rules/pad { Pad, Tap, point_of, target_at }
 import ../rules/profile { credit }
 import ../words
 
-const after_a_kick = "Tap the posts for another, or pick a new spot. Press Same spot first if it lands in play."
+const after_a_kick =
+  "Tap the posts for another, or pick a new spot. Press Same spot first if it lands in play."
 
 var pad = Pad.empty
 
@@ -162,7 +163,9 @@ view Prompt(day: Date, just_logged: Entry?) {
         <span>"Tap where it crossed the line, or the ground if it landed in play."</span>
       } else {
         <strong>"Where did you kick from? "</strong>
-        <span>if @pad is :kicked(_) { {after_a_kick} } else { "Tap the spot on the ground." }</span>
+        <span>
+          if @pad is :kicked(_) { {after_a_kick} } else { "Tap the spot on the ground." }
+        </span>
       }
     </p>
     if @pad is :kicked(spot) and day <= diary.today {

@@ -27,6 +27,24 @@ test "accuracy and form forget all but the last eight sessions" {
   expect open_diary("/club", sessions).texts(css("tbody td"))[..3] == ["Jo", "80", "Steady"]
 }
 
+test "a snap across the face is a sideways miss, once it outflies the far goal post" {
+  from = spot(12, 9)
+  (snaps, landing, outcome, accuracy) = each(
+    (6, spot(-9, 3), "Wide", "63"),
+    (1, spot(-4, 2), "Short", "100"),
+    (1, spot(-5, 2), "Wide", "93"),
+  )
+
+  kicks = List.filled(10, crossing(from, 0.0)) + List.filled(snaps, falling(from, landing))
+  tab = open_diary("/", [("2027-03-01", kicks)])
+  expect tab.texts(css(".kicks strong"))
+    == List<Text>.filled(snaps, outcome) + List<Text>.filled(10, "Goal")
+  tab.click("Club")
+  cells = tab.texts(css("tbody td"))
+  expect [cells[1], cells[4], cells[8]] == [accuracy, "15+ m", "10.0 (60)"]
+  if snaps == 6 { expect cells[5..7] == ["±5.2 m", "3.4 m left"] }
+}
+
 fn square_metres(cell: Str) -> Int {
   cell.replace(",", "").replace(" m²", "").to_int() else panic("not an area")
 }
