@@ -27,6 +27,20 @@ test "accuracy and form forget all but the last eight sessions" {
   expect open_diary("/club", sessions).texts(css("tbody td"))[..3] == ["Jo", "80", "Steady"]
 }
 
+test "a night with only a short kick doesn't change accuracy" {
+  // The oldest of the eight sessions has marks of 20, and the rest have 100.
+  sessions = List.filled_by(
+    8,
+    i => (
+      "2027-02-{10 + i}",
+      List.filled(2, crossing(spot(0, 30), if i == 0 { 8.0 } else { 0.0 })),
+    ),
+  )
+
+  tab = open_diary("/club", sessions + [("2027-03-01", [falling(spot(0, 45), spot(0, 8))])])
+  expect tab.texts(css("tbody td"))[..2] == ["Jo", "90"]
+}
+
 test "a snap across the face is a sideways miss, once it outflies the far goal post" {
   from = spot(12, 9)
   (snaps, landing, outcome, accuracy) = each(
