@@ -52,7 +52,7 @@ pub view LadderScreen() at "/club" in Layout {
     if @table.page_count > 1 { <data_table.Footer table={@table}/> }
   </div>
   <p class="muted">
-    "Accuracy is a mark out of 100 for how straight the kicks were, once {fewest_compared} have been marked. It and form cover each kicker's last {sessions_in_form} sessions. Walking in can raise accuracy, and so a place on the ladder. Form compares only shots of the same difficulty, within {in_metres(widest_gap)} m in distance."
+    "Accuracy is a mark out of 100 for how straight the kicks were, once {fewest_compared} have been marked. It and form cover each kicker's last {sessions_in_form} sessions, though accuracy skips any with only short kicks. Walking in can raise accuracy, and so a place on the ladder. Form compares only shots of the same difficulty, within {in_metres(widest_gap)} m in distance."
   </p>
   <Backup/>
 }
