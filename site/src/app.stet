@@ -2,12 +2,15 @@
 import calls { CallError }
 import widgets/dialog
 import ./diary
+import ./keeping { BrowserKeeper, Keeper }
 import ./layout { Layout }
 import ./screens/ladder
 import ./screens/log
 import ./screens/practice
 import ./screens/progress
 import ./screens/territory
+
+with Keeper = BrowserKeeper {}
 
 // Removing a kicker takes their whole diary with them.
 claim before diary.remove_kicker(_) { dialog.confirm returned true }
