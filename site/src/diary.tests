@@ -1,8 +1,8 @@
-import clock { FakeClock }
 import test_tabs { BrowserTab, css, open_blank_tab, open_tab, wait }
 import ./rules/helpers { crossing, spot }
 import ./steps {
-  enter_kicker, open_diary, remove, rename, restore_club, scoreboard, tap_ground, tap_posts,
+  enter_kicker, nearly_midnight, open_diary, remove, rename, restore_club, scoreboard, tap_ground,
+  tap_posts,
 }
 
 with test_tabs
@@ -140,10 +140,6 @@ test "today is the kicker's own day, and not the day in UTC" {
   tab.visit("/")
   expect tab.value("Day") == "2027-02-28"
 }
-
-// It's 23:59:30 on 1 March, so the date will change halfway through the page's first minute, with
-// no timer to say so. That's also what a phone sees as it wakes, days later.
-fn nearly_midnight() -> FakeClock { FakeClock { ms: 1_803_945_570_000 } }
 
 test "a kick that's logged as soon as the date has changed goes on the new day"
     with Clock = nearly_midnight() {

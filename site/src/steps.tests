@@ -1,4 +1,5 @@
 // Things that a person does on the page, for its tests. Places are in metres.
+import clock { FakeClock }
 import json
 import test_tabs { BrowserTab, css, open_tab }
 import ./rules/club { Club, Entry, Kicker }
@@ -19,6 +20,10 @@ pub fn open_diary(address: Str, sessions: [(Text, List<Kick>)]) -> BrowserTab {
   tab.reload()
   tab
 }
+
+// It's 23:59:30 on 1 March, so the date will change halfway through the page's first minute, with
+// no timer to say so. That's also what a phone sees as it wakes, days later.
+pub fn nearly_midnight() -> FakeClock { FakeClock { ms: 1_803_945_570_000 } }
 
 pub fn enter_kicker(tab: BrowserTab, name: Str) {
   tab.click("Add kicker")

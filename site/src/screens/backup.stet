@@ -2,14 +2,26 @@
 import browser
 import icons { Icon }
 import json
+import locale
+import storage
+import time { Date }
 import uploads
 import widgets/toasts
 import ../diary
 import ../rules/club { Club }
+import ../rules/reminder { is_backup_due }
+
+// If the day can't be saved, the worst that follows is an early reminder.
+live last_download = storage.slot<Date?>("last-backup", none, shows_notice: false)
+
+pub live is_due =
+  not diary.is_sample and is_backup_due(diary.club, @last_download.value, diary.today)
 
 fn download() {
+  diary.read_the_calendar()
   text = json.encode(diary.own_club.for_backup())
   Files.download(File([text], "goal-kicking-{diary.today}.json"))
+  @last_download.set(diary.today)
 }
 
 action restore(file: File) {
@@ -51,6 +63,13 @@ pub view Backup() {
     <p class="muted">
       "The diary lives only in this browser. Keep a backup, or use one to bring in kicks from another phone. Restoring adds what's missing, and removes nothing."
     </p>
+    <p>
+      if @last_download.value is some(day) {
+        "A backup was last downloaded in this browser on {locale.date(day)}."
+      } else {
+        "No backup has been downloaded in this browser."
+      }
+    </p>
     <div class="row">
       <button disabled={diary.is_sample} on.click={download()}>
         <Icon name={icons.download}/>"Download a backup"
@@ -65,4 +84,11 @@ pub view Backup() {
       </uploads.FileButton>
     </div>
   </section>
+}
+
+pub view Reminder() {
+  <strong>"Time for a backup."</strong>
+  <button class="small" on.click={download()}>
+    <Icon name={icons.download}/>"Download a backup"
+  </button>
 }

@@ -2,6 +2,11 @@ header { display: flex; align-items: center; justify-content: space-between; gap
 h2, dl, dd, p { margin: 0 }
 dl { display: grid; grid-template-columns: repeat(3, 1fr); gap: 0.6rem }
 
+/* This keeps one height and takes no width, so that the reminder never moves the ground. */
+.subtitle { display: flex; align-items: center; gap: 0.5rem; height: 2rem; contain: size; line-height: 1.1 }
+.subtitle :global(strong) { color: var(--foreground) }
+.subtitle :global(button) { flex: none }
+
 /* A country scoreboard is corrugated iron, with tin numbers hung on it. */
 .scoreboard {
   display: grid;

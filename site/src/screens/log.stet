@@ -11,6 +11,7 @@ import ../rules/profile { credit, par }
 import ../rules/progress { Difficulty }
 import ../rules/score { Score }
 import ../words
+import ./backup { Reminder }
 import ./kick_pad { KickPad }
 
 pub view LogScreen(edit day: Date? = none) at "/" in Layout {
@@ -18,7 +19,11 @@ pub view LogScreen(edit day: Date? = none) at "/" in Layout {
   live session = diary.sessions.first_where(it => it.day == @shown_day)
     else Session { day: @shown_day, entries: [] }
 
-  <Heading title="Log">"Two taps a kick: where from, and where to."</Heading>
+  <Heading title="Log">
+    <span class="subtitle" role="status" tabindex="-1">
+      if backup.is_due { <Reminder/> } else { "Two taps a kick: where from, and where to." }
+    </span>
+  </Heading>
   <div class="spread">
     <KickPad chosen_day={@day} entries={@session.entries}/>
     <div class="stack">
