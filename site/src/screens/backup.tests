@@ -253,6 +253,16 @@ test "a name comes back on another phone too, unless it was chosen there" {
   expect scores(phone) == ["Al 1.0 (6)", "{chosen else "Jo"} 2.1 (13)"]
 }
 
+test "a stand-in's spot is cleared too when another tab removes them" {
+  tab = open_without_jos_name()
+  tab.click("Log")
+  tab.type("Kicker", "Unknown kicker")
+  tab.press_in(css("#pad"), "enter")
+  remove(open_tab("/club"), "Unknown kicker")
+  expect tab.is_visible("Unknown kicker was removed in another tab, so this one moved to Al.")
+  expect tab.is_visible("Tap the spot on the ground.") and warnings(tab).is_empty()
+}
+
 test "renaming doesn't bring back someone whom another tab has just removed" {
   tab = open_without_jos_name()
   for step in ["Change Unknown kicker", "Rename"] { tab.click(step) }
