@@ -7,6 +7,7 @@ import time { Date }
 import widgets/toasts
 import ./rules/club { Club, Entry, Kicker, Session, kicks_in, with_stand_ins }
 import ./rules/kick { Kick }
+import ./rules/kind { Kind }
 import ./rules/profile { Profile }
 import ./rules/sample { sample_club }
 
@@ -21,6 +22,9 @@ var sample = sample_club(@today)
 
 // Each tab has its own choice, so that one tab can't switch kickers under another's finger.
 live chosen_id = storage.slot("kicker", "", area: :tab)
+
+// The kind of kick that each kicker is logging, by their id.
+var chosen_kinds = Map<Text, Kind>()
 
 // The open kicker and whether they're the sample's, kept to say who it was once they've gone.
 var last_shown: (Kicker, Bool)? = none
@@ -46,6 +50,7 @@ pub live club = if @is_sample { @sample } else { @own_club }
 
 pub live kicker: Kicker = @club.kicker(@chosen_id.value) else @club.kickers[0]
 pub live sessions: List<Session> = @club.sessions_of(@kicker.id)
+pub live chosen_kind = kind_chosen_by(@kicker.id)
 pub live profile = Profile.learn(kicks_in(@sessions))
 
 fn by_name(take kickers: List<Kicker>) -> List<Kicker> {
@@ -101,6 +106,21 @@ fn report_a_lost_kicker() {
 }
 
 pub fn choose(kicker_id: Str) { @chosen_id.set(kicker_id) }
+
+fn kind_chosen_by(kicker_id: Str) -> Kind {
+  @chosen_kinds.get(kicker_id) else @club.last_logged_kind(kicker_id)
+}
+
+// A kicker's last kick only says where their choice starts. It mustn't move when that kick is
+// undone or corrected, or another tab logs a later one.
+task keep_the_kinds {
+  run while not @is_loading
+  restart on @club.kickers
+
+  for member in @club.kickers { @chosen_kinds[member.id] = kind_chosen_by(member.id) }
+}
+
+pub fn choose_kind(kind: Kind) { @chosen_kinds[@kicker.id] = kind }
 
 pub fn add_kicker(typed_name: Str) {
   id = page.uuid()

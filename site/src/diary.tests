@@ -21,7 +21,7 @@ test "the sample saves nothing, and the first kicker replaces it for good" {
   tap_posts(tab, 6.0)
   tab.reload()
   expect tab.texts(css(".scoreboard h2")) == ["Jo"] and scoreboard(tab) == ["0", "1", "1"]
-  expect tab.count(css("option")) == 1 and not tab.is_visible("Start your own")
+  expect tab.count(css(".heading option")) == 1 and not tab.is_visible("Start your own")
 }
 
 test "a sample kick can't be put back into a real club" {
@@ -44,7 +44,7 @@ test "a name has to be given, short and new" {
   expect tab.is_visible("The club already has a kicker with that name.")
   tab.click("Cancel")
   tab.click("Add kicker")
-  expect tab.value("Name") == "" and tab.count(css("option")) == 1
+  expect tab.value("Name") == "" and tab.count(css(".heading option")) == 1
 }
 
 test "two tabs log in turn, each for its own kicker, and lose nothing" {

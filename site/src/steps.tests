@@ -5,6 +5,7 @@ import test_tabs { BrowserTab, css, open_tab }
 import ./rules/club { Club, Entry, Kicker }
 import ./rules/helpers { date }
 import ./rules/kick { Kick }
+import ./rules/kind { Kind }
 
 // Opens the page with a saved kicker, Jo, who has a session on each of these days.
 pub fn open_diary(address: Str, sessions: [(Text, List<Kick>)]) -> BrowserTab {
@@ -67,3 +68,12 @@ fn press(tab: BrowserTab) {
 
 // Goals, behinds and points.
 pub fn scoreboard(tab: BrowserTab) -> List<Text> { tab.texts(css(".scoreboard dd")) }
+
+pub fn choose_kind(tab: BrowserTab, kind: Kind) { tab.type("Kind of kick", kind.label) }
+
+pub fn chosen_kind(tab: BrowserTab) -> Kind? { Kind.from_name(tab.value("Kind of kick")) }
+
+pub fn backup_of(tab: BrowserTab) -> List<u8> {
+  tab.click("Download a backup")
+  tab.downloads().last()?.body else panic("nothing was downloaded")
+}

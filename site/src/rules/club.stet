@@ -3,6 +3,7 @@ import json { Json }
 import time { Date }
 import unicode
 import ./kick { Kick }
+import ./kind { Kind }
 import ./progress { Progress }
 
 pub const longest_name = 30
@@ -129,6 +130,12 @@ pub fn Club.next_turn(self) -> Int {
   claim every entry in @entries { entry.turn < result }
 
   (@entries.map(entry => entry.turn).max() else 0) + 1
+}
+
+// The last kick to be logged may have been for an earlier day.
+pub fn Club.last_logged_kind(self, kicker_id: Str) -> Kind {
+  theirs = @entries.filter(entry => entry.kicker_id == kicker_id)
+  theirs.max_by(entry => (entry.turn, entry.day))?.kick.kind else :unrecorded
 }
 
 pub fn latest(sessions: [Session], count: Size) -> [Session] {

@@ -1,6 +1,7 @@
 // One shot at goal, and what the posts make of it.
 import json { Json }
 import ./ground { Across, Spot, behind_post, goal_post, is_length_of }
+import ./kind { Kind }
 
 // A ball whose middle passes within 10 cm of a post's has hit it.
 pub const post_reach = 1
@@ -9,7 +10,7 @@ pub const post_reach = 1
 pub type Ending = crossed(Across) | fell(Spot)
 pub Ending is Json
 
-pub data Kick { from: Spot, ending: Ending }
+pub data Kick { from: Spot, ending: Ending, kind: Kind = :unrecorded }
 pub Kick is Json
 
 pub table Outcome | label: Str | points: Int {

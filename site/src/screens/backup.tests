@@ -4,8 +4,8 @@ import test_tabs { BrowserTab, css, open_tab, wait }
 import ../rules/club { Club, Entry, Kicker, highest_turn }
 import ../rules/helpers { crossing, date, falling, spot }
 import ../steps {
-  choose_file, enter_kicker, nearly_midnight, open_diary, remove, rename, restore_club, scoreboard,
-  tap_ground, tap_posts,
+  backup_of, choose_file, enter_kicker, nearly_midnight, open_diary, remove, rename, restore_club,
+  scoreboard, tap_ground, tap_posts,
 }
 
 with test_tabs
@@ -189,11 +189,6 @@ fn open_without_jos_name() -> BrowserTab {
   tab.store_file("kickers/jo", "\{".bytes)
   tab.reload()
   tab
-}
-
-fn backup_of(tab: BrowserTab) -> List<u8> {
-  tab.click("Download a backup")
-  tab.downloads().last()?.body else panic("nothing was downloaded")
 }
 
 fn warnings(tab: BrowserTab) -> List<Text> { tab.texts(css("main .alert")) }

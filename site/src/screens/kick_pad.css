@@ -1,3 +1,8 @@
+.choice { display: flex; align-items: center; gap: 0.75rem; padding: 0.4rem 1rem; border-bottom: 1px solid var(--border) }
+.choice label { display: flex; align-items: center; gap: 0.75rem; min-width: 0; margin: 0; white-space: nowrap }
+.choice :global(select) { width: auto; min-width: 0; font-weight: 600 }
+.choice small { color: var(--muted-foreground) }
+
 /* The prompt keeps one height, so that the ground never moves between two taps. */
 .prompt { display: flex; align-items: center; gap: 0.75rem; height: 3rem; padding-inline: 1rem }
 .prompt p { flex: 1; margin: 0; line-height: 1.2; color: var(--chalk) }
@@ -12,6 +17,7 @@
 /* A phone has no room for the hint beside two buttons, so it goes under them. */
 @media (max-width: 32rem) {
   .prompt { display: grid; grid-template: 3rem 2.25rem / 1fr auto auto; gap: 0; height: 5.75rem; padding: 0.25rem 0.75rem }
+  .choice { padding-inline: 0.75rem }
   .prompt p { display: contents }
   .prompt strong { line-height: 1.1 }
   .prompt span { grid-area: 2 / 1 / auto / -1; align-self: start }

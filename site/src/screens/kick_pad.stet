@@ -6,9 +6,11 @@ import ../diary
 import ../drawings/marks { Ball, Flight, GoalFace, Mark, ZoneShape }
 import ../drawings/oval { Oval, ground_point }
 import ../drawings/posts { Crossing, Posts, Scatter, Sight, Umpire, line_point }
+import ../kind_select { KindSelect }
 import ../rules/club { Entry }
 import ../rules/ground { Spot, metre }
-import ../rules/kick { Ending }
+import ../rules/kick { Ending, Kick }
+import ../rules/kind { Kind }
 import ../rules/pad { Pad, Tap, point_of, target_at }
 import ../rules/profile { credit }
 import ../words
@@ -49,7 +51,7 @@ fn tap(target: Ending, chosen_day: Date?) {
   match @pad.meaning_of(target) {
     :lines_up(spot) => line_up(spot)
     :logs(kick) => {
-      @last_logged_id = diary.log(day, kick).id
+      @last_logged_id = diary.log(day, Kick { ..kick, kind: diary.chosen_kind }).id
       (@pad, @cursor) = (:kicked(kick.from), none)
     }
     :needs_a_spot => toasts.show("First tap the ground where the kick was taken.")
@@ -92,10 +94,16 @@ fn press(event: KeyEvent, chosen_day: Date?) {
     "ArrowDown" => @cursor = target_at(across, out + step)
     "Enter" | " " => if not event.repeat { tap(key_cursor(), chosen_day) }
     "Escape" => clear_spot()
-    else => return
+    else => diary.choose_kind(kind_for_key(event) else return)
   }
 
   event.prevent_default()
+}
+
+// The digits go in the order of the list. With another key held, they're the browser's.
+fn kind_for_key(event: KeyEvent) -> Kind? {
+  if event.ctrl or event.alt or event.meta { return none }
+  Kind.all.get(try event.key.to_int())
 }
 
 fn undo(entry: Entry) {
@@ -119,11 +127,12 @@ pub view KickPad(chosen_day: Date?, entries: [Entry]) {
   }
 
   <div class="frame" class.closed={@day > diary.today}>
+    <KindChoice/>
     <Prompt day={@day} just_logged={@just_logged}/>
     <div
       id="pad"
       role="application"
-      aria-label="Kick pad. Move with the arrow keys, farther with Shift or less far with Alt, and press Enter to tap."
+      aria-label="Kick pad. Move with the arrow keys, farther with Shift or less far with Alt, and press Enter to tap. The keys 0 to 6 choose the kind of kick."
       tabindex="0"
       on.keydown={press(event, chosen_day)}
       on.pointerleave={@cursor = none}
@@ -144,6 +153,17 @@ pub view KickPad(chosen_day: Date?, entries: [Entry]) {
       </div>
     </div>
     <Announcement/>
+  </div>
+}
+
+view KindChoice() {
+  <div class="choice dark">
+    <label>
+      "Kind of kick"
+      <KindSelect kind={diary.chosen_kind} on.pick={diary.choose_kind(value)}/>
+    </label>
+    <small class="wide-only">"Or press 0 to 6 on the pad."</small>
+    <span class="sr-only" aria-live="polite">{diary.chosen_kind.label}</span>
   </div>
 }
 

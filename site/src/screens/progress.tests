@@ -1,5 +1,5 @@
 import test_tabs { BrowserTab, css }
-import ../rules/helpers { crossing, falling, spot }
+import ../rules/helpers { crossing, falling, shots, spot }
 import ../rules/kick { Kick }
 import ../steps { open_diary, scoreboard }
 
@@ -108,14 +108,6 @@ test "too little to go on gets no verdict" {
   expect tab.count(css(".accuracy circle")) == 0
   tab = open_diary("/progress", [("2027-02-08", ten(30, 0.0))])
   expect tab.texts(css(".judgement h2")) == ["Can't tell yet"]
-}
-
-// Kicks from in front, which cross this far to the left and right of the middle in turn.
-fn shots(count: Size, metres_out: Int, metres_off: F64) -> List<Kick> {
-  List.filled_by(
-    count,
-    i => crossing(spot(0, metres_out), if i % 2 == 0 { -metres_off } else { metres_off }),
-  )
 }
 
 // Jo's marks are 70 from 44 m and 90 from 30 m, on both of these nights.
