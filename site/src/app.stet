@@ -15,6 +15,9 @@ with Keeper = BrowserKeeper {}
 // Removing a kicker takes their whole diary with them.
 claim before diary.remove_kicker(_) { dialog.confirm returned true }
 
+// Once they have a kind, a kicker's old kicks can only be changed back one at a time.
+claim before diary.fill_in_kinds(_, _) { dialog.confirm returned true }
+
 view NotFound(error: CallError) at else in Layout {
   <title>"Not found · Goal Kicking Diary"</title>
   <h1>"Out of bounds"</h1>

@@ -154,6 +154,22 @@ pub fn put_entry(entry: Entry) {
   if @is_sample { @sample.entries.push(entry) } else { @saved_entries.set(entry.id, entry) }
 }
 
+// A kick that another tab has removed stays removed.
+pub fn correct_kind(id: Str, kind: Kind) {
+  if not @is_sample {
+    @saved_entries.change(id, entry => entry.kick.kind = kind)
+  } else if edit @sample.entries.first_where(it => it.id == id) is some(entry) {
+    entry.kick.kind = kind
+  }
+}
+
+// Another tab may have given some of these a kind while the question was open.
+pub fn fill_in_kinds(ids: Set<Text>, kind: Kind) {
+  for entry in @club.entries.filter(it => ids.has(it.id) and it.kick.kind == :unrecorded) {
+    correct_kind(entry.id, kind)
+  }
+}
+
 pub fn remove_entry(id: Str) {
   if @is_sample {
     @sample.entries.retain(entry => entry.id != id)

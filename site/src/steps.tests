@@ -1,7 +1,7 @@
 // Things that a person does on the page, for its tests. Places are in metres.
 import clock { FakeClock }
 import json
-import test_tabs { BrowserTab, css, open_tab }
+import test_tabs { BrowserTab, css, open_tab, role }
 import ./rules/club { Club, Entry, Kicker }
 import ./rules/helpers { date }
 import ./rules/kick { Kick }
@@ -76,4 +76,10 @@ pub fn chosen_kind(tab: BrowserTab) -> Kind? { Kind.from_name(tab.value("Kind of
 pub fn backup_of(tab: BrowserTab) -> List<u8> {
   tab.click("Download a backup")
   tab.downloads().last()?.body else panic("nothing was downloaded")
+}
+
+// Gives a kind to the open kicker's unrecorded kicks, up to the question.
+pub fn ask_to_fill_in(tab: BrowserTab, kind: Kind) {
+  tab.click("Give them a kind")
+  tab.click(role(:menuitem, kind.label))
 }

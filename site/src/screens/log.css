@@ -37,7 +37,10 @@ dl { display: grid; grid-template-columns: repeat(3, 1fr); gap: 0.6rem }
 .shot dd { font: 700 1.3rem var(--font-heading) }
 
 .kicks { max-height: 20rem; margin: 0; padding: 0 0.5rem 0 1rem; overflow-y: auto; list-style: none }
-.kicks li { display: flex; align-items: center; gap: 0.6rem; margin: 0; padding-block: 0.35rem }
+.kicks li { display: grid; grid-template-columns: auto minmax(0, 1fr) auto auto; align-items: center; gap: 0.15rem 0.6rem; margin: 0; padding-block: 0.35rem }
 .kicks li + li { border-top: 1px solid var(--border) }
-.kicks div { flex: 1; line-height: 1.25 }
+.kicks div { line-height: 1.25 }
+.kicks :global(select) { grid-area: 2 / 2; justify-self: start; width: auto; max-width: 100%; height: 1.75rem; min-height: 0; padding-block: 0; font-size: 0.85rem }
 .kicks small { display: block; color: var(--muted-foreground) }
+
+.unrecorded { justify-content: space-between }

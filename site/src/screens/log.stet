@@ -1,12 +1,16 @@
 // One kicker's session: the pad to tap kicks in on, the score, and the kicks so far.
 import icons { Icon }
 import time { Date }
+import widgets/dialog
+import widgets/menus
 import widgets/toasts
 import ../diary
 import ../drawings/marks { MarkIcon }
+import ../kind_select { KindSelect }
 import ../layout { Heading, Layout }
 import ../rules/club { Entry, Session }
 import ../rules/ground { Spot }
+import ../rules/kind { Kind }
 import ../rules/profile { credit, par }
 import ../rules/progress { Difficulty }
 import ../rules/score { Score }
@@ -38,6 +42,7 @@ pub view LogScreen(edit day: Date? = none) at "/" in Layout {
       </Scoreboard>
       <Shot from={kick_pad.spot_in_view}/>
       <Kicks entries={@session.entries}/>
+      <Unrecorded/>
     </div>
   </div>
 }
@@ -99,6 +104,11 @@ view Kicks(entries: [Entry]) {
             " from {words.spot(kick.from)} "
             <small>{words.ending(kick)}</small>
           </div>
+          <KindSelect
+            aria-label="Kind of kick {i + 1}"
+            kind={kick.kind}
+            on.pick={diary.correct_kind(entry.id, value)}
+          />
           <span class="number">{words.credit(credit([kick]))}</span>
           <button
             class="ghost icon small"
@@ -111,4 +121,38 @@ view Kicks(entries: [Entry]) {
       }
     </ol>
   }
+}
+
+live unrecorded =
+  diary.sessions.flat_map(session => session.entries.filter(it => it.kick.kind == :unrecorded))
+
+fn unrecorded_count() -> Text {
+  @unrecorded.size.with_noun("“Not recorded” kick", "“Not recorded” kicks")
+}
+
+view Unrecorded() {
+  if not @unrecorded.is_empty() {
+    <div class="row unrecorded">
+      <span class="muted">"{diary.kicker.name} has {unrecorded_count()} in all."</span>
+      <menus.Menu class="small">
+        view label() { "Give them a kind" }
+        for kind in Kind.all.filter(it => it != :unrecorded) {
+          <menus.MenuItem on.click={ask_to_fill_in(kind)}>{kind.label}</menus.MenuItem>
+        }
+      </menus.Menu>
+    </div>
+  }
+}
+
+action ask_to_fill_in(kind: Kind) {
+  skip if running
+
+  counted = Set.of(@unrecorded.map(entry => entry.id))
+  is_sure = await dialog.confirm(
+    "Change {diary.kicker.name}'s {unrecorded_count()} to “{kind.label}”?",
+    detail: "This covers every day of their diary, and can only be undone one kick at a time.",
+    accept: "Change kind",
+  )
+
+  if is_sure { diary.fill_in_kinds(counted, kind) }
 }

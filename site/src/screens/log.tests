@@ -1,7 +1,11 @@
 import random
 import test_tabs { BrowserTab, css, open_blank_tab, open_tab, wait }
-import ../rules/helpers { hooked }
-import ../steps { enter_kicker, open_diary, scoreboard, tap_ground, tap_posts }
+import ../rules/helpers { hooked, shots, taken_as }
+import ../rules/kind { Kind }
+import ../steps {
+  ask_to_fill_in, backup_of, choose_file, chosen_kind, enter_kicker, open_diary, scoreboard,
+  tap_ground, tap_posts,
+}
 
 with test_tabs
 
@@ -34,7 +38,7 @@ test "the keys log a kick, and its figures and drawing are exact" {
   expect tab.texts(css("#pending")) == ["Behind, 5.0 m left"]
   for key in ["right", "right", "right", "enter"] { tab.press(key) }
   expect prompt(tab) == "Goal, +1.8 against par."
-  expect tab.texts(css(".kicks li")) == ["Goal from 30 m, in front 2.0 m left +1.8"]
+  expect tab.texts(css(".kicks li")) == ["Goal from 30 m, in front 2.0 m left Not recorded +1.8"]
   expect ["x1", "y1", "x2", "y2"].map(name => tab.attribute(css(".latest"), name) else "")
     == ["0", "300", "-20", "0"]
   expect tab.count(css(".flag")) == 2
@@ -290,4 +294,74 @@ test "a double click on Same spot leaves the spot lined up, with or without Undo
   if each(false, true) { tab.click("Remove kick 2") }
   tab.double_click("Same spot")
   expect prompt(tab) == "Where did it go from 30 m, in front?"
+}
+
+// The kinds in the day's list, oldest first.
+fn kinds(tab: BrowserTab) -> List<Kind> {
+  List.filled_by(tab.count(css(".kicks li")), i => {
+    Kind.from_name(tab.value("Kind of kick {i + 1}")) else panic("not a kind")
+  })
+}
+
+test "a kick's kind is corrected in its place, and is kept when it's put back" {
+  tab = open_diary("/", [
+    ("2027-03-01", taken_as(:left_snap, shots(2, 30, 1.0) + shots(1, 25, 5.0))),
+  ])
+  (listed, board) = (kicks(tab), tab.texts(css(".scoreboard :is(dd, p)")))
+  tab.type("Kind of kick 1", "Not recorded")
+  tab.type("Kind of kick 3", "Right-foot set shot")
+  expect chosen_kind(tab) == :left_snap
+  for step in ["Remove kick 3", "Put it back"] { tab.click(step) }
+  tab.reload()
+  expect kinds(tab) == [:unrecorded, :left_snap, :right_set_shot]
+  expect kicks(tab) == listed and tab.texts(css(".scoreboard :is(dd, p)")) == board
+}
+
+test "a sample kick's kind can be corrected, and isn't saved" {
+  tab = open_tab("/")
+  before = kinds(tab)
+  tab.type("Kind of kick 18", "Left foot, on the run")
+  expect kinds(tab) == before[..17] + [Kind.left_on_the_run]
+  tab.reload()
+  expect kinds(tab) == before and before[17] != :left_on_the_run
+}
+
+test "one kicker's unrecorded kicks get a kind after a yes, and a restore doesn't take it back" {
+  tab = open_diary("/", [
+    ("2027-02-22", shots(2, 30, 1.0)),
+    ("2027-03-01", shots(1, 30, 1.0) + taken_as(:left_snap, shots(1, 30, 1.0))),
+  ])
+  enter_kicker(tab, "Al")
+  expect not tab.is_visible("Give them a kind")
+  for _ in 0..2 { tab.press_in(css("#pad"), "enter") }
+  tab.click("Club")
+  earlier_backup = backup_of(tab)
+  tab.click("Log")
+  tab.type("Kicker", "Jo")
+  for answer in ["Cancel", "Change kind"] {
+    expect kinds(tab) == [:unrecorded, :left_snap]
+    ask_to_fill_in(tab, :right_snap)
+    expect tab.is_visible("Change Jo's 3 “Not recorded” kicks to “Right-foot snap”?")
+    tab.click(answer)
+  }
+
+  tab.click("Club")
+  choose_file(tab, earlier_backup)
+  tab.visit("/?day=2027-02-22")
+  expect kinds(tab) == [:right_snap, :right_snap] and not tab.is_visible("Give them a kind")
+  tab.visit("/")
+  expect kinds(tab) == [:right_snap, :left_snap]
+  tab.type("Kicker", "Al")
+  expect kinds(tab) == [:unrecorded] and tab.is_visible("Al has 1 “Not recorded” kick in all.")
+}
+
+test "a yes leaves alone what another tab corrected, removed or logged while the question was open" {
+  first = open_diary("/", [("2027-03-01", shots(3, 30, 1.0))])
+  second = open_tab("/")
+  ask_to_fill_in(first, :right_snap)
+  second.type("Kind of kick 1", "Left-foot snap")
+  second.click("Remove kick 2")
+  for _ in 0..2 { second.press_in(css("#pad"), "enter") }
+  first.click("Change kind")
+  for tab in [first, second] { expect kinds(tab) == [:left_snap, :right_snap, :unrecorded] }
 }
