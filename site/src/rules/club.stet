@@ -42,6 +42,13 @@ pub fn kicks_in(sessions: [Session]) -> List<Kick> {
   sessions.flat_map(session => session.kicks())
 }
 
+// The sessions that there would be if the diary held only this kind of kick.
+pub fn narrowed_to(sessions: [Session], kind: Kind) -> List<Session> {
+  sessions
+    .map(session => Session { day: session.day, entries: session.entries.filter(it => it.kick.kind == kind) })
+    .filter(session => not session.entries.is_empty())
+}
+
 // The oldest comes first, in whatever order they were logged.
 pub fn Club.sessions_of(self, kicker_id: Str) -> List<Session> {
   claim every later in 0..result.size {

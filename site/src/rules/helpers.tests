@@ -30,3 +30,15 @@ pub fn shots(count: Size, metres_out: Int, metres_off: F64) -> List<Kick> {
 pub fn taken_as(kind: Kind, kicks: [Kick]) -> List<Kick> {
   kicks.map(kick => Kick { ..kick, kind })
 }
+
+// Twenty right-foot set shots from 30 m that drift left, and then twenty left-foot ones that drift
+// right.
+pub const two_footed = leaning(:right_set_shot, -1.0) + leaning(:left_set_shot, 1.0)
+
+fn leaning(kind: Kind, side: F64) -> List<Kick> {
+  taken_as(kind, List.filled_by(20, i => crossing(spot(0, 30), side * if i % 2 == 0 { 2.0 } else { 4.0 })))
+}
+
+// Ten right-foot goals from 45 m, and then twelve left-foot kicks from 30 m that land 8 m out.
+pub const weak_left = taken_as(:right_set_shot, shots(10, 45, 0.0))
+  + taken_as(:left_set_shot, List.filled(12, falling(spot(0, 30), spot(0, 8))))

@@ -1,16 +1,22 @@
 // The club's kickers, side by side.
 import fields
 import time { Date }
-import ./club { Club, Entry, Kicker, Session, kicks_in, latest, progress_over, sessions_in_form }
-import ./kick { Kick }
+import ./club {
+  Club, Entry, Kicker, Session, kicks_in, latest, narrowed_to, progress_over, sessions_in_form,
+}
+import ./kick { Kick, of_kind }
+import ./kind { Kind }
 import ./profile { Profile }
 import ./progress { Marks, Verdict, fewest_compared }
+import ./repertoire { main_kind }
 import ./score { Score }
 import ./territory { area }
 
-// Accuracy and form are over the latest sessions, and the score is over all of them.
+// Accuracy and form are over the latest sessions, and the score is over all of them. Accuracy,
+// the profile and the territory are those of the main kind.
 pub data Standing {
   kicker: Kicker,
+  kind: Kind,
   kicks: Int,
   points: Int,
   score: Text,
@@ -25,21 +31,24 @@ pub Standing is fields.Fields
 pub fn Standing.of(club: Club, kicker: Kicker) -> Standing {
   spec theirs = club.sessions_of(kicker.id)
   claim result.form == progress_over(theirs[max(theirs.size - 8, 0)..]).verdict
-  claim result.accuracy == accuracy_over(theirs)
+  claim result.kind == main_kind(kicks_in(theirs))
+  claim result.accuracy == accuracy_over(narrowed_to(theirs, result.kind))
   claim result.points == kicks_in(theirs).sum(kick => kick.outcome().points)
 
-  // The ladder learns from the whole diary, as the other screens do.
-  claim result.profile == Profile.learn(kicks_in(theirs))
+  // The ladder learns from every kick of that kind, as the other screens do.
+  claim result.profile == Profile.learn(of_kind(kicks_in(theirs), result.kind))
 
   sessions = club.sessions_of(kicker.id)
   kicks = kicks_in(sessions)
-  (profile, score) = (Profile.learn(kicks), Score.of(kicks))
+  kind = main_kind(kicks)
+  (profile, score) = (Profile.learn(of_kind(kicks, kind)), Score.of(kicks))
   Standing {
     kicker,
+    kind,
     kicks: kicks.size,
     points: score.total,
     score: score.written(),
-    accuracy: accuracy_over(sessions),
+    accuracy: accuracy_over(narrowed_to(sessions, kind)),
     profile,
     territory: area(profile, :dependable),
     form: progress_over(latest(sessions, sessions_in_form)).verdict,

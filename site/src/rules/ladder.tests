@@ -3,6 +3,7 @@ import ./club { Entry }
 import ./ground { Spot }
 import ./helpers { crossing, date, falling, spot }
 import ./kick { Kick }
+import ./simulate { Boot }
 
 fn entry(day: Int, turn: Int, kick: Kick) -> Entry {
   on = date("2027-02-01").plus_days(day) else panic("not a date")
@@ -13,6 +14,7 @@ test "on any day, a ball that drops short of the far goal post changes no figure
   seed: Int,
   from: Spot,
   landing: Spot,
+  kind: Kind,
 ) {
   if from.distance_to(landing) > max(from.distance_to_line(-32), from.distance_to_line(32)) {
     return
@@ -21,11 +23,35 @@ test "on any day, a ball that drops short of the far goal post changes no figure
   var rng = random.new(seed)
   var club = Club { kickers: [Kicker { id: "jo", name: "Jo" }], entries: [] }
   for turn in 0..rng.below(80) {
-    club.entries.push(entry(rng.below(24), turn, crossing(spot(0, 30), 4.0 * rng.normal())))
+    kick = Kick { ..crossing(spot(0, 30), 4.0 * rng.normal()), kind: Kind.all[rng.below(2)] }
+    club.entries.push(entry(rng.below(24), turn, kick))
   }
 
   before = Standing.of(club, club.kickers[0])
-  club.entries.push(entry(rng.below(28), rng.below(80), falling(from, landing)))
+  club.entries.push(entry(rng.below(28), rng.below(80), Kick { ..falling(from, landing), kind }))
   after = Standing.of(club, club.kickers[0])
   expect after.accuracy == before.accuracy and after.profile.aim == before.profile.aim
+}
+
+test "the ladder's figures are those of a diary that has only the main kind, whatever it's called" (
+  seed: Int,
+) {
+  var rng = random.new(seed)
+  var mixed = Club { kickers: [Kicker { id: "jo", name: "Jo" }], entries: [] }
+  for turn in 0..rng.below(200) {
+    kind = Kind.all[rng.below(3)]
+    boot = Boot { drift: F64(Int(kind)), spread: 3.0, carry: 45.0 - 10.0 * F64(Int(kind)) }
+    kick = boot.kick(Spot.at(rng.between(-40, 40), rng.between(50, 500)), edit rng)
+    mixed.entries.push(entry(rng.below(24), turn, Kick { ..kick, kind }))
+  }
+
+  whole = Standing.of(mixed, mixed.kickers[0])
+  renamed = Kind.all[rng.below(Kind.all.size)]
+  entries = mixed.entries
+    .filter(it => it.kick.kind == whole.kind)
+    .map(it => Entry { ..it, kick: Kick { ..it.kick, kind: renamed } })
+  alone = Standing.of(Club { ..mixed, entries }, mixed.kickers[0])
+  expect (whole.accuracy, whole.profile, whole.territory)
+    == (alone.accuracy, alone.profile, alone.territory)
+  expect whole.kicks == mixed.entries.size
 }

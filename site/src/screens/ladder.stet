@@ -8,6 +8,7 @@ import ../drawings/marks { ZoneShape }
 import ../drawings/oval { Thumbnail }
 import ../layout { Layout }
 import ../naming
+import ../rules/aim { kicks_remembered }
 import ../rules/club { sessions_in_form }
 import ../rules/ground { in_metres }
 import ../rules/ladder { Standing }
@@ -21,6 +22,7 @@ pub view LadderScreen() at "/club" in Layout {
   live standings = diary.club.kickers.map(kicker => Standing.of(diary.club, kicker))
   live columns = [
     column("kicker.name", "Kicker"),
+    column("kind", "Main kind"),
     column("accuracy", "Accuracy"),
     column("form", "Form"),
     column("territory", "Territory"),
@@ -52,7 +54,10 @@ pub view LadderScreen() at "/club" in Layout {
     if @table.page_count > 1 { <data_table.Footer table={@table}/> }
   </div>
   <p class="muted">
-    "Accuracy is a mark out of 100 for how straight the kicks were, once {fewest_compared} have been marked. It and form cover each kicker's last {sessions_in_form} sessions, though accuracy skips any with only short kicks. Walking in can raise accuracy, and so a place on the ladder. Form compares only shots of the same difficulty, within {in_metres(widest_gap)} m in distance."
+    "Accuracy, territory, range, spread and drift are for each kicker's main kind, which is the commonest in their last {kicks_remembered} marked kicks. Form, kicks and score cover all kinds."
+  </p>
+  <p class="muted">
+    "Accuracy is a mark out of 100 for how straight the kicks were, once {fewest_compared} have been marked. It and form cover each kicker's last {sessions_in_form} sessions, though accuracy skips any in which no kick of that kind made the distance. Walking in can raise accuracy, and so a place on the ladder. Form compares only shots of the same difficulty, within {in_metres(widest_gap)} m in distance."
   </p>
   <Backup/>
 }
@@ -77,6 +82,7 @@ view Cell(standing: Standing, field: Str) {
       {standing.kicker.name}
     </a>
     "actions" => if not diary.is_sample { <Changes standing={standing}/> }
+    "kind" => "{standing.kind.label}"
     "kicks" => "{standing.kicks.with_commas()}"
     "points" => "{standing.score}"
     "accuracy" => <strong>{words.accuracy(standing.accuracy)}</strong>

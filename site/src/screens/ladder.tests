@@ -1,5 +1,5 @@
-import test_tabs { css, open_tab }
-import ../rules/helpers { crossing, falling, spot }
+import test_tabs { BrowserTab, css, open_tab }
+import ../rules/helpers { crossing, falling, shots, spot, taken_as, two_footed, weak_left }
 import ../steps { enter_kicker, open_diary }
 
 with test_tabs
@@ -13,10 +13,11 @@ test "a kicker's row has their figures, and one with no kicks has none" {
   cells = tab.texts(css("tbody tr td:not(:last-child)"))
 
   // Counting the 10 cm squares that have a two in three chance gives 725.05 m².
-  expect cells[..4] == ["Jo", "77", "Can't tell yet", "730 m²"]
+  expect cells[..5] == ["Jo", "Not recorded", "77", "Can't tell yet", "730 m²"]
   expect tab.texts(css(".gallery a")) == ["Al 0 m²", "Jo 730 m²"]
-  expect cells[4..9] == ["35 m", "±2.4 m", "1.7 m right", "13", "8.4 (52)"]
-  expect cells[9..] == ["Al", "–", "Can't tell yet", "–", "–", "–", "–", "0", "0.0 (0)"]
+  expect cells[5..10] == ["35 m", "±2.4 m", "1.7 m right", "13", "8.4 (52)"]
+  expect cells[10..]
+    == ["Al", "Not recorded", "–", "Can't tell yet", "–", "–", "–", "–", "0", "0.0 (0)"]
 }
 
 test "accuracy and form forget all but the last eight sessions" {
@@ -24,7 +25,8 @@ test "accuracy and form forget all but the last eight sessions" {
     10,
     i => ("2027-02-{10 + i}", List.filled(5, crossing(spot(0, 30), if i < 2 { 9.0 } else { 2.0 }))),
   )
-  expect open_diary("/club", sessions).texts(css("tbody td"))[..3] == ["Jo", "80", "Steady"]
+  expect open_diary("/club", sessions).texts(css("tbody td"))[..4]
+    == ["Jo", "Not recorded", "80", "Steady"]
 }
 
 test "a night with only a short kick doesn't change accuracy" {
@@ -38,7 +40,7 @@ test "a night with only a short kick doesn't change accuracy" {
   )
 
   tab = open_diary("/club", sessions + [("2027-03-01", [falling(spot(0, 45), spot(0, 8))])])
-  expect tab.texts(css("tbody td"))[..2] == ["Jo", "90"]
+  expect tab.texts(css("tbody td"))[..3] == ["Jo", "Not recorded", "90"]
 }
 
 test "a snap across the face is a sideways miss, once it outflies the far goal post" {
@@ -55,8 +57,8 @@ test "a snap across the face is a sideways miss, once it outflies the far goal p
     == List<Text>.filled(snaps, outcome) + List<Text>.filled(10, "Goal")
   tab.click("Club")
   cells = tab.texts(css("tbody td"))
-  expect [cells[1], cells[4], cells[8]] == [accuracy, "15+ m", "10.0 (60)"]
-  if snaps == 6 { expect cells[5..7] == ["±5.2 m", "3.4 m left"] }
+  expect [cells[2], cells[5], cells[9]] == [accuracy, "15+ m", "10.0 (60)"]
+  if snaps == 6 { expect cells[6..8] == ["±5.2 m", "3.4 m left"] }
 }
 
 fn square_metres(cell: Str) -> Int {
@@ -69,8 +71,8 @@ test "walking in can raise accuracy and territory, and the ladder owns up to it"
   before = tab.texts(css("tbody td"))
   tab = open_diary("/club", [("2027-02-01", List.filled(10, long) + List.filled(30, close))])
   after = tab.texts(css("tbody td"))
-  expect before[1] == "75" and after[1] == "85"
-  expect square_metres(after[3]) > square_metres(before[3])
+  expect before[2] == "75" and after[2] == "85"
+  expect square_metres(after[4]) > square_metres(before[4])
   expect tab.texts(css("hgroup p"))
     == ["Everyone's territory, and a ladder whose form is judged like for like."]
   expect tab.has_text(css("main"), "Walking in can raise accuracy, and so a place on the ladder.")
@@ -85,12 +87,12 @@ test "removing one kicker leaves another's kicks" {
 
 test "nine perfect kicks aren't enough to be ranked" {
   tab = open_diary("/club", [("2027-02-01", List.filled(9, crossing(spot(0, 30), 0.0)))])
-  expect tab.texts(css("tbody td"))[..2] == ["Jo", "–"]
+  expect tab.texts(css("tbody td"))[..3] == ["Jo", "Not recorded", "–"]
 }
 
 test "ten kicks are enough to be ranked" {
   tab = open_diary("/club", [("2027-02-01", List.filled(10, crossing(spot(0, 30), 0.0)))])
-  expect tab.texts(css("tbody td"))[..2] == ["Jo", "100"]
+  expect tab.texts(css("tbody td"))[..3] == ["Jo", "Not recorded", "100"]
 }
 
 test "the ladder is led by the straightest, and a name opens their territory" {
@@ -117,4 +119,34 @@ test "a kicker is renamed, and is removed with their kicks only after a yes" {
   }
 
   expect tab.texts(css("tbody a")) == ["Al"] and tab.stored_file("kicks/2027-02-01-0") is none
+}
+
+fn jos_row(tab: BrowserTab) -> Text { tab.texts(css("tbody td:not(:last-child)")).join(" | ") }
+
+test "two feet that drift opposite ways aren't lumped, and a correction can change the main kind" {
+  tab = open_diary("/club", [("2027-03-01", two_footed)])
+  expect jos_row(tab)
+    == "Jo | Left-foot set shot | 70 | Can't tell yet | 640 m² | 30+ m | ±1.7 m | 2.5 m right | 40 | 20.20 (140)"
+
+  tab.click("Log")
+  tab.type("Kind of kick 40", "Right-foot set shot")
+  expect tab.texts(css(".kicks li"))[0]
+    == "Behind from 30 m, in front 4.0 m right Right-foot set shot −3.2"
+  expect tab.texts(css(".scoreboard dd")) == ["20", "20", "140"]
+  tab.click("Club")
+  expect jos_row(tab)
+    == "Jo | Right-foot set shot | 70 | Can't tell yet | 670 m² | 30+ m | ±2.1 m | 2.2 m left | 40 | 20.20 (140)"
+}
+
+test "short kicks with a weak foot don't cut the main kind's range" {
+  tab = open_diary("/club", [("2027-03-01", weak_left)])
+  expect jos_row(tab)
+    == "Jo | Right-foot set shot | 100 | Can't tell yet | 1,920 m² | 45+ m | ±1.8 m | None | 22 | 10.0 (60)"
+  expect tab.texts(css(".gallery a")) == ["Jo 1,920 m²"]
+}
+
+test "nights of another kind don't push the main kind's sessions out of its accuracy" {
+  snaps = List.filled_by(8, i => ("2027-02-{11 + i}", taken_as(:left_snap, shots(1, 30, 0.0))))
+  tab = open_diary("/club", [("2027-02-01", taken_as(:right_set_shot, shots(10, 30, 2.0)))] + snaps)
+  expect tab.texts(css("tbody td"))[1..3] == ["Right-foot set shot", "80"]
 }

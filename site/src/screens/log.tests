@@ -190,7 +190,7 @@ fn kicks(tab: BrowserTab) -> List<Text> { tab.texts(css(".kicks li div")) }
 fn expect_three_short_from_45(tab: BrowserTab) {
   expect kicks(tab) == [40, 35, 37].map(it => "Short from 45 m, in front carried {it} m")
   tab.click("Club")
-  expect tab.texts(css("tbody td"))[3..5] == ["620 m²", "37 m"]
+  expect tab.texts(css("tbody td"))[4..6] == ["620 m²", "37 m"]
 }
 
 test "three short kicks from one spot are logged as just those" {

@@ -85,7 +85,7 @@ test "the verdict and its table split the same sessions, and an odd one counts a
 
   // The ladder's accuracy is the average of 20 to 90.
   tab.click("Club")
-  expect tab.texts(css("tbody td"))[..3] == ["Jo", "55", "Improving"]
+  expect tab.texts(css("tbody td"))[..4] == ["Jo", "Not recorded", "55", "Improving"]
 }
 
 test "a wild kicker's better night could be luck" {

@@ -1,0 +1,30 @@
+import ./helpers { falling, shots, spot, taken_as }
+
+fn marked(kind: Kind, count: Size) -> List<Kick> { taken_as(kind, shots(count, 30, 1.0)) }
+
+// A short kick, and one from too close to judge.
+fn unmarked(kind: Kind) -> List<Kick> {
+  taken_as(kind, [falling(spot(0, 30), spot(0, 8))] + shots(1, 9, 0.0))
+}
+
+test "the main kind is the commonest, and a tie goes to the one that was marked last" {
+  (snaps, sets) = (marked(:left_snap, 2), marked(:right_set_shot, 2))
+  expect main_kind(snaps + sets[..1]) == :left_snap
+  expect main_kind(snaps + sets) == :right_set_shot
+  expect main_kind(snaps[..1] + sets + snaps[1..]) == :left_snap
+  expect main_kind(snaps + sets + marked(:right_snap, 1) + unmarked(:left_snap)) == :right_set_shot
+  expect main_kind(marked(:unrecorded, 3) + sets) == :unrecorded
+}
+
+test "just the last 60 marked kicks count toward the main kind" {
+  (snaps, sets) = (marked(:left_snap, 100), marked(:right_set_shot, 30))
+  expect main_kind(snaps + sets + unmarked(:left_snap)) == :right_set_shot
+
+  // Among the last 59, the set shots would win a tie.
+  expect main_kind(snaps + sets[..29] + marked(:right_snap, 1)) == :left_snap
+}
+
+test "with nothing marked, the main kind is the latest kick's" {
+  expect main_kind(unmarked(:left_snap) + unmarked(:right_snap)[..1]) == :right_snap
+  expect main_kind([]) == :unrecorded
+}
