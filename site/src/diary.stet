@@ -9,6 +9,7 @@ import ./rules/club { Club, Entry, Kicker, Session, kicks_in, with_stand_ins }
 import ./rules/kick { Kick }
 import ./rules/kind { Kind }
 import ./rules/profile { Profile }
+import ./rules/repertoire { Skill, kinds_used }
 import ./rules/sample { sample_club }
 
 pub var today = local_today()
@@ -51,7 +52,14 @@ pub live club = if @is_sample { @sample } else { @own_club }
 pub live kicker: Kicker = @club.kicker(@chosen_id.value) else @club.kickers[0]
 pub live sessions: List<Session> = @club.sessions_of(@kicker.id)
 pub live chosen_kind = kind_chosen_by(@kicker.id)
-pub live profile = Profile.learn(kicks_in(@sessions))
+pub live kicks = kicks_in(@sessions)
+pub live kinds = kinds_used(@kicks)
+pub live skills = @kinds.map(kind => Skill.of(@kicks, kind))
+pub live profile = Profile.learn(@kicks)
+
+pub fn profile_of(kind: Kind) -> Profile {
+  @skills.first_where(it => it.kind == kind)?.profile else Profile.learn([])
+}
 
 fn by_name(take kickers: List<Kicker>) -> List<Kicker> {
   locale.sort_by(edit kickers, it => it.name)

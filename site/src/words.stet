@@ -14,8 +14,7 @@ pub fn side(across: Int) -> Str {
 }
 
 pub fn chance(profile: Profile, from: Spot) -> Text {
-  if profile.is_untried(from) { return "Untried" }
-  "{whole(100.0 * profile.chance_of_goal(from))}%"
+  if profile.percent_from(from) is some(percent) { "{percent}%" } else { "Untried" }
 }
 
 pub fn range(known: Range) -> Text {

@@ -1,6 +1,6 @@
 // What the diary has learned about a kicker, and what that predicts from any spot.
 import ./aim { Aim, replay_distance, typical_spread }
-import ./ground { Spot, behind_post, goal_post, in_metres, metre }
+import ./ground { Spot, behind_post, goal_post, in_metres, metre, whole }
 import ./kick { Kick, post_reach }
 import ./range { Carry, Range }
 
@@ -36,6 +36,11 @@ pub fn Profile.expected_points(self, from: Spot) -> F64 {
 // Whether a spot is so far beyond anything tried that its chances would be a guess.
 pub fn Profile.is_untried(self, from: Spot) -> Bool {
   not @range.is_limit and from.distance() > (@range.metres + metres_in_hand / 2) * metre
+}
+
+// The chance of a goal as the page shows it, which is none if the spot is untried.
+pub fn Profile.percent_from(self, from: Spot) -> Int? {
+  if @is_untried(from) { none } else { whole(100.0 * @chance_of_goal(from)) }
 }
 
 // The chance that a kick heads left of this point on the goal line.

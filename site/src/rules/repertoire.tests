@@ -28,3 +28,24 @@ test "with nothing marked, the main kind is the latest kick's" {
   expect main_kind(unmarked(:left_snap) + unmarked(:right_snap)[..1]) == :right_snap
   expect main_kind([]) == :unrecorded
 }
+
+fn best(kicks: [Kick], metres: Int) -> Best? {
+  best_from(kinds_used(kicks).map(kind => Skill.of(kicks, kind)), spot(0, metres))
+}
+
+test "a best is named only once two recorded kinds have ten marked kicks each" {
+  snaps = marked(:left_snap, 10)
+  expect best(snaps + marked(:unrecorded, 10), 20) is none
+  expect best(snaps + marked(:right_snap, 9) + unmarked(:right_snap), 20) is none
+
+  // Neither of the straighter kinds can compete.
+  straight = taken_as(:unrecorded, shots(30, 30, 0.0)) + taken_as(:right_snap, shots(9, 30, 0.0))
+  wild = taken_as(:left_snap, shots(10, 30, 4.0)) + taken_as(:left_set_shot, shots(10, 30, 5.0))
+  expect best(straight + wild, 20)?.kinds == [Kind.left_snap].list()
+}
+
+test "a tie in whole percent names each kind, and where all are untried there's no best" {
+  kicks = marked(:left_snap, 10) + marked(:right_snap, 11)
+  expect best(kicks, 8) == Best { kinds: [:left_snap, :right_snap], percent: 100 }
+  expect best(kicks, 33) is not none and best(kicks, 34) is none
+}

@@ -26,6 +26,8 @@ var last_logged_id = ""
 
 live pending: Tap? = @cursor.map(target => @pad.meaning_of(target))
 
+pub live profile = diary.profile_of(diary.chosen_kind)
+
 // The spot to describe: the one that's chosen, or else one that's about to be.
 pub live spot_in_view: Spot? = match (@pad, @pending) {
   (:empty | :kicked(_), some(:lines_up(spot))) => some(spot)
@@ -201,7 +203,7 @@ view Prompt(day: Date, just_logged: Entry?) {
 
 view CloseUp(entries: [Entry], just_logged: Entry?) {
   <Posts id="posts" role="img" aria-label="The posts, close up">
-    if @spot_in_view is some(from) { <Scatter profile={diary.profile} from={from}/> }
+    if @spot_in_view is some(from) { <Scatter profile={@profile} from={from}/> }
     for i, entry in entries {
       if entry.kick.ending is :crossed(across) {
         <Crossing across={across} outcome={entry.kick.outcome()} number={i}/>
@@ -216,7 +218,7 @@ view CloseUp(entries: [Entry], just_logged: Entry?) {
 
 view Ground(entries: [Entry], just_logged: Entry?) {
   <Oval id="ground" role="img" aria-label="The ground, from above">
-    <ZoneShape profile={diary.profile} zone={:dependable}/>
+    <ZoneShape profile={@profile} zone={:dependable}/>
     for entry in entries { <Flight kick={entry.kick}/> }
     for entry in entries {
       <Mark outcome={entry.kick.outcome()} x={entry.kick.from.across} y={entry.kick.from.out}/>

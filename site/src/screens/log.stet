@@ -13,6 +13,7 @@ import ../rules/ground { Spot }
 import ../rules/kind { Kind }
 import ../rules/profile { credit, par }
 import ../rules/progress { Difficulty }
+import ../rules/repertoire { best_from }
 import ../rules/score { Score }
 import ../words
 import ./backup { Reminder }
@@ -73,11 +74,17 @@ view Shot(from: Spot?) {
       <dl>
         <div><dt>"Goal face"</dt><dd>"{spot.goal_face().to_fixed(1)}°"</dd></div>
         <div><dt>"Par"</dt><dd>"{par(spot).to_fixed(1)} points"</dd></div>
-        <div><dt>"Your chance"</dt><dd>{words.chance(diary.profile, spot)}</dd></div>
+        <div><dt>"Your chance"</dt><dd>{words.chance(kick_pad.profile, spot)}</dd></div>
       </dl>
+      if best_from(diary.skills, spot) is some(best) {
+        <p class="best">
+          "Best from here, at {best.percent}%: "
+          <strong>{best.kinds.map(kind => kind.label).join(" or ")}</strong>
+        </p>
+      }
     } else {
       <p class="muted">
-        "Pick a spot to see its par: what a typical club kicker averages from there. A goal from the pocket earns more than one from the square. The yellow ring, once you have one, is your dependable territory."
+        "Pick a spot to see its par: what a typical club kicker averages from there. A goal from the pocket earns more than one from the square. The yellow ring, once you have one, is your dependable territory with the chosen kind."
       </p>
     }
   </div>

@@ -1,10 +1,10 @@
 import random
 import test_tabs { BrowserTab, css, open_blank_tab, open_tab, wait }
-import ../rules/helpers { hooked, shots, taken_as }
+import ../rules/helpers { hooked, shots, taken_as, two_footed }
 import ../rules/kind { Kind }
 import ../steps {
-  ask_to_fill_in, backup_of, choose_file, chosen_kind, enter_kicker, open_diary, scoreboard,
-  tap_ground, tap_posts,
+  ask_to_fill_in, backup_of, choose_file, choose_kind, chosen_kind, enter_kicker, open_diary,
+  scoreboard, tap_ground, tap_posts,
 }
 
 with test_tabs
@@ -364,4 +364,52 @@ test "a yes leaves alone what another tab corrected, removed or logged while the
   for _ in 0..2 { second.press_in(css("#pad"), "enter") }
   first.click("Change kind")
   for tab in [first, second] { expect kinds(tab) == [:left_snap, :right_snap, :unrecorded] }
+}
+
+// The chosen kind's chance from in front, and then the best kind, if one is named.
+fn chances_at(tab: BrowserTab, metres: F64) -> List<Text> {
+  tab.press_in(css("#pad"), "escape")
+  tap_ground(tab, 0.0, metres)
+  tab.texts(css(".shot dd"))[2..] + tab.texts(css(".best"))
+}
+
+fn open_with_snaps(count: Size) -> BrowserTab {
+  kicks =
+    taken_as(:right_set_shot, shots(20, 40, 4.0)) + taken_as(:right_snap, shots(count, 25, 0.0))
+  tab = open_diary("/", [("2027-02-22", kicks)])
+  choose_kind(tab, :right_set_shot)
+  tab
+}
+
+test "your chance is the chosen kind's, and the best of those that have been tried is named" {
+  tab = open_with_snaps(10)
+  expect chances_at(tab, 20.0) == ["88%", "Best from here, at 99%: Right-foot snap"]
+  expect chances_at(tab, 38.0) == ["57%", "Best from here, at 57%: Right-foot set shot"]
+  expect chances_at(tab, 50.0) == ["Untried"]
+  expect chances_at(tab, 5.0)
+    == ["100%", "Best from here, at 100%: Right-foot set shot or Right-foot snap"]
+  choose_kind(tab, :right_snap)
+  expect chances_at(tab, 38.0) == ["Untried", "Best from here, at 57%: Right-foot set shot"]
+}
+
+test "with only nine snaps, no best is named" {
+  tab = open_with_snaps(9)
+  expect chances_at(tab, 20.0) == ["88%"] and chances_at(tab, 38.0) == ["57%"]
+}
+
+fn ring_and_curve(tab: BrowserTab) -> List<Text?> {
+  ["#ground .zone", ".scatter"].map(shape => tab.attribute(css(shape), "points"))
+}
+
+test "the ring and the curve are those of a diary that has only the chosen kind" {
+  (kind, count) = each((Kind.right_set_shot, 20), (Kind.left_snap, 0))
+  alone = open_diary("/", [("2027-02-22", taken_as(:unrecorded, two_footed[..count]))])
+  alone.press_in(css("#pad"), "enter")
+  expected = ring_and_curve(alone)
+
+  tab = open_diary("/", [("2027-02-22", two_footed)])
+  tab.press_in(css("#pad"), "enter")
+  expect ring_and_curve(tab)[0] != expected[0] and ring_and_curve(tab)[1] != expected[1]
+  choose_kind(tab, kind)
+  expect ring_and_curve(tab) == expected
 }
