@@ -33,6 +33,9 @@ main.flow { max-width: 76rem }
   .spread { grid-template-columns: minmax(0, 1fr) }
 }
 
+.kind-bar { display: flex; align-items: center; gap: 0.75rem }
+.kind-bar select { width: auto; min-width: 0; font-weight: 600 }
+
 figure { margin: 0 }
 
 .frame {

@@ -9,7 +9,7 @@ import ./rules/club { Club, Entry, Kicker, Session, kicks_in, with_stand_ins }
 import ./rules/kick { Kick }
 import ./rules/kind { Kind }
 import ./rules/profile { Profile }
-import ./rules/repertoire { Skill, kinds_used }
+import ./rules/repertoire { Skill, kinds_used, main_kind }
 import ./rules/sample { sample_club }
 
 pub var today = local_today()
@@ -55,7 +55,11 @@ pub live chosen_kind = kind_chosen_by(@kicker.id)
 pub live kicks = kicks_in(@sessions)
 pub live kinds = kinds_used(@kicks)
 pub live skills = @kinds.map(kind => Skill.of(@kicks, kind))
-pub live profile = Profile.learn(@kicks)
+
+// A screen shows the main kind, unless another has been picked that the kicker still has.
+pub fn kind_to_show(picked: Kind?) -> Kind {
+  if picked is some(kind) and @kinds.has(kind) { kind } else { main_kind(@kicks) }
+}
 
 pub fn profile_of(kind: Kind) -> Profile {
   @skills.first_where(it => it.kind == kind)?.profile else Profile.learn([])

@@ -1,8 +1,17 @@
-// A field for picking one of some kinds of kick.
+// Fields for picking a kind of kick.
+import ./diary
 import ./rules/kind { Kind }
 
 pub view KindSelect(kind: Kind, kinds: [Kind] = Kind.all, on.pick: Kind, ...select) {
   <select value={kind} on.change={on.pick(value)} ...>
     for choice in kinds { <option value={choice.name}>{choice.label}</option> }
   </select>
+}
+
+// Says which kind a screen is showing, and offers the others that the kicker has used.
+pub view ShownKind(kind: Kind, on.pick: Kind) {
+  <label class="kind-bar">
+    "Showing"
+    <KindSelect kind={kind} kinds={diary.kinds} on.pick={on.pick(value)}/>
+  </label>
 }

@@ -21,7 +21,10 @@ pub fn range(known: Range) -> Text {
   if known.is_limit { "{known.metres} m" } else { "{known.metres}+ m" }
 }
 
+pub fn spread(aim: Aim) -> Text { if aim.kicks_judged == 0 { "–" } else { "±{metres(aim.spread)}" } }
+
 pub fn drift(aim: Aim) -> Text {
+  if aim.kicks_judged == 0 { return "–" }
   if aim.drift == 0 { "None" } else { "{metres(aim.drift)} {side(aim.drift)}" }
 }
 

@@ -89,8 +89,8 @@ view Cell(standing: Standing, field: Str) {
     "form" => <span class="badge {words.tone(standing.form)}">{words.verdict(standing.form)}</span>
     "territory" if standing.kicks > 0 => "{standing.territory.with_commas()} m²"
     "profile.range.metres" if standing.kicks > 0 => "{words.range(standing.profile.range)}"
-    "profile.aim.spread" if @aim.kicks_judged > 0 => "±{words.metres(@aim.spread)}"
-    "profile.aim.drift" if @aim.kicks_judged > 0 => "{words.drift(@aim)}"
+    "profile.aim.spread" => "{words.spread(@aim)}"
+    "profile.aim.drift" => "{words.drift(@aim)}"
     else => "–"
   }
 }

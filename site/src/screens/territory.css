@@ -17,3 +17,5 @@ dt { font-weight: 600; color: var(--foreground) }
 dd { margin: 0 }
 .value { font: 700 1.7rem/1.1 var(--font-heading); text-align: end }
 .muted { grid-column: 1 / -1; font-size: 0.875rem }
+
+.kinds { padding-block: 0.25rem }

@@ -1,13 +1,16 @@
 // What the diary has learned about the chosen kicker, and where that makes them dependable.
+import extra/data_table { column }
 import ../diary
 import ../drawings/marks { Mark, OutcomeLegend, ZoneLegend, ZoneShape, points }
 import ../drawings/oval { Oval }
 import ../drawings/posts { Crossing, Posts, Scatter }
+import ../kind_select { ShownKind }
 import ../layout { Heading, Layout, NoKicksYet }
 import ../rules/aim { Aim, kicks_remembered, latest_misses, replay_distance }
-import ../rules/club { halves, kicks_in, latest, sessions_in_form }
+import ../rules/club { Session, halves, kicks_in, latest, narrowed_to, sessions_in_form }
 import ../rules/ground { Spot, in_metres }
 import ../rules/kick { Kick, outcome_at }
+import ../rules/kind { Kind }
 import ../rules/profile { Profile }
 import ../rules/range { Range }
 import ../rules/territory { Zone, area, outline, reach }
@@ -17,36 +20,48 @@ import ../words
 const kicks_to_settle = 15
 
 pub view TerritoryScreen() at "/territory" in Layout {
-  live kicks = kicks_in(diary.sessions)
-
   <Heading title="Territory">
     "Where {diary.kicker.name} can be relied on to kick the goal."
   </Heading>
-  if @kicks.is_empty() {
+  if diary.sessions.is_empty() {
     <NoKicksYet/>
   } else {
-    <div class="spread">
-      <TerritoryMap kicks={@kicks}/>
-      <div class="stack">
-        <Figures/>
-        <AimPicture kicks={@kicks}/>
-      </div>
-    </div>
+    <OneKind key={diary.kicker.id}/>
+    <div class="card kinds"><SkillTable/></div>
   }
 }
 
-view TerritoryMap(kicks: [Kick]) {
+view OneKind() {
+  var picked: Kind? = none
+
+  live kind = diary.kind_to_show(@picked)
+  live sessions = narrowed_to(diary.sessions, @kind)
+  live profile = diary.profile_of(@kind)
+
+  <ShownKind kind={@kind} on.pick={@picked = value}/>
+  <div class="spread">
+    <TerritoryMap sessions={@sessions} profile={@profile}/>
+    <div class="stack">
+      <Figures profile={@profile}/>
+      <AimPicture kicks={kicks_in(@sessions)} profile={@profile}/>
+    </div>
+  </div>
+}
+
+view TerritoryMap(sessions: [Session], profile: Profile) {
+  live kicks = kicks_in(sessions)
+
   // The earlier outline is from where the progress screen divides "before" from "lately".
-  live sessions_ago = halves(latest(diary.sessions, sessions_in_form)).1.size
-  live earlier = Profile.learn(kicks_in(diary.sessions[..diary.sessions.size - @sessions_ago]))
+  live sessions_ago = halves(latest(sessions, sessions_in_form)).1.size
+  live earlier = Profile.learn(kicks_in(sessions[..sessions.size - @sessions_ago]))
 
   <figure class="frame">
     <Oval id="ground" role="img" aria-label="{diary.kicker.name}'s territory">
-      for zone in Zone.all { <ZoneShape profile={diary.profile} zone={zone}/> }
+      for zone in Zone.all { <ZoneShape profile={profile} zone={zone}/> }
       if @sessions_ago > 0 {
         <polygon class="earlier" points={points(outline(@earlier, :dependable))}/>
       }
-      for i, kick in kicks[max(kicks.size - kicks_remembered, 0)..] key i {
+      for i, kick in @kicks[max(@kicks.size - kicks_remembered, 0)..] key i {
         <Mark outcome={kick.outcome()} x={kick.from.across} y={kick.from.out} scale={0.8}/>
       }
     </Oval>
@@ -65,23 +80,23 @@ view TerritoryMap(kicks: [Kick]) {
   </figure>
 }
 
-view Figures() {
-  live aim = diary.profile.aim
-  live in_front = in_metres(reach(diary.profile, :dependable, 0))
+view Figures(profile: Profile) {
+  live aim = profile.aim
+  live in_front = in_metres(reach(profile, :dependable, 0))
 
   <dl class="card figures">
-    <Figure name="Territory" value="{area(diary.profile, :dependable).with_commas()} m²">
+    <Figure name="Territory" value="{area(profile, :dependable).with_commas()} m²">
       "Kicks two goals in three from up to {@in_front} m in front."
     </Figure>
-    <Figure name="Range" value={words.range(diary.profile.range)}>
-      {about_range(diary.profile.range)}
-    </Figure>
-    <Figure name="Spread" value="±{words.metres(@aim.spread)}">
+    <Figure name="Range" value={words.range(profile.range)}>{about_range(profile.range)}</Figure>
+    <Figure name="Spread" value={words.spread(@aim)}>
       "From 30 m, two kicks in three stay this close to their usual line."
     </Figure>
     <Figure name="Drift" value={words.drift(@aim)}>{about_drift(@aim)}</Figure>
   </dl>
-  if @aim.kicks_judged < kicks_to_settle {
+  if @aim.kicks_judged == 0 {
+    <p class="alert">"Spread and drift need a kick that makes the distance from 10 m or more."</p>
+  } else if @aim.kicks_judged < kicks_to_settle {
     <p class="alert">
       "Still learning. After only {@aim.kicks_judged.with_noun("full kick", "full kicks")}, spread and drift lean on what's typical."
     </p>
@@ -101,16 +116,17 @@ fn about_range(range: Range) -> Str {
 }
 
 fn about_drift(aim: Aim) -> Text {
+  if aim.kicks_judged == 0 { return "Nothing to go on yet." }
   if not aim.has_a_lean() { return "No more than luck would explain." }
   "A real lean. From 30 m, aim {words.metres(aim.drift)} {words.side(-aim.drift)} of the middle."
 }
 
-view AimPicture(kicks: [Kick]) {
+view AimPicture(kicks: [Kick], profile: Profile) {
   live misses = latest_misses(kicks)
 
   <figure class="frame">
     <Posts id="replays" role="img" aria-label="Where recent kicks would have crossed from 30 m">
-      <Scatter profile={diary.profile} from={Spot { across: 0, out: replay_distance }}/>
+      <Scatter profile={profile} from={Spot { across: 0, out: replay_distance }}/>
       for i, miss in @misses key i {
         <Crossing across={miss} outcome={outcome_at(miss)} number={i}/>
       }
@@ -119,4 +135,31 @@ view AimPicture(kicks: [Kick]) {
       "The last {@misses.size.with_noun("kick", "kicks")} to make the distance, replayed from 30 m in front."
     </figcaption>
   </figure>
+}
+
+view SkillTable() {
+  live columns = [
+    column("kind", "Kind"),
+    column("kicks", "Kicks"),
+    column("points", "Score"),
+    column("profile.range.metres", "Range"),
+    column("profile.aim.spread", "Spread"),
+    column("profile.aim.drift", "Drift"),
+    column("territory", "Territory"),
+  ]
+  live table = data_table.table(diary.skills, it => it.kind.name, @columns)
+
+  <data_table.Table id="kinds" table={@table} label="Kinds of kick">
+    view cell(skill, field) {
+      match field {
+        "kind" => <strong>{skill.kind.label}</strong>
+        "kicks" => "{skill.kicks.with_commas()}"
+        "points" => "{skill.score}"
+        "profile.range.metres" => "{words.range(skill.profile.range)}"
+        "profile.aim.spread" => "{words.spread(skill.profile.aim)}"
+        "profile.aim.drift" => "{words.drift(skill.profile.aim)}"
+        else => "{skill.territory.with_commas()} m²"
+      }
+    }
+  </data_table.Table>
 }

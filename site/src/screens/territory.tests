@@ -1,6 +1,9 @@
-import test_tabs { BrowserTab, css }
-import ../rules/helpers { crossing, falling, hooked, spot }
-import ../steps { open_diary }
+import test_tabs { BrowserTab, css, open_tab }
+import ../rules/club { Entry, Kicker }
+import ../rules/helpers {
+  crossing, date, falling, hooked, shots, spot, taken_as, two_footed, weak_left,
+}
+import ../steps { open_diary, restore_club }
 
 with test_tabs
 
@@ -61,4 +64,86 @@ test "a spot from which half of the kicks drop short isn't dependable, however s
   tab.click("Log")
   tab.press_in(css("#pad"), "enter")
   expect tab.texts(css(".shot dd"))[2] == "53%"
+}
+
+fn rows(tab: BrowserTab) -> List<Text> { tab.texts(css("#kinds tbody tr")) }
+
+test "each foot has its own figures, and the main kind's come first" {
+  tab = open_diary("/territory", [("2027-03-01", two_footed)])
+  expect rows(tab) == [
+    "Left-foot set shot 20 10.10 (70) 30+ m ±1.7 m 2.5 m right 640 m²",
+    "Right-foot set shot 20 10.10 (70) 30+ m ±1.7 m 2.5 m left 640 m²",
+  ]
+  expect tab.value("Showing") == "left_set_shot" and tab.count(css(".kind-bar option")) == 2
+  expect tab.texts(css(".value")) == ["640 m²", "30+ m", "±1.7 m", "2.5 m right"]
+  tab.type("Showing", "Right-foot set shot")
+  expect tab.texts(css(".value")) == ["640 m²", "30+ m", "±1.7 m", "2.5 m left"]
+
+  tab.click("Log")
+  expect tab.value("Kind of kick") == "left_set_shot"
+  tab.type("Kind of kick 40", "Right-foot set shot")
+  tab.click("Territory")
+  expect tab.value("Showing") == "right_set_shot"
+  expect rows(tab) == [
+    "Left-foot set shot 19 10.9 (69) 30+ m ±1.7 m 2.4 m right 680 m²",
+    "Right-foot set shot 21 10.11 (71) 30+ m ±2.1 m 2.2 m left 670 m²",
+  ]
+}
+
+test "a kind with no marked kicks has a range, and dashes for spread and drift" {
+  tab = open_diary("/territory", [("2027-03-01", weak_left)])
+  expect rows(tab) == [
+    "Left-foot set shot 12 0.0 (0) 22 m – – 370 m²",
+    "Right-foot set shot 10 10.0 (60) 45+ m ±1.8 m None 1,920 m²",
+  ]
+  tab.type("Showing", "Left-foot set shot")
+  expect tab.texts(css(".value"))[1..] == ["22 m", "–", "–"]
+}
+
+// All that the screen says and draws about the kind that it's showing.
+fn picture(tab: BrowserTab) -> List<Text> {
+  shapes = [
+    "#ground [data-zone=certain]",
+    "#ground [data-zone=even]",
+    "#ground .earlier",
+    ".scatter",
+  ]
+  tab.texts(css(".spread"))
+    + shapes.map(shape => tab.attribute(css(shape), "points") else "")
+    + ["#ground .mark", "#replays .mark"].map(marks => "{tab.count(css(marks))}")
+}
+
+test "a kind is drawn as if the diary held only its kicks, down to its earlier outline" {
+  snaps =
+    List.filled_by(3, i => ("2027-02-0{i + 1}", taken_as(:left_snap, shots(4, 20 + 5 * i, 2.0))))
+  expected = picture(open_diary("/territory", snaps))
+  others = List.filled_by(5, i => ("2027-02-1{i}", weak_left))
+  tab = open_diary("/territory", others)
+  expect picture(tab) != expected
+  tab.type("Showing", "Left-foot snap")
+  expect picture(tab) == expected and tab.is_visible("Dependable 1 session ago")
+}
+
+test "the main kind is shown again for another kicker, or once the picked kind has gone" {
+  tab = open_diary("/club", [("2027-03-01", two_footed[19..].list())])
+  als = two_footed[19..22].list()
+  entries = List.filled_by(3, turn => Entry {
+    id: "{turn}",
+    kicker_id: "al",
+    day: date("2027-03-01"),
+    turn,
+    kick: als[turn],
+  })
+
+  restore_club(tab, [Kicker { id: "al", name: "Al" }], entries)
+  tab.visit("/territory")
+  tab.type("Showing", "Right-foot set shot")
+  tab.type("Kicker", "Al")
+  expect tab.value("Showing") == "left_set_shot"
+
+  tab.type("Showing", "Right-foot set shot")
+  other = open_tab("/")
+  other.type("Kicker", "Al")
+  other.click("Remove kick 1")
+  expect tab.value("Showing") == "left_set_shot" and tab.count(css("#ground .mark")) == 2
 }
