@@ -4,10 +4,11 @@ import time { Date }
 import ../diary
 import ../drawings/marks { ZoneLegend, ZoneShape }
 import ../drawings/oval { Oval }
+import ../kind_select { ShownKind }
 import ../layout { Heading, Layout }
-import ../rules/club { kicks_in }
 import ../rules/ground { Spot, whole }
-import ../rules/kick { Kick }
+import ../rules/kick { Kick, of_kind }
+import ../rules/kind { Kind }
 import ../rules/practice { Drill, Purpose, kicks_a_drill, plan }
 import ../rules/profile { Profile }
 import ../rules/territory { Zone }
@@ -15,25 +16,35 @@ import ../words
 import ./kick_pad
 
 // Every kick changes the plan. So once someone starts logging from theirs, it's held for the day,
-// by keeping the kicks that it was made from under their id and the date.
-var held = Map<(Text, Date), List<Kick>>()
-
-live plan_key = (diary.kicker.id, diary.today)
-live all_kicks = kicks_in(diary.sessions)
-live planned_from: List<Kick> = @held.get(@plan_key) else @all_kicks
-live learned = Profile.learn(@planned_from)
-
-fn start_logging(spot: Spot) {
-  @held[@plan_key] = @planned_from
-  kick_pad.line_up(spot)
-}
+// by keeping the kicks that it was made from under their id, the date and its kind.
+var held = Map<(Text, Date, Kind), List<Kick>>()
 
 pub view PracticeScreen() at "/practice" in Layout {
+  var picked: Kind? = none
+
+  live kind = diary.kind_to_show(@picked)
+  live plan_key = (diary.kicker.id, diary.today, @kind)
+  live all_kicks = of_kind(diary.kicks, @kind)
+  live planned_from: List<Kick> = @held.get(@plan_key) else @all_kicks
+  live learned = Profile.learn(@planned_from)
   live drills = plan(@planned_from)
+
+  task start_on_the_main_kind {
+    restart on diary.kicker.id
+
+    @picked = none
+  }
+
+  fn start_logging(spot: Spot) {
+    @held[@plan_key] = @planned_from
+    diary.choose_kind(@kind)
+    kick_pad.line_up(spot)
+  }
 
   <Heading title="Practice">
     "{@drills.size} spots for {diary.kicker.name}, with {kicks_a_drill} kicks from each."
   </Heading>
+  if not diary.kinds.is_empty() { <ShownKind kind={@kind} on.pick={@picked = value}/> }
   <div class="spread">
     <figure class="frame">
       <Oval id="ground" role="img" aria-label="The practice spots, numbered as in the list">
@@ -54,7 +65,14 @@ pub view PracticeScreen() at "/practice" in Layout {
     </figure>
     <div class="stack">
       <ol class="card drills">
-        for i, drill in @drills { <DrillRow number={i + 1} drill={drill}/> }
+        for i, drill in @drills {
+          <DrillRow
+            number={i + 1}
+            drill={drill}
+            profile={@learned}
+            on.log={start_logging(drill.spot)}
+          />
+        }
       </ol>
       if @planned_from != @all_kicks {
         <p class="row muted">
@@ -68,17 +86,12 @@ pub view PracticeScreen() at "/practice" in Layout {
   </div>
 }
 
-view DrillRow(number: Int, drill: Drill) {
+view DrillRow(number: Int, drill: Drill, profile: Profile, on.log) {
   <li>
     <span class="numeral" aria-hidden="true">"{number}"</span>
     <hgroup><h2>{title(drill.purpose)}</h2><strong>{words.spot(drill.spot)}</strong></hgroup>
-    <p class="muted">"{reason(drill, @learned)} {target(drill, @learned)}"</p>
-    <a
-      class="button small"
-      href="/"
-      aria-label="Log from spot {number}"
-      on.click={start_logging(drill.spot)}
-    >
+    <p class="muted">"{reason(drill, profile)} {target(drill, profile)}"</p>
+    <a class="button small" href="/" aria-label="Log from spot {number}" on.click={on.log()}>
       "Log"
     </a>
   </li>
