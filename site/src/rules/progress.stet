@@ -1,12 +1,13 @@
 // Whether someone is kicking better than they were.
 //
 // Goals can't tell, since anyone kicks more of them from closer in. Two things keep this fair. A
-// kick is marked on its angle alone, and it's compared only with a kick of the same difficulty from
-// about the same distance.
+// kick is marked on its angle alone, and it's compared only with a kick of the same kind and
+// difficulty from about the same distance.
 import fields
 import ./aim { miss_of }
 import ./ground { Spot, in_metres }
-import ./kick { Kick }
+import ./kick { Kick, of_kind }
+import ./kind { Kind }
 import ./luck { Gains, beats_any_luck, hundredths, squares_keep_order }
 import ./pairing { Pair, are_like_for_like, kicks_from, own_uses, pair_up }
 
@@ -96,8 +97,8 @@ pub proof fn short_kicks_leave_marks_alone(earlier: [Kick], kick: Kick, later: [
 pub data Comparison { difficulty: Difficulty, before: Marks, after: Marks }
 pub Comparison is fields.Fields
 
-// A pair of kicks, with the marks of all the kicks from each one's spot. A matched kick counts as
-// the average from its spot, so it doesn't matter which of them it was.
+// A pair of kicks, with the marks of all the kicks of their kind from each one's spot. A matched
+// kick counts as their average, so it doesn't matter which of them it was.
 type Match { pair: Pair, before: Marks, after: Marks }
   claim @before.count > 0 and @after.count > 0
 
@@ -113,6 +114,28 @@ spec fn are_from(marks: Marks, kicks: [Kick], spot: Spot) -> Bool {
 }
 
 fn match_up(before: [Kick], after: [Kick]) -> List<Match> {
+  claim result
+    == Kind.all.flat_map(kind => match_one_kind(of_kind(before, kind), of_kind(after, kind)))
+  claim every kind: Kind {
+    every spot: Spot {
+      result.size
+        >= min(count_from(of_kind(before, kind), spot), count_from(of_kind(after, kind), spot))
+    }
+  }
+
+  claim if is_unchanged_in_every_kind(before, after) {
+    every found in result { found.gain() == 0 }
+  }
+
+  claim every found in result {
+    (if found.gain() > 0 { is_straighter_in_some_kind(after, before) })
+      and (if found.gain() < 0 { is_straighter_in_some_kind(before, after) })
+  }
+
+  Kind.all.flat_map(kind => match_one_kind(of_kind(before, kind), of_kind(after, kind)))
+}
+
+fn match_one_kind(before: [Kick], after: [Kick]) -> List<Match> {
   claim result.map(found => found.pair) == pair_up(marked_spots(before), marked_spots(after))
   claim every found in result {
     are_from(found.before, before, found.pair.earlier)
@@ -157,9 +180,9 @@ pub fn comparisons(before: [Kick], after: [Kick]) -> List<Comparison> {
   claim result.sum(row => row.after.total - row.before.total) == all.sum(it => it.gain())
 
   claim every row in result {
-    (if row.after.total > row.before.total { is_straighter_like_for_like(after, before) })
-      and (if row.after.total < row.before.total { is_straighter_like_for_like(before, after) })
-      and (if is_unchanged_at_every_spot(before, after) { row.after.total == row.before.total })
+    (if row.after.total > row.before.total { is_straighter_in_some_kind(after, before) })
+      and (if row.after.total < row.before.total { is_straighter_in_some_kind(before, after) })
+      and (if is_unchanged_in_every_kind(before, after) { row.after.total == row.before.total })
       and row.after.count == row.before.count
   }
 
@@ -263,9 +286,12 @@ pub fn Progress.between(before: [Kick], after: [Kick]) -> Progress {
   // "Can't tell yet" means just that fewer than ten kicks were matched.
   claim result.compared == all.size
   claim (result.verdict == :unknown) == (all.size < 10)
-  claim every spot: Spot {
-    if count_from(before, spot) >= 10 and count_from(after, spot) >= 10 {
-      result.verdict != :unknown
+  claim every kind: Kind {
+    every spot: Spot {
+      if count_from(of_kind(before, kind), spot) >= 10
+          and count_from(of_kind(after, kind), spot) >= 10 {
+        result.verdict != :unknown
+      }
     }
   }
 
@@ -294,12 +320,13 @@ pub fn Progress.between(before: [Kick], after: [Kick]) -> Progress {
   }
 
   // However the mix of shots has changed, nobody improves without being straighter from some spot
-  // than they were from one like it. Nor does anyone slip just by taking on longer or harder shots.
-  claim if result.verdict == :improving { is_straighter_like_for_like(after, before) }
-  claim if result.verdict == :slipping { is_straighter_like_for_like(before, after) }
+  // than they were with that kind from one like it. Nor does anyone slip just by taking on longer
+  // or harder shots, or their other foot.
+  claim if result.verdict == :improving { is_straighter_in_some_kind(after, before) }
+  claim if result.verdict == :slipping { is_straighter_in_some_kind(before, after) }
 
-  // Someone who's just as straight as before from each of their spots hasn't changed at all.
-  claim if is_unchanged_at_every_spot(before, after) {
+  // Someone who's just as straight as before with each kind from each spot hasn't changed at all.
+  claim if is_unchanged_in_every_kind(before, after) {
     result.change == 0 and result.verdict is :steady | :unknown
   }
 
@@ -349,6 +376,18 @@ fn average_change(rows: [Comparison]) -> Int {
 // two marks to spare for rounding.
 spec fn is_clear(marks: Int, pairs: Int) -> Bool {
   pairs >= 10 and beats_any_luck(marks - 2, pairs)
+}
+
+spec fn is_straighter_in_some_kind(these: [Kick], those: [Kick]) -> Bool {
+  any kind: Kind {
+    is_straighter_like_for_like(of_kind(these, kind), of_kind(those, kind))
+  }
+}
+
+spec fn is_unchanged_in_every_kind(before: [Kick], after: [Kick]) -> Bool {
+  every kind: Kind {
+    is_unchanged_at_every_spot(of_kind(before, kind), of_kind(after, kind))
+  }
 }
 
 spec fn is_straighter_like_for_like(these: [Kick], those: [Kick]) -> Bool {

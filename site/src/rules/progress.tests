@@ -1,5 +1,5 @@
 import random { Rng }
-import ./helpers { crossing, falling, spot }
+import ./helpers { crossing, falling, spot, taken_as }
 import ./pairing { pair_up }
 import ./simulate { Boot }
 
@@ -78,6 +78,19 @@ test "no mix of a kicker's spots changes their form" (habits: Map<Metres, Habit>
   for metres, habit in habits {
     before += kicks(habit.before, metres, F64(habit.miss))
     after += kicks(habit.after, metres, F64(habit.miss))
+  }
+
+  progress = Progress.between(before, after)
+  expect progress.change == 0
+  expect progress.verdict == if progress.compared < 10 { :unknown } else { :steady }
+}
+
+test "no mix of a kicker's kinds changes their form" (habits: Map<(Kind, Metres), Habit>) {
+  var before = List<Kick>(), after = List<Kick>()
+  for shot, habit in habits {
+    (kind, metres) = shot
+    before += taken_as(kind, kicks(habit.before, metres, F64(habit.miss)))
+    after += taken_as(kind, kicks(habit.after, metres, F64(habit.miss)))
   }
 
   progress = Progress.between(before, after)
@@ -216,6 +229,29 @@ test "luck earns few verdicts for someone who's either dead straight or shanks i
   }))
 }
 
+// Forty kicks from scattered spots, of which this many are with a weak left foot.
+fn with_both_feet(on_the_left: Int, edit rng: Rng) -> List<Kick> {
+  List.filled_by(40, i => {
+    (kind, spread) = if i < on_the_left { (Kind.left_snap, 8.0) } else { (Kind.right_snap, 2.0) }
+    Kick { ..unchanging(spread).kick(Spot.at(0, rng.between(250, 350)), edit rng), kind }
+  })
+}
+
+test "of 1,000 who drop a weak foot or take it up, no more than luck get a verdict" {
+  still_on_the_left = each(0, 5)
+  var rng = random.new(7), flattered = 0, blamed = 0, steady = 0
+  for _ in 0..1000 {
+    (both, mostly_right) =
+      (with_both_feet(20, edit rng), with_both_feet(still_on_the_left, edit rng))
+    dropped = Progress.between(both, mostly_right).verdict
+    if dropped == :improving { flattered += 1 }
+    if dropped == :steady { steady += 1 }
+    if Progress.between(mostly_right, both).verdict == :slipping { blamed += 1 }
+  }
+
+  expect flattered <= 50 and blamed <= 50 and steady >= 750
+}
+
 test "luck earns few verdicts over a long diary" {
   set_time_limit(120s)
   expect_little_luck(
@@ -244,10 +280,13 @@ test "the same gain takes a wild kicker more kicks than a steady one" {
 // The rule for a verdict as README.md gives it, in floats, for kicks that cross the line from in
 // front. It's none if the gain is within a hair of 1.9 standard errors.
 fn plain_progress(before: [Kick], after: [Kick]) -> Progress? {
-  pairs = pair_up(before.map(kick => kick.from), after.map(kick => kick.from))
+  pairs = Kind.all.flat_map(
+    kind => pair_up(plain_spots(before, kind), plain_spots(after, kind)).map(pair => (kind, pair))
+  )
+
   var gain = 0.0, squares = 0.0, shown = [(0.0, 0.0, 0.0); 4]
-  for pair in pairs {
-    (were, are) = (plain_marks(before, pair.earlier), plain_marks(after, pair.later))
+  for (kind, pair) in pairs {
+    (were, are) = (plain_marks(before, kind, pair.earlier), plain_marks(after, kind, pair.later))
     gain += mean(are) - mean(were)
     squares += mean(were.flat_map(was => are.map(now => (now - was) * (now - was))))
     edit row = shown[Int(Difficulty.of(pair.earlier))]
@@ -269,8 +308,12 @@ fn plain_progress(before: [Kick], after: [Kick]) -> Progress? {
   Progress { verdict, change, compared }
 }
 
-fn plain_marks(all: [Kick], from: Spot) -> List<F64> {
-  all.filter(kick => kick.from == from).map(kick => {
+fn plain_spots(all: [Kick], kind: Kind) -> List<Spot> {
+  all.filter(kick => kick.kind == kind).map(kick => kick.from)
+}
+
+fn plain_marks(all: [Kick], kind: Kind, from: Spot) -> List<F64> {
+  all.filter(kick => kick.kind == kind and kick.from == from).map(kick => {
     :crossed(across) = kick.ending else panic("the kick didn't cross the line")
     max(100.0 - (F64(across.abs()) * 300.0 / F64(from.out)).floor(), 0.0)
   })
@@ -279,18 +322,20 @@ fn plain_marks(all: [Kick], from: Spot) -> List<F64> {
 fn mean(numbers: [F64]) -> F64 { numbers.sum() / F64(numbers.size) }
 
 // Up to forty kicks from a few spots in two grades, by someone who's anything from neat to wild.
-fn any_half(edit rng: Rng) -> List<Kick> {
+fn any_half(kinds: [Kind], edit rng: Rng) -> List<Kick> {
   (count, looseness) = (rng.between(5, 40), rng.between(20, 200))
   List.filled_by(count, _ => Kick {
     from: spot(0, rng.between(27, 33)),
     ending: :crossed(rng.between(-looseness, looseness)),
+    kind: kinds[rng.below(kinds.size)],
   })
 }
 
 test "verdicts agree with a plain working of the rule" {
+  kinds = each(Kind.all[..1], Kind.all[6..], Kind.all[..2], Kind.all[3..]).list()
   var rng = random.new(3), seen = List<Verdict>()
   for _ in 0..2000 {
-    (before, after) = (any_half(edit rng), any_half(edit rng))
+    (before, after) = (any_half(kinds, edit rng), any_half(kinds, edit rng))
     expected = plain_progress(before, after) else continue
     expect Progress.between(before, after) == expected
     seen.push(expected.verdict)

@@ -24,7 +24,7 @@ pub view ProgressScreen() at "/progress" in Layout {
   }
 
   <Heading title="Progress">
-    "The verdict is like for like, though walking in can raise accuracy."
+    "The verdict is like for like, though walking in or changing kinds can raise accuracy."
   </Heading>
   if diary.sessions.is_empty() {
     <NoKicksYet/>
@@ -81,7 +81,7 @@ fn explain(progress: Progress) -> Text {
   direction = if progress.change < 0 { "down" } else { "up" }
   finding = "Over {progress.compared} matched shots, accuracy is {direction} {progress.change.abs().with_noun("mark", "marks")}"
   match progress.verdict {
-    :unknown => "It takes {fewest_compared} shots in each that match in difficulty and to within {in_metres(widest_gap)} m in distance, and there are {progress.compared}."
+    :unknown => "It takes {fewest_compared} shots in each that match in kind, in difficulty and to within {in_metres(widest_gap)} m in distance, and there are {progress.compared}."
     :steady if progress.change == 0 =>
       "Over {progress.compared} matched shots, accuracy is unchanged."
     :steady => "{finding}, which could be luck."

@@ -1,7 +1,10 @@
-import test_tabs { BrowserTab, css }
-import ../rules/helpers { crossing, falling, shots, spot }
+import test_tabs { BrowserTab, css, open_tab }
+import ../rules/helpers { crossing, falling, shots, spot, taken_as }
 import ../rules/kick { Kick }
-import ../steps { open_diary, scoreboard }
+import ../steps {
+  ask_to_fill_in, backup_of, choose_file, choose_kind, open_diary, scoreboard, tap_ground,
+  tap_posts,
+}
 
 with test_tabs
 
@@ -19,7 +22,7 @@ test "walking in raises the goals, and the verdict says why that isn't improveme
   tab = open_diary("/progress", [("2027-02-01", ten(28, 4.2)), ("2027-02-08", ten(20, 3.0))])
   expect tab.texts(css(".judgement > :is(h2, p)")) == [
     "Can't tell yet",
-    "This sets the latest 1 session against the 1 before. It takes 10 shots in each that match in difficulty and to within 3 m in distance, and there are 0.",
+    "This sets the latest 1 session against the 1 before. It takes 10 shots in each that match in kind, in difficulty and to within 3 m in distance, and there are 0.",
     "Goals rose from 0% to 100%, but the shots were 8 metres closer.",
   ]
   expect heights(tab, ".accuracy circle", "cy") == ["45%", "45%"]
@@ -134,8 +137,13 @@ test "taking more of the close shots raises accuracy, but not the verdict or its
   expect tab.has_text(css(".judgement"), "Over 20 matched shots, accuracy is unchanged.")
   expect tab.texts(css("#like-for-like tbody tr"))[2]
     == "Testing 30 to 44 m 80 20 kicks 80 20 kicks 0"
-  expect tab.has_text(css(".judgement"), "those of the same grade, and within 3 m in distance.")
-  expect tab.is_visible("The verdict is like for like, though walking in can raise accuracy.")
+  expect tab.has_text(
+    css(".judgement"),
+    "those of the same kind and grade, and within 3 m in distance.",
+  )
+  expect tab.is_visible(
+    "The verdict is like for like, though walking in or changing kinds can raise accuracy."
+  )
   expect verdict_and_form(tab) == ["Steady", "Steady"]
 }
 
@@ -185,4 +193,82 @@ test "straighter kicking from the same spot is improvement" {
 test "walking in doesn't hide straighter kicking from both spots" {
   tab = open_two_nights(mostly_long, shots(10, 44, 0.0) + shots(30, 30, 0.0))
   expect verdict_and_form(tab) == ["Improving", "Improving"]
+}
+
+fn set_shots(count: Size) -> List<Kick> { taken_as(:right_set_shot, shots(count, 30, 1.0)) }
+
+fn snaps(count: Size, metres_off: F64) -> List<Kick> {
+  taken_as(:left_snap, shots(count, 30, metres_off))
+}
+
+test "changing the mix of kinds is neither improving nor slipping" {
+  (mostly_snaps, mostly_set) = (set_shots(10) + snaps(30, 5.0), set_shots(30) + snaps(10, 5.0))
+  (first, second) = each((mostly_snaps, mostly_set), (mostly_set, mostly_snaps))
+  tab = open_two_nights(first, second)
+  expect tab.has_text(css(".judgement"), "Over 20 matched shots, accuracy is unchanged.")
+  expect tab.texts(css("#like-for-like tbody tr"))[2]
+    == "Testing 30 to 44 m 70 20 kicks 70 20 kicks 0"
+  expect verdict_and_form(tab) == ["Steady", "Steady"]
+}
+
+test "kicks of different kinds aren't matched" {
+  tab = open_two_nights(snaps(20, 5.0), set_shots(20))
+  expect tab.has_text(css(".judgement"), "there are 0.")
+  expect verdict_and_form(tab) == ["Can't tell yet", "Can't tell yet"]
+}
+
+test "the matches of every kind make one verdict" {
+  tab = open_two_nights(set_shots(10) + snaps(10, 5.0), set_shots(10) + snaps(10, 1.0))
+  expect tab.has_text(css(".judgement"), "Over 20 matched shots, accuracy is up 20 marks")
+  expect verdict_and_form(tab) == ["Improving", "Improving"]
+}
+
+// Jo's twelve kicks from 30 m, 5 m off, as the page wrote them before there were kinds.
+fn old_backup() -> List<u8> {
+  entries = List.filled_by(12, turn => {
+    `{"id":"old-TURN","kicker_id":"jo","day":"2027-02-01","turn":TURN,"kick":{"from":{"across":0,"out":300},"ending":{"crossed":ACROSS}}}`
+      .replace("TURN", "{turn}")
+      .replace("ACROSS", if turn % 2 == 0 { "-50" } else { "50" })
+  })
+
+  `{"kickers":[{"id":"jo","name":"Jo","is_stand_in":false}],"entries":[ENTRIES]}`.replace(
+    "ENTRIES",
+    entries.join(","),
+  ).bytes
+}
+
+// Each row of Territory's table, as far as its count of kicks.
+fn kinds_and_counts(tab: BrowserTab) -> List<Text> {
+  tab.visit("/territory")
+  tab.texts(css("#kinds td:nth-child(-n + 2)"))
+}
+
+test "an old backup's kicks are matched once they're given a kind, which then stays" {
+  set_time_limit(120s)
+  tab = open_tab("/club")
+  choose_file(tab, old_backup())
+  expect kinds_and_counts(tab) == ["Not recorded", "12"]
+  tab.click("Log")
+  choose_kind(tab, :right_set_shot)
+  tap_ground(tab, 0.0, 30.0)
+  for turn in 0..12 {
+    tap_posts(tab, if turn % 2 == 0 { -1.0 } else { 1.0 })
+  }
+
+  for (answer, verdict) in [("Cancel", "Can't tell yet"), ("Change kind", "Improving")] {
+    tab.click("Log")
+    ask_to_fill_in(tab, :right_set_shot)
+    expect tab.is_visible("Change Jo's 12 “Not recorded” kicks to “Right-foot set shot”?")
+    tab.click(answer)
+    tab.click("Progress")
+    expect tab.texts(css(".judgement h2")) == [verdict]
+  }
+
+  expect tab.has_text(css(".judgement"), "Over 12 matched shots, accuracy is up 40 marks")
+  tab.click("Club")
+  choose_file(tab, old_backup())
+  expect tab.is_visible("Added 0 kickers and 0 kicks.")
+  phone = open_tab("/club", browser: "phone")
+  choose_file(phone, backup_of(tab))
+  for it in [tab, phone] { expect kinds_and_counts(it) == ["Right-foot set shot", "24"] }
 }

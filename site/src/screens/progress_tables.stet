@@ -29,7 +29,7 @@ pub view LikeForLike(comparisons: List<Comparison>) {
     }
   </data_table.Table>
   <small>
-    "Only matched shots count here: those of the same grade, and within {in_metres(widest_gap)} m in distance. A shot on an angle is graded by the distance in front from which the goals look as narrow."
+    "Only matched shots count here: those of the same kind and grade, and within {in_metres(widest_gap)} m in distance. Each counts as the average of its kind from its spot. A shot on an angle is graded by the distance in front from which the goals look as narrow."
   </small>
 }
 
