@@ -15,3 +15,14 @@ pub view ShownKind(kind: Kind, on.pick: Kind) {
     <KindSelect kind={kind} kinds={diary.kinds} on.pick={on.pick(value)}/>
   </label>
 }
+
+// The same, for a screen that can also show them all.
+pub view KindFilter(only: Kind?, on.pick: Kind?) {
+  <label class="kind-bar">
+    "Showing"
+    <select value={only?.name else "all"} on.change={on.pick(Kind.from_name(value))}>
+      <option value="all">"All kinds"</option>
+      for kind in diary.kinds { <option value={kind.name}>{kind.label}</option> }
+    </select>
+  </label>
+}

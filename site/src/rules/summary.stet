@@ -3,7 +3,8 @@ import fields
 import time { Date }
 import ./club { Session, kicks_in }
 import ./ground { in_metres }
-import ./kick { Kick }
+import ./kick { Kick, of_kind }
+import ./kind { Kind }
 import ./progress { Marks }
 import ./range { Range }
 import ./score { Score }
@@ -33,14 +34,18 @@ pub fn Summary.of(kicks: [Kick]) -> Summary {
   }
 }
 
-// `range` is as it stood at the end of that day.
-pub data Night { key day: Date, summary: Summary, range: Range }
+// Kinds don't share a range. So `range` is one kind's, as it stood at the end of that day, and is
+// none until that kind has been used.
+pub data Night { key day: Date, summary: Summary, range: Range? }
 pub Night is fields.Fields
 
-pub fn nights(sessions: [Session]) -> List<Night> {
-  List.filled_by(sessions.size, i => Night {
-    day: sessions[i].day,
-    summary: Summary.of(sessions[i].kicks()),
-    range: Range.learn(kicks_in(sessions[..=i])),
+pub fn nights(sessions: [Session], range_of: Kind) -> List<Night> {
+  List.filled_by(sessions.size, i => {
+    so_far = of_kind(kicks_in(sessions[..=i]), range_of)
+    Night {
+      day: sessions[i].day,
+      summary: Summary.of(sessions[i].kicks()),
+      range: if so_far.is_empty() { none } else { Range.learn(so_far) },
+    }
   })
 }

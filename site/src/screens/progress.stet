@@ -1,9 +1,13 @@
 // Whether the chosen kicker is getting better, and the sessions that say so.
 import ../diary
 import ../drawings/chart { Chart }
+import ../kind_select { KindFilter }
 import ../layout { Heading, Layout, NoKicksYet }
-import ../rules/club { Session, halves, kicks_in, latest, progress_over, sessions_in_form }
+import ../rules/club {
+  Session, halves, kicks_in, latest, narrowed_to, progress_over, sessions_in_form,
+}
 import ../rules/ground { in_metres }
+import ../rules/kind { Kind }
 import ../rules/pairing { widest_gap }
 import ../rules/progress { Progress, comparisons, fewest_compared }
 import ../rules/summary { Summary, nights }
@@ -15,25 +19,38 @@ const noticeably_closer = 3
 
 pub view ProgressScreen() at "/progress" in Layout {
   var shows_all = false
+  var picked: Kind? = none
 
-  live all_nights = nights(diary.sessions)
-  live span = if @shows_all {
-    diary.sessions.size
+  // The kicker may no longer have any kicks of the kind that was picked.
+  live only = diary.kinds.first_where(kind => @picked == kind)
+  live sessions = if @only is some(kind) {
+    narrowed_to(diary.sessions, kind)
   } else {
-    min(sessions_in_form, diary.sessions.size)
+    diary.sessions
+  }
+
+  live range_kind = diary.kind_to_show(@only)
+  live all_nights = nights(@sessions, @range_kind)
+  live span = if @shows_all { @sessions.size } else { min(sessions_in_form, @sessions.size) }
+
+  task start_on_all_kinds {
+    restart on diary.kicker.id
+
+    @picked = none
   }
 
   <Heading title="Progress">
     "The verdict is like for like, though walking in or changing kinds can raise accuracy."
   </Heading>
-  if diary.sessions.is_empty() {
+  if @sessions.is_empty() {
     <NoKicksYet/>
   } else {
+    <KindFilter only={@only} on.pick={@picked = value}/>
     <div class="spread">
       <div class="card stack">
         <header>
           <h2>"Session by session"</h2>
-          if diary.sessions.size > sessions_in_form {
+          if @sessions.size > sessions_in_form {
             <div class="segmented" role="group" aria-label="Sessions to judge">
               <button aria-pressed={not @shows_all} on.click={@shows_all = false}>
                 "Last {sessions_in_form}"
@@ -47,9 +64,14 @@ pub view ProgressScreen() at "/progress" in Layout {
           "Accuracy replays each kick at the same angle from 30 m in front. Dead straight is 100, and every 10 cm off line costs a mark."
         </p>
       </div>
-      <Judgement sessions={latest(diary.sessions, @span)}/>
+      <Judgement sessions={latest(@sessions, @span)}/>
     </div>
     <div class="card sessions"><SessionTable nights={@all_nights}/></div>
+    if @only is none and diary.kinds.size > 1 {
+      <p class="muted">
+        "Range is for the main kind: {@range_kind.label}. The other figures cover all kinds."
+      </p>
+    }
   }
 }
 

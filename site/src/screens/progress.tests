@@ -1,5 +1,5 @@
 import test_tabs { BrowserTab, css, open_tab }
-import ../rules/helpers { crossing, falling, shots, spot, taken_as }
+import ../rules/helpers { crossing, falling, shots, spot, taken_as, weak_left }
 import ../rules/kick { Kick }
 import ../steps {
   ask_to_fill_in, backup_of, choose_file, choose_kind, open_diary, scoreboard, tap_ground,
@@ -217,10 +217,54 @@ test "kicks of different kinds aren't matched" {
   expect verdict_and_form(tab) == ["Can't tell yet", "Can't tell yet"]
 }
 
-test "the matches of every kind make one verdict" {
+test "the matches of every kind make one verdict, and the screen can be narrowed to one kind" {
   tab = open_two_nights(set_shots(10) + snaps(10, 5.0), set_shots(10) + snaps(10, 1.0))
   expect tab.has_text(css(".judgement"), "Over 20 matched shots, accuracy is up 20 marks")
-  expect verdict_and_form(tab) == ["Improving", "Improving"]
+  expect tab.value("Showing") == "all" and tab.texts(css(".judgement h2")) == ["Improving"]
+  tab.type("Showing", "Left-foot snap")
+  expect tab.texts(css(".judgement h2")) == ["Improving"]
+  expect tab.has_text(css(".judgement"), "Over 10 matched shots, accuracy is up 40 marks")
+  tab.type("Showing", "Right-foot set shot")
+  expect verdict_and_form(tab) == ["Steady", "Improving"]
+  tab.click("Progress")
+  expect tab.value("Showing") == "all"
+}
+
+fn all_that_shows(tab: BrowserTab) -> List<Text> {
+  tab.texts(css(".spread, #sessions")) + heights(tab, ".accuracy circle", "cy")
+}
+
+test "narrowed to one kind, the screen is as if the diary held only those kicks" {
+  short = taken_as(:left_snap, [falling(spot(0, 45), spot(0, 12))])
+  nights: List<(Text, List<Kick>)> = [
+    ("2027-02-01", snaps(10, 5.0)),
+    ("2027-02-02", snaps(10, 1.0)),
+    ("2027-02-03", short),
+  ]
+  expected = all_that_shows(open_diary("/progress", nights))
+  tab = open_diary("/progress", List.filled_by(9, i => ("2027-02-1{i}", set_shots(3))))
+  everything = all_that_shows(tab)
+  tab.type("Showing", "Left-foot snap")
+  expect all_that_shows(tab) == expected and expected != everything
+  expect tab.has_text(css(".judgement"), "This sets the latest 1 session against the 2 before.")
+  tab.type("Showing", "All kinds")
+  expect all_that_shows(tab) == everything
+}
+
+test "over all kinds, the sessions' range is the main kind's, which another's short kicks don't cut" {
+  tab = open_diary("/progress", [
+    ("2027-02-01", snaps(2, 1.0)),
+    ("2027-02-08", weak_left[..10].list()),
+    ("2027-02-15", weak_left[10..].list()),
+  ])
+  expect tab.texts(css("#sessions td:last-child")) == ["45+ m", "45+ m", "–"]
+  expect tab.is_visible(
+    "Range is for the main kind: Right-foot set shot. The other figures cover all kinds."
+  )
+  tab.click(css("th button", text: "Range"))
+  expect tab.texts(css("#sessions td:last-child")).sorted() == ["45+ m", "45+ m", "–"]
+  tab.type("Showing", "Left-foot set shot")
+  expect tab.texts(css("#sessions td:last-child")) == ["22 m"]
 }
 
 // Jo's twelve kicks from 30 m, 5 m off, as the page wrote them before there were kinds.

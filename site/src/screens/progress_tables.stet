@@ -59,7 +59,7 @@ pub view SessionTable(nights: List<Night>) {
         "summary.goal_percent" => "{night.summary.goal_percent}%"
         "summary.average_metres" => "{night.summary.average_metres} m"
         "summary.accuracy" => <strong>{words.accuracy(night.summary.accuracy)}</strong>
-        "range.metres" => "{words.range(night.range)}"
+        "range.metres" => if night.range is some(known) { "{words.range(known)}" } else { "–" }
         else => "{@table.cell_text(night, field)}"
       }
     }
