@@ -1,5 +1,5 @@
 import test_tabs { css, open_tab }
-import ./rules/helpers { crossing, spot }
+import ./rules/helpers { crossing, hooked, spot, taken_as }
 import ./steps { open_diary }
 
 with test_tabs
@@ -18,7 +18,8 @@ test "a wrong address leads back to the ground" {
 }
 
 test "every screen fits a small phone, even with a long name" {
-  kicks = [crossing(spot(0, 30), 1.0), crossing(spot(20, 20), -6.0)]
+  kicks =
+    [crossing(spot(0, 30), 1.0), crossing(spot(20, 20), -6.0)] + taken_as(:right_on_the_run, hooked)
   tab = open_diary("/club", [("2027-02-22", kicks), ("2027-03-01", kicks)])
   tab.click("Change Jo")
   tab.click("Rename")
@@ -36,4 +37,16 @@ test "nothing that a wandering finger does breaks the page" {
   address = each("/", "/practice", "/club")
   open_tab(address).run_random_steps(30)
   open_diary(address, [("2027-03-01", [crossing(spot(0, 30), 1.0)])]).run_random_steps(30)
+}
+
+test "a kind that was picked for one kicker isn't carried over to the next" {
+  (address, opening) =
+    each(("/territory", "right_set_shot"), ("/practice", "right_set_shot"), ("/progress", "all"))
+
+  // Both of them take left-foot set shots.
+  tab = open_tab(address)
+  tab.type("Kicker", "Col Bourke")
+  tab.type("Showing", "Left-foot set shot")
+  tab.type("Kicker", "Mick Russo")
+  expect tab.value("Showing") == opening
 }

@@ -4,6 +4,7 @@ import time { Date }
 import ./club { Club, Entry, Kicker, Name }
 import ./ground { Spot, metre, whole }
 import ./kick { Kick }
+import ./kind { Kind }
 import ./simulate { Boot }
 
 const seed = 16
@@ -13,8 +14,11 @@ const kicks_a_night = 18
 // How someone kicks on one night, and how many metres back they're willing to go.
 data Form { boot: Boot, farthest: F64 }
 
-// Their form changes evenly from the first week to the last.
-data Character { name: Name, first: Form, last: Form }
+// A second kind of kick, and how many metres it adds to someone's usual drift, spread and carry.
+data Sideline { kind: Kind, drift: F64 = 0.0, spread: F64 = 0.0, carry: F64 = 0.0 }
+
+// Their form changes evenly from the first week to the last. Every third kick is their sideline.
+data Character { name: Name, first: Form, last: Form, usual: Kind, sideline: Sideline }
 
 fn form(drift: F64, spread: F64, carry: F64, farthest: F64) -> Form {
   Form { boot: Boot { drift, spread, carry }, farthest }
@@ -26,27 +30,38 @@ const characters: List<Character> = [
     name: "Tash Kelly",
     first: form(-3.0, 5.2, 36.0, 44.0),
     last: form(-1.1, 1.9, 43.0, 48.0),
+    usual: :right_set_shot,
+    sideline: Sideline { kind: :right_snap, drift: 1.0, spread: -0.4, carry: -7.0 },
   },
   // Davo kicks more goals every week, by walking in.
   Character {
     name: "Davo Pike",
     first: form(0.3, 3.8, 44.0, 50.0),
     last: form(0.3, 3.8, 44.0, 18.0),
+    usual: :right_set_shot,
+    sideline: Sideline { kind: :right_on_the_run, spread: 0.8, carry: 4.0 },
   },
+  // Mick's feet drift opposite ways.
   Character {
     name: "Mick Russo",
-    first: form(0.0, 4.6, 53.0, 58.0),
-    last: form(0.0, 4.4, 53.0, 58.0),
+    first: form(-1.5, 4.2, 53.0, 58.0),
+    last: form(-1.5, 4.0, 53.0, 58.0),
+    usual: :right_set_shot,
+    sideline: Sideline { kind: :left_set_shot, drift: 4.0, carry: -8.0 },
   },
   Character {
     name: "Priya Nair",
     first: form(0.2, 2.0, 29.0, 36.0),
     last: form(0.0, 1.8, 31.0, 36.0),
+    usual: :left_set_shot,
+    sideline: Sideline { kind: :left_snap, spread: 0.8, carry: -3.0 },
   },
   Character {
     name: "Col Bourke",
     first: form(0.4, 2.2, 42.0, 44.0),
     last: form(3.2, 4.0, 39.0, 44.0),
+    usual: :left_on_the_run,
+    sideline: Sideline { kind: :left_set_shot, carry: -3.0 },
   },
 ]
 
@@ -61,13 +76,22 @@ pub fn sample_club(today: Date) -> Club {
       day = today.plus_days(7 * (week + 1 - weeks)) else continue
       for _ in 0..kicks_a_night {
         turn = club.entries.size
-        kick = character.form_in(week).kick(edit rng)
+        kick = character.kick(week, turn % 3 == 0, edit rng)
         club.entries.push(Entry { id: "sample-kick-{turn}", kicker_id, day, turn, kick })
       }
     }
   }
 
   club
+}
+
+fn Character.kick(self, week: Int, is_sideline: Bool, edit rng: Rng) -> Kick {
+  taken = if is_sideline { @sideline } else { Sideline { kind: @usual } }
+  var tonight = @form_in(week)
+  tonight.boot.drift += taken.drift
+  tonight.boot.spread += taken.spread
+  tonight.boot.carry += taken.carry
+  Kick { ..tonight.kick(edit rng), kind: taken.kind }
 }
 
 fn Character.form_in(self, week: Int) -> Form {

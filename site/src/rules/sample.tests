@@ -1,5 +1,6 @@
-import ./club { progress_over }
+import ./club { kicks_in, progress_over }
 import ./helpers { date }
+import ./repertoire { Skill, kinds_used }
 
 test "each of the sample's kickers tells the story that they're there for" {
   sample = sample_club(date("2027-03-01"))
@@ -10,4 +11,15 @@ test "each of the sample's kickers tells the story that they're there for" {
 test "the sample trains weekly, up to today" {
   days = sample_club(date("2027-03-01")).sessions_of("sample-0").map(session => session.day)
   expect days.size == 8 and days[0] == date("2027-01-11") and days[7] == date("2027-03-01")
+}
+
+test "each of the sample's kickers has two kinds, and Mick's feet drift opposite ways" {
+  sample = sample_club(date("2027-03-01"))
+  for kicker in sample.kickers {
+    expect kinds_used(kicks_in(sample.sessions_of(kicker.id))).size == 2
+  }
+
+  micks = kicks_in(sample.sessions_of("sample-2"))
+  expect Skill.of(micks, :right_set_shot).profile.aim.drift < -10
+  expect Skill.of(micks, :left_set_shot).profile.aim.drift > 10
 }
