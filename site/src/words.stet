@@ -21,7 +21,9 @@ pub fn range(known: Range) -> Text {
   if known.is_limit { "{known.metres} m" } else { "{known.metres}+ m" }
 }
 
-pub fn spread(aim: Aim) -> Text { if aim.kicks_judged == 0 { "–" } else { "±{metres(aim.spread)}" } }
+pub fn spread(aim: Aim) -> Text {
+  if aim.kicks_judged == 0 { "–" } else { "±{metres(aim.spread)}" }
+}
 
 pub fn drift(aim: Aim) -> Text {
   if aim.kicks_judged == 0 { return "–" }

@@ -44,9 +44,11 @@ pub fn kicks_in(sessions: [Session]) -> List<Kick> {
 
 // The sessions that there would be if the diary held only this kind of kick.
 pub fn narrowed_to(sessions: [Session], kind: Kind) -> List<Session> {
-  sessions
-    .map(session => Session { day: session.day, entries: session.entries.filter(it => it.kick.kind == kind) })
-    .filter(session => not session.entries.is_empty())
+  sessions.map(session => session.only(kind)).filter(session => not session.entries.is_empty())
+}
+
+fn Session.only(self, kind: Kind) -> Session {
+  Session { day: @day, entries: @entries.filter(entry => entry.kick.kind == kind) }
 }
 
 // The oldest comes first, in whatever order they were logged.

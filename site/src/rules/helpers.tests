@@ -36,7 +36,10 @@ pub fn taken_as(kind: Kind, kicks: [Kick]) -> List<Kick> {
 pub const two_footed = leaning(:right_set_shot, -1.0) + leaning(:left_set_shot, 1.0)
 
 fn leaning(kind: Kind, side: F64) -> List<Kick> {
-  taken_as(kind, List.filled_by(20, i => crossing(spot(0, 30), side * if i % 2 == 0 { 2.0 } else { 4.0 })))
+  taken_as(
+    kind,
+    List.filled_by(20, i => crossing(spot(0, 30), side * if i % 2 == 0 { 2.0 } else { 4.0 })),
+  )
 }
 
 // Ten right-foot goals from 45 m, and then twelve left-foot kicks from 30 m that land 8 m out.

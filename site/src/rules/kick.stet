@@ -13,11 +13,7 @@ pub Ending is Json
 pub data Kick { from: Spot, ending: Ending, kind: Kind = :unrecorded }
 pub Kick is Json
 
-pub fn of_kind(kicks: [Kick], kind: Kind) -> List<Kick> {
-  claim result == kicks.filter(kick => kick.kind == kind)
-
-  kicks.filter(kick => kick.kind == kind)
-}
+pub fn of_kind(kicks: [Kick], kind: Kind) -> List<Kick> { kicks.filter(kick => kick.kind == kind) }
 
 pub table Outcome | label: Str | points: Int {
   goal            | "Goal"     | 6

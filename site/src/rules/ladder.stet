@@ -12,6 +12,8 @@ import ./repertoire { main_kind }
 import ./score { Score }
 import ./territory { area }
 
+part proofs/ladder
+
 // Accuracy and form are over the latest sessions, and the score is over all of them. Accuracy,
 // the profile and the territory are those of the main kind.
 pub data Standing {
@@ -93,5 +95,49 @@ pub proof fn short_kicks_leave_accuracy_alone(
   prove without_short_kicks(with_it) == without_short_kicks(without_it)
   if before.is_empty() and after.is_empty() {
     prove without_short_kicks(without_it) == without_short_kicks(earlier + later)
+  }
+}
+
+// The same goes for each kind's accuracy, which no kick of another kind changes either.
+pub proof fn only_its_own_kicks_change_a_kinds_accuracy(
+  earlier: [Session],
+  later: [Session],
+  day: Date,
+  before: [Entry],
+  extra: Entry,
+  after: [Entry],
+  kind: Kind,
+) {
+  require extra.kick.kind != kind or extra.kick.outcome() == :short
+  require earlier.size + later.size < Size.max_items(), before.size + after.size < Size.max_items()
+
+  spec with_it = earlier + [Session { day, entries: before + [extra] + after }] + later
+  spec without_it = earlier + [Session { day, entries: before + after }] + later
+  claim accuracy_over(narrowed_to(with_it, kind)) == accuracy_over(narrowed_to(without_it, kind))
+  claim if before.is_empty() and after.is_empty() {
+    accuracy_over(narrowed_to(with_it, kind)) == accuracy_over(narrowed_to(earlier + later, kind))
+  }
+
+  (one, other) =
+    (Session { day, entries: before + [extra] + after }, Session { day, entries: before + after })
+  nights_join(earlier, [one], later, kind)
+  nights_join(earlier, [other], later, kind)
+  nights_join(earlier, [], later, kind)
+  one_night(one, kind)
+  one_night(other, kind)
+  full_kicks_join(before, [extra], after, kind)
+  full_kicks_join(before, [], after, kind)
+  prove full_kicks([extra], kind).is_empty()
+  prove identical(full_kicks(one.entries, kind), full_kicks(other.entries, kind))
+  prove identical(
+    without_short_kicks(narrowed_to([one], kind)),
+    without_short_kicks(narrowed_to([other], kind)),
+  )
+  prove without_short_kicks(narrowed_to(with_it, kind))
+    == without_short_kicks(narrowed_to(without_it, kind))
+  if before.is_empty() and after.is_empty() {
+    prove narrowed_to([other], kind).is_empty()
+    prove without_short_kicks(narrowed_to(without_it, kind))
+      == without_short_kicks(narrowed_to(earlier + later, kind))
   }
 }

@@ -135,7 +135,30 @@ fn match_up(before: [Kick], after: [Kick]) -> List<Match> {
   Kind.all.flat_map(kind => match_one_kind(of_kind(before, kind), of_kind(after, kind)))
 }
 
+// A diary of one kind is matched as if there were no kinds.
+pub proof fn one_kind_is_matched_as_a_whole(before: [Kick], after: [Kick], kind: Kind) {
+  require every kick in before { kick.kind == kind }, every kick in after { kick.kind == kind }
+  claim if match_up(before, after) returns by_kind {
+    if match_one_kind(before, after) returns as_a_whole { by_kind == as_a_whole }
+  }
+
+  prove identical(of_kind(before, kind), before) and identical(of_kind(after, kind), after)
+  prove every other: Kind {
+    other == kind or match_one_kind(of_kind(before, other), of_kind(after, other)).is_empty()
+  }
+
+  prove match_one_kind(of_kind(before, kind), of_kind(after, kind)) == match_one_kind(before, after)
+
+  filter_flat_map(
+    Kind.all,
+    it => it == kind,
+    it => match_one_kind(of_kind(before, it), of_kind(after, it)),
+  )
+  prove identical(Kind.all.filter(it => it == kind), [kind]) by { cases kind }
+}
+
 fn match_one_kind(before: [Kick], after: [Kick]) -> List<Match> {
+  claim if before.is_empty() { result.is_empty() }
   claim result.map(found => found.pair) == pair_up(marked_spots(before), marked_spots(after))
   claim every found in result {
     are_from(found.before, before, found.pair.earlier)
@@ -158,6 +181,9 @@ fn match_one_kind(before: [Kick], after: [Kick]) -> List<Match> {
   (earlier, later) = (marks_by_spot(before), marks_by_spot(after))
   matches = pair_up(marked_spots(before), marked_spots(after))
     .map(pair => Match { pair, before: earlier[pair.earlier], after: later[pair.later] })
+
+  prove every found in matches { count_from(before, found.pair.earlier) > 0 }
+  prove matches.is_empty() or count_from(before, matches[0].pair.earlier) > 0
 
   // Whichever way a pair differs, its own two spots bear that out.
   prove every found in matches {
