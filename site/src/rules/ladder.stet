@@ -127,17 +127,10 @@ pub proof fn only_its_own_kicks_change_a_kinds_accuracy(
   one_night(other, kind)
   full_kicks_join(before, [extra], after, kind)
   full_kicks_join(before, [], after, kind)
-  prove full_kicks([extra], kind).is_empty()
   prove identical(full_kicks(one.entries, kind), full_kicks(other.entries, kind))
   prove identical(
     without_short_kicks(narrowed_to([one], kind)),
     without_short_kicks(narrowed_to([other], kind)),
   )
-  prove without_short_kicks(narrowed_to(with_it, kind))
-    == without_short_kicks(narrowed_to(without_it, kind))
-  if before.is_empty() and after.is_empty() {
-    prove narrowed_to([other], kind).is_empty()
-    prove without_short_kicks(narrowed_to(without_it, kind))
-      == without_short_kicks(narrowed_to(earlier + later, kind))
-  }
+  if before.is_empty() and after.is_empty() { prove narrowed_to([other], kind).is_empty() }
 }
