@@ -9,7 +9,7 @@ import ./rules/club { Club, Entry, Kicker, Session, kicks_in, with_stand_ins }
 import ./rules/kick { Kick }
 import ./rules/kind { Kind }
 import ./rules/profile { Profile }
-import ./rules/repertoire { Skill, kinds_used, main_kind }
+import ./rules/repertoire { main_kind, skills_in }
 import ./rules/sample { sample_club }
 
 pub var today = local_today()
@@ -52,13 +52,12 @@ pub live club = if @is_sample { @sample } else { @own_club }
 pub live kicker: Kicker = @club.kicker(@chosen_id.value) else @club.kickers[0]
 pub live sessions: List<Session> = @club.sessions_of(@kicker.id)
 pub live chosen_kind = kind_chosen_by(@kicker.id)
-pub live kicks = kicks_in(@sessions)
-pub live kinds = kinds_used(@kicks)
-pub live skills = @kinds.map(kind => Skill.of(@kicks, kind))
+pub live skills = skills_in(kicks_in(@sessions))
+pub live kinds = @skills.map(skill => skill.kind)
 
 // A screen shows the main kind, unless another has been picked that the kicker still has.
 pub fn kind_to_show(picked: Kind?) -> Kind {
-  if picked is some(kind) and @kinds.has(kind) { kind } else { main_kind(@kicks) }
+  if picked is some(kind) and @kinds.has(kind) { kind } else { main_kind(kicks_in(@sessions)) }
 }
 
 pub fn profile_of(kind: Kind) -> Profile {
@@ -169,9 +168,9 @@ pub fn put_entry(entry: Entry) {
 // A kick that another tab has removed stays removed.
 pub fn correct_kind(id: Str, kind: Kind) {
   if not @is_sample {
-    @saved_entries.change(id, entry => entry.kick.kind = kind)
+    @saved_entries.change(id, entry => entry = entry.with_kind(kind))
   } else if edit @sample.entries.first_where(it => it.id == id) is some(entry) {
-    entry.kick.kind = kind
+    entry = entry.with_kind(kind)
   }
 }
 

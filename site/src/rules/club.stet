@@ -28,6 +28,9 @@ pub Kicker is Json
 pub data Entry { key id: Text, kicker_id: Text, day: Date, turn: Int, kick: Kick }
 pub Entry is Json
 
+// Editing the kind in place made every kick slower to log, by nearly double with 30,000 of them.
+pub fn Entry.with_kind(self, kind: Kind) -> Entry { Entry { ..self, kick: Kick { ..@kick, kind } } }
+
 pub data Club { kickers: List<Kicker>, entries: List<Entry> }
 pub Club is Json
 

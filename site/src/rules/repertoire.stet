@@ -125,8 +125,9 @@ pub proof fn one_kind_is_the_whole_diary(kicks: [Kick], kind: Kind) {
   claim main_kind(kicks) == kind and of_kind(kicks, kind) == kicks
 }
 
-pub fn kinds_used(kicks: [Kick]) -> List<Kind> {
-  Kind.all.filter(kind => kicks.any(kick => kick.kind == kind))
+// There's one for each kind that has been used.
+pub fn skills_in(kicks: [Kick]) -> List<Skill> {
+  Kind.all.filter(kind => kicks.any(kick => kick.kind == kind)).map(kind => Skill.of(kicks, kind))
 }
 
 // The kinds that share the best chance of a goal, which is in whole percent.

@@ -29,9 +29,7 @@ test "with nothing marked, the main kind is the latest kick's" {
   expect main_kind([]) == :unrecorded
 }
 
-fn best(kicks: [Kick], metres: Int) -> Best? {
-  best_from(kinds_used(kicks).map(kind => Skill.of(kicks, kind)), spot(0, metres))
-}
+fn best(kicks: [Kick], metres: Int) -> Best? { best_from(skills_in(kicks), spot(0, metres)) }
 
 test "a best is named only once two recorded kinds have ten marked kicks each" {
   snaps = marked(:left_snap, 10)

@@ -1,6 +1,6 @@
 import ./club { kicks_in, progress_over }
 import ./helpers { date }
-import ./repertoire { Skill, kinds_used }
+import ./repertoire { Skill, skills_in }
 
 test "each of the sample's kickers tells the story that they're there for" {
   sample = sample_club(date("2027-03-01"))
@@ -16,7 +16,7 @@ test "the sample trains weekly, up to today" {
 test "each of the sample's kickers has two kinds, and Mick's feet drift opposite ways" {
   sample = sample_club(date("2027-03-01"))
   for kicker in sample.kickers {
-    expect kinds_used(kicks_in(sample.sessions_of(kicker.id))).size == 2
+    expect skills_in(kicks_in(sample.sessions_of(kicker.id))).size == 2
   }
 
   micks = kicks_in(sample.sessions_of("sample-2"))

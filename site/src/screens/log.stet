@@ -130,15 +130,14 @@ view Kicks(entries: [Entry]) {
   }
 }
 
-live unrecorded =
-  diary.sessions.flat_map(session => session.entries.filter(it => it.kick.kind == :unrecorded))
+live unrecorded = diary.skills.first_where(it => it.kind == :unrecorded)?.kicks else 0
 
 fn unrecorded_count() -> Text {
-  @unrecorded.size.with_noun("“Not recorded” kick", "“Not recorded” kicks")
+  @unrecorded.with_noun("“Not recorded” kick", "“Not recorded” kicks")
 }
 
 view Unrecorded() {
-  if not @unrecorded.is_empty() {
+  if @unrecorded > 0 {
     <div class="row unrecorded">
       <span class="muted">"{diary.kicker.name} has {unrecorded_count()} in all."</span>
       <menus.Menu class="small">
@@ -154,7 +153,8 @@ view Unrecorded() {
 action ask_to_fill_in(kind: Kind) {
   skip if running
 
-  counted = Set.of(@unrecorded.map(entry => entry.id))
+  theirs = diary.sessions.flat_map(session => session.entries)
+  counted = Set.of(theirs.filter(it => it.kick.kind == :unrecorded).map(it => it.id))
   is_sure = await dialog.confirm(
     "Change {diary.kicker.name}'s {unrecorded_count()} to “{kind.label}”?",
     detail: "This covers every day of their diary, and can only be undone one kick at a time.",

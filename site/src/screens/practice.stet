@@ -6,6 +6,7 @@ import ../drawings/marks { ZoneLegend, ZoneShape }
 import ../drawings/oval { Oval }
 import ../kind_select { ShownKind }
 import ../layout { Heading, Layout }
+import ../rules/club { kicks_in }
 import ../rules/ground { Spot, whole }
 import ../rules/kick { Kick, of_kind }
 import ../rules/kind { Kind }
@@ -24,7 +25,7 @@ pub view PracticeScreen() at "/practice" in Layout {
 
   live kind = diary.kind_to_show(@picked)
   live plan_key = (diary.kicker.id, diary.today, @kind)
-  live all_kicks = of_kind(diary.kicks, @kind)
+  live all_kicks = of_kind(kicks_in(diary.sessions), @kind)
   live planned_from: List<Kick> = @held.get(@plan_key) else @all_kicks
   live learned = Profile.learn(@planned_from)
   live drills = plan(@planned_from)
