@@ -38,7 +38,8 @@ test "the keys log a kick, and its figures and drawing are exact" {
   expect tab.texts(css("#pending")) == ["Behind, 5.0 m left"]
   for key in ["right", "right", "right", "enter"] { tab.press(key) }
   expect prompt(tab) == "Goal, +1.8 against par."
-  expect tab.texts(css(".kicks li")) == ["Goal from 30 m, in front 2.0 m left Not recorded +1.8"]
+  expect tab.texts(css(".kicks li"))
+    == ["Goal from 30 m, in front 2.0 m left Right-foot set shot +1.8"]
   expect ["x1", "y1", "x2", "y2"].map(name => tab.attribute(css(".latest"), name) else "")
     == ["0", "300", "-20", "0"]
   expect tab.count(css(".flag")) == 2
