@@ -1,4 +1,4 @@
-.choice { display: flex; align-items: center; gap: 0.75rem; padding: 0.4rem 1rem; border-bottom: 1px solid var(--border) }
+.choice { display: flex; flex-wrap: wrap; align-items: center; gap: 0 0.75rem; margin-bottom: -0.75rem; padding: 0.4rem 0.75rem; border-radius: 12px }
 .choice label { display: flex; align-items: center; gap: 0.75rem; min-width: 0; margin: 0; white-space: nowrap }
 .choice :global(select) { width: auto; min-width: 0; font-weight: 600 }
 .choice small { color: var(--muted-foreground) }
@@ -17,7 +17,6 @@
 /* A phone has no room for the hint beside two buttons, so it goes under them. */
 @media (max-width: 32rem) {
   .prompt { display: grid; grid-template: 3rem 2.25rem / 1fr auto auto; gap: 0; height: 5.75rem; padding: 0.25rem 0.75rem }
-  .choice { padding-inline: 0.75rem }
   .prompt p { display: contents }
   .prompt strong { line-height: 1.1 }
   .prompt span { grid-area: 2 / 1 / auto / -1; align-self: start }

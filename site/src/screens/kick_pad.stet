@@ -129,7 +129,6 @@ pub view KickPad(chosen_day: Date?, entries: [Entry]) {
   }
 
   <div class="frame" class.closed={@day > diary.today}>
-    <KindChoice/>
     <Prompt day={@day} just_logged={@just_logged}/>
     <div
       id="pad"
@@ -158,13 +157,13 @@ pub view KickPad(chosen_day: Date?, entries: [Entry]) {
   </div>
 }
 
-view KindChoice() {
+pub view KindChoice() {
   <div class="choice dark">
     <label>
       "Kind of kick"
       <KindSelect kind={diary.chosen_kind} on.pick={diary.choose_kind(value)}/>
     </label>
-    <small class="wide-only">"Or press 0 to 6 on the pad."</small>
+    <small class="wide-only">"Pad keys 0–6"</small>
     <span class="sr-only" aria-live="polite">{diary.chosen_kind.label}</span>
   </div>
 }

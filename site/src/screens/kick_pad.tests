@@ -101,6 +101,14 @@ test "a kick that was saved before there were kinds is Not recorded" {
   expect backed_up(tab) == ["Jo: Behind, Not recorded"]
 }
 
+test "on a laptop, the choice is beside the pad and the whole ground shows" {
+  tab = open_diary("/", [])
+  tab.resize(1280, 800)
+  (choice, ground) = (tab.bounding_box(css(".choice")), tab.bounding_box(css("#ground")))
+  expect ground.y + ground.height <= 800.0
+  expect choice.x >= ground.x + ground.width and choice.y + choice.height <= ground.y
+}
+
 test "the choice, the posts and the ground fit on a phone together" {
   tab = if each(false, true) { open_tab("/") } else { open_diary("/", []) }
   tab.resize(390, 800)

@@ -7,6 +7,12 @@ dl { display: grid; grid-template-columns: repeat(3, 1fr); gap: 0.6rem }
 .subtitle :global(strong) { color: var(--foreground) }
 .subtitle :global(button) { flex: none }
 
+/* Where there's room, the choice of kind goes beside the pad, so that a laptop shows the whole ground. */
+@media (width > 56rem) {
+  .spread { grid-template-rows: auto 1fr }
+  .spread > :global(.frame) { grid-area: 1 / 1 / span 2 }
+}
+
 /* A country scoreboard is corrugated iron, with tin numbers hung on it. */
 .scoreboard {
   display: grid;

@@ -17,7 +17,7 @@ import ../rules/repertoire { best_from }
 import ../rules/score { Score }
 import ../words
 import ./backup { Reminder }
-import ./kick_pad { KickPad }
+import ./kick_pad { KickPad, KindChoice }
 
 pub view LogScreen(edit day: Date? = none) at "/" in Layout {
   live shown_day = @day else diary.today
@@ -30,6 +30,7 @@ pub view LogScreen(edit day: Date? = none) at "/" in Layout {
     </span>
   </Heading>
   <div class="spread">
+    <KindChoice/>
     <KickPad chosen_day={@day} entries={@session.entries}/>
     <div class="stack">
       <Scoreboard session={@session}>
