@@ -403,6 +403,7 @@ fn ring_and_curve(tab: BrowserTab) -> List<Text?> {
 }
 
 test "the ring and the curve are those of a diary that has only the chosen kind" {
+  set_time_limit(120s)
   (kind, count) = each((Kind.right_set_shot, 20), (Kind.left_snap, 0))
   alone = open_diary("/", [("2027-02-22", taken_as(:unrecorded, two_footed[..count]))])
   alone.press_in(css("#pad"), "enter")

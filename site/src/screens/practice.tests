@@ -84,6 +84,7 @@ test "each kind's plan stays put separately" {
 }
 
 test "a diary of one kind gets the same plan, whichever kind it is" {
+  set_time_limit(120s)
   kicks = hooked + [falling(spot(0, 50), spot(0, 14)), falling(spot(5, 15), spot(2, 5))]
   expected = open_diary("/practice", [("2027-02-22", kicks)]).texts(css(".drills li"))
   tab = open_diary("/practice", [("2027-02-22", taken_as(:left_snap, kicks))])

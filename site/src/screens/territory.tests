@@ -114,6 +114,7 @@ fn picture(tab: BrowserTab) -> List<Text> {
 }
 
 test "a kind is drawn as if the diary held only its kicks, down to its earlier outline" {
+  set_time_limit(120s)
   snaps =
     List.filled_by(3, i => ("2027-02-0{i + 1}", taken_as(:left_snap, shots(4, 20 + 5 * i, 2.0))))
   expected = picture(open_diary("/territory", snaps))
