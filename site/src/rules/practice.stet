@@ -68,7 +68,7 @@ spec fn suit_their_purposes(drills: [Drill], kicks: [Kick]) -> Bool {
   }
 }
 
-fn are_apart(one: Spot, other: Spot) -> Bool {
+pub fn are_apart(one: Spot, other: Spot) -> Bool {
   spec across = one.across - other.across
   spec out = one.out - other.out
   claim result == (across * across + out * out >= 30 * 30)
