@@ -21,6 +21,8 @@ figcaption button { flex: none }
 .drills p { grid-column: 2 / -1; margin: 0 }
 .drills a { grid-area: 1 / 3 }
 
+.moves { grid-column: 2 / -1; display: flex; flex-wrap: wrap; align-items: center; gap: 0.25rem 0.5rem; margin-top: 0.25rem }
+
 .numeral {
   display: grid;
   place-content: center;
@@ -37,6 +39,6 @@ figcaption button { flex: none }
 }
 
 @media print {
-  figcaption button, .drills a { display: none }
+  figcaption button, .drills a, .moves, .held { display: none }
   .frame, .numeral { print-color-adjust: exact }
 }

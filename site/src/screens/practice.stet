@@ -6,19 +6,22 @@ import ../drawings/marks { ZoneLegend, ZoneShape }
 import ../drawings/oval { Oval }
 import ../kind_select { ShownKind }
 import ../layout { Heading, Layout }
+import ../rules/card { Card, Move, is_movable }
 import ../rules/club { kicks_in }
 import ../rules/ground { Spot, whole }
 import ../rules/kick { Kick, of_kind }
 import ../rules/kind { Kind }
-import ../rules/practice { Drill, Purpose, kicks_a_drill, plan }
+import ../rules/practice { Drill, Purpose, kicks_a_drill }
 import ../rules/profile { Profile }
 import ../rules/territory { Zone }
 import ../words
 import ./kick_pad
 
-// Every kick changes the plan. So once someone starts logging from theirs, it's held for the day,
-// by keeping the kicks that it was made from under their id, the date and its kind.
-var held = Map<(Text, Date, Kind), List<Kick>>()
+// Every kick changes the plan. So once someone logs from theirs or moves a spot, it's held for the
+// day, with the kicks that it was made from, under their id, the date and its kind.
+data HeldPlan { card: Card, planned_from: List<Kick> }
+
+var held = Map<(Text, Date, Kind), HeldPlan>()
 
 pub view PracticeScreen() at "/practice" in Layout {
   var picked: Kind? = none
@@ -26,9 +29,9 @@ pub view PracticeScreen() at "/practice" in Layout {
   live kind = diary.kind_to_show(@picked)
   live plan_key = (diary.kicker.id, diary.today, @kind)
   live all_kicks = of_kind(kicks_in(diary.sessions), @kind)
-  live planned_from: List<Kick> = @held.get(@plan_key) else @all_kicks
+  live planned_from: List<Kick> = @held.get(@plan_key)?.planned_from else @all_kicks
   live learned = Profile.learn(@planned_from)
-  live drills = plan(@planned_from)
+  live card: Card = @held.get(@plan_key)?.card else Card.of(@all_kicks)
 
   task start_on_the_main_kind {
     restart on diary.kicker.id
@@ -36,21 +39,31 @@ pub view PracticeScreen() at "/practice" in Layout {
     @picked = none
   }
 
+  fn hold(card: Card) {
+    @held[@plan_key] = HeldPlan { card, planned_from: @planned_from }
+  }
+
   fn start_logging(spot: Spot) {
-    @held[@plan_key] = @planned_from
+    hold(@card)
     diary.choose_kind(@kind)
     kick_pad.line_up(spot)
   }
 
+  fn move_spot(at: Int, move: Move) {
+    var moved = copy @card
+    moved.move(at, move)
+    hold(moved)
+  }
+
   <Heading title="Practice">
-    "{@drills.size} spots for {diary.kicker.name}, with {kicks_a_drill} kicks from each."
+    "{@card.drills.size} spots for {diary.kicker.name}, with {kicks_a_drill} kicks from each."
   </Heading>
   if not diary.kinds.is_empty() { <ShownKind kind={@kind} on.pick={@picked = value}/> }
   <div class="spread">
     <figure class="frame">
       <Oval id="ground" role="img" aria-label="The practice spots, numbered as in the list">
         for zone in Zone.all { <ZoneShape profile={@learned} zone={zone}/> }
-        for i, drill in @drills {
+        for i, drill in @card.drills {
           <g class="cone" transform="translate({drill.spot.across} {drill.spot.out})">
             <circle r="19"/>
             <text dy="0.35em">"{i + 1}"</text>
@@ -66,17 +79,21 @@ pub view PracticeScreen() at "/practice" in Layout {
     </figure>
     <div class="stack">
       <ol class="card drills">
-        for i, drill in @drills {
+        for i, drill in @card.drills {
           <DrillRow
             number={i + 1}
             drill={drill}
             profile={@learned}
             on.log={start_logging(drill.spot)}
-          />
+          >
+            if is_movable(drill) {
+              <Moves card={@card} at={i} on.move={move_spot(i, value)}/>
+            }
+          </DrillRow>
         }
       </ol>
-      if @planned_from != @all_kicks {
-        <p class="row muted">
+      if @card.has_been_moved or @planned_from != @all_kicks {
+        <p class="row muted held">
           "These spots stay put while you log them."
           <button class="small" on.click={_ = @held.swap_remove(@plan_key)}>
             "Plan the next practice"
@@ -87,7 +104,7 @@ pub view PracticeScreen() at "/practice" in Layout {
   </div>
 }
 
-view DrillRow(number: Int, drill: Drill, profile: Profile, on.log) {
+view DrillRow(number: Int, drill: Drill, profile: Profile, children: view(), on.log) {
   <li>
     <span class="numeral" aria-hidden="true">"{number}"</span>
     <hgroup><h2>{title(drill.purpose)}</h2><strong>{words.spot(drill.spot)}</strong></hgroup>
@@ -95,7 +112,28 @@ view DrillRow(number: Int, drill: Drill, profile: Profile, on.log) {
     <a class="button small" href="/" aria-label="Log from spot {number}" on.click={on.log()}>
       "Log"
     </a>
+    children()
   </li>
+}
+
+view Moves(card: Card, at: Int, on.move: Move) {
+  <div class="moves">
+    for move in Move.all {
+      <button
+        class="small"
+        aria-label="{move.label}, spot {at + 1}"
+        disabled={not card.can_move(at, move)}
+        on.click={on.move(move)}
+      >
+        {move.label}
+      </button>
+    }
+    for move in Move.all {
+      if card.in_the_way(at, move) is some(other) {
+        <small class="muted" role="status">"Any {move.name} would crowd spot {other + 1}."</small>
+      }
+    }
+  </div>
 }
 
 table title(purpose: Purpose) -> Str {

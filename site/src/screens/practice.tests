@@ -1,6 +1,6 @@
-import test_tabs { BrowserTab, css }
-import ../rules/helpers { crossing, falling, hooked, spot, taken_as, weak_left }
-import ../steps { chosen_kind, open_diary, scoreboard, tap_posts }
+import test_tabs { BrowserTab, css, wait }
+import ../rules/helpers { crossing, falling, hooked, shots, spot, taken_as, two_footed, weak_left }
+import ../steps { backup_of, chosen_kind, nearly_midnight, open_diary, scoreboard, tap_posts }
 
 with test_tabs
 
@@ -89,4 +89,140 @@ test "a diary of one kind gets the same plan, whichever kind it is" {
   expected = open_diary("/practice", [("2027-02-22", kicks)]).texts(css(".drills li"))
   tab = open_diary("/practice", [("2027-02-22", taken_as(:left_snap, kicks))])
   expect tab.value("Showing") == "left_snap" and tab.texts(css(".drills li")) == expected
+}
+
+// Twenty right-foot set shots from 30 m in front, which crossed 2 m and 4 m right by turns.
+fn open_drifters_plan() -> BrowserTab {
+  open_diary("/practice", [("2027-02-22", taken_as(:right_set_shot, two_footed[20..]))])
+}
+
+const as_planned: List<Text> = [
+  "28 m, in front", "28 m, 35° left", "30 m, 35° right", "35 m, in front",
+]
+
+fn places(tab: BrowserTab) -> List<Text> { tab.texts(css(".drills strong")) }
+
+fn advice(tab: BrowserTab, number: Int) -> Text { tab.texts(css(".drills p"))[number - 1] }
+
+fn cone(tab: BrowserTab, number: Int) -> Text? {
+  tab.attribute(css(".cone", text: "{number}"), "transform")
+}
+
+test "a spot's distance, advice and target follow it, and a move can be taken back" {
+  tab = open_drifters_plan()
+  (first_words, titles) = (tab.texts(css(".drills li")), tab.texts(css(".drills h2")))
+  first_cones = [1, 2, 3, 4].map(number => cone(tab, number))
+  expect places(tab) == as_planned
+  expect advice(tab, 1) == "You drift right, so aim 2.3 m left of the middle. Try for 5 goals."
+
+  tab.click("Closer, spot 1")
+  expect places(tab)[0] == "23 m, in front" and places(tab)[1..] == as_planned[1..]
+  expect advice(tab, 1) == "You drift right, so aim 1.9 m left of the middle. Try for 6 goals."
+  expect tab.texts(css(".drills h2")) == titles
+  expect cone(tab, 1) != first_cones[0]
+  expect [2, 3, 4].map(number => cone(tab, number)) == first_cones[1..]
+
+  tab.click("Farther, spot 1")
+  expect tab.texts(css(".drills li")) == first_words and cone(tab, 1) == first_cones[0]
+  expect tab.is_visible("Plan the next practice")
+}
+
+test "only the first three spots can be moved" {
+  tab = open_diary("/practice", [("2027-02-22", hooked + [falling(spot(5, 15), spot(2, 5))])])
+  expect places(tab).size == 5
+  for number in 1..=5 {
+    buttons = tab.texts(css(".drills li:nth-child({number}) button"))
+    expect if number <= 3 { buttons == ["Closer", "Farther"] } else { buttons.is_empty() }
+  }
+}
+
+test "a spot goes no closer once it's at 15 m" {
+  tab = open_drifters_plan()
+  for metres in [25, 20, 15] {
+    tab.click("Closer, spot 3")
+    expect places(tab)[2] == "{metres} m, 35° right"
+  }
+
+  expect tab.is_disabled("Closer, spot 3") and not tab.is_disabled("Farther, spot 3")
+}
+
+test "a spot goes no farther once it's at 55 m, and has no target where it's untried" {
+  tab = open_drifters_plan()
+  for metres in [35, 40, 45, 50, 55] {
+    tab.click("Farther, spot 3")
+    expect places(tab)[2] == "{metres} m, 35° right"
+    expect advice(tab, 3)
+      == "This is your least practised angle on that side. See how many you get."
+  }
+
+  expect tab.is_disabled("Farther, spot 3") and not tab.is_disabled("Closer, spot 3")
+}
+
+test "a spot can't be moved on top of another, and the card says which" {
+  tab = open_diary("/practice", [("2027-02-22", [crossing(spot(0, 35), 4.0)] + shots(30, 45, 0.0))])
+  expect tab.is_disabled("Farther, spot 1")
+  expect tab.texts(css(".moves small")) == ["Any farther would crowd spot 4."]
+  tab.click("Closer, spot 1")
+  expect tab.is_disabled("Closer, spot 1") and not tab.is_disabled("Farther, spot 1")
+  expect tab.texts(css(".moves small")) == ["Any closer would crowd spot 5."]
+}
+
+test "Log lines up where the map and the card have a moved spot, and it stays there" {
+  tab = open_drifters_plan()
+  expect advice(tab, 2).ends_with("Try for 4 goals.")
+  tab.click("Closer, spot 2")
+  (moved, on_the_map) = (places(tab), cone(tab, 2))
+  expect moved == [as_planned[0], "23 m, 35° left", as_planned[2], as_planned[3]]
+  expect advice(tab, 2).ends_with("Try for 5 goals.")
+
+  tab.click("Log from spot 2")
+  expect tab.attribute(css("#ground .ball"), "transform") == on_the_map
+  tap_posts(tab, 0.0)
+  expect tab.has_text(css(".kicks"), "Goal from 23 m, 35° left")
+  tab.click("Practice")
+  expect places(tab) == moved and cone(tab, 2) == on_the_map
+}
+
+test "moves change nothing in the diary, and last until the next plan, a reload or the next day"
+    with Clock = nearly_midnight() {
+  ending = each("next plan", "reload", "next day")
+  tab = open_drifters_plan()
+  expect not tab.is_visible("Plan the next practice")
+  tab.click("Club")
+  (row, backup) = (tab.texts(css("tbody td")), backup_of(tab))
+  for step in ["Practice", "Closer, spot 1", "Closer, spot 2", "Club"] { tab.click(step) }
+  expect tab.texts(css("tbody td")) == row and backup_of(tab) == backup
+  tab.click("Practice")
+  expect places(tab)[..2] == ["23 m, in front", "23 m, 35° left"]
+
+  match ending {
+    "next plan" => tab.click("Plan the next practice")
+    "reload" => tab.reload()
+    else => wait(2m)
+  }
+
+  expect places(tab) == as_planned and not tab.is_visible("Plan the next practice")
+}
+
+test "a move is held for just that kind, and leaves Log's choice alone" {
+  tab = open_diary("/practice", [("2027-02-22", weak_left)])
+  expect tab.value("Showing") == "right_set_shot"
+  expect places(tab)[0] == "45 m, in front" and advice(tab, 1).ends_with("Try for 5 goals.")
+  tab.click("Closer, spot 1")
+  expect places(tab)[0] == "40 m, in front" and advice(tab, 1).ends_with("Try for 6 goals.")
+  tab.type("Showing", "Left-foot set shot")
+  expect places(tab)[0] == "19 m, in front" and not tab.is_visible("Plan the next practice")
+  tab.click("Log")
+  expect chosen_kind(tab) == :left_set_shot
+  tab.click("Practice")
+  expect tab.value("Showing") == "right_set_shot" and places(tab)[0] == "40 m, in front"
+}
+
+test "the printed card has the moved spots, without the buttons" {
+  tab = open_drifters_plan()
+  tab.click("Closer, spot 1")
+  buttons = ["Closer, spot 1", "Farther, spot 3", "Plan the next practice"]
+  expect buttons.all(label => tab.is_visible(label))
+  tab.set_printing(true)
+  expect tab.is_visible("23 m, in front") and not buttons.any(label => tab.is_visible(label))
 }
