@@ -8,11 +8,11 @@ pub view KindSelect(kind: Kind, kinds: [Kind] = Kind.all, on.pick: Kind, ...sele
   </select>
 }
 
-// Says which kind a screen is showing, and offers the others that the kicker has used.
-pub view ShownKind(kind: Kind, on.pick: Kind) {
+// Says which kind a screen is showing, and offers the others.
+pub view ShownKind(kind: Kind, kinds: [Kind], on.pick: Kind) {
   <label class="kind-bar">
     "Showing"
-    <KindSelect kind={kind} kinds={diary.kinds} on.pick={on.pick(value)}/>
+    <KindSelect kind={kind} kinds={kinds} on.pick={on.pick(value)}/>
   </label>
 }
 

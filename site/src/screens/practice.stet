@@ -23,24 +23,43 @@ data HeldPlan { card: Card, planned_from: List<Kick> }
 
 var held = Map<(Text, Date, Kind), HeldPlan>()
 
-pub view PracticeScreen() at "/practice" in Layout {
-  var picked: Kind? = none
+// The kind of plan that each kicker last logged from or moved a spot in, by their id.
+var last_used = Map<Text, Kind>()
 
-  live kind = diary.kind_to_show(@picked)
+fn is_held(kind: Kind) -> Bool { @held.has((diary.kicker.id, diary.today, kind)) }
+
+fn kind_in_use() -> Kind? {
+  kind = try @last_used.get(diary.kicker.id)
+  if is_held(kind) { kind } else { none }
+}
+
+pub view PracticeScreen() at "/practice" in Layout {
+  var picked = kind_in_use()
+
+  // A plan may be held for a kind that has no kicks, as a newcomer's first is.
+  live kinds = Kind.all.filter(it => diary.kinds.has(it) or is_held(it))
+  live kind = if @picked is some(kind) and is_held(kind) {
+    kind
+  } else {
+    diary.kind_to_show(@picked)
+  }
+
   live plan_key = (diary.kicker.id, diary.today, @kind)
   live all_kicks = of_kind(kicks_in(diary.sessions), @kind)
   live planned_from: List<Kick> = @held.get(@plan_key)?.planned_from else @all_kicks
   live learned = Profile.learn(@planned_from)
   live card: Card = @held.get(@plan_key)?.card else Card.of(@all_kicks)
 
-  task start_on_the_main_kind {
+  task start_on_the_plan_in_use {
     restart on diary.kicker.id
 
-    @picked = none
+    @picked = kind_in_use()
   }
 
   fn hold(card: Card) {
     @held[@plan_key] = HeldPlan { card, planned_from: @planned_from }
+    @last_used[diary.kicker.id] = @kind
+    @picked = @kind
   }
 
   fn start_logging(spot: Spot) {
@@ -58,7 +77,9 @@ pub view PracticeScreen() at "/practice" in Layout {
   <Heading title="Practice">
     "{@card.drills.size} spots for {diary.kicker.name}, with {kicks_a_drill} kicks from each."
   </Heading>
-  if not diary.kinds.is_empty() { <ShownKind kind={@kind} on.pick={@picked = value}/> }
+  if not diary.kinds.is_empty() {
+    <ShownKind kind={@kind} kinds={@kinds} on.pick={@picked = value}/>
+  }
   <div class="spread">
     <figure class="frame">
       <Oval id="ground" role="img" aria-label="The practice spots, numbered as in the list">

@@ -1,6 +1,9 @@
-import test_tabs { BrowserTab, css, wait }
+import test_tabs { BrowserTab, css, open_tab, wait }
 import ../rules/helpers { crossing, falling, hooked, shots, spot, taken_as, two_footed, weak_left }
-import ../steps { backup_of, chosen_kind, nearly_midnight, open_diary, scoreboard, tap_posts }
+import ../steps {
+  backup_of, choose_kind, chosen_kind, enter_kicker, nearly_midnight, open_diary, scoreboard,
+  tap_posts,
+}
 
 with test_tabs
 
@@ -225,4 +228,91 @@ test "the printed card has the moved spots, without the buttons" {
   expect buttons.all(label => tab.is_visible(label))
   tab.set_printing(true)
   expect tab.is_visible("23 m, in front") and not buttons.any(label => tab.is_visible(label))
+}
+
+fn reopen(tab: BrowserTab) -> Text {
+  for screen in ["Club", "Practice"] { tab.click(screen) }
+  tab.value("Showing")
+}
+
+test "Practice comes back to the plan that's being logged, until the next is asked for" {
+  set_time_limit(120s)
+  tab = open_diary("/practice", [("2027-02-22", weak_left)])
+  tab.type("Showing", "Left-foot set shot")
+  tab.click("Log from spot 1")
+  tap_posts(tab, 0.0)
+  tab.click("Practice")
+  expect tab.value("Showing") == "left_set_shot"
+  tab.click("Log from spot 2")
+  expect chosen_kind(tab) == :left_set_shot
+  expect tab.texts(css(".shot h2")) == ["20 m, 35° left"]
+
+  tab.click("Territory")
+  expect tab.value("Showing") == "right_set_shot"
+
+  tab.click("Practice")
+  enter_kicker(tab, "Al")
+  expect tab.is_visible("4 spots for Al, with 6 kicks from each.")
+  tab.type("Kicker", "Jo")
+  expect tab.value("Showing") == "left_set_shot"
+  tab.click("Plan the next practice")
+  expect tab.value("Showing") == "left_set_shot"
+  expect reopen(tab) == "right_set_shot"
+}
+
+test "the plan in use is the last that was used, and not the last looked at or an earlier one" {
+  tab = open_diary("/practice", [
+    ("2027-02-22", weak_left + taken_as(:left_snap, shots(2, 30, 0.0))),
+  ])
+  for kind in ["Left-foot snap", "Left-foot set shot"] {
+    tab.type("Showing", kind)
+    tab.click("Closer, spot 1")
+  }
+
+  tab.type("Showing", "Left-foot snap")
+  expect reopen(tab) == "left_set_shot"
+  tab.click("Plan the next practice")
+  expect reopen(tab) == "right_set_shot"
+  tab.type("Showing", "Left-foot snap")
+  expect tab.is_visible("Plan the next practice")
+}
+
+test "yesterday's plan is no longer in use" with Clock = nearly_midnight() {
+  tab = open_diary("/practice", [("2027-02-22", weak_left)])
+  tab.type("Showing", "Left-foot set shot")
+  tab.click("Closer, spot 1")
+  expect reopen(tab) == "left_set_shot"
+  wait(2m)
+  expect reopen(tab) == "right_set_shot"
+}
+
+test "each kicker has their own moves, and their own plan in use" {
+  // Both of them take left-foot set shots.
+  tab = open_tab("/practice")
+  tab.type("Kicker", "Col Bourke")
+  tab.type("Showing", "Left-foot set shot")
+  tab.click("Closer, spot 1")
+  moved = places(tab)
+
+  tab.type("Kicker", "Mick Russo")
+  expect tab.value("Showing") == "right_set_shot"
+  tab.type("Showing", "Left-foot set shot")
+  expect not tab.is_visible("Plan the next practice")
+  tab.type("Showing", "Right-foot set shot")
+  tab.click("Closer, spot 1")
+
+  tab.type("Kicker", "Col Bourke")
+  expect tab.value("Showing") == "left_set_shot" and places(tab) == moved
+}
+
+test "a newcomer's plan stays in use, though their first kick is of another kind" {
+  tab = open_diary("/practice", [])
+  for step in ["Closer, spot 1", "Log from spot 1"] { tab.click(step) }
+  choose_kind(tab, :left_snap)
+  tap_posts(tab, 0.0)
+  expect reopen(tab) == "unrecorded" and places(tab)[0] == "23 m, in front"
+  expect tab.texts(css(".kind-bar option")) == ["Not recorded", "Left-foot snap"]
+  tab.click("Plan the next practice")
+  expect tab.texts(css(".kind-bar option")) == ["Left-foot snap"]
+  expect tab.value("Showing") == "left_snap"
 }

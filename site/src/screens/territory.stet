@@ -38,7 +38,7 @@ view OneKind() {
   live sessions = narrowed_to(diary.sessions, @kind)
   live profile = diary.profile_of(@kind)
 
-  <ShownKind kind={@kind} on.pick={@picked = value}/>
+  <ShownKind kind={@kind} kinds={diary.kinds} on.pick={@picked = value}/>
   <div class="spread">
     <TerritoryMap sessions={@sessions} profile={@profile}/>
     <div class="stack">
