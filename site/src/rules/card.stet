@@ -22,6 +22,7 @@ pub type Card {
   strides_out: List<Int>,
 }
   claim @planned.size == @drills.size and @strides_out.size == @drills.size
+  claim every i, drill in @drills { Int(drill.purpose) == i }
   claim every i, drill in @drills { drill.spot == backed_off(@planned[i], @strides_out[i]) }
 
   // However they're moved, every spot can be stood on, and no two are as good as the same.
@@ -41,6 +42,14 @@ pub fn is_movable(drill: Drill) -> Bool { drill.purpose is :groove | :left_edge 
 
 pub fn Card.can_move(self, at: Int, move: Move) -> Bool {
   require 0 <= at < @drills.size
+  spec shown = (@drills[at].spot.distance() + 5) / 10
+  spec destination =
+    backed_off(@planned[at], @strides_out[at] + if move == :closer { -1 } else { 1 })
+  claim result
+    == (at < 3
+      and (if move == :closer { shown > 15 } else { shown < 55 })
+      and destination.is_inside_fence()
+      and every i, other in @drills { i == at or are_apart(other.spot, destination) })
 
   @has_room(at, move) and @destination(at, move).is_inside_fence() and @in_the_way(at, move) is none
 }
@@ -58,13 +67,35 @@ pub fn Card.in_the_way(self, at: Int, move: Move) -> Int? {
   none
 }
 
-pub fn Card.move(edit self, at: Int, move: Move) {
+pub fn Card.moved(self, at: Int, move: Move) -> Card {
   require 0 <= at < @drills.size
+  claim if @can_move(at, move) {
+    result.drills[at].spot == @destination(at, move) and result.has_been_moved
+  } else {
+    identical(result, self)
+  }
 
-  if not @can_move(at, move) { return }
-  @drills[at].spot = @destination(at, move)
-  @strides_out[at] += move.strides
-  @has_been_moved = true
+  // No other spot is moved, added or removed, and each keeps its number and title.
+  claim result.drills.size == @drills.size
+  claim every i, drill in @drills {
+    result.drills[i].purpose == drill.purpose and (i == at or result.drills[i].spot == drill.spot)
+  }
+
+  if not @can_move(at, move) { return self }
+  var card = self
+  card.drills[at].spot = @destination(at, move)
+  card.strides_out[at] += move.strides
+  card.has_been_moved = true
+  card
+}
+
+pub proof fn a_move_and_its_opposite_cancel(card: Card, at: Int, move: Move, opposite: Move) {
+  require 0 <= at < card.drills.size, move != opposite
+  claim if card.can_move(at, move) returns true and card.moved(at, move) returns there {
+    if there.can_move(at, opposite) returns true and there.moved(at, opposite) returns back {
+      back.drills == card.drills
+    }
+  }
 }
 
 fn Card.has_room(self, at: Int, move: Move) -> Bool {

@@ -11,9 +11,9 @@ fn exact_distance(spot: Spot) -> F64 { F64(spot.across).hypot(F64(spot.out)) }
 
 test "a spot is moved along its line, to the nearest 10 cm" {
   var card = alone_at(Spot { across: -172, out: 246 })
-  card.move(0, :closer)
+  card = card.moved(0, :closer)
   expect spots(card) == [Spot { across: -143, out: 205 }]
-  for _ in 0..2 { card.move(0, :farther) }
+  for _ in 0..2 { card = card.moved(0, :farther) }
   expect spots(card) == [Spot { across: -201, out: 287 }]
 }
 
@@ -33,7 +33,7 @@ test "any planned spot goes to each limit in strides of 5 m, and each can be tak
     var card = alone_at(planned), wanted = exact_distance(planned)
     while card.can_move(0, move) {
       before = spots(card)
-      card.move(0, move)
+      card = card.moved(0, move)
       wanted += if move == :closer { -50.0 } else { 50.0 }
       moved = card.drills[0].spot
       expect F64(moved.across).is_near(wanted * bearing.sin(), 0.5)
@@ -42,9 +42,7 @@ test "any planned spot goes to each limit in strides of 5 m, and each can be tak
       // A kick from there still says something about aim.
       expect moved.distance() >= point_blank
 
-      var taken_back = copy card
-      taken_back.move(0, opposite)
-      expect spots(taken_back) == before
+      expect spots(card.moved(0, opposite)) == before
     }
 
     shown = in_metres(card.drills[0].spot.distance())
@@ -58,7 +56,7 @@ test "a spot stops short of another, and may come to exactly 3 m from it" {
   var card = Card.of([crossing(spot(0, missed_from), 4.0)] + shots(30, 45, 0.0))
   expect spots(card)[3..] == [spot(0, 50), spot(0, missed_from)]
   expect not card.can_move(0, :farther) and card.in_the_way(0, :farther) == 3
-  for _ in 0..4 { card.move(0, :closer) }
+  for _ in 0..4 { card = card.moved(0, :closer) }
   expect spots(card)[0] == spot(0, stops_at) and card.in_the_way(0, :closer) == 4
   expect card.has_been_moved == (stops_at != 45)
 }
@@ -71,7 +69,7 @@ test "whatever is pressed, only that spot moves, and the spots stay apart" (
   for (number, move) in presses {
     at = Int(number) % card.drills.size
     (before, is_allowed) = (spots(card), card.can_move(at, move))
-    card.move(at, move)
+    card = card.moved(at, move)
     expect at < 3 or not is_allowed
     for i, spot in spots(card) {
       expect (spot != before[i]) == (i == at and is_allowed)

@@ -68,12 +68,6 @@ pub view PracticeScreen() at "/practice" in Layout {
     kick_pad.line_up(spot)
   }
 
-  fn move_spot(at: Int, move: Move) {
-    var moved = copy @card
-    moved.move(at, move)
-    hold(moved)
-  }
-
   <Heading title="Practice">
     "{@card.drills.size} spots for {diary.kicker.name}, with {kicks_a_drill} kicks from each."
   </Heading>
@@ -108,7 +102,7 @@ pub view PracticeScreen() at "/practice" in Layout {
             on.log={start_logging(drill.spot)}
           >
             if is_movable(drill) {
-              <Moves card={@card} at={i} on.move={move_spot(i, value)}/>
+              <Moves card={@card} at={i} on.move={hold(@card.moved(i, value))}/>
             }
           </DrillRow>
         }
