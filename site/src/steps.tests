@@ -83,3 +83,11 @@ pub fn ask_to_fill_in(tab: BrowserTab, kind: Kind) {
   tab.click("Give them a kind")
   tab.click(role(:menuitem, kind.label))
 }
+
+// Goes to Log, and reads "Your chance" from a spot.
+pub fn chance_from(tab: BrowserTab, across: F64, out: F64) -> Text {
+  tab.click("Log")
+  tab.press_in(css("#pad"), "escape")
+  tap_ground(tab, across, out)
+  tab.texts(css(".shot dd"))[2]
+}

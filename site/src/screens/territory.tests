@@ -3,7 +3,8 @@ import ../rules/club { Entry, Kicker }
 import ../rules/helpers {
   crossing, date, falling, hooked, shots, spot, taken_as, two_footed, weak_left,
 }
-import ../steps { open_diary, restore_club }
+import ../rules/kick { Kick }
+import ../steps { chance_from, open_diary, restore_club }
 
 with test_tabs
 
@@ -64,6 +65,37 @@ test "a spot from which half of the kicks drop short isn't dependable, however s
   tab.click("Log")
   tab.press_in(css("#pad"), "enter")
   expect tab.texts(css(".shot dd"))[2] == "53%"
+}
+
+fn open_set_shots(kicks: [Kick]) -> BrowserTab {
+  open_diary("/territory", [("2027-02-22", taken_as(:right_set_shot, kicks))])
+}
+
+fn range_shown(tab: BrowserTab) -> Text { tab.texts(css(".value"))[1] }
+
+test "one short kick from farther out doesn't halve the chance of a shot that's never missed" {
+  tab = open_set_shots(shots(60, 30, 0.0) + [falling(spot(0, 35), spot(0, 15))])
+  expect range_shown(tab) == "30 m"
+  expect tab.is_visible("Kicks two goals in three from up to 30 m in front.")
+
+  // Nine of the last ten carried 30 m, which makes 9 in 11. From 35 m, there's no record to help.
+  expect chance_from(tab, 0.0, 30.0) == "82%" and chance_from(tab, 0.0, 35.0) == "11%"
+}
+
+test "goals bring a chance back after a short kick" {
+  tab = open_set_shots([falling(spot(0, 50), spot(0, 30))] + shots(60, 45, 0.0))
+  expect tab.is_visible("Kicks two goals in three from up to 45 m in front.")
+
+  // Ten in eleven carry, and 99% of those are straight.
+  expect chance_from(tab, 0.0, 45.0) == "90%"
+}
+
+test "five short in ten still hold a chance to six in eleven" {
+  (goal, short) = (crossing(spot(0, 45), 0.0), falling(spot(0, 45), spot(0, 10)))
+  tab = open_set_shots(List.filled_by(20, i => if i % 2 == 0 { goal } else { short }))
+
+  // Ten kicks leave a spread of 1.8 m, so 75% of those that carry are straight.
+  expect chance_from(tab, 0.0, 45.0) == "41%"
 }
 
 fn rows(tab: BrowserTab) -> List<Text> { tab.texts(css("#kinds tbody tr")) }
