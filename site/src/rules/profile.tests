@@ -58,6 +58,7 @@ test "credit is points less par" {
 
 type Metres = Int where 12 <= it <= 55
 type Shortfall = Int where 0 <= it <= 9
+type Streak = Int where 1 <= it <= 12
 
 // Kicks from in front, which are dead straight, and drop this many metres short.
 fn straight_kicks(tries: [(Metres, Shortfall)]) -> List<Kick> {
@@ -76,6 +77,24 @@ test "no chance is better than the kicker's record of carrying that far, with on
     latest = tried[max(tried.size - 10, 0)..]
     carried = latest.count(((from, shortfall)) => from - shortfall >= metres)
     expect learned.chance_of_goal(spot(0, metres)) <= F64(carried + 1) / F64(latest.size + 1)
+  }
+}
+
+test "no chance of carrying is worse than that record with one short added, up to the limit" (
+  runs: List<(Metres, Shortfall, Streak)>,
+) {
+  tries = runs.flat_map(((from, shortfall, streak)) => List.filled(streak, (from, shortfall)))
+  learned = Profile.learn(straight_kicks(tries))
+  var limit = 1.0
+  for metres in 1..=60 {
+    tried = tries.filter(it => it.0 >= metres)
+    latest = tried[max(tried.size - 10, 0)..]
+    carried = latest.count(((from, shortfall)) => from - shortfall >= metres)
+
+    // The limit is kept in whole thousandths, and holds at every longer distance too.
+    limit = min(limit, F64(1000 * (carried + 1) / (latest.size + 1)) / 1000.0)
+    chance = learned.chance_to_carry(spot(0, metres))
+    expect min(F64(carried) / F64(latest.size + 1), limit) <= chance <= limit
   }
 }
 
