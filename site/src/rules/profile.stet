@@ -58,7 +58,11 @@ fn Profile.chance_between(self, from: Spot, half_width: Int) -> F64 {
 fn Profile.chance_to_carry(self, from: Spot) -> F64 {
   usual_carry = @range.metres + (if @range.is_limit { 0 } else { metres_in_hand })
   to_spare = F64(usual_carry * metre - from.distance()) / F64(metre)
-  min(normal_below(to_spare / carry_spread), @carry.best_chance(in_metres(from.distance())))
+  by_range = normal_below(to_spare / carry_spread)
+
+  // The kicker's record outranks what their range suggests. If its bounds clash, the upper wins.
+  metres = in_metres(from.distance())
+  min(max(by_range, @carry.worst_chance(metres)), @carry.best_chance(metres))
 }
 
 fn normal_below(deviations: F64) -> F64 { 0.5 * (-deviations / 2.0.sqrt()).erfc() }

@@ -65,28 +65,38 @@ pub fn Range.learn(kicks: [Kick]) -> Range {
   Range { metres, is_limit: trials.any(trial => trial.asked > metres) }
 }
 
-// A distance can be in range while half of the kicks from there drop short. So this has the best
+// The range alone says too little about a distance. It can be in range while half of the kicks from
+// there drop short, or at the very end of the range while none do. So this has the worst and best
 // odds of carrying each whole metre that the diary bears out, in thousandths.
-pub data Carry { odds: List<Int> } where not odds.is_empty()
+pub data Carry { worst: List<Int>, best: List<Int> } where not best.is_empty()
 
 pub fn Carry.learn(kicks: [Kick]) -> Carry {
   trials = kicks.map(trial_of)
-  var odds: List<Int> = [thousand]
+  var worst: List<Int> = [0], best: List<Int> = [thousand]
   for metres in 1..=(trials.map(trial => trial.asked).max() else 0) {
     tried = trials.filter(trial => trial.asked >= metres)
     latest = tried[max(tried.size - trials_remembered, 0)..]
     carried = latest.count(trial => trial.carried >= metres)
 
-    // One more kick is taken to have carried, so that a lone mis-hit isn't the whole story. And
-    // nobody is likelier to carry a distance than a shorter one.
-    odds.push(min(thousand * (carried + 1) / (latest.size + 1), odds[metres - 1]))
+    // One more kick is counted, as short for the worst odds and as carried for the best, so that a
+    // lone kick isn't the whole story.
+    worst.push((thousand * carried).ceil_div(latest.size + 1))
+    best.push(thousand * (carried + 1) / (latest.size + 1))
   }
 
-  Carry { odds }
+  // Nobody is likelier to carry a distance than a shorter one.
+  for metres in 1..best.size { best[metres] = min(best[metres], best[metres - 1]) }
+  for metres in reverse 1..worst.size { worst[metres - 1] = max(worst[metres - 1], worst[metres]) }
+  Carry { worst, best }
+}
+
+// Nothing is promised beyond the longest distance that has been tried.
+pub fn Carry.worst_chance(self, metres: Int) -> F64 {
+  if metres < @worst.size { F64(@worst[metres]) / F64(thousand) } else { 0.0 }
 }
 
 pub fn Carry.best_chance(self, metres: Int) -> F64 {
-  F64(@odds[min(metres, @odds.size - 1)]) / F64(thousand)
+  F64(@best[min(metres, @best.size - 1)]) / F64(thousand)
 }
 
 // No kick from inside a kicker's range can lengthen it, however well it's struck.

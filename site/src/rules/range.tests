@@ -71,3 +71,10 @@ test "a mis-hit lowers the odds beyond where it landed, until ten kicks have fol
   long_ago = Carry.learn(mis_hit + List.filled(10, made(40)))
   expect metres.all(it => long_ago.best_chance(it) == 1.0)
 }
+
+test "a good record from far out holds up the odds of every shorter distance, and no longer one" {
+  // By themselves, the last ten from 30 m or more would only make 5 in 11.
+  carry = Carry.learn(List.filled(10, made(40)) + List.filled(5, short(30, 20)))
+  expect [30, 40, 41].map(it => carry.worst_chance(it)) == [0.91, 0.91, 0.0]
+  expect [30, 40, 41].map(it => carry.best_chance(it)) == [0.545, 0.545, 0.545]
+}

@@ -214,7 +214,7 @@ test "a move is held for just that kind, and leaves Log's choice alone" {
   tab.click("Closer, spot 1")
   expect places(tab)[0] == "40 m, in front" and advice(tab, 1).ends_with("Try for 6 goals.")
   tab.type("Showing", "Left-foot set shot")
-  expect places(tab)[0] == "19 m, in front" and not tab.is_visible("Plan the next practice")
+  expect places(tab)[0] == "22 m, in front" and not tab.is_visible("Plan the next practice")
   tab.click("Log")
   expect chosen_kind(tab) == :left_set_shot
   tab.click("Practice")
@@ -245,7 +245,7 @@ test "Practice comes back to the plan that's being logged, until the next is ask
   expect tab.value("Showing") == "left_set_shot"
   tab.click("Log from spot 2")
   expect chosen_kind(tab) == :left_set_shot
-  expect tab.texts(css(".shot h2")) == ["20 m, 35° left"]
+  expect tab.texts(css(".shot h2")) == ["22 m, 35° left"]
 
   tab.click("Territory")
   expect tab.value("Showing") == "right_set_shot"

@@ -125,7 +125,7 @@ test "each foot has its own figures, and the main kind's come first" {
 test "a kind with no marked kicks has a range, and dashes for spread and drift" {
   tab = open_diary("/territory", [("2027-03-01", weak_left)])
   expect rows(tab) == [
-    "Left-foot set shot 12 0.0 (0) 22 m – – 370 m²",
+    "Left-foot set shot 12 0.0 (0) 22 m – – 460 m²",
     "Right-foot set shot 10 10.0 (60) 45+ m ±1.8 m None 1,920 m²",
   ]
   tab.type("Showing", "Left-foot set shot")
