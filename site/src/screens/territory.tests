@@ -98,6 +98,33 @@ test "five short in ten still hold a chance to six in eleven" {
   expect chance_from(tab, 0.0, 45.0) == "41%"
 }
 
+// Sixty kicks from 30 m in front. The usual ones cross 1 m right and 1 m left by turns, and the
+// shanks cross at these places in turn.
+fn with_shanks(one_in: Int, shanks: [F64]) -> List<Kick> {
+  List.filled_by(60, i => {
+    shanked = i / one_in
+    usual = if (i - shanked) % 2 == 0 { 1.0 } else { -1.0 }
+    crossing(spot(0, 30), if (i + 1) % one_in == 0 { shanks[shanked % shanks.size] } else { usual })
+  })
+}
+
+fn percent_from(tab: BrowserTab, across: F64, out: F64) -> Int {
+  chance_from(tab, across, out).strip_suffix("%")?.to_int() else panic("not a percentage")
+}
+
+test "one shank in twenty doesn't halve a territory" {
+  tab = open_set_shots(with_shanks(20, [15.0]))
+  expect tab.is_visible("Kicks two goals in three from up to 30 m in front.")
+  expect tab.texts(css(".value"))[1..] == ["30+ m", "±1.3 m", "None"]
+  expect tab.has_text(css("#kinds tbody"), "57.0 (342)")
+  expect 80 <= percent_from(tab, 0.0, 30.0) <= 95
+}
+
+test "one shank in five costs about a fifth of the chance" {
+  tab = open_set_shots(with_shanks(5, [15.0, -15.0]))
+  expect 60 <= percent_from(tab, 0.0, 30.0) <= 80
+}
+
 fn rows(tab: BrowserTab) -> List<Text> { tab.texts(css("#kinds tbody tr")) }
 
 test "each foot has its own figures, and the main kind's come first" {
