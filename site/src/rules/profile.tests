@@ -56,6 +56,43 @@ test "credit is points less par" {
   expect credit(kicks).is_near(6.0 - 2.0 * 4.185, 0.01)
 }
 
+// In decimetres, from 30 m in front.
+type Line = Int where -30 <= it <= 30
+type Wobble = Int where -15 <= it <= 15
+type Shank = Int where 120 <= it.abs() <= 520
+
+fn from_30(across: Int) -> Kick { Kick { from: spot(0, 30), ending: :crossed(across) } }
+
+test "an occasional shank leaves spread and drift alone, and costs about one miss" (
+  line: Line,
+  wobbles: List<Wobble>,
+  shanks: List<(Shank, u8)>,
+) {
+  usual = wobbles[..min(wobbles.size, 48)].map(wobble => from_30(line + wobble))
+  var kicks = copy usual
+  for (across, place) in shanks[..min(shanks.size, usual.size / 4)] {
+    kicks.insert(Int(place) % (kicks.size + 1), from_30(across))
+  }
+
+  (without, learned) = (Profile.learn(usual), Profile.learn(kicks))
+  expect (learned.aim.spread, learned.aim.drift) == (without.aim.spread, without.aim.drift)
+
+  // A few typical kicks are blended in, so a miss costs a little less than its plain share.
+  if usual.is_empty() { return }
+  kept = learned.chance_of_goal(spot(0, 30)) / without.chance_of_goal(spot(0, 30))
+  expect F64(usual.size) / F64(kicks.size) <= kept <= F64(usual.size + 5) / F64(kicks.size + 5)
+}
+
+test "someone who sprays them all has a wide spread, and about the chance that they really have" {
+  // Goals from 30 m are within 3.1 m, which is 0.52 and 0.34 of these spreads.
+  (spread, chance) = each((6.0, 0.395), (9.0, 0.27))
+  sprayer = Boot { drift: 0.0, spread, carry: 60.0 }
+  var rng = random.new(each(0..20))
+  learned = Profile.learn(List.filled_by(60, _ => sprayer.kick(spot(0, 30), edit rng)))
+  expect F64(learned.aim.spread) >= 7.0 * spread
+  expect learned.chance_of_goal(spot(0, 30)).is_near(chance, 0.1)
+}
+
 type Metres = Int where 12 <= it <= 55
 type Shortfall = Int where 0 <= it <= 9
 type Streak = Int where 1 <= it <= 12
