@@ -43,7 +43,7 @@ pub view Posts(children: view(), ...svg) {
   </svg>
 }
 
-// The bell curve of where a kicker's shots from this spot cross the line.
+// The bell curve of where a kicker's usual shots from this spot cross the line.
 pub view Scatter(profile: Profile, from: Spot) {
   <polygon class="scatter" points={bell(profile, from)}/>
 }

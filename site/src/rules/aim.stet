@@ -14,6 +14,10 @@ pub const point_blank = 10 * metre
 // One shank shouldn't undo a night's work, so no kick counts as missing by more than this.
 const worst_miss = 15 * metre
 
+// However tightly someone's usual kicks are bunched, a shank is more than this far from them, and
+// from the middle of the goal.
+const least_shank = 5 * metre
+
 // A kicker is known by this many of their latest kicks, so that old habits fade.
 pub const kicks_remembered = 60
 
@@ -56,8 +60,9 @@ fn replay(flight: Heading) -> Miss {
   (replay_distance * right / forward).clamp(-worst_miss, worst_miss)
 }
 
-// `drift` is the usual miss, and `spread` is the standard deviation around it.
-pub data Aim { drift: Int, spread: Int, kicks_judged: Int }
+// `drift` is the usual miss, and `spread` is the standard deviation around it. Both leave out the
+// shanks, which are among the kicks judged.
+pub data Aim { drift: Int, spread: Int, kicks_judged: Int, shanks: List<Miss> = [] }
 
 pub fn Aim.learn(kicks: [Kick]) -> Aim { Aim.fit(latest_misses(kicks)) }
 
@@ -67,18 +72,53 @@ pub fn latest_misses(kicks: [Kick]) -> List<Miss> {
 }
 
 fn Aim.fit(misses: [Miss]) -> Aim {
-  weight = misses.size + weight_of_typical
-  drift = misses.sum(miss => Int(miss)) / weight
-  scatter = misses.sum(miss => (miss - drift) * (miss - drift))
+  shanks = shanks_among(misses)
+  usual = misses.filter(miss => not shanks.has(miss))
+  weight = usual.size + weight_of_typical
+  drift = usual.sum(miss => Int(miss)) / weight
+  scatter = usual.sum(miss => (miss - drift) * (miss - drift))
   variance = (scatter + weight_of_typical * typical_spread * typical_spread) / weight
-  Aim { drift, spread: variance.isqrt(), kicks_judged: misses.size }
+  Aim { drift, spread: variance.isqrt(), kicks_judged: misses.size, shanks }
 }
+
+// The goal line from one miss to another.
+data Band { left: Miss, right: Miss }
+
+fn Band.width(self) -> Int { Int(@right) - @left }
+
+// On a bell curve this is about 3.4 spreads from the middle, so a wild kicker's spray is within it.
+fn Band.is_far_from(self, miss: Miss) -> Bool {
+  max(Int(@left) - miss, Int(miss) - @right) > max(@width() * 5 / 4, least_shank)
+}
+
+// A shank is far from the narrowest band that holds two in three of the misses. If several bands
+// tie, it's far from them all, so that neither side is favoured.
+fn shanks_among(misses: [Miss]) -> List<Miss> {
+  // A straight kick is never a shank, even for someone who seldom hits one.
+  claim every shank in result { misses.has(shank) and shank.abs() > 50 }
+
+  if misses.is_empty() { return [] }
+  (sorted, held) = (misses.sorted(), (2 * misses.size).ceil_div(3))
+  bands = List.filled_by(misses.size - held + 1, first => Band {
+    left: sorted[first],
+    right: sorted[first + held - 1],
+  })
+
+  least_width = bands.map(band => band.width()).min()
+  narrowest = bands.filter(band => band.width() == least_width)
+  misses.filter(miss => miss.abs() > least_shank and narrowest.all(band => band.is_far_from(miss)))
+}
+
+// The share of someone's kicks that each shank stands for.
+pub fn Aim.share_of_a_kick(self) -> F64 { 1.0 / F64(@kicks_judged + weight_of_typical) }
 
 // How far the drift carries a ball sideways over this distance.
 pub fn Aim.drift_at(self, distance: Int) -> Int { @drift * distance / replay_distance }
 
 // Whether the drift is more than two standard errors from straight, and so more than luck.
-pub fn Aim.has_a_lean(self) -> Bool { @drift * @drift * @kicks_judged > 4 * @spread * @spread }
+pub fn Aim.has_a_lean(self) -> Bool {
+  @drift * @drift * (@kicks_judged - @shanks.size) > 4 * @spread * @spread
+}
 
 // Wherever a short kick comes in the diary, and however crooked it was, the aim is the same.
 pub proof fn short_kicks_leave_aim_alone(earlier: [Kick], kick: Kick, later: [Kick]) {

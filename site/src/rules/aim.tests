@@ -49,3 +49,34 @@ test "an old habit fades" {
   straight = List.filled(kicks_remembered, crossing(spot(0, 30), 0.0))
   expect Aim.learn(habit + straight) == Aim.learn(straight)
 }
+
+fn by_turns(count: Size, one: Miss, other: Miss) -> List<Miss> {
+  List.filled_by(count, i => if i % 2 == 0 { one } else { other })
+}
+
+test "a shank is more than 5 m outside the usual band, and more than 1¼ times its width" {
+  expect shanks_among(by_turns(20, -10, 10) + [-61, -60, 60, 61]) == [-61, 61]
+  expect shanks_among(by_turns(20, -20, 40) + [-96, -95, 115, 116]) == [-96, 116]
+}
+
+test "once more than a third of the kicks are wild, they're spread and not shanks" {
+  expect shanks_among(by_turns(40, -10, 10) + by_turns(20, -150, 150)).size == 20
+  expect shanks_among(by_turns(39, -10, 10) + by_turns(21, -150, 150)).is_empty()
+  expect shanks_among([0, 150]).is_empty() and shanks_among([0, 0, 150]) == [150]
+}
+
+test "straight kicks aren't shanks, for someone who's curing a hook" {
+  expect shanks_among(by_turns(50, -90, -100) + [-30, 0, 50, 51]) == [51]
+}
+
+test "at most a third are shanks, whatever their order, and on either side" (misses: List<Miss>) {
+  shanks = shanks_among(misses)
+  expect 3 * shanks.size <= misses.size
+  expect shanks_among(misses.reversed()) == shanks.reversed()
+  expect shanks_among(misses.map(miss => -miss)) == shanks.map(miss => -miss)
+}
+
+test "shanks are no evidence for a lean" {
+  aim = Aim { drift: 20, spread: 40, kicks_judged: 17 }
+  expect aim.has_a_lean() and not Aim { ..aim, shanks: [150] }.has_a_lean()
+}

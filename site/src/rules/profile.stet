@@ -43,16 +43,26 @@ pub fn Profile.percent_from(self, from: Spot) -> Int? {
   if @is_untried(from) { none } else { whole(100.0 * @chance_of_goal(from)) }
 }
 
-// The chance that a kick heads left of this point on the goal line.
+// The chance that a usual kick heads left of this point on the goal line.
 pub fn Profile.chance_left_of(self, from: Spot, across: Int) -> F64 {
-  // Beyond a right angle the tangent changes sign, and no kick is expected to go that way.
-  angle = from.angle_to(across).clamp(-1.5, 1.5)
-  miss = F64(replay_distance) * angle.tan()
-  normal_below((miss - F64(@aim.drift)) / F64(@aim.spread))
+  normal_below((miss_toward(from, across) - F64(@aim.drift)) / F64(@aim.spread))
 }
 
+// The miss of a kick that heads for this point on the goal line.
+fn miss_toward(from: Spot, across: Int) -> F64 {
+  // Beyond a right angle the tangent changes sign, and no kick is expected to go that way.
+  F64(replay_distance) * from.angle_to(across).clamp(-1.5, 1.5).tan()
+}
+
+// Each shank counts as one kick at its own angle, which from close enough in is still a goal.
 fn Profile.chance_between(self, from: Spot, half_width: Int) -> F64 {
-  @chance_left_of(from, half_width) - @chance_left_of(from, -half_width)
+  usual = @chance_left_of(from, half_width) - @chance_left_of(from, -half_width)
+  if @aim.shanks.is_empty() { return usual }
+
+  (left, right) = (miss_toward(from, -half_width), miss_toward(from, half_width))
+  between = @aim.shanks.count(shank => left < F64(shank) < right)
+  share = @aim.share_of_a_kick()
+  (1.0 - F64(@aim.shanks.size) * share) * usual + F64(between) * share
 }
 
 fn Profile.chance_to_carry(self, from: Spot) -> F64 {

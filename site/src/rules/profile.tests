@@ -83,6 +83,14 @@ test "an occasional shank leaves spread and drift alone, and costs about one mis
   expect F64(usual.size) / F64(kicks.size) <= kept <= F64(usual.size + 5) / F64(kicks.size + 5)
 }
 
+test "a shank costs nothing from so close in that it would be a goal" {
+  // A miss of 7.5 m from 30 m is one of 3 m from 12 m, and it's a behind from farther out.
+  learned = Profile.learn(List.filled(59, from_30(0)) + [from_30(75)])
+  expect learned.chance_between(spot(0, 12), 31).is_near(1.0, 1e-6)
+  expect learned.chance_between(spot(0, 13), 31).is_near(63.0 / 64.0, 1e-6)
+  expect learned.expected_points(spot(0, 13)).is_near(1.0 + 5.0 * 63.0 / 64.0, 1e-6)
+}
+
 test "someone who sprays them all has a wide spread, and about the chance that they really have" {
   // Goals from 30 m are within 3.1 m, which is 0.52 and 0.34 of these spreads.
   (spread, chance) = each((6.0, 0.395), (9.0, 0.27))

@@ -89,9 +89,7 @@ view Figures(profile: Profile) {
       "Kicks two goals in three from up to {@in_front} m in front."
     </Figure>
     <Figure name="Range" value={words.range(profile.range)}>{about_range(profile.range)}</Figure>
-    <Figure name="Spread" value={words.spread(@aim)}>
-      "From 30 m, two kicks in three stay this close to their usual line."
-    </Figure>
+    <Figure name="Spread" value={words.spread(@aim)}>{about_spread(@aim)}</Figure>
     <Figure name="Drift" value={words.drift(@aim)}>{about_drift(@aim)}</Figure>
   </dl>
   if @aim.kicks_judged == 0 {
@@ -113,6 +111,12 @@ fn about_range(range: Range) -> Str {
   } else {
     "Hasn't tried from any farther yet."
   }
+}
+
+fn about_spread(aim: Aim) -> Text {
+  usual = "From 30 m, two kicks in three stay this close to their usual line"
+  if aim.shanks.is_empty() { return "{usual}." }
+  "{usual}, not counting {aim.shanks.size.with_noun("shank", "shanks")}."
 }
 
 fn about_drift(aim: Aim) -> Text {

@@ -17,6 +17,7 @@ fn front_of(tab: BrowserTab, shape: Str) -> Text {
 test "the figures and the drawings are those of the kicker's diary" {
   tab = open_diary("/territory", [("2027-02-22", hooked)])
   expect tab.texts(css(".value"))[1..] == ["30+ m", "±1.4 m", "1.8 m left"]
+  expect tab.is_visible("From 30 m, two kicks in three stay this close to their usual line.")
   expect tab.is_visible("A real lean. From 30 m, aim 1.8 m right of the middle.")
   expect tab.is_visible("Kicks two goals in three from up to 30 m in front.")
 
@@ -116,13 +117,18 @@ test "one shank in twenty doesn't halve a territory" {
   tab = open_set_shots(with_shanks(20, [15.0]))
   expect tab.is_visible("Kicks two goals in three from up to 30 m in front.")
   expect tab.texts(css(".value"))[1..] == ["30+ m", "±1.3 m", "None"]
-  expect tab.has_text(css("#kinds tbody"), "57.0 (342)")
-  expect 80 <= percent_from(tab, 0.0, 30.0) <= 95
+  expect tab.is_visible(
+    "From 30 m, two kicks in three stay this close to their usual line, not counting 3 shanks."
+  )
+  expect tab.has_text(css("#kinds tbody"), "57.0 (342)") and tab.count(css("#replays .mark")) == 60
+
+  // 93% carry, 61 in 64 of those are usual, and 98% of those are straight.
+  expect percent_from(tab, 0.0, 30.0) == 87
 }
 
 test "one shank in five costs about a fifth of the chance" {
   tab = open_set_shots(with_shanks(5, [15.0, -15.0]))
-  expect 60 <= percent_from(tab, 0.0, 30.0) <= 80
+  expect percent_from(tab, 0.0, 30.0) == 75
 }
 
 fn rows(tab: BrowserTab) -> List<Text> { tab.texts(css("#kinds tbody tr")) }
