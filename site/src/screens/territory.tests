@@ -1,5 +1,6 @@
 import test_tabs { BrowserTab, css, open_tab }
 import ../rules/club { Entry, Kicker }
+import ../rules/ground { Spot }
 import ../rules/helpers {
   crossing, date, falling, hooked, shots, spot, taken_as, two_footed, weak_left,
 }
@@ -129,6 +130,41 @@ test "one shank in twenty doesn't halve a territory" {
 test "one shank in five costs about a fifth of the chance" {
   tab = open_set_shots(with_shanks(5, [15.0, -15.0]))
   expect percent_from(tab, 0.0, 30.0) == 75
+}
+
+fn about_the_range(tab: BrowserTab) -> Text { tab.texts(css(".figures dd.muted"))[1] }
+
+test "a goal on an angle carries the whole distance that it was kicked from" {
+  // These are from 50 m at 45°, and cross the line after 48 m.
+  from = Spot { across: 354, out: 354 }
+  goal = crossing(from, 2.5)
+  last = each(goal, falling(from, Spot { across: 99, out: 99 }))
+  tab = open_set_shots(List.filled(9, goal) + [last])
+  expect range_shown(tab) == "50+ m"
+    and about_the_range(tab) == "Hasn't tried from any farther yet."
+  expect percent_from(tab, 35.4, 35.4) >= 35
+}
+
+// This is from 30 m at 60°, and crosses the line after 24 m.
+const pocket_behind = crossing(spot(26, 15), 7.0)
+
+test "a behind on an angle counts only as far as it flew, but its spot has been tried" {
+  tab = open_set_shots(List.filled(10, pocket_behind))
+  expect range_shown(tab) == "24+ m"
+  expect about_the_range(tab)
+    == "Has kicked from as far as 30 m. On an angle, a miss counts only as far as it flew."
+  expect chance_from(tab, 26.0, 15.0).ends_with("%") and chance_from(tab, 0.0, 31.0) == "Untried"
+}
+
+test "one short kick in ten isn't most of them" {
+  short = falling(spot(26, 15), Spot { across: 87, out: 50 })
+  tab = open_set_shots(List.filled(9, pocket_behind) + [short])
+  expect range_shown(tab) == "24 m"
+  expect about_the_range(tab)
+    == "Has kicked from as far as 30 m. On an angle, a miss counts only as far as it flew."
+  tab.click("Practice")
+  expect tab.texts(css(".drills p"))[3]
+    == "Your range is 24 m so far. Try to make the distance 3 times."
 }
 
 fn rows(tab: BrowserTab) -> List<Text> { tab.texts(css("#kinds tbody tr")) }
