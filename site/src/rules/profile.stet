@@ -38,6 +38,12 @@ pub fn Profile.is_untried(self, from: Spot) -> Bool {
   not @range.is_limit and from.distance() > (@range.metres + metres_in_hand / 2) * metre
 }
 
+// However a kick went, no spot that's as close to goal is untried.
+pub proof fn kicks_leave_nothing_closer_untried(kicks: [Kick], kick: Kick, from: Spot) {
+  require kicks.has(kick), in_metres(from.distance()) <= in_metres(kick.from.distance())
+  claim not Profile.learn(kicks).is_untried(from)
+}
+
 // The chance of a goal as the page shows it, which is none if the spot is untried.
 pub fn Profile.percent_from(self, from: Spot) -> Int? {
   if @is_untried(from) { none } else { whole(100.0 * @chance_of_goal(from)) }

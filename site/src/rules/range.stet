@@ -158,3 +158,18 @@ pub proof fn long_kicks_raise_range(kicks: [Kick], lately: [Kick], metres: Int) 
     the_latest_trials_decide(kicks.map(trial_of), lately.map(trial_of), next)
   }
 }
+
+// A goal carries the whole distance that it was kicked from, wherever it crossed the line.
+pub proof fn goals_raise_range(kicks: [Kick], lately: [Kick], metres: Int) {
+  require lately.size >= 5, kicks.size + lately.size < Size.max_items()
+  require every kick in lately {
+    kick.outcome() == :goal and metres <= in_metres(kick.from.distance())
+  }
+
+  claim Range.learn(kicks + lately).metres >= metres
+
+  next = Range.learn(kicks + lately).metres + 1
+  if next <= metres {
+    the_latest_trials_decide(kicks.map(trial_of), lately.map(trial_of), next)
+  }
+}

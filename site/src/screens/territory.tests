@@ -167,6 +167,30 @@ test "one short kick in ten isn't most of them" {
     == "Your range is 24 m so far. Try to make the distance 3 times."
 }
 
+type Streak = Int where 1 <= it <= 12
+
+test "whatever is said about a range is true of the kicks, and of where they were taken from" (
+  runs: List<(Kick, Streak)>,
+) {
+  kicks = runs.flat_map(((kick, streak)) => List.filled(streak, kick))
+  learned = Profile.learn(kicks)
+  said = about_range(learned.range)
+  farther = kicks.filter(kick => in_metres(kick.from.distance()) > learned.range.metres)
+  latest = farther[max(farther.size - 10, 0)..]
+  expect said.contains("Hasn't tried") == farther.is_empty()
+  if said.contains("most kicks drop short") {
+    expect 2 * latest.count(kick => kick.outcome() == :short) > latest.size
+  } else if farther.map(kick => kick.from.distance()).max() is some(farthest) {
+    expect said.contains("from as far as {in_metres(farthest)} m. On an angle, a miss")
+    expect latest.any(
+      kick => kick.outcome() != :goal
+        and kick.ending is :crossed(_)
+        and kick.from.across != 0
+        and in_metres(kick.flight()) <= learned.range.metres
+    )
+  }
+}
+
 fn rows(tab: BrowserTab) -> List<Text> { tab.texts(css("#kinds tbody tr")) }
 
 test "each foot has its own figures, and the main kind's come first" {
