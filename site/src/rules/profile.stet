@@ -2,7 +2,7 @@
 import ./aim { Aim, replay_distance, typical_spread }
 import ./ground { Spot, behind_post, goal_post, in_metres, metre, whole }
 import ./kick { Kick, post_reach }
-import ./range { Carry, Range }
+import ./range { Beyond, Carry, Range }
 
 // The standard deviation of how far a full-blooded kick carries, in metres.
 const carry_spread = 4.0
@@ -10,7 +10,14 @@ const carry_spread = 4.0
 // Someone who hasn't yet found their limit is taken to have this many metres in hand.
 const metres_in_hand = 6
 
-pub data Profile { aim: Aim, range: Range, carry: Carry = Carry.learn([]) }
+// `farthest` is how many metres out the farthest kick was taken from, however it went.
+pub data Profile {
+  aim: Aim,
+  range: Range,
+  carry: Carry = Carry.learn([]),
+  beyond: Beyond = :untried,
+  farthest: Int = 0,
+}
 
 // Par is what this kicker would average.
 pub const typical = Profile {
@@ -19,7 +26,14 @@ pub const typical = Profile {
 }
 
 pub fn Profile.learn(kicks: [Kick]) -> Profile {
-  Profile { aim: Aim.learn(kicks), range: Range.learn(kicks), carry: Carry.learn(kicks) }
+  range = Range.learn(kicks)
+  Profile {
+    aim: Aim.learn(kicks),
+    range,
+    carry: Carry.learn(kicks),
+    beyond: Beyond.learn(kicks, range),
+    farthest: kicks.map(kick => in_metres(kick.from.distance())).max() else 0,
+  }
 }
 
 pub fn Profile.chance_of_goal(self, from: Spot) -> F64 {
@@ -35,7 +49,9 @@ pub fn Profile.expected_points(self, from: Spot) -> F64 {
 
 // Whether a spot is so far beyond anything tried that its chances would be a guess.
 pub fn Profile.is_untried(self, from: Spot) -> Bool {
-  not @range.is_limit and from.distance() > (@range.metres + metres_in_hand / 2) * metre
+  not @range.is_limit
+    and from.distance() > (@range.metres + metres_in_hand / 2) * metre
+    and in_metres(from.distance()) > @farthest
 }
 
 // However a kick went, no spot that's as close to goal is untried.

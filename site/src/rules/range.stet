@@ -14,9 +14,18 @@ const thousand = 1000
 // What a kick was asked to carry, and how much of that it did, in metres.
 data Trial { asked: Int, carried: Int }
 
+// A crooked ball can fly as far as the goal and still land in play. The leg wasn't to blame.
+fn drops_short(kick: Kick) -> Bool {
+  kick.outcome() == :short and kick.flight() < kick.from.distance()
+}
+
 fn trial_of(kick: Kick) -> Trial {
   claim result.carried <= result.asked <= in_metres(kick.from.distance())
-  claim result.carried <= in_metres(kick.flight())
+  claim if kick.outcome() == :goal {
+    result.carried == in_metres(kick.from.distance())
+  } else {
+    result.carried <= in_metres(kick.flight())
+  }
 
   // A kick that fails counts for all that it flew, up to a metre short of the goal.
   spec has_failed = kick.outcome() == :short and kick.flight() < kick.from.distance()
@@ -29,10 +38,12 @@ fn trial_of(kick: Kick) -> Trial {
   distance = in_metres(kick.from.distance())
   flight = in_metres(kick.flight())
 
-  // A crooked ball can fly as far as the goal and still land in play. The leg wasn't to blame.
-  if kick.outcome() == :short and kick.flight() < kick.from.distance() {
+  if drops_short(kick) {
     return Trial { asked: distance, carried: min(flight, distance - 1) }
   }
+
+  // On an angle, a goal can cross the line a little before it has flown as far as the middle.
+  if kick.outcome() == :goal { return Trial { asked: distance, carried: distance } }
 
   // A kick that was sliced out of bounds only shows that the ball got as far as the line.
   Trial { asked: min(flight, distance), carried: min(flight, distance) }
@@ -47,7 +58,8 @@ fn mostly_carried(trials: [Trial], metres: Int) -> Bool {
   not latest.is_empty() and 2 * latest.count(trial => trial.carried >= metres) >= latest.size
 }
 
-// If `is_limit` is false, nothing has been tried from farther out, so the true range may be longer.
+// If `is_limit` is false, no kick from farther out has dropped short, so the true range may be
+// longer.
 pub data Range { metres: Int, is_limit: Bool }
 
 pub fn Range.learn(kicks: [Kick]) -> Range {
@@ -56,13 +68,38 @@ pub fn Range.learn(kicks: [Kick]) -> Range {
   claim not is_in_range(kicks.map(trial_of), result.metres + 1)
   claim result.is_limit == any kick in kicks { trial_of(kick).asked > result.metres }
 
-  // Nobody is credited with a distance that they've never kicked.
-  claim result.metres == 0 or any kick in kicks { in_metres(kick.flight()) >= result.metres }
+  // Nobody is credited with a distance that they've never kicked, or kicked a goal from.
+  claim result.metres == 0 or any kick in kicks {
+    in_metres(kick.flight()) >= result.metres
+      or (kick.outcome() == :goal and in_metres(kick.from.distance()) >= result.metres)
+  }
 
   trials = kicks.map(trial_of)
   var metres = 0
   while is_in_range(trials, metres + 1) { metres += 1 }
   Range { metres, is_limit: trials.any(trial => trial.asked > metres) }
+}
+
+// What the latest kicks that were taken from beyond the range show. A miss on an angle can cross
+// the line early, and then leaves it unclear whether the ball had the legs.
+pub type Beyond = untried | mostly_short | unclear
+
+pub fn Beyond.learn(kicks: [Kick], range: Range) -> Beyond {
+  spec taken = kicks.filter(kick => in_metres(kick.from.distance()) > range.metres)
+  spec last_ten = taken[max(taken.size - 10, 0)..]
+  claim (result == :untried)
+    == every kick in kicks { in_metres(kick.from.distance()) <= range.metres }
+
+  claim if result == :mostly_short {
+    2 * last_ten.count(kick => kick.outcome() == :short) > last_ten.size
+  }
+
+  farther = kicks.filter(kick => in_metres(kick.from.distance()) > range.metres)
+  if farther.is_empty() { return :untried }
+  latest = farther[max(farther.size - trials_remembered, 0)..]
+  prove identical(latest, last_ten)
+  prove latest.count(drops_short) <= latest.count(kick => kick.outcome() == :short)
+  if 2 * latest.count(drops_short) > latest.size { :mostly_short } else { :unclear }
 }
 
 // The range alone says too little about a distance. It can be in range while half of the kicks from
@@ -116,10 +153,10 @@ pub proof fn short_kicks_add_no_range(kicks: [Kick], kick: Kick) {
   a_failure_brings_nothing_into_range(trials, trial, next)
 }
 
-// A kick that flew as far as the goal never shortens the range, wherever it came down.
+// A goal never shortens the range, and nor does a kick that flew as far, wherever it came down.
 pub proof fn full_kicks_cost_no_range(kicks: [Kick], kick: Kick) {
   require kicks.size < Size.max_items()
-  require kick.flight() >= kick.from.distance()
+  require kick.outcome() == :goal or kick.flight() >= kick.from.distance()
   claim Range.learn(kicks + [kick]).metres >= Range.learn(kicks).metres
 
   (trials, trial) = (kicks.map(trial_of), trial_of(kick))

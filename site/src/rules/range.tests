@@ -28,6 +28,18 @@ test "a kick that's sliced out of bounds isn't credited with the distance to goa
   expect Range.learn([crossing(spot(40, 20), 40.0)]) == Range { metres: 20, is_limit: false }
 }
 
+test "a goal counts for its whole distance, and a poster beside it only for what it flew" {
+  expect Range.learn([crossing(spot(26, 15), 3.0)]).metres == 30
+  expect Range.learn([crossing(spot(26, 15), 3.1)]).metres == 27
+}
+
+test "most of the last ten from beyond the range have to drop short, for that to be said" {
+  (sliced, range) = (crossing(spot(26, 15), 7.0), Range { metres: 24, is_limit: true })
+  kicks = List.filled(6, short(30, 20)) + List.filled(4, sliced) + List.filled(20, made(24))
+  expect Beyond.learn(kicks, range) == :mostly_short
+  expect Beyond.learn(kicks + [sliced], range) == :unclear
+}
+
 test "a stronger leg replaces the old limit" {
   weak = List.filled(30, short(45, 35))
   expect Range.learn(weak + List.filled(4, made(45))).metres == 35

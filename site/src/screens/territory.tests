@@ -78,6 +78,7 @@ fn range_shown(tab: BrowserTab) -> Text { tab.texts(css(".value"))[1] }
 test "one short kick from farther out doesn't halve the chance of a shot that's never missed" {
   tab = open_set_shots(shots(60, 30, 0.0) + [falling(spot(0, 35), spot(0, 15))])
   expect range_shown(tab) == "30 m"
+  expect tab.is_visible("Beyond this, most kicks drop short, going by the latest tries.")
   expect tab.is_visible("Kicks two goals in three from up to 30 m in front.")
 
   // Nine of the last ten carried 30 m, which makes 9 in 11. From 35 m, there's no record to help.
@@ -174,7 +175,7 @@ test "whatever is said about a range is true of the kicks, and of where they wer
 ) {
   kicks = runs.flat_map(((kick, streak)) => List.filled(streak, kick))
   learned = Profile.learn(kicks)
-  said = about_range(learned.range)
+  said = about_range(learned)
   farther = kicks.filter(kick => in_metres(kick.from.distance()) > learned.range.metres)
   latest = farther[max(farther.size - 10, 0)..]
   expect said.contains("Hasn't tried") == farther.is_empty()
