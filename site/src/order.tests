@@ -1,4 +1,6 @@
 // The order of kicks, across phones, reloads and clocks.
+import clock { FakeClock }
+import random
 import test_tabs { BrowserTab, css, open_tab, wait }
 import ./rules/kind { Kind }
 import ./steps {
@@ -80,4 +82,107 @@ test "the latest kick is put back below one that was logged while it was gone" {
   if is_sample { return }
   tab.reload()
   expect outcomes(tab) == ["Behind", "Goal"]
+}
+
+// Each kick is known by its number, which is how many metres right it crossed.
+fn log_number(tab: BrowserTab, number: Int) {
+  tab.press_in(css("#pad"), "enter")
+  for _ in 0..number / 5 { tab.press("shift+right") }
+  for _ in 0..number % 5 { tab.press("right") }
+  tab.press("enter")
+}
+
+// Oldest first.
+fn numbers(tab: BrowserTab) -> List<Int> {
+  tab.texts(css(".kicks li div small"))
+    .reversed()
+    .map(text => text.cut('.').0.to_int() else panic("not a numbered kick"))
+}
+
+test "however three phones log and share kicks, each has its own in the order they were logged" {
+  set_time_limit(120s)
+  var rng = random.new(each(0..3))
+  (first, second) = two_phones_with_jo()
+  phones = [first, second, open_tab("/", browser: "third")]
+  copy_diary(first, phones[2])
+  var held = List.filled(3, List<Int>())
+  for number in 1..=12 {
+    (at, other) = (rng.below(3), rng.below(3))
+    wait(1s)
+    log_number(phones[at], number)
+    held[at].push(number)
+    if other == at {
+      phones[at].reload()
+    } else if rng.below(2) == 0 {
+      copy_diary(phones[at], phones[other])
+      held[other] = Set.of(held[other] + held[at]).keys().sorted()
+    }
+
+    for i, phone in phones { expect numbers(phone) == held[i] }
+  }
+}
+
+// Each second, it's set forward or back by up to an hour, or else left alone.
+fn wayward_clock() -> FakeClock {
+  var clock = FakeClock(), rng = random.new(1)
+  for second in 1..100 { clock.jump_after(1s * second, 20m * rng.between(-3, 3) / 2) }
+  clock
+}
+
+test "on one phone a later kick comes later, whatever the clock does and whatever is put back"
+    with Clock = wayward_clock() {
+  set_time_limit(120s)
+  var rng = random.new(each(0..3))
+  tabs = [open_diary("/", []), open_tab("/")]
+  var logged = List<Int>()
+  for number in 1..=12 {
+    (one, other) = (tabs[rng.below(2)], tabs[rng.below(2)])
+    how = if logged.is_empty() { 0 } else { rng.below(3) }
+
+    // The latest kick may be away meanwhile, and come back by its button or from a backup.
+    one.click("Club")
+    backup = backup_of(one)
+    one.click("Log")
+    if how > 0 { one.click("Remove kick {logged.size}") }
+    if how == 2 { one.reload() }
+    wait(1s)
+    log_number(other, number)
+    logged.push(number)
+    if how == 1 { one.click("Put it back") }
+    one.click("Club")
+    choose_file(one, backup)
+    one.click("Log")
+    for tab in tabs { expect numbers(tab) == logged }
+  }
+}
+
+// A kick's record, as the page wrote it before it went by the clock.
+fn old_record(id: Str, turn: Int, number: Int) -> Text {
+  kick = `{"from":{"across":0,"out":300},"ending":{"crossed":` + "{10 * number}" + `}}`
+  "\{\"id\":\"{id}\",\"kicker_id\":\"jo\",\"day\":\"2027-03-01\",\"turn\":{turn},\"kick\":{kick}}"
+}
+
+test "kicks that were already saved keep their order, and come before any that's logged now" {
+  set_time_limit(120s)
+
+  // The middle three are tied, as a restore could leave them.
+  last_turn = each(3, 1_000_000_000_000_001)
+  old = [("z", 1, 1), ("c", 2, 4), ("a", 2, 2), ("b", 2, 3), ("d", last_turn, 5)]
+  first = open_diary("/", [])
+  for (id, turn, number) in old {
+    first.store_file("kicks/{id}", old_record(id, turn, number).bytes)
+  }
+
+  first.reload()
+  expect numbers(first) == [1, 2, 3, 4, 5]
+
+  second = open_tab("/club", browser: "second")
+  entries = old.map(((id, turn, number)) => old_record(id, turn, number)).join(",")
+  choose_file(second, (`{"kickers":[{"id":"jo","name":"Jo"}],"entries":[` + entries + "]}").bytes)
+  second.click("Log")
+  for number in [6, 7] { log_number(first, number) }
+  wait(1s)
+  log_number(second, 8)
+  copy_diary(first, second)
+  expect numbers(second) == [1, 2, 3, 4, 5, 6, 7, 8]
 }

@@ -1,4 +1,5 @@
 import json
+import random
 import ./helpers { crossing, date, spot }
 
 fn entry(id: Str, kicker_id: Str, day: Str, turn: Int) -> Entry {
@@ -21,6 +22,23 @@ test "a kicker's sessions are in date order, even if one was logged late" {
   expect sessions.map(session => session.entries.map(it => it.id).join("")) == ["a", "bc"]
   expect club.sessions_of("nobody").is_empty()
   expect club.next_turn() == 8
+}
+
+type Few = Int where 0 <= it <= 1
+
+test "the same kicks give the same sessions and last kind, in whatever order they're stored" (
+  drawn: List<(Few, Few, Kind)>,
+  seed: u8,
+) {
+  entries = List.filled_by(drawn.size, i => {
+    (day, turn, kind) = drawn[i]
+    entry("{i}", "t", "2027-02-0{day + 1}", turn).with_kind(kind)
+  })
+
+  var shuffled = Club { ..club, entries }, rng = random.new(seed)
+  rng.shuffle(edit shuffled.entries)
+  expect shuffled.sessions_of("t") == Club { ..club, entries }.sessions_of("t")
+  expect shuffled.last_logged_kind("t") == Club { ..club, entries }.last_logged_kind("t")
 }
 
 test "halves share out every session" {
