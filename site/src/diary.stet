@@ -5,7 +5,7 @@ import page
 import storage
 import time { Date }
 import widgets/toasts
-import ./rules/club { Club, Entry, Kicker, Session, kicks_in, with_stand_ins }
+import ./rules/club { Club, Entry, Kicker, Session, Stamp, kicks_in, no_stamp, with_stand_ins }
 import ./rules/kick { Kick }
 import ./rules/kind { Kind }
 import ./rules/profile { Profile }
@@ -20,6 +20,10 @@ live saved_entries = storage.records<Entry>("kicks")
 
 // The sample stands in until the club has a kicker. It can be played with, and is never saved.
 var sample = sample_club(@today)
+
+// The latest stamp that this tab has seen, and that any in this browser has outside the sample.
+var seen_in_tab = no_stamp
+live seen_in_browser = storage.slot("latest-stamp", no_stamp, shows_notice: false)
 
 // Each tab has its own choice, so that one tab can't switch kickers under another's finger.
 live chosen_id = storage.slot("kicker", "", area: :tab)
@@ -153,8 +157,24 @@ pub fn remove_kicker(id: Str) {
   @saved_kickers.remove(id)
 }
 
+live latest_stamp = @club.latest_stamp()
+
+// A removed kick can come back, by "Put it back" or a restore. Whatever was logged meanwhile has to
+// come after it, even if the clock has been set back.
+task remember_the_latest_stamp {
+  restart on @latest_stamp
+
+  stamp = @latest_stamp
+  @seen_in_tab = max(@seen_in_tab, stamp)
+  if not @is_sample and stamp > @seen_in_browser.value {
+    @seen_in_browser.change(seen => seen = max(seen, stamp))
+  }
+}
+
 pub fn log(day: Date, kick: Kick) -> Entry {
-  entry = Entry { id: page.uuid(), kicker_id: @kicker.id, day, turn: @club.next_turn(), kick }
+  Stamp { logged_at, turn } =
+    @club.next_stamp(max(@seen_in_tab, @seen_in_browser.value), Clock.now().ms())
+  entry = Entry { id: page.uuid(), kicker_id: @kicker.id, day, logged_at, turn, kick }
   put_entry(entry)
   entry
 }

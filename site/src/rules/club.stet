@@ -24,9 +24,27 @@ pub const stand_in_name = "Unknown kicker"
 pub data Kicker { key id: Text, name: Name, is_stand_in: Bool = false }
 pub Kicker is Json
 
-// `turn` puts a day's kicks in the order that they were logged.
-pub data Entry { key id: Text, kicker_id: Text, day: Date, turn: Int, kick: Kick }
+// `logged_at` and `turn` are the kick's stamp. Kicks from before there were times have only a turn.
+pub data Entry {
+  key id: Text,
+  kicker_id: Text,
+  day: Date,
+  logged_at: Int = 0,
+  turn: Int,
+  kick: Kick,
+}
+
 pub Entry is Json
+
+// Puts kicks in the order that they were logged. The time is in milliseconds, and orders different
+// phones' kicks. It stands still while a phone's clock is behind it, and then the turn takes over.
+pub data Stamp { logged_at: Int, turn: Int }
+pub Stamp is Json
+pub Stamp is Ordered
+
+pub const no_stamp = Stamp { logged_at: 0, turn: 0 }
+
+pub fn Entry.stamp(self) -> Stamp { Stamp { logged_at: @logged_at, turn: @turn } }
 
 // Editing the kind in place made every kick slower to log, by nearly double with 30,000 of them.
 pub fn Entry.with_kind(self, kind: Kind) -> Entry { Entry { ..self, kick: Kick { ..@kick, kind } } }
@@ -54,13 +72,16 @@ fn Session.only(self, kind: Kind) -> Session {
   Session { day: @day, entries: @entries.filter(entry => entry.kick.kind == kind) }
 }
 
+// Where a kick comes in its kicker's diary. The id settles a tie the same way on every phone.
+fn Entry.place(self) -> (Date, Int, Int, Str) { (@day, @logged_at, @turn, @id) }
+
 // The oldest comes first, in whatever order they were logged.
 pub fn Club.sessions_of(self, kicker_id: Str) -> List<Session> {
   claim every later in 0..result.size {
     every earlier in 0..later { result[earlier].day < result[later].day }
   }
 
-  // A session has just that kicker's kicks on that day, each once and in turn.
+  // A session has just that kicker's kicks on that day, each once.
   claim every session in result {
     session.entries.size > 0
       and is_permutation(
@@ -69,8 +90,12 @@ pub fn Club.sessions_of(self, kicker_id: Str) -> List<Session> {
       )
   }
 
+  // They go by time, then turn, and then id, which leaves nothing to the order of storage.
   claim every session in result {
-    every i in 1..session.entries.size { session.entries[i - 1].turn <= session.entries[i].turn }
+    every i in 1..session.entries.size {
+      (one, next) = (session.entries[i - 1], session.entries[i])
+      (one.logged_at, one.turn, one.id[..]) <= (next.logged_at, next.turn, next.id[..])
+    }
   }
 
   // No day of theirs is left out.
@@ -81,7 +106,7 @@ pub fn Club.sessions_of(self, kicker_id: Str) -> List<Session> {
   }
 
   var own = @entries.filter(entry => entry.kicker_id == kicker_id)
-  own.sort_by(entry => (entry.day, entry.turn))
+  own.sort_by(entry => entry.place())
   sessions = split_by_day(own)
   prove every session in sessions {
     is_permutation(
@@ -101,9 +126,7 @@ pub fn Club.sessions_of(self, kicker_id: Str) -> List<Session> {
 
 fn split_by_day(entries: [Entry]) -> List<Session> {
   proved require every later in 0..entries.size {
-    every earlier in 0..later {
-      (entries[earlier].day, entries[earlier].turn) <= (entries[later].day, entries[later].turn)
-    }
+    every earlier in 0..later { entries[earlier].place() <= entries[later].place() }
   }
 
   claim are_the_days_of(result, entries)
@@ -138,16 +161,40 @@ spec fn are_the_days_of(sessions: [Session], entries: [Entry]) -> Bool {
 
 pub fn Club.kicker(self, id: Str) -> Kicker? { @kickers.first_where(it => it.id == id) }
 
-pub fn Club.next_turn(self) -> Int {
+fn Club.next_turn(self) -> Int {
   claim every entry in @entries { entry.turn < result }
 
   (@entries.map(entry => entry.turn).max() else 0) + 1
 }
 
+pub fn Club.latest_stamp(self) -> Stamp {
+  claim every entry in @entries { entry.stamp() <= result }
+
+  @entries.map(entry => entry.stamp()).max() else no_stamp
+}
+
+// `seen` is the latest stamp that this phone has ever had. Its kick may be away, and come back.
+pub fn Club.next_stamp(self, seen: Stamp, now: Int) -> Stamp {
+  // Whatever the clock says, a new kick comes after every other.
+  claim seen < result and every entry in @entries { entry.stamp() < result }
+
+  // It has the clock's time, unless some kick has had a later one.
+  claim result.logged_at >= now
+  claim if now >= 0
+      and now >= seen.logged_at
+      and every entry in @entries { now >= entry.logged_at } {
+    result.logged_at == now
+  }
+
+  last = max(seen, @latest_stamp())
+  if now > last.logged_at { return Stamp { logged_at: now, turn: @next_turn() } }
+  Stamp { logged_at: last.logged_at, turn: max(last.turn + 1, @next_turn()) }
+}
+
 // The last kick to be logged may have been for an earlier day.
 pub fn Club.last_logged_kind(self, kicker_id: Str) -> Kind {
   theirs = @entries.filter(entry => entry.kicker_id == kicker_id)
-  theirs.max_by(entry => (entry.turn, entry.day))?.kick.kind else :unrecorded
+  theirs.max_by(entry => (entry.stamp(), entry.place()))?.kick.kind else :unrecorded
 }
 
 pub fn latest(sessions: [Session], count: Size) -> [Session] {

@@ -24,15 +24,21 @@ test "a kicker's sessions are in date order, even if one was logged late" {
   expect club.next_turn() == 8
 }
 
+test "a new kick has the clock's time, or else the latest time that's been seen and a later turn" {
+  seen = Stamp { logged_at: 500, turn: 20 }
+  expect club.next_stamp(seen, 501) == Stamp { logged_at: 501, turn: 8 }
+  expect club.next_stamp(seen, each(-1, 499, 500)) == Stamp { logged_at: 500, turn: 21 }
+}
+
 type Few = Int where 0 <= it <= 1
 
 test "the same kicks give the same sessions and last kind, in whatever order they're stored" (
-  drawn: List<(Few, Few, Kind)>,
+  drawn: List<(Few, Few, Few, Kind)>,
   seed: u8,
 ) {
   entries = List.filled_by(drawn.size, i => {
-    (day, turn, kind) = drawn[i]
-    entry("{i}", "t", "2027-02-0{day + 1}", turn).with_kind(kind)
+    (day, logged_at, turn, kind) = drawn[i]
+    Entry { ..entry("{i}", "t", "2027-02-0{day + 1}", turn), logged_at }.with_kind(kind)
   })
 
   var shuffled = Club { ..club, entries }, rng = random.new(seed)
