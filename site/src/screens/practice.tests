@@ -316,3 +316,13 @@ test "a newcomer's plan stays in use, though their first kick is of another kind
   expect tab.texts(css(".kind-bar option")) == ["Left-foot snap"]
   expect tab.value("Showing") == "left_snap"
 }
+
+test "a newcomer's choice of kind lasts from one spot of their plan to the next" {
+  tab = open_diary("/practice", [])
+  tab.click("Log from spot 1")
+  choose_kind(tab, :left_snap)
+  tap_posts(tab, 0.0)
+  for step in ["Practice", "Log from spot 2"] { tab.click(step) }
+  tap_posts(tab, 0.0)
+  expect [1, 2].all(number => tab.value("Kind of kick {number}") == "left_snap")
+}
