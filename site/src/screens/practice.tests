@@ -1,5 +1,6 @@
 import test_tabs { BrowserTab, css, open_tab, wait }
 import ../rules/helpers { crossing, falling, hooked, shots, spot, taken_as, two_footed, weak_left }
+import ../rules/kind { Kind }
 import ../steps {
   backup_of, choose_kind, chosen_kind, enter_kicker, nearly_midnight, open_diary, scoreboard,
   tap_posts,
@@ -325,4 +326,17 @@ test "a newcomer's choice of kind lasts from one spot of their plan to the next"
   for step in ["Practice", "Log from spot 2"] { tab.click(step) }
   tap_posts(tab, 0.0)
   expect [1, 2].all(number => tab.value("Kind of kick {number}") == "left_snap")
+}
+
+test "whatever is chosen on Log, a plan's kick has the plan's kind if it has one, or else that" {
+  set_time_limit(120s)
+  planned = each(Kind.all)
+  tab = open_diary("/", [("2027-02-22", taken_as(planned, shots(1, 30, 0.0)))])
+  for i, chosen in Kind.all {
+    choose_kind(tab, chosen)
+    for step in ["Practice", "Log from spot {i % 4 + 1}"] { tab.click(step) }
+    tab.press_in(css("#pad"), "enter")
+    expected = if planned == :unrecorded { chosen } else { planned }
+    expect tab.value("Kind of kick {i + 1}") == expected.name
+  }
 }
