@@ -64,7 +64,7 @@ pub view PracticeScreen() at "/practice" in Layout {
 
   fn start_logging(spot: Spot) {
     hold(@card)
-    diary.choose_kind(@kind)
+    if @kind != :unrecorded { diary.choose_kind(@kind) }
     kick_pad.line_up(spot)
   }
 
