@@ -1,5 +1,5 @@
 import test_tabs { css, open_tab }
-import ./rules/helpers { crossing, hooked, spot, taken_as }
+import ./rules/helpers { crossing, hooked, shot, spot, taken_as }
 import ./steps { open_diary }
 
 with test_tabs
@@ -18,8 +18,7 @@ test "a wrong address leads back to the ground" {
 }
 
 test "every screen fits a small phone, even with a long name" {
-  kicks =
-    [crossing(spot(0, 30), 1.0), crossing(spot(20, 20), -6.0)] + taken_as(:right_on_the_run, hooked)
+  kicks = [shot(30, 1.0), crossing(spot(20, 20), -6.0)] + taken_as(:right_on_the_run, hooked)
   tab = open_diary("/club", [("2027-02-22", kicks), ("2027-03-01", kicks)])
   tab.click("Change Jo")
   tab.click("Rename")
@@ -36,7 +35,7 @@ test "nothing that a wandering finger does breaks the page" {
   set_time_limit(120s)
   address = each("/", "/practice", "/club")
   open_tab(address).run_random_steps(30)
-  open_diary(address, [("2027-03-01", [crossing(spot(0, 30), 1.0)])]).run_random_steps(30)
+  open_diary(address, [("2027-03-01", [shot(30, 1.0)])]).run_random_steps(30)
 }
 
 test "a kind that was picked for one kicker isn't carried over to the next" {

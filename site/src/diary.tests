@@ -1,5 +1,5 @@
 import test_tabs { BrowserTab, css, open_blank_tab, open_tab, wait }
-import ./rules/helpers { crossing, spot }
+import ./rules/helpers { shot }
 import ./steps {
   enter_kicker, nearly_midnight, open_diary, remove, rename, restore_club, scoreboard, tap_ground,
   tap_posts,
@@ -127,7 +127,7 @@ test "a tab keeps its spot just while the open kicker is there, or the next was 
 }
 
 test "a damaged record is reported, and the rest still count" {
-  tab = open_diary("/", [("2027-03-01", [crossing(spot(0, 30), 0.0)])])
+  tab = open_diary("/", [("2027-03-01", [shot(30)])])
   tab.store_file("kicks/bad", "\{".bytes)
   tab.reload()
   expect tab.is_visible("The figures leave out 1 saved record that couldn't be read.")
@@ -212,7 +212,7 @@ fn whole_club(tab: BrowserTab) -> List<Text> {
 
 test "on a full device, the page warns just while it shows something that isn't saved" {
   set_time_limit(120s)
-  tab = open_diary("/", [("2027-03-01", [crossing(spot(0, 30), 0.0)])])
+  tab = open_diary("/", [("2027-03-01", [shot(30)])])
   expect not tab.is_visible(not_saved)
   tab.set_storage_full(true)
   make(tab, each(Change.all))

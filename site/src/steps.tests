@@ -3,7 +3,7 @@ import clock { FakeClock }
 import json
 import test_tabs { BrowserTab, css, open_tab, role }
 import ./rules/club { Club, Entry, Kicker }
-import ./rules/helpers { date }
+import ./rules/helpers { entry }
 import ./rules/kick { Kick }
 import ./rules/kind { Kind }
 
@@ -13,13 +13,17 @@ pub fn open_diary(address: Str, sessions: [(Text, List<Kick>)]) -> BrowserTab {
   tab.store_file("kickers/jo", json.encode(Kicker { id: "jo", name: "Jo" }).bytes)
   for (day, kicks) in sessions {
     for turn, kick in kicks {
-      entry = Entry { id: "{day}-{turn}", kicker_id: "jo", day: date(day), turn, kick }
-      tab.store_file("kicks/{entry.id}", json.encode(entry).bytes)
+      store_entry(tab, entry("{day}-{turn}", kick, day: day, turn: turn))
     }
   }
 
   tab.reload()
   tab
+}
+
+// The page hears of it as if another tab had saved it.
+pub fn store_entry(tab: BrowserTab, saved: Entry) {
+  tab.store_file("kicks/{saved.id}", json.encode(saved).bytes)
 }
 
 // It's 23:59:30 on 1 March, so the date will change halfway through the page's first minute, with

@@ -1,10 +1,10 @@
-import ./helpers { crossing, falling, hooked, spot }
+import ./helpers { crossing, falling, hooked, shot, shots, spot }
 
-expect miss_of(crossing(spot(0, 30), 2.0)) == 20
-expect miss_of(crossing(spot(0, 15), -2.0)) == -40
-expect miss_of(crossing(spot(0, 60), 2.0)) == 10
-expect miss_of(crossing(spot(0, 10), 20.0)) == 150
-expect miss_of(crossing(spot(0, 9), 0.0)) is none
+expect miss_of(shot(30, 2.0)) == 20
+expect miss_of(shot(15, -2.0)) == -40
+expect miss_of(shot(60, 2.0)) == 10
+expect miss_of(shot(10, 20.0)) == 150
+expect miss_of(shot(9)) is none
 expect miss_of(falling(spot(0, 45), spot(-20, 15))) is none
 
 // From the right pocket, the ball that goes across the face has gone to the kicker's left.
@@ -35,7 +35,7 @@ test "drift and spread are learned, with a pull toward the typical" {
 }
 
 test "two kicks to the left aren't a lean" {
-  expect not Aim.learn([crossing(spot(0, 30), -4.0), crossing(spot(0, 30), -5.0)]).has_a_lean()
+  expect not Aim.learn([shot(30, -4.0), shot(30, -5.0)]).has_a_lean()
 }
 
 test "a lean takes a drift of more than two standard errors" {
@@ -45,8 +45,8 @@ test "a lean takes a drift of more than two standard errors" {
 }
 
 test "an old habit fades" {
-  habit = List.filled(30, crossing(spot(0, 30), -6.0))
-  straight = List.filled(kicks_remembered, crossing(spot(0, 30), 0.0))
+  habit = shots(30, 30, [-6.0])
+  straight = shots(kicks_remembered, 30)
   expect Aim.learn(habit + straight) == Aim.learn(straight)
 }
 

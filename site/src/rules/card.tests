@@ -1,5 +1,5 @@
 import ./aim { point_blank }
-import ./helpers { crossing, shots, spot }
+import ./helpers { shot, shots, spot }
 
 fn spots(card: Card) -> List<Spot> { card.drills.map(drill => drill.spot) }
 
@@ -53,7 +53,7 @@ test "any planned spot goes to each limit in strides of 5 m, and each can be tak
 test "a spot stops short of another, and may come to exactly 3 m from it" {
   // The groove is at 45 m and the stretch at 50 m, and there's a miss to go back to.
   (missed_from, stops_at) = each((37, 40), (38, 45), (32, 35))
-  var card = Card.of([crossing(spot(0, missed_from), 4.0)] + shots(30, 45, 0.0))
+  var card = Card.of([shot(missed_from, 4.0)] + shots(30, 45))
   expect spots(card)[3..] == [spot(0, 50), spot(0, missed_from)]
   expect not card.can_move(0, :farther) and card.in_the_way(0, :farther) == 3
   for _ in 0..4 { card = card.moved(0, :closer) }

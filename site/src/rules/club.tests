@@ -1,18 +1,14 @@
 import json
 import random
-import ./helpers { crossing, date, spot }
-
-fn entry(id: Str, kicker_id: Str, day: Str, turn: Int) -> Entry {
-  Entry { id, kicker_id, day: date(day), turn, kick: crossing(spot(0, 30), 0.0) }
-}
+import ./helpers { date, entry }
 
 const club = Club {
   kickers: [Kicker { id: "t", name: "Tash" }, Kicker { id: "m", name: "Mick" }],
   entries: [
-    entry("c", "t", "2027-02-09", 3),
-    entry("x", "m", "2027-02-09", 2),
-    entry("a", "t", "2027-02-02", 7),
-    entry("b", "t", "2027-02-09", 1),
+    entry("c", kicker_id: "t", day: "2027-02-09", turn: 3),
+    entry("x", kicker_id: "m", day: "2027-02-09", turn: 2),
+    entry("a", kicker_id: "t", day: "2027-02-02", turn: 7),
+    entry("b", kicker_id: "t", day: "2027-02-09", turn: 1),
   ],
 }
 
@@ -38,7 +34,10 @@ test "the same kicks give the same sessions and last kind, in whatever order the
 ) {
   entries = List.filled_by(drawn.size, i => {
     (day, logged_at, turn, kind) = drawn[i]
-    Entry { ..entry("{i}", "t", "2027-02-0{day + 1}", turn), logged_at }.with_kind(kind)
+    Entry {
+      ..entry("{i}", kicker_id: "t", day: "2027-02-0{day + 1}", turn: turn),
+      logged_at,
+    }.with_kind(kind)
   })
 
   var shuffled = Club { ..club, entries }, rng = random.new(seed)
@@ -63,7 +62,7 @@ test "a name is trimmed, and has to be the only one of its kind" {
 }
 
 test "a backup adds only what's missing" {
-  late = entry("d", "z", "2027-02-16", 1)
+  late = entry("d", kicker_id: "z", day: "2027-02-16", turn: 1)
   zoe = Kicker { id: "z", name: "Zoe" }
   backup = Club {
     kickers: [Kicker { id: "t", name: "Old name" }, zoe],

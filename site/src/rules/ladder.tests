@@ -1,14 +1,12 @@
-import random
+import random { Rng }
 import ./club { Entry }
 import ./ground { Spot }
-import ./helpers { crossing, date, falling, spot }
+import ./helpers { entry, falling, shot }
 import ./kick { Kick }
 import ./simulate { Boot }
 
-fn entry(day: Int, turn: Int, kick: Kick) -> Entry {
-  on = date("2027-02-01").plus_days(day) else panic("not a date")
-  Entry { id: "{turn}", kicker_id: "jo", day: on, turn, kick }
-}
+// One of the first so many days of February.
+fn any_day(days: Int, edit rng: Rng) -> Text { "2027-02-{(rng.below(days) + 1).zero_pad(2)}" }
 
 test "on any day, a ball that drops short of the far goal post changes no figure for aim" (
   seed: Int,
@@ -23,12 +21,14 @@ test "on any day, a ball that drops short of the far goal post changes no figure
   var rng = random.new(seed)
   var club = Club { kickers: [Kicker { id: "jo", name: "Jo" }], entries: [] }
   for turn in 0..rng.below(80) {
-    kick = Kick { ..crossing(spot(0, 30), 4.0 * rng.normal()), kind: Kind.all[rng.below(2)] }
-    club.entries.push(entry(rng.below(24), turn, kick))
+    kick = Kick { ..shot(30, 4.0 * rng.normal()), kind: Kind.all[rng.below(2)] }
+    club.entries.push(entry("{turn}", kick, day: any_day(24, edit rng), turn: turn))
   }
 
   before = Standing.of(club, club.kickers[0])
-  club.entries.push(entry(rng.below(28), rng.below(80), Kick { ..falling(from, landing), kind }))
+  (short, day, turn) =
+    (Kick { ..falling(from, landing), kind }, any_day(28, edit rng), rng.below(80))
+  club.entries.push(entry("{turn}", short, day: day, turn: turn))
   after = Standing.of(club, club.kickers[0])
   expect after.accuracy == before.accuracy and after.profile.aim == before.profile.aim
 }
@@ -42,7 +42,9 @@ test "the ladder's figures are those of a diary that has only the main kind, wha
     kind = Kind.all[rng.below(3)]
     boot = Boot { drift: F64(Int(kind)), spread: 3.0, carry: 45.0 - 10.0 * F64(Int(kind)) }
     kick = boot.kick(Spot.at(rng.between(-40, 40), rng.between(50, 500)), edit rng)
-    mixed.entries.push(entry(rng.below(24), turn, Kick { ..kick, kind }))
+    mixed.entries.push(
+      entry("{turn}", Kick { ..kick, kind }, day: any_day(24, edit rng), turn: turn)
+    )
   }
 
   whole = Standing.of(mixed, mixed.kickers[0])

@@ -1,4 +1,4 @@
-import ./helpers { crossing, falling, hooked, spot }
+import ./helpers { crossing, falling, hooked, shot, spot }
 
 fn spot_for(purpose: Purpose, kicks: [Kick]) -> Spot? {
   plan(kicks).first_where(drill => drill.purpose == purpose)?.spot
@@ -13,8 +13,8 @@ test "a newcomer gets a typical kicker's plan" {
 
 test "the stretch is just past a known limit, and well past an unknown one" {
   expect spot_for(:stretch, [falling(spot(0, 45), spot(0, 8))]) == spot(0, 40)
-  expect spot_for(:stretch, [crossing(spot(0, 37), 0.0)]) == spot(0, 42)
-  expect spot_for(:stretch, [crossing(spot(0, 6), 0.0)]) == spot(0, 25)
+  expect spot_for(:stretch, [shot(37)]) == spot(0, 42)
+  expect spot_for(:stretch, [shot(6)]) == spot(0, 25)
 }
 
 test "the edges are at the angles that have been neglected" {
@@ -24,20 +24,20 @@ test "the edges are at the angles that have been neglected" {
 }
 
 test "the rematch is with the easiest miss, and a hard miss gets none" {
-  hard = [crossing(spot(0, 45), 0.0), crossing(spot(30, 8), 6.0)]
-  easy = [crossing(spot(8, 20), 4.0), crossing(spot(-3, 14), 4.0), crossing(spot(0, 5), 4.0)]
+  hard = [shot(45), crossing(spot(30, 8), 6.0)]
+  easy = [crossing(spot(8, 20), 4.0), crossing(spot(-3, 14), 4.0), shot(5, 4.0)]
   expect spot_for(:rematch, hard) is none
   expect spot_for(:rematch, hard[..] + easy) == spot(-3, 14)
 }
 
 test "a miss is forgotten after forty kicks" {
-  (miss, goal) = (crossing(spot(-3, 14), 4.0), crossing(spot(0, 45), 0.0))
+  (miss, goal) = (crossing(spot(-3, 14), 4.0), shot(45))
   expect spot_for(:rematch, [miss][..] + List.filled(39, goal)) == spot(-3, 14)
   expect spot_for(:rematch, [miss][..] + List.filled(40, goal)) is none
 }
 
 test "the groove is where two in three go through, and each edge is where one in two does" {
-  kicks = hooked + [crossing(spot(0, 55), 0.0)]
+  kicks = hooked + [shot(55)]
   (profile, drills) = (Profile.learn(kicks), plan(kicks))
   for i, odds in [2.0 / 3.0, 0.5, 0.5] {
     expect profile.chance_of_goal(drills[i].spot).is_near(odds, 0.005)

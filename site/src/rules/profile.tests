@@ -1,5 +1,5 @@
 import random
-import ./helpers { crossing, falling, spot }
+import ./helpers { crossing, falling, shot, shots, spot }
 import ./simulate { Boot }
 
 const hooker = Boot { drift: -2.0, spread: 2.5, carry: 40.0 }
@@ -52,7 +52,7 @@ test "a goal earns more from a sharper angle, and from farther out" {
 test "credit is points less par" {
   // From 30 m the goal is 3.1 / 3.4 of a spread each way, which is 63.8%, and 99.5% score.
   expect par(spot(0, 30)).is_near(4.185, 0.005)
-  kicks = [crossing(spot(0, 30), 0.0), falling(spot(0, 30), spot(0, 5))]
+  kicks = [shot(30), falling(spot(0, 30), spot(0, 5))]
   expect credit(kicks).is_near(6.0 - 2.0 * 4.185, 0.01)
 }
 
@@ -61,17 +61,15 @@ type Line = Int where -30 <= it <= 30
 type Wobble = Int where -15 <= it <= 15
 type Shank = Int where 120 <= it.abs() <= 520
 
-fn from_30(across: Int) -> Kick { Kick { from: spot(0, 30), ending: :crossed(across) } }
-
 test "an occasional shank leaves spread and drift alone, and costs about one miss" (
   line: Line,
   wobbles: List<Wobble>,
   shanks: List<(Shank, u8)>,
 ) {
-  usual = wobbles[..min(wobbles.size, 48)].map(wobble => from_30(line + wobble))
+  usual = wobbles[..min(wobbles.size, 48)].map(wobble => shot(30, F64(line + wobble) / 10.0))
   var kicks = copy usual
   for (across, place) in shanks[..min(shanks.size, usual.size / 4)] {
-    kicks.insert(Int(place) % (kicks.size + 1), from_30(across))
+    kicks.insert(Int(place) % (kicks.size + 1), shot(30, F64(across) / 10.0))
   }
 
   (without, learned) = (Profile.learn(usual), Profile.learn(kicks))
@@ -85,7 +83,7 @@ test "an occasional shank leaves spread and drift alone, and costs about one mis
 
 test "a shank costs nothing from so close in that it would be a goal" {
   // A miss of 7.5 m from 30 m is one of 3 m from 12 m, and it's a behind from farther out.
-  learned = Profile.learn(List.filled(59, from_30(0)) + [from_30(75)])
+  learned = Profile.learn(shots(59, 30) + [shot(30, 7.5)])
   expect learned.chance_between(spot(0, 12), 31).is_near(1.0, 1e-6)
   expect learned.chance_between(spot(0, 13), 31).is_near(63.0 / 64.0, 1e-6)
   expect learned.expected_points(spot(0, 13)).is_near(1.0 + 5.0 * 63.0 / 64.0, 1e-6)

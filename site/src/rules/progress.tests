@@ -1,12 +1,10 @@
 import random { Rng }
-import ./helpers { crossing, falling, spot, taken_as }
+import ./helpers { crossing, falling, shot, shots, spot, taken_as }
 import ./pairing { pair_up }
 import ./simulate { Boot }
 
-// Kicks from in front, whose replays all miss by this many metres.
-fn kicks(count: Size, from_metres: Int, miss: F64) -> List<Kick> {
-  List.filled(count, crossing(spot(0, from_metres), miss * F64(from_metres) / 30.0))
-}
+// Where a kick from this far out in front crosses the line, if its replay is to miss by this much.
+fn to_miss_by(miss: F64, out: Int) -> F64 { miss * F64(out) / 30.0 }
 
 expect plays_like(spot(0, 30)) == 30
 expect plays_like(spot(-20, 20)) == 40
@@ -15,13 +13,13 @@ expect [19, 20, 29, 30, 44, 45].map(metres => Difficulty.of(spot(0, metres)))
   == [:simple, :regulation, :regulation, :testing, :testing, :tough]
 
 test "accuracy averages the marks, and leaves out short and point-blank kicks" {
-  unmarked = [falling(spot(0, 40), spot(20, 20)), crossing(spot(0, 5), 0.0)]
+  unmarked = [falling(spot(0, 40), spot(20, 20)), shot(5)]
   expect Marks.of(unmarked).accuracy() is none
-  expect Marks.of(unmarked + kicks(2, 30, -1.5) + kicks(1, 30, 14.0)).accuracy() == 57
+  expect Marks.of(unmarked + shots(2, 30, [-1.5]) + shots(1, 30, [14.0])).accuracy() == 57
 }
 
 test "straighter kicking is improvement, and the reverse is a slip" {
-  (loose, tight) = (kicks(20, 30, 4.0), kicks(25, 30, -2.0))
+  (loose, tight) = (shots(20, 30, [4.0]), shots(25, 30, [-2.0]))
   expect Progress.between(loose, tight)
     == Progress { verdict: :improving, change: 20, compared: 20 }
   expect Progress.between(tight, loose)
@@ -29,40 +27,40 @@ test "straighter kicking is improvement, and the reverse is a slip" {
 }
 
 test "a small change needs many kicks" {
-  expect Progress.between(kicks(49, 30, 3.0), kicks(49, 30, 2.2)).verdict == :steady
-  expect Progress.between(kicks(50, 30, 3.0), kicks(50, 30, 2.2)).verdict == :improving
-  expect Progress.between(kicks(9, 30, 9.0), kicks(50, 30, 0.0)).verdict == :unknown
+  expect Progress.between(shots(49, 30, [3.0]), shots(49, 30, [2.2])).verdict == :steady
+  expect Progress.between(shots(50, 30, [3.0]), shots(50, 30, [2.2])).verdict == :improving
+  expect Progress.between(shots(9, 30, [9.0]), shots(50, 30)).verdict == :unknown
   expect Progress.between([], []).verdict == :unknown
 }
 
 test "walking in turns behinds into goals, and isn't improvement" {
-  (far, near) = (kicks(40, 28, 4.5), kicks(40, 20, 4.5))
+  (far, near) = (shots(40, 28, [4.2]), shots(40, 20, [3.0]))
   expect far[0].outcome() == :behind and near[0].outcome() == :goal
   expect Progress.between(far, near) == Progress { verdict: :unknown, change: 0, compared: 0 }
-  expect Progress.between(kicks(40, 23, 4.5), near)
+  expect Progress.between(shots(40, 23, [to_miss_by(4.5, 23)]), near)
     == Progress { verdict: :steady, change: 0, compared: 40 }
 }
 
 test "it doesn't matter which of a spot's kicks came first" {
-  (loose, tight) = (kicks(20, 30, 6.0), kicks(20, 30, 0.0))
+  (loose, tight) = (shots(20, 30, [6.0]), shots(20, 30))
   for before in [loose + tight, tight + loose] {
-    expect Progress.between(before, kicks(20, 30, 3.0))
+    expect Progress.between(before, shots(20, 30, [3.0]))
       == Progress { verdict: :steady, change: 0, compared: 20 }
   }
 }
 
 test "short and point-blank kicks are never matched" {
-  unmarked = List.filled(10, falling(spot(0, 30), spot(0, 10))) + kicks(10, 9, 0.0)
-  expect Progress.between(unmarked + kicks(4, 30, 5.0), kicks(10, 30, 0.0) + kicks(10, 11, 0.0))
+  unmarked = List.filled(10, falling(spot(0, 30), spot(0, 10))) + shots(10, 9)
+  expect Progress.between(unmarked + shots(4, 30, [5.0]), shots(10, 30) + shots(10, 11))
     == Progress { verdict: :unknown, change: 50, compared: 4 }
 }
 
 test "someone who's always been straighter from close in gains nothing by staying there" {
-  before = kicks(10, 15, 1.0) + kicks(40, 45, 6.0)
-  after = kicks(40, 15, 1.0) + kicks(10, 45, 6.0)
+  before = shots(10, 15, [0.5]) + shots(40, 45, [9.0])
+  after = shots(40, 15, [0.5]) + shots(10, 45, [9.0])
   expect Marks.of(before).accuracy() == 50 and Marks.of(after).accuracy() == 80
   expect Progress.between(before, after) == Progress { verdict: :steady, change: 0, compared: 20 }
-  expect Progress.between(kicks(40, 45, 6.0), kicks(40, 15, 1.0)).verdict == :unknown
+  expect Progress.between(shots(40, 45, [9.0]), shots(40, 15, [0.5])).verdict == :unknown
 }
 
 type Metres = Int where 26 <= it <= 50
@@ -76,8 +74,8 @@ data Habit { miss: Looseness, before: Tries, after: Tries }
 test "no mix of a kicker's spots changes their form" (habits: Map<Metres, Habit>) {
   var before = List<Kick>(), after = List<Kick>()
   for metres, habit in habits {
-    before += kicks(habit.before, metres, F64(habit.miss))
-    after += kicks(habit.after, metres, F64(habit.miss))
+    before += shots(habit.before, metres, [to_miss_by(F64(habit.miss), metres)])
+    after += shots(habit.after, metres, [to_miss_by(F64(habit.miss), metres)])
   }
 
   progress = Progress.between(before, after)
@@ -89,8 +87,8 @@ test "no mix of a kicker's kinds changes their form" (habits: Map<(Kind, Metres)
   var before = List<Kick>(), after = List<Kick>()
   for shot, habit in habits {
     (kind, metres) = shot
-    before += taken_as(kind, kicks(habit.before, metres, F64(habit.miss)))
-    after += taken_as(kind, kicks(habit.after, metres, F64(habit.miss)))
+    before += taken_as(kind, shots(habit.before, metres, [to_miss_by(F64(habit.miss), metres)]))
+    after += taken_as(kind, shots(habit.after, metres, [to_miss_by(F64(habit.miss), metres)]))
   }
 
   progress = Progress.between(before, after)
@@ -99,10 +97,10 @@ test "no mix of a kicker's kinds changes their form" (habits: Map<(Kind, Metres)
 }
 
 test "no mix of a kicker's spots hides straighter kicking" (habits: Map<Metres, Habit>) {
-  var before = kicks(10, 15, 3.0), after = kicks(10, 15, 0.0)
+  var before = shots(10, 15, [1.5]), after = shots(10, 15)
   for metres, habit in habits {
-    before += kicks(habit.before, metres, F64(habit.miss) + 3.0)
-    after += kicks(habit.after, metres, F64(habit.miss))
+    before += shots(habit.before, metres, [to_miss_by(F64(habit.miss) + 3.0, metres)])
+    after += shots(habit.after, metres, [to_miss_by(F64(habit.miss), metres)])
   }
 
   // A crossing is kept to the nearest 10 cm, which can add or cost a mark.
@@ -112,7 +110,7 @@ test "no mix of a kicker's spots hides straighter kicking" (habits: Map<Metres, 
 
 test "a move of more than 3 m earns no verdict" (far: Metres, near: Metres, miss: Looseness) {
   if far - near <= 3 { return }
-  (long, close) = (kicks(40, far, F64(miss) + 3.0), kicks(40, near, 0.0))
+  (long, close) = (shots(40, far, [to_miss_by(F64(miss) + 3.0, far)]), shots(40, near))
   expect Progress.between(long, close) == Progress { verdict: :unknown, change: 0, compared: 0 }
   expect Progress.between(close, long) == Progress { verdict: :unknown, change: 0, compared: 0 }
 }
@@ -261,19 +259,19 @@ test "luck earns few verdicts over a long diary" {
 
 test "a gain that's only rounding is no verdict, over any number of kicks" {
   // The averages are 80.49 and 80.5.
-  before = kicks(1632, 30, 2.0) + kicks(1568, 30, 1.9)
-  after = kicks(1600, 30, 2.0) + kicks(1600, 30, 1.9)
+  before = shots(1632, 30, [2.0]) + shots(1568, 30, [1.9])
+  after = shots(1600, 30, [2.0]) + shots(1600, 30, [1.9])
   expect Progress.between(before, after) == Progress { verdict: :steady, change: 1, compared: 3200 }
 }
 
 test "the same gain takes a wild kicker more kicks than a steady one" {
-  expect Progress.between(kicks(10, 30, 6.0), kicks(10, 30, 4.0)).verdict == :improving
+  expect Progress.between(shots(10, 30, [6.0]), shots(10, 30, [4.0])).verdict == :improving
 
   // These go from 40 to 60 too. Of a wild kicker's pairs, 52 in 100 differ by 100 marks, so the
   // variance is held to 5,000, and 20² × n reaches 1.9² × 5,000 at 45.1 pairs.
   (fives, verdict) = each((9, Verdict.steady), (10, Verdict.improving))
-  before = kicks(2 * fives, 30, 0.0) + kicks(3 * fives, 30, 10.0)
-  after = kicks(3 * fives, 30, 0.0) + kicks(2 * fives, 30, 10.0)
+  before = shots(2 * fives, 30) + shots(3 * fives, 30, [10.0])
+  after = shots(3 * fives, 30) + shots(2 * fives, 30, [10.0])
   expect Progress.between(before, after) == Progress { verdict, change: 20, compared: 5 * fives }
 }
 

@@ -1,23 +1,21 @@
-import ./helpers { crossing, falling, spot }
-
-fn made(metres: Int) -> Kick { crossing(spot(0, metres), 0.0) }
+import ./helpers { crossing, falling, shot, shots, spot }
 
 fn short(metres: Int, carried: Int) -> Kick { falling(spot(0, metres), spot(0, metres - carried)) }
 
 expect Range.learn([]) == Range { metres: 0, is_limit: false }
 
 test "until a kick falls short, the range is only a least" {
-  expect Range.learn([made(20), made(35)]) == Range { metres: 35, is_limit: false }
+  expect Range.learn([shot(20), shot(35)]) == Range { metres: 35, is_limit: false }
 }
 
 test "short kicks set the limit at the middle carry" {
-  kicks = [made(30), short(50, 38), short(50, 44), short(50, 41)]
+  kicks = [shot(30), short(50, 38), short(50, 44), short(50, 41)]
   expect Range.learn(kicks) == Range { metres: 41, is_limit: true }
 }
 
 test "one mis-hit doesn't set the limit, and nor does one freak" {
-  expect Range.learn([made(40), short(40, 12), made(40)]).metres == 40
-  expect Range.learn([short(45, 36), short(45, 36), made(55)]).metres == 36
+  expect Range.learn([shot(40), short(40, 12), shot(40)]).metres == 40
+  expect Range.learn([short(45, 36), short(45, 36), shot(55)]).metres == 36
 }
 
 test "a crooked short kick counts for the distance that it flew" {
@@ -35,31 +33,31 @@ test "a goal counts for its whole distance, and a poster beside it only for what
 
 test "most of the last ten from beyond the range have to drop short, for that to be said" {
   (sliced, range) = (crossing(spot(26, 15), 7.0), Range { metres: 24, is_limit: true })
-  kicks = List.filled(6, short(30, 20)) + List.filled(4, sliced) + List.filled(20, made(24))
+  kicks = List.filled(6, short(30, 20)) + List.filled(4, sliced) + shots(20, 24)
   expect Beyond.learn(kicks, range) == :mostly_short
   expect Beyond.learn(kicks + [sliced], range) == :unclear
 }
 
 test "a stronger leg replaces the old limit" {
   weak = List.filled(30, short(45, 35))
-  expect Range.learn(weak + List.filled(4, made(45))).metres == 35
-  expect Range.learn(weak + List.filled(5, made(45))) == Range { metres: 45, is_limit: false }
+  expect Range.learn(weak + shots(4, 45)).metres == 35
+  expect Range.learn(weak + shots(5, 45)) == Range { metres: 45, is_limit: false }
 }
 
 test "a weaker leg replaces the old range, on the sixth short kick" {
-  strong = List.filled(30, made(45))
+  strong = shots(30, 45)
   expect Range.learn(strong + List.filled(5, short(45, 35)))
     == Range { metres: 45, is_limit: false }
   expect Range.learn(strong + List.filled(6, short(45, 35))) == Range { metres: 35, is_limit: true }
 }
 
 test "one short kick can tip the range down" {
-  expect Range.learn([made(40), short(40, 30)]).metres == 40
-  expect Range.learn([made(40), short(40, 30), short(40, 25)]).metres == 30
+  expect Range.learn([shot(40), short(40, 30)]).metres == 40
+  expect Range.learn([shot(40), short(40, 30), short(40, 25)]).metres == 30
 }
 
 test "a season of close goals doesn't push the short kicks out of memory" {
-  kicks = List.filled(3, short(45, 33)) + List.filled(200, made(20))
+  kicks = List.filled(3, short(45, 33)) + shots(200, 20)
   expect Range.learn(kicks) == Range { metres: 33, is_limit: true }
 }
 
@@ -68,25 +66,25 @@ test "a snap that flies past the goals and stays in play isn't a weak leg" {
   (landing, outcome) = each((spot(-8, 2), "Wide"), (spot(-3, 2), "Short"))
   snaps = List.filled(6, falling(spot(13, 7), landing))
   expect snaps[0].outcome().label == outcome
-  expect Range.learn(List.filled(20, made(45)) + snaps) == Range { metres: 45, is_limit: false }
+  expect Range.learn(shots(20, 45) + snaps) == Range { metres: 45, is_limit: false }
 }
 
 test "a kick that flies 42 m doesn't set a limit of 39" {
-  expect Range.learn([made(30), falling(spot(28, 28), spot(-4, 1))])
+  expect Range.learn([shot(30), falling(spot(28, 28), spot(-4, 1))])
     == Range { metres: 40, is_limit: false }
 }
 
 test "a mis-hit lowers the odds beyond where it landed, until ten kicks have followed it" {
   (mis_hit, metres) = ([short(40, 12)].list(), [12, 13, 40, 60])
-  lately = Carry.learn(mis_hit + List.filled(9, made(40)))
+  lately = Carry.learn(mis_hit + shots(9, 40))
   expect metres.map(it => lately.best_chance(it)) == [1.0, 0.909, 0.909, 0.909]
-  long_ago = Carry.learn(mis_hit + List.filled(10, made(40)))
+  long_ago = Carry.learn(mis_hit + shots(10, 40))
   expect metres.all(it => long_ago.best_chance(it) == 1.0)
 }
 
 test "a good record from far out holds up the odds of every shorter distance, and no longer one" {
   // By themselves, the last ten from 30 m or more would only make 5 in 11.
-  carry = Carry.learn(List.filled(10, made(40)) + List.filled(5, short(30, 20)))
+  carry = Carry.learn(shots(10, 40) + List.filled(5, short(30, 20)))
   expect [30, 40, 41].map(it => carry.worst_chance(it)) == [0.91, 0.91, 0.0]
   expect [30, 40, 41].map(it => carry.best_chance(it)) == [0.545, 0.545, 0.545]
 }

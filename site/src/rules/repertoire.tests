@@ -1,10 +1,10 @@
 import ./helpers { falling, shots, spot, taken_as }
 
-fn marked(kind: Kind, count: Size) -> List<Kick> { taken_as(kind, shots(count, 30, 1.0)) }
+fn marked(kind: Kind, count: Size) -> List<Kick> { taken_as(kind, shots(count, 30, [-1.0, 1.0])) }
 
 // A short kick, and one from too close to judge.
 fn unmarked(kind: Kind) -> List<Kick> {
-  taken_as(kind, [falling(spot(0, 30), spot(0, 8))] + shots(1, 9, 0.0))
+  taken_as(kind, [falling(spot(0, 30), spot(0, 8))] + shots(1, 9))
 }
 
 test "the main kind is the commonest, and a tie goes to the one that was marked last" {
@@ -37,8 +37,9 @@ test "a best is named only once two recorded kinds have ten marked kicks each" {
   expect best(snaps + marked(:right_snap, 9) + unmarked(:right_snap), 20) is none
 
   // Neither of the straighter kinds can compete.
-  straight = taken_as(:unrecorded, shots(30, 30, 0.0)) + taken_as(:right_snap, shots(9, 30, 0.0))
-  wild = taken_as(:left_snap, shots(10, 30, 4.0)) + taken_as(:left_set_shot, shots(10, 30, 5.0))
+  straight = taken_as(:unrecorded, shots(30, 30)) + taken_as(:right_snap, shots(9, 30))
+  wild = taken_as(:left_snap, shots(10, 30, [-4.0, 4.0]))
+    + taken_as(:left_set_shot, shots(10, 30, [-5.0, 5.0]))
   expect best(straight + wild, 20)?.kinds == [Kind.left_snap].list()
 }
 

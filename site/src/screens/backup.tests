@@ -2,18 +2,16 @@ import json
 import random
 import test_tabs { BrowserTab, css, open_tab, wait }
 import ../rules/club { Club, Entry, Kicker, highest_turn }
-import ../rules/helpers { crossing, date, falling, spot }
+import ../rules/helpers { crossing, entry, falling, shot, shots, spot }
 import ../steps {
   backup_of, choose_file, enter_kicker, nearly_midnight, open_diary, remove, rename, restore_club,
-  scoreboard, tap_ground, tap_posts,
+  scoreboard, store_entry, tap_ground, tap_posts,
 }
 
 with test_tabs
 
 test "a backup carries a diary to another phone, once, beside a kicker of the same name" {
-  kicks = [
-    crossing(spot(0, 30), 1.0), crossing(spot(9, 20), -5.0), falling(spot(0, 50), spot(0, 9)),
-  ]
+  kicks = [shot(30, 1.0), crossing(spot(9, 20), -5.0), falling(spot(0, 50), spot(0, 9))]
   home = open_diary("/club", [("2027-03-01", kicks)])
   home.click("Download a backup")
   [file] = home.downloads() else panic("there should be one download")
@@ -42,10 +40,6 @@ test "a file that isn't a sound backup changes nothing" {
   expect tab.is_visible("Start your own") and tab.is_disabled("Download a backup")
 }
 
-fn entry(id: Str, kicker_id: Str, turn: Int, metres_right: F64) -> Entry {
-  Entry { id, kicker_id, day: date("2027-03-01"), turn, kick: crossing(spot(0, 30), metres_right) }
-}
-
 // Each kicker's name and score, from the ladder.
 fn scores(tab: BrowserTab) -> List<Text> {
   (names, totals) = (tab.texts(css("tbody a")), tab.texts(css("tbody td:nth-last-child(2)")))
@@ -53,15 +47,13 @@ fn scores(tab: BrowserTab) -> List<Text> {
 }
 
 test "restoring brings back what's gone, and changes nothing that's here" {
-  tab = open_diary("/club", [
-    ("2027-03-01", [crossing(spot(0, 30), 0.0), crossing(spot(0, 30), 5.0)]),
-  ])
+  tab = open_diary("/club", [("2027-03-01", [shot(30), shot(30, 5.0)])])
 
   // The backup has another name for Jo, a wide for her goal, no behind, and a goal that she's lost.
   restore_club(
     tab,
     [Kicker { id: "jo", name: "Joanne" }],
-    [entry("2027-03-01-0", "jo", 0, 20.0), entry("lost", "jo", 5, 1.0)],
+    [entry("2027-03-01-0", shot(30, 20.0)), entry("lost", shot(30, 1.0), turn: 5)],
   )
   expect tab.is_visible("Added 0 kickers and 1 kick.")
   tab.reload()
@@ -70,7 +62,10 @@ test "restoring brings back what's gone, and changes nothing that's here" {
 
 test "a backup has every kicker's kicks, and not just those of the one who's chosen" {
   kickers = [Kicker { id: "a", name: "Al" }, Kicker { id: "b", name: "Bo" }]
-  entries = [entry("1", "a", 1, 0.0), Entry { ..entry("2", "b", 2, 5.0), day: date("2019-06-01") }]
+  entries = [
+    entry("1", kicker_id: "a", turn: 1),
+    entry("2", shot(30, 5.0), kicker_id: "b", day: "2019-06-01", turn: 2),
+  ]
   tab = open_tab("/club")
   restore_club(tab, kickers, entries)
   tab.click("Download a backup")
@@ -83,7 +78,7 @@ test "restored kickers don't take each other's names either" {
   restore_club(
     tab,
     [Kicker { id: "a", name: "JO" }, Kicker { id: "b", name: "Jo (2)" }],
-    [entry("1", "b", 1, 0.0)],
+    [entry("1", kicker_id: "b", turn: 1)],
   )
   expect scores(tab) == ["JO (2) 0.0 (0)", "Jo (2) (2) 1.0 (6)", "Jo 0.0 (0)"]
 }
@@ -91,7 +86,7 @@ test "restored kickers don't take each other's names either" {
 test "two tabs that restore one backup add it once" {
   tabs = [open_diary("/club", []), open_tab("/club")]
   for tab in tabs {
-    restore_club(tab, [Kicker { id: "a", name: "Al" }], [entry("1", "a", 1, 0.0)])
+    restore_club(tab, [Kicker { id: "a", name: "Al" }], [entry("1", kicker_id: "a", turn: 1)])
   }
 
   for tab in tabs { expect scores(tab) == ["Al 1.0 (6)", "Jo 0.0 (0)"] }
@@ -99,8 +94,8 @@ test "two tabs that restore one backup add it once" {
 
 test "a backup can be restored even if the diary had a kick whose kicker has gone" {
   // One tab may log a kick just as another removes its kicker.
-  home = open_diary("/club", [("2027-03-01", [crossing(spot(0, 30), 0.0)])])
-  home.store_file("kicks/stray", json.encode(entry("stray", "gone", 9, 0.0)).bytes)
+  home = open_diary("/club", [("2027-03-01", [shot(30)])])
+  store_entry(home, entry("stray", kicker_id: "gone", turn: 9))
   home.reload()
   home.click("Download a backup")
   phone = open_tab("/club", browser: "phone")
@@ -112,14 +107,14 @@ test "a backup can be restored even if the diary had a kick whose kicker has gon
 test "a record survives a reload whatever its id in the backup was" {
   id = each("", "a/b", "..", "x".repeat(2000))
   tab = open_diary("/club", [])
-  restore_club(tab, [Kicker { id, name: "Al" }], [entry(id, id, 1, 0.0)])
+  restore_club(tab, [Kicker { id, name: "Al" }], [entry(id, kicker_id: id, turn: 1)])
   tab.reload()
   expect scores(tab) == ["Al 1.0 (6)", "Jo 0.0 (0)"]
 }
 
 test "a backup that would leave no turn for the next kick is refused" {
   tab = open_diary("/club", [])
-  restore_club(tab, [Kicker { id: "jo", name: "Jo" }], [entry("1", "jo", Int.max_value(), 0.0)])
+  restore_club(tab, [Kicker { id: "jo", name: "Jo" }], [entry("1", turn: Int.max_value())])
   expect tab.is_visible("That file isn't a backup of this diary. Nothing was changed.")
   tab.visit("/")
   tap_ground(tab, 0.0, 30.0)
@@ -129,7 +124,7 @@ test "a backup that would leave no turn for the next kick is refused" {
 
 test "a backup still restores after a kick is logged on top of a turn of 10¹⁵" {
   home = open_tab("/club")
-  restore_club(home, [jo], [entry("1", "jo", 1_000_000_000_000_000, 0.0)])
+  restore_club(home, [jo], [entry("1", turn: 1_000_000_000_000_000)])
   home.visit("/")
   for _ in 0..2 { home.press_in(css("#pad"), "enter") }
   home.click("Club")
@@ -140,7 +135,7 @@ test "a backup still restores after a kick is logged on top of a turn of 10¹⁵
 
 test "a backup that was downloaded with a turn just over 10¹⁵ restores" {
   tab = open_tab("/club")
-  restore_club(tab, [jo], [entry("1", "jo", 1_000_000_000_000_001, 0.0)])
+  restore_club(tab, [jo], [entry("1", turn: 1_000_000_000_000_001)])
   expect scores(tab) == ["Jo 1.0 (6)"]
 }
 
@@ -159,8 +154,8 @@ test "whatever its records hold, a club's backup restores with all that it showe
   // A record that's damaged may still be readable, and then may have another's id.
   (kick_id, kicker_id) = each(("second", "zed"), ("first", "jo"))
   home = open_diary("/", [])
-  home.store_file("kicks/first", json.encode(entry("first", "jo", turn + 1, 1.0)).bytes)
-  home.store_file("kicks/second", json.encode(entry(kick_id, "jo", turn, 5.0)).bytes)
+  store_entry(home, entry("first", shot(30, 1.0), turn: turn + 1))
+  home.store_file("kicks/second", json.encode(entry(kick_id, shot(30, 5.0), turn: turn)).bytes)
   home.store_file("kickers/zed", json.encode(Kicker { id: kicker_id, name: "Zed" }).bytes)
   for _ in 0..4 { home.press_in(css("#pad"), "enter") }
   shown = all_that_shows(home)
@@ -176,10 +171,12 @@ test "whatever its records hold, a club's backup restores with all that it showe
 
 const al = Kicker { id: "al", name: "Al" }
 const jo = Kicker { id: "jo", name: "Jo" }
-const als_goal = entry("a1", "al", 1, 0.0)
+const als_goal = entry("a1", kicker_id: "al", turn: 1)
 
 const jos_kicks: List<Entry> = [
-  entry("j1", "jo", 2, 0.0), entry("j2", "jo", 3, 1.0), entry("j3", "jo", 4, 5.0),
+  entry("j1", turn: 2),
+  entry("j2", shot(30, 1.0), turn: 3),
+  entry("j3", shot(30, 5.0), turn: 4),
 ]
 
 // Opens Club with Al and Jo, and then damages Jo's record.
@@ -232,7 +229,7 @@ test "a stand-in is numbered if the name is taken, whatever their id" {
   restore_club(
     tab,
     [Kicker { id: "a", name: "unknown KICKER" }, Kicker { id, name: "Bo" }],
-    [entry("1", id, 1, 0.0)],
+    [entry("1", kicker_id: id, turn: 1)],
   )
   tab.store_file("kickers/{id}", "".bytes)
   tab.reload()
@@ -330,7 +327,7 @@ test "whatever is damaged, renamed, removed or restored, only a removal hides an
     tab,
     Player.all.map(it => Kicker { id: it.name, name: it.name }),
     Player.all.flat_map(
-      it => List.filled_by(it.goals, i => entry("{it.name}{i}", it.name, i, 0.0))
+      it => List.filled_by(it.goals, i => entry("{it.name}{i}", kicker_id: it.name, turn: i))
     ),
   )
 
@@ -351,8 +348,7 @@ test "whatever is damaged, renamed, removed or restored, only a removal hides an
         names.retain((other, _) => other != player)
 
         // Another tab logs a last kick for them, which mustn't bring them back.
-        late = entry("{player.name}0", player.name, 0, 0.0)
-        tab.store_file("kicks/{late.id}", json.encode(late).bytes)
+        store_entry(tab, entry("{player.name}0", kicker_id: player.name))
       }
       :back_up => if not names.is_empty() { backups.push((backup_of(tab), names)) }
       :restore(pick) => {
@@ -381,9 +377,9 @@ const no_backup_yet = "No backup has been downloaded in this browser."
 
 // Opens Log with 49 kicks, shared between two kickers, and one more that's nobody's.
 fn open_with_49_kicks() -> BrowserTab {
-  tab = open_diary("/club", [("2027-02-22", List.filled(48, crossing(spot(0, 30), 0.0)))])
+  tab = open_diary("/club", [("2027-02-22", shots(48, 30))])
   restore_club(tab, [al], [als_goal])
-  tab.store_file("kicks/stray", json.encode(entry("stray", "gone", 9, 0.0)).bytes)
+  store_entry(tab, entry("stray", kicker_id: "gone", turn: 9))
   tab.reload()
   expect tab.is_visible(no_backup_yet)
   tab.click("Log")
@@ -436,7 +432,7 @@ test "the sample has no reminder, and a restore isn't a backup" {
   tab = open_tab("/")
   expect not tab.is_visible(nudge)
   tab.click("Club")
-  restore_club(tab, [jo], List.filled_by(50, i => entry("{i}", "jo", i, 0.0)))
+  restore_club(tab, [jo], List.filled_by(50, i => entry("{i}", turn: i)))
   expect tab.is_visible(no_backup_yet)
   tab.click("Log")
   expect tab.is_visible(nudge)
@@ -444,7 +440,7 @@ test "the sample has no reminder, and a restore isn't a backup" {
 
 test "a last backup that's unreadable, or far in the future, doesn't silence the reminder" {
   (saved, is_shown) = each(("\{", true), (`"2031-01-01"`, true), (`"2027-03-02"`, false))
-  tab = open_diary("/", [("2027-02-22", List.filled(50, crossing(spot(0, 30), 0.0)))])
+  tab = open_diary("/", [("2027-02-22", shots(50, 30))])
   tab.store(:local, "last-backup", saved)
   expect tab.is_visible(nudge) == is_shown
 }

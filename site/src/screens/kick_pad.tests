@@ -68,7 +68,9 @@ test "the keys choose each kind and keep the spot, and a backup carries the kind
 }
 
 test "the choice starts from the last kick to be logged, even if that was for an earlier day" {
-  tab = open_diary("/?day=2027-02-01", [("2027-03-01", taken_as(:left_snap, shots(2, 30, 1.0)))])
+  tab = open_diary("/?day=2027-02-01", [
+    ("2027-03-01", taken_as(:left_snap, shots(2, 30, [-1.0, 1.0]))),
+  ])
   expect chosen_kind(tab) == :left_snap
   choose_kind(tab, :right_snap)
   for _ in 0..2 { tab.press_in(css("#pad"), "enter") }
@@ -77,7 +79,7 @@ test "the choice starts from the last kick to be logged, even if that was for an
 }
 
 test "the choice stays when the last kick is removed, or another tab logs a different kind" {
-  kicks = shots(1, 30, 1.0) + taken_as(:left_snap, shots(1, 30, 1.0))
+  kicks = shots(1, 30, [-1.0, 1.0]) + taken_as(:left_snap, shots(1, 30, [-1.0, 1.0]))
   first = open_diary("/", [("2027-03-01", kicks)])
   first.click("Remove kick 2")
   second = open_tab("/")

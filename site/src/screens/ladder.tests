@@ -1,5 +1,5 @@
 import test_tabs { BrowserTab, css, open_tab }
-import ../rules/helpers { crossing, falling, shots, spot, taken_as, two_footed, weak_left }
+import ../rules/helpers { crossing, falling, shot, shots, spot, taken_as, two_footed, weak_left }
 import ../steps { enter_kicker, open_diary }
 
 with test_tabs
@@ -21,23 +21,16 @@ test "a kicker's row has their figures, and one with no kicks has none" {
 }
 
 test "accuracy and form forget all but the last eight sessions" {
-  sessions = List.filled_by(
-    10,
-    i => ("2027-02-{10 + i}", List.filled(5, crossing(spot(0, 30), if i < 2 { 9.0 } else { 2.0 }))),
-  )
+  sessions =
+    List.filled_by(10, i => ("2027-02-{10 + i}", shots(5, 30, [if i < 2 { 9.0 } else { 2.0 }])))
   expect open_diary("/club", sessions).texts(css("tbody td"))[..4]
     == ["Jo", "Not recorded", "80", "Steady"]
 }
 
 test "a night with only a short kick doesn't change accuracy" {
   // The oldest of the eight sessions has marks of 20, and the rest have 100.
-  sessions = List.filled_by(
-    8,
-    i => (
-      "2027-02-{10 + i}",
-      List.filled(2, crossing(spot(0, 30), if i == 0 { 8.0 } else { 0.0 })),
-    ),
-  )
+  sessions =
+    List.filled_by(8, i => ("2027-02-{10 + i}", shots(2, 30, [if i == 0 { 8.0 } else { 0.0 }])))
 
   tab = open_diary("/club", sessions + [("2027-03-01", [falling(spot(0, 45), spot(0, 8))])])
   expect tab.texts(css("tbody td"))[..3] == ["Jo", "Not recorded", "90"]
@@ -66,7 +59,7 @@ fn square_metres(cell: Str) -> Int {
 }
 
 test "walking in can raise accuracy and territory, and the ladder owns up to it" {
-  (long, close) = (crossing(spot(0, 44), 4.4), crossing(spot(0, 30), 1.0))
+  (long, close) = (shot(44, 4.4), shot(30, 1.0))
   var tab = open_diary("/club", [("2027-02-01", List.filled(30, long) + List.filled(10, close))])
   before = tab.texts(css("tbody td"))
   tab = open_diary("/club", [("2027-02-01", List.filled(10, long) + List.filled(30, close))])
@@ -79,19 +72,19 @@ test "walking in can raise accuracy and territory, and the ladder owns up to it"
 }
 
 test "removing one kicker leaves another's kicks" {
-  tab = open_diary("/club", [("2027-02-01", [crossing(spot(0, 30), 0.0)])])
+  tab = open_diary("/club", [("2027-02-01", [shot(30)])])
   enter_kicker(tab, "Al")
   for step in ["Change Al", "Remove", "Remove kicker"] { tab.click(step) }
   expect tab.texts(css("tbody a")) == ["Jo"] and tab.has_text(css("tbody"), "1.0 (6)")
 }
 
 test "nine perfect kicks aren't enough to be ranked" {
-  tab = open_diary("/club", [("2027-02-01", List.filled(9, crossing(spot(0, 30), 0.0)))])
+  tab = open_diary("/club", [("2027-02-01", shots(9, 30))])
   expect tab.texts(css("tbody td"))[..3] == ["Jo", "Not recorded", "–"]
 }
 
 test "ten kicks are enough to be ranked" {
-  tab = open_diary("/club", [("2027-02-01", List.filled(10, crossing(spot(0, 30), 0.0)))])
+  tab = open_diary("/club", [("2027-02-01", shots(10, 30))])
   expect tab.texts(css("tbody td"))[..3] == ["Jo", "Not recorded", "100"]
 }
 
@@ -103,7 +96,7 @@ test "the ladder is led by the straightest, and a name opens their territory" {
 }
 
 test "a kicker is renamed, and is removed with their kicks only after a yes" {
-  tab = open_diary("/club", [("2027-02-01", [crossing(spot(0, 30), 0.0)])])
+  tab = open_diary("/club", [("2027-02-01", [shot(30)])])
   enter_kicker(tab, "Al")
   tab.click("Change Jo")
   tab.click("Rename")
@@ -146,7 +139,10 @@ test "short kicks with a weak foot don't cut the main kind's range" {
 }
 
 test "nights of another kind don't push the main kind's sessions out of its accuracy" {
-  snaps = List.filled_by(8, i => ("2027-02-{11 + i}", taken_as(:left_snap, shots(1, 30, 0.0))))
-  tab = open_diary("/club", [("2027-02-01", taken_as(:right_set_shot, shots(10, 30, 2.0)))] + snaps)
+  snaps = List.filled_by(8, i => ("2027-02-{11 + i}", taken_as(:left_snap, shots(1, 30))))
+  tab = open_diary(
+    "/club",
+    [("2027-02-01", taken_as(:right_set_shot, shots(10, 30, [-2.0, 2.0])))] + snaps,
+  )
   expect tab.texts(css("tbody td"))[1..3] == ["Right-foot set shot", "80"]
 }

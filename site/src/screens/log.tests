@@ -306,7 +306,7 @@ fn kinds(tab: BrowserTab) -> List<Kind> {
 
 test "a kick's kind is corrected in its place, and is kept when it's put back" {
   tab = open_diary("/", [
-    ("2027-03-01", taken_as(:left_snap, shots(2, 30, 1.0) + shots(1, 25, 5.0))),
+    ("2027-03-01", taken_as(:left_snap, shots(2, 30, [-1.0, 1.0]) + shots(1, 25, [-5.0, 5.0]))),
   ])
   (listed, board) = (kicks(tab), tab.texts(css(".scoreboard :is(dd, p)")))
   tab.type("Kind of kick 1", "Not recorded")
@@ -329,8 +329,8 @@ test "a sample kick's kind can be corrected, and isn't saved" {
 
 test "one kicker's unrecorded kicks get a kind after a yes, and a restore doesn't take it back" {
   tab = open_diary("/", [
-    ("2027-02-22", shots(2, 30, 1.0)),
-    ("2027-03-01", shots(1, 30, 1.0) + taken_as(:left_snap, shots(1, 30, 1.0))),
+    ("2027-02-22", shots(2, 30, [-1.0, 1.0])),
+    ("2027-03-01", shots(1, 30, [-1.0, 1.0]) + taken_as(:left_snap, shots(1, 30, [-1.0, 1.0]))),
   ])
   enter_kicker(tab, "Al")
   expect not tab.is_visible("Give them a kind")
@@ -357,7 +357,7 @@ test "one kicker's unrecorded kicks get a kind after a yes, and a restore doesn'
 }
 
 test "a yes leaves alone what another tab corrected, removed or logged while the question was open" {
-  first = open_diary("/", [("2027-03-01", shots(3, 30, 1.0))])
+  first = open_diary("/", [("2027-03-01", shots(3, 30, [-1.0, 1.0]))])
   second = open_tab("/")
   ask_to_fill_in(first, :right_snap)
   second.type("Kind of kick 1", "Left-foot snap")
@@ -376,7 +376,7 @@ fn chances_at(tab: BrowserTab, metres: F64) -> List<Text> {
 
 fn open_with_snaps(count: Size) -> BrowserTab {
   kicks =
-    taken_as(:right_set_shot, shots(20, 40, 4.0)) + taken_as(:right_snap, shots(count, 25, 0.0))
+    taken_as(:right_set_shot, shots(20, 40, [-4.0, 4.0])) + taken_as(:right_snap, shots(count, 25))
   tab = open_diary("/", [("2027-02-22", kicks)])
   choose_kind(tab, :right_set_shot)
   tab

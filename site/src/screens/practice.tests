@@ -1,5 +1,5 @@
 import test_tabs { BrowserTab, css, open_tab, wait }
-import ../rules/helpers { crossing, falling, hooked, shots, spot, taken_as, two_footed, weak_left }
+import ../rules/helpers { falling, hooked, shot, shots, spot, taken_as, two_footed, weak_left }
 import ../rules/kind { Kind }
 import ../steps {
   backup_of, choose_kind, chosen_kind, enter_kicker, nearly_midnight, open_diary, scoreboard,
@@ -33,7 +33,7 @@ test "the plan answers a kicker's drift, range and misses, and a spot opens read
 }
 
 test "a plan stays put while it's being logged, until a new one is asked for" {
-  tab = open_diary("/practice", [("2027-02-22", [crossing(spot(0, 30), 0.0)])])
+  tab = open_diary("/practice", [("2027-02-22", [shot(30)])])
   started = tab.texts(css(".drills strong"))
   expect started[3] == "35 m, in front" and not tab.is_visible("Plan the next practice")
   tab.click("Log from spot 4")
@@ -163,7 +163,7 @@ test "a spot goes no farther once it's at 55 m, and has no target where it's unt
 }
 
 test "a spot can't be moved on top of another, and the card says which" {
-  tab = open_diary("/practice", [("2027-02-22", [crossing(spot(0, 35), 4.0)] + shots(30, 45, 0.0))])
+  tab = open_diary("/practice", [("2027-02-22", [shot(35, 4.0)] + shots(30, 45))])
   expect tab.is_disabled("Farther, spot 1")
   expect tab.texts(css(".moves small")) == ["Any farther would crowd spot 4."]
   tab.click("Closer, spot 1")
@@ -262,9 +262,7 @@ test "Practice comes back to the plan that's being logged, until the next is ask
 }
 
 test "the plan in use is the last that was used, and not the last looked at or an earlier one" {
-  tab = open_diary("/practice", [
-    ("2027-02-22", weak_left + taken_as(:left_snap, shots(2, 30, 0.0))),
-  ])
+  tab = open_diary("/practice", [("2027-02-22", weak_left + taken_as(:left_snap, shots(2, 30)))])
   for kind in ["Left-foot snap", "Left-foot set shot"] {
     tab.type("Showing", kind)
     tab.click("Closer, spot 1")
@@ -331,7 +329,7 @@ test "a newcomer's choice of kind lasts from one spot of their plan to the next"
 test "whatever is chosen on Log, a plan's kick has the plan's kind if it has one, or else that" {
   set_time_limit(120s)
   planned = each(Kind.all)
-  tab = open_diary("/", [("2027-02-22", taken_as(planned, shots(1, 30, 0.0)))])
+  tab = open_diary("/", [("2027-02-22", taken_as(planned, shots(1, 30)))])
   for i, chosen in Kind.all {
     choose_kind(tab, chosen)
     for step in ["Practice", "Log from spot {i % 4 + 1}"] { tab.click(step) }

@@ -1,5 +1,5 @@
 import test_tabs { BrowserTab, css, open_tab }
-import ../rules/helpers { crossing, falling, shots, spot, taken_as, weak_left }
+import ../rules/helpers { falling, shots, spot, taken_as, weak_left }
 import ../rules/kick { Kick }
 import ../steps {
   ask_to_fill_in, backup_of, choose_file, choose_kind, open_diary, scoreboard, tap_ground,
@@ -8,10 +8,6 @@ import ../steps {
 
 with test_tabs
 
-fn ten(metres_out: Int, metres_right: F64) -> List<Kick> {
-  List.filled(10, crossing(spot(0, metres_out), metres_right))
-}
-
 fn heights(tab: BrowserTab, shapes: Str, attribute: Str) -> List<Text> {
   List.filled_by(tab.count(css(shapes)), i => {
     tab.attribute(css(":nth-child({i + 1} of {shapes})"), attribute) else ""
@@ -19,7 +15,10 @@ fn heights(tab: BrowserTab, shapes: Str, attribute: Str) -> List<Text> {
 }
 
 test "walking in raises the goals, and the verdict says why that isn't improvement" {
-  tab = open_diary("/progress", [("2027-02-01", ten(28, 4.2)), ("2027-02-08", ten(20, 3.0))])
+  tab = open_diary("/progress", [
+    ("2027-02-01", shots(10, 28, [4.2])),
+    ("2027-02-08", shots(10, 20, [3.0])),
+  ])
   expect tab.texts(css(".judgement > :is(h2, p)")) == [
     "Can't tell yet",
     "This sets the latest 1 session against the 1 before. It takes 10 shots in each that match in kind, in difficulty and to within 3 m in distance, and there are 0.",
@@ -31,7 +30,7 @@ test "walking in raises the goals, and the verdict says why that isn't improveme
 }
 
 test "a few steps in are still matched, and the goals that they bring are explained" {
-  tab = open_two_nights(ten(23, 3.4), ten(20, 3.0))
+  tab = open_two_nights(shots(10, 23, [3.4]), shots(10, 20, [3.0]))
   expect tab.texts(css(".judgement > :is(h2, p)")) == [
     "Steady",
     "This sets the latest 1 session against the 1 before. Over 10 matched shots, accuracy is down 1 mark, which could be luck.",
@@ -42,8 +41,8 @@ test "a few steps in are still matched, and the goals that they bring are explai
 test "straighter kicking is improvement, and the tables have the figures" {
   short = falling(spot(0, 52), spot(15, 16))
   tab = open_diary("/progress", [
-    ("2027-02-01", ten(30, -5.0)),
-    ("2027-02-08", ten(30, 1.0) + [short]),
+    ("2027-02-01", shots(10, 30, [-5.0])),
+    ("2027-02-08", shots(10, 30, [1.0]) + [short]),
   ])
   expect tab.texts(css(".judgement h2")) == ["Improving"]
   expect tab.has_text(css(".judgement"), "Over 10 matched shots, accuracy is up 40 marks")
@@ -59,7 +58,8 @@ test "straighter kicking is improvement, and the tables have the figures" {
 }
 
 test "the last eight sessions are judged, unless all are asked for" {
-  sessions = List.filled_by(10, i => ("2027-02-{10 + i}", ten(30, if i < 2 { 9.0 } else { 2.0 })))
+  sessions =
+    List.filled_by(10, i => ("2027-02-{10 + i}", shots(10, 30, [if i < 2 { 9.0 } else { 2.0 }])))
   tab = open_diary("/progress", sessions)
   expect tab.texts(css(".judgement h2")) == ["Steady"] and tab.count(css(".accuracy circle")) == 8
   expect heights(tab, ".accuracy circle", "cy") == List.filled(8, "20%")
@@ -70,7 +70,10 @@ test "the last eight sessions are judged, unless all are asked for" {
 
 test "the verdict and its table split the same sessions, and an odd one counts as earlier" {
   // The nights' marks are 10, 20 and so on up to 90, and they were logged newest first.
-  tab = open_diary("/progress", List.filled_by(9, i => ("2027-02-{20 - i}", ten(30, F64(i + 1)))))
+  tab = open_diary(
+    "/progress",
+    List.filled_by(9, i => ("2027-02-{20 - i}", shots(10, 30, [F64(i + 1)]))),
+  )
   expect tab.has_text(
     css(".judgement"),
     "This sets the latest 4 sessions against the 4 before. Over 40 matched shots, accuracy is up 40 marks",
@@ -92,10 +95,7 @@ test "the verdict and its table split the same sessions, and an odd one counts a
 }
 
 test "a wild kicker's better night could be luck" {
-  tab = open_two_nights(
-    ten(30, 0.0)[..4] + ten(30, 12.0)[..6],
-    ten(30, 0.0)[..7] + ten(30, 12.0)[..3],
-  )
+  tab = open_two_nights(shots(4, 30) + shots(6, 30, [12.0]), shots(7, 30) + shots(3, 30, [12.0]))
   expect tab.has_text(
     css(".judgement"),
     "Over 10 matched shots, accuracy is up 30 marks, which could be luck.",
@@ -106,16 +106,16 @@ test "a wild kicker's better night could be luck" {
 test "too little to go on gets no verdict" {
   var tab = open_diary("/progress", [])
   expect tab.is_visible("Jo hasn't logged a kick yet.")
-  tab = open_diary("/progress", [("2027-02-01", ten(5, 0.0))])
+  tab = open_diary("/progress", [("2027-02-01", shots(10, 5))])
   expect tab.is_visible("There's only one session so far. Come back after the next.")
   expect tab.count(css(".accuracy circle")) == 0
-  tab = open_diary("/progress", [("2027-02-08", ten(30, 0.0))])
+  tab = open_diary("/progress", [("2027-02-08", shots(10, 30))])
   expect tab.texts(css(".judgement h2")) == ["Can't tell yet"]
 }
 
 // Jo's marks are 70 from 44 m and 90 from 30 m, on both of these nights.
-const mostly_long = shots(30, 44, 4.4) + shots(10, 30, 1.0)
-const mostly_close = shots(10, 44, 4.4) + shots(30, 30, 1.0)
+const mostly_long = shots(30, 44, [-4.4, 4.4]) + shots(10, 30, [-1.0, 1.0])
+const mostly_close = shots(10, 44, [-4.4, 4.4]) + shots(30, 30, [-1.0, 1.0])
 
 fn open_two_nights(first: List<Kick>, second: List<Kick>) -> BrowserTab {
   open_diary("/progress", [("2027-02-01", first), ("2027-02-08", second)])
@@ -150,8 +150,11 @@ test "taking more of the close shots raises accuracy, but not the verdict or its
 test "each grade has its own row, of scattered shots that were matched" {
   // The kicks from 60 m and 52 m have no match, and nor do two of those from 26 m.
   tab = open_two_nights(
-    shots(4, 15, 1.5) + shots(6, 24, 2.4) + shots(5, 60, 12.0) + shots(2, 45, 1.5),
-    shots(4, 12, 0.4) + shots(8, 26, 0.0) + shots(5, 52, 0.0) + shots(2, 48, 3.2),
+    shots(4, 15, [-1.5, 1.5])
+      + shots(6, 24, [-2.4, 2.4])
+      + shots(5, 60, [-12.0, 12.0])
+      + shots(2, 45, [-1.5, 1.5]),
+    shots(4, 12, [-0.4, 0.4]) + shots(8, 26) + shots(5, 52) + shots(2, 48, [-3.2, 3.2]),
   )
   expect tab.texts(css("#like-for-like tbody tr")) == [
     "Simple under 20 m 70 4 kicks 90 4 kicks +20",
@@ -170,35 +173,35 @@ test "taking more of the long shots isn't slipping" {
 
 test "walking in among the toughest shots isn't improvement either" {
   tab = open_two_nights(
-    shots(30, 55, 5.5) + shots(10, 45, 1.5),
-    shots(10, 55, 5.5) + shots(30, 45, 1.5),
+    shots(30, 55, [-5.5, 5.5]) + shots(10, 45, [-1.5, 1.5]),
+    shots(10, 55, [-5.5, 5.5]) + shots(30, 45, [-1.5, 1.5]),
   )
   expect verdict_and_form(tab) == ["Steady", "Steady"]
 }
 
 test "shots of one grade aren't matched if their distances are far apart" {
   (far, far_off, near, near_off) = each((44, 4.4, 30, 1.0), (40, 4.0, 36, 1.2))
-  tab = open_two_nights(shots(20, far, far_off), shots(20, near, near_off))
+  tab = open_two_nights(shots(20, far, [-far_off, far_off]), shots(20, near, [-near_off, near_off]))
   expect tab.texts(css("#like-for-like tbody tr"))[2] == "Testing 30 to 44 m – 0 kicks – 0 kicks –"
   expect tab.has_text(css(".judgement"), "there are 0.")
   expect verdict_and_form(tab) == ["Can't tell yet", "Can't tell yet"]
 }
 
 test "straighter kicking from the same spot is improvement" {
-  tab = open_two_nights(shots(20, 40, 4.0), shots(20, 40, 1.2))
+  tab = open_two_nights(shots(20, 40, [-4.0, 4.0]), shots(20, 40, [-1.2, 1.2]))
   expect tab.has_text(css(".judgement"), "Over 20 matched shots, accuracy is up 21 marks")
   expect verdict_and_form(tab) == ["Improving", "Improving"]
 }
 
 test "walking in doesn't hide straighter kicking from both spots" {
-  tab = open_two_nights(mostly_long, shots(10, 44, 0.0) + shots(30, 30, 0.0))
+  tab = open_two_nights(mostly_long, shots(10, 44) + shots(30, 30))
   expect verdict_and_form(tab) == ["Improving", "Improving"]
 }
 
-fn set_shots(count: Size) -> List<Kick> { taken_as(:right_set_shot, shots(count, 30, 1.0)) }
+fn set_shots(count: Size) -> List<Kick> { taken_as(:right_set_shot, shots(count, 30, [-1.0, 1.0])) }
 
 fn snaps(count: Size, metres_off: F64) -> List<Kick> {
-  taken_as(:left_snap, shots(count, 30, metres_off))
+  taken_as(:left_snap, shots(count, 30, [-metres_off, metres_off]))
 }
 
 test "changing the mix of kinds is neither improving nor slipping" {

@@ -1,8 +1,8 @@
 import test_tabs { BrowserTab, css, open_tab }
-import ../rules/club { Entry, Kicker }
+import ../rules/club { Kicker }
 import ../rules/ground { Spot }
 import ../rules/helpers {
-  crossing, date, falling, hooked, shots, spot, taken_as, two_footed, weak_left,
+  crossing, entry, falling, hooked, shot, shots, spot, taken_as, two_footed, weak_left,
 }
 import ../rules/kick { Kick }
 import ../steps { chance_from, open_diary, restore_club }
@@ -46,7 +46,7 @@ test "a crooked short kick sets the range, and leaves the spread and drift alone
 test "a new kicker is told that there's little to go on" {
   var tab = open_diary("/territory", [])
   expect tab.is_visible("Jo hasn't logged a kick yet.")
-  tab = open_diary("/territory", [("2027-02-22", [crossing(spot(0, 20), 1.0)])])
+  tab = open_diary("/territory", [("2027-02-22", [shot(20, 1.0)])])
   expect tab.has_text(css(".alert"), "Still learning. After only 1 full kick,")
 
   // Counting the 10 cm squares that have a two in three chance, within 20 m, gives 454.65 m².
@@ -54,11 +54,11 @@ test "a new kicker is told that there's little to go on" {
 }
 
 test "a spot from which half of the kicks drop short isn't dependable, however straight the rest" {
-  (goal, short) = (crossing(spot(0, 30), 0.5), falling(spot(0, 30), spot(0, 4)))
+  (goal, short) = (shot(30, 0.5), falling(spot(0, 30), spot(0, 4)))
   kicks = List.filled_by(40, i => if i % 2 == 0 { goal } else { short })
 
   // One lucky kick from farther out makes no difference.
-  lucky = List.filled(each(0, 1), crossing(spot(0, 36), 0.5))
+  lucky = shots(each(0, 1), 36, [0.5])
   tab = open_diary("/territory", [("2027-02-22", kicks + lucky)])
   expect tab.is_visible("Kicks two goals in three from up to 26 m in front.")
   expect front_of(tab, "[data-zone=certain]") == "0,264"
@@ -76,7 +76,7 @@ fn open_set_shots(kicks: [Kick]) -> BrowserTab {
 fn range_shown(tab: BrowserTab) -> Text { tab.texts(css(".value"))[1] }
 
 test "one short kick from farther out doesn't halve the chance of a shot that's never missed" {
-  tab = open_set_shots(shots(60, 30, 0.0) + [falling(spot(0, 35), spot(0, 15))])
+  tab = open_set_shots(shots(60, 30) + [falling(spot(0, 35), spot(0, 15))])
   expect range_shown(tab) == "30 m"
   expect tab.is_visible("Beyond this, most kicks drop short, going by the latest tries.")
   expect tab.is_visible("Kicks two goals in three from up to 30 m in front.")
@@ -86,7 +86,7 @@ test "one short kick from farther out doesn't halve the chance of a shot that's 
 }
 
 test "goals bring a chance back after a short kick" {
-  tab = open_set_shots([falling(spot(0, 50), spot(0, 30))] + shots(60, 45, 0.0))
+  tab = open_set_shots([falling(spot(0, 50), spot(0, 30))] + shots(60, 45))
   expect tab.is_visible("Kicks two goals in three from up to 45 m in front.")
 
   // Ten in eleven carry, and 99% of those are straight.
@@ -94,7 +94,7 @@ test "goals bring a chance back after a short kick" {
 }
 
 test "five short in ten still hold a chance to six in eleven" {
-  (goal, short) = (crossing(spot(0, 45), 0.0), falling(spot(0, 45), spot(0, 10)))
+  (goal, short) = (shot(45), falling(spot(0, 45), spot(0, 10)))
   tab = open_set_shots(List.filled_by(20, i => if i % 2 == 0 { goal } else { short }))
 
   // Ten kicks leave a spread of 1.8 m, so 75% of those that carry are straight.
@@ -107,7 +107,7 @@ fn with_shanks(one_in: Int, shanks: [F64]) -> List<Kick> {
   List.filled_by(60, i => {
     shanked = i / one_in
     usual = if (i - shanked) % 2 == 0 { 1.0 } else { -1.0 }
-    crossing(spot(0, 30), if (i + 1) % one_in == 0 { shanks[shanked % shanks.size] } else { usual })
+    shot(30, if (i + 1) % one_in == 0 { shanks[shanked % shanks.size] } else { usual })
   })
 }
 
@@ -241,8 +241,10 @@ fn picture(tab: BrowserTab) -> List<Text> {
 
 test "a kind is drawn as if the diary held only its kicks, down to its earlier outline" {
   set_time_limit(120s)
-  snaps =
-    List.filled_by(3, i => ("2027-02-0{i + 1}", taken_as(:left_snap, shots(4, 20 + 5 * i, 2.0))))
+  snaps = List.filled_by(
+    3,
+    i => ("2027-02-0{i + 1}", taken_as(:left_snap, shots(4, 20 + 5 * i, [-2.0, 2.0]))),
+  )
   expected = picture(open_diary("/territory", snaps))
   others = List.filled_by(5, i => ("2027-02-1{i}", weak_left))
   tab = open_diary("/territory", others)
@@ -254,14 +256,7 @@ test "a kind is drawn as if the diary held only its kicks, down to its earlier o
 test "the main kind is shown again for another kicker, or once the picked kind has gone" {
   tab = open_diary("/club", [("2027-03-01", two_footed[19..].list())])
   als = two_footed[19..22].list()
-  entries = List.filled_by(3, turn => Entry {
-    id: "{turn}",
-    kicker_id: "al",
-    day: date("2027-03-01"),
-    turn,
-    kick: als[turn],
-  })
-
+  entries = List.filled_by(3, turn => entry("{turn}", als[turn], kicker_id: "al", turn: turn))
   restore_club(tab, [Kicker { id: "al", name: "Al" }], entries)
   tab.visit("/territory")
   tab.type("Showing", "Right-foot set shot")
