@@ -1,6 +1,6 @@
 import test_tabs { css, open_tab }
 import ./rules/helpers { crossing, hooked, shot, spot, taken_as }
-import ./steps { open_diary }
+import ./steps { open_diary, rename }
 
 with test_tabs
 
@@ -20,10 +20,7 @@ test "a wrong address leads back to the ground" {
 test "every screen fits a small phone, even with a long name" {
   kicks = [shot(30, 1.0), crossing(spot(20, 20), -6.0)] + taken_as(:right_on_the_run, hooked)
   tab = open_diary("/club", [("2027-02-22", kicks), ("2027-03-01", kicks)])
-  tab.click("Change Jo")
-  tab.click("Rename")
-  tab.type("Name", "Bartholomew Featherstonehaugh")
-  tab.click("Save")
+  rename(tab, "Jo", "Bartholomew Featherstonehaugh")
   tab.resize(340, 700)
   for screen in ["Log", "Territory", "Progress", "Practice", "Club"] {
     tab.click(css("nav a", text: screen))

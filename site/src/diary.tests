@@ -1,8 +1,8 @@
 import test_tabs { BrowserTab, css, open_blank_tab, open_tab, wait }
 import ./rules/helpers { shot }
 import ./steps {
-  enter_kicker, nearly_midnight, open_diary, remove, rename, restore_club, scoreboard, tap_ground,
-  tap_posts,
+  enter_kicker, log_goal, nearly_midnight, open_diary, remove, rename, restore_club, scoreboard,
+  tap_ground, tap_posts,
 }
 
 with test_tabs
@@ -146,8 +146,7 @@ test "a kick that's logged as soon as the date has changed goes on the new day"
   tab = open_diary("/", [])
   expect tab.value("Day") == "2027-03-01"
   wait(40s)
-  tab.press_in(css("#pad"), "enter")
-  tab.press("enter")
+  log_goal(tab)
   tab.click("Progress")
   expect tab.texts(css("#sessions tbody a")) == ["Mar 2, 2027"]
 }
@@ -180,9 +179,9 @@ const not_saved = "Your latest changes aren't saved. Free some space, or downloa
 test "kicks that can't be saved are still warned of after the first notice is dismissed" {
   tab = open_diary("/", [])
   tab.set_storage_full(true)
-  for _ in 0..2 { tab.press_in(css("#pad"), "enter") }
+  log_goal(tab)
   tab.click("Dismiss")
-  for _ in 0..2 { tab.press_in(css("#pad"), "enter") }
+  log_goal(tab)
   expect scoreboard(tab) == ["2", "0", "12"] and tab.is_visible(not_saved)
 }
 
@@ -190,16 +189,16 @@ type Change = log_kick | remove_kick | add_kicker | rename_kicker | remove_kicke
 
 fn make(tab: BrowserTab, change: Change) {
   match change {
-    :log_kick => for _ in 0..2 { tab.press_in(css("#pad"), "enter") }
+    :log_kick => log_goal(tab)
     :remove_kick => tab.click("Remove kick 1")
     :add_kicker => enter_kicker(tab, "Al")
     :rename_kicker => {
-      for step in ["Club", "Change Jo", "Rename"] { tab.click(step) }
-      tab.type("Name", "Joey")
-      tab.click("Save")
+      tab.click("Club")
+      rename(tab, "Jo", "Joey")
     }
-    :remove_kicker => for step in ["Club", "Change Jo", "Remove", "Remove kicker"] {
-      tab.click(step)
+    :remove_kicker => {
+      tab.click("Club")
+      remove(tab, "Jo")
     }
   }
 }
@@ -222,6 +221,6 @@ test "on a full device, the page warns just while it shows something that isn't 
   tab.set_storage_full(false)
   enter_kicker(tab, "Bo")
   tab.click("Log")
-  make(tab, :log_kick)
+  log_goal(tab)
   expect whole_club(tab) == whole_club(open_tab("/")) and not tab.is_visible(not_saved)
 }

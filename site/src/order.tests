@@ -2,18 +2,14 @@
 import clock { FakeClock }
 import random
 import test_tabs { BrowserTab, css, open_tab, wait }
+import ./old_formats { first_jo, old_backup, old_record }
 import ./rules/kind { Kind }
 import ./steps {
-  backup_of, choose_file, choose_kind, chosen_kind, enter_kicker, open_diary, tap_ground, tap_posts,
+  backup_of, choose_file, choose_kind, chosen_kind, enter_kicker, log_goal, open_diary, outcomes,
+  tap_ground, tap_posts,
 }
 
 with test_tabs
-
-// The day's list, latest first.
-fn outcomes(tab: BrowserTab) -> List<Text> {
-  tab.click("Log")
-  tab.texts(css(".kicks strong"))
-}
 
 fn copy_diary(from: BrowserTab, to: BrowserTab) {
   for tab in [from, to] { tab.click("Club") }
@@ -30,10 +26,11 @@ fn two_phones_with_jo() -> (BrowserTab, BrowserTab) {
 
 fn log_goals(tab: BrowserTab, kind: Kind, count: Int) {
   choose_kind(tab, kind)
-  for _ in 0..2 * count { tab.press_in(css("#pad"), "enter") }
+  for _ in 0..count { log_goal(tab) }
 }
 
 fn expect_goals_above_short_kicks(tab: BrowserTab) {
+  tab.click("Log")
   expect outcomes(tab) == List<Text>.filled(9, "Goal") + List<Text>.filled(10, "Short")
   tab.click("Territory")
   expect tab.texts(css(".value"))[1] == "45+ m"
@@ -78,7 +75,7 @@ test "the latest kick is put back below one that was logged while it was gone" {
   tab.click("Remove kick 1")
   for key in ["enter", "shift+right", "enter"] { tab.press_in(css("#pad"), key) }
   tab.click("Put it back")
-  expect tab.texts(css(".kicks strong")) == ["Behind", "Goal"]
+  expect outcomes(tab) == ["Behind", "Goal"]
   if is_sample { return }
   tab.reload()
   expect outcomes(tab) == ["Behind", "Goal"]
@@ -156,12 +153,6 @@ test "on one phone a later kick comes later, whatever the clock does and whateve
   }
 }
 
-// A kick's record, as the page wrote it before it went by the clock.
-fn old_record(id: Str, turn: Int, number: Int) -> Text {
-  kick = `{"from":{"across":0,"out":300},"ending":{"crossed":` + "{10 * number}" + `}}`
-  "\{\"id\":\"{id}\",\"kicker_id\":\"jo\",\"day\":\"2027-03-01\",\"turn\":{turn},\"kick\":{kick}}"
-}
-
 test "kicks that were already saved keep their order, and come before any that's logged now" {
   set_time_limit(120s)
 
@@ -177,8 +168,8 @@ test "kicks that were already saved keep their order, and come before any that's
   expect numbers(first) == [1, 2, 3, 4, 5]
 
   second = open_tab("/club", browser: "second")
-  entries = old.map(((id, turn, number)) => old_record(id, turn, number)).join(",")
-  choose_file(second, (`{"kickers":[{"id":"jo","name":"Jo"}],"entries":[` + entries + "]}").bytes)
+  records = old.map(((id, turn, number)) => old_record(id, turn, number))
+  choose_file(second, old_backup(first_jo, records))
   second.click("Log")
   for number in [6, 7] { log_number(first, number) }
   wait(1s)

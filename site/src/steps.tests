@@ -70,6 +70,17 @@ fn press(tab: BrowserTab) {
   tab.pointer_up()
 }
 
+// The first Enter picks the last spot again, or 30 m in front, and the second is dead centre.
+pub fn log_goal(tab: BrowserTab) {
+  for _ in 0..2 { tab.press_in(css("#pad"), "enter") }
+}
+
+// The day's list on Log, latest first.
+pub fn listed_kicks(tab: BrowserTab) -> List<Text> { tab.texts(css(".kicks li div")) }
+
+// The same list, with just the outcome of each kick.
+pub fn outcomes(tab: BrowserTab) -> List<Text> { tab.texts(css(".kicks strong")) }
+
 // Goals, behinds and points.
 pub fn scoreboard(tab: BrowserTab) -> List<Text> { tab.texts(css(".scoreboard dd")) }
 

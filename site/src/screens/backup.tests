@@ -1,11 +1,12 @@
 import json
 import random
 import test_tabs { BrowserTab, css, open_tab, wait }
+import ../old_formats { first_jo, old_backup }
 import ../rules/club { Club, Entry, Kicker, highest_turn }
 import ../rules/helpers { crossing, entry, falling, shot, shots, spot }
 import ../steps {
-  backup_of, choose_file, enter_kicker, nearly_midnight, open_diary, remove, rename, restore_club,
-  scoreboard, store_entry, tap_ground, tap_posts,
+  backup_of, choose_file, enter_kicker, listed_kicks, log_goal, nearly_midnight, open_diary, remove,
+  rename, restore_club, scoreboard, store_entry, tap_ground, tap_posts,
 }
 
 with test_tabs
@@ -126,7 +127,7 @@ test "a backup still restores after a kick is logged on top of a turn of 10¹⁵
   home = open_tab("/club")
   restore_club(home, [jo], [entry("1", turn: 1_000_000_000_000_000)])
   home.visit("/")
-  for _ in 0..2 { home.press_in(css("#pad"), "enter") }
+  log_goal(home)
   home.click("Club")
   phone = open_tab("/club", browser: "phone")
   choose_file(phone, backup_of(home))
@@ -140,9 +141,9 @@ test "a backup that was downloaded with a turn just over 10¹⁵ restores" {
 }
 
 // Jo's kicks as Log lists them, and then everyone's score.
-fn all_that_shows(tab: BrowserTab) -> List<Text> {
+fn kicks_and_scores(tab: BrowserTab) -> List<Text> {
   tab.click("Log")
-  listed = tab.texts(css(".kicks li div"))
+  listed = listed_kicks(tab)
   tab.click("Club")
   listed + scores(tab)
 }
@@ -157,8 +158,8 @@ test "whatever its records hold, a club's backup restores with all that it showe
   store_entry(home, entry("first", shot(30, 1.0), turn: turn + 1))
   home.store_file("kicks/second", json.encode(entry(kick_id, shot(30, 5.0), turn: turn)).bytes)
   home.store_file("kickers/zed", json.encode(Kicker { id: kicker_id, name: "Zed" }).bytes)
-  for _ in 0..4 { home.press_in(css("#pad"), "enter") }
-  shown = all_that_shows(home)
+  for _ in 0..2 { log_goal(home) }
+  shown = kicks_and_scores(home)
   expect shown[2..] == [
     "Goal from 30 m, in front 1.0 m right", "Behind from 30 m, in front 5.0 m right",
     "Jo 3.1 (19)", "Zed 0.0 (0)",
@@ -166,7 +167,7 @@ test "whatever its records hold, a club's backup restores with all that it showe
 
   phone = open_tab("/club", browser: "phone")
   choose_file(phone, backup_of(home))
-  expect phone.is_visible("Added 2 kickers and 4 kicks.") and all_that_shows(phone) == shown
+  expect phone.is_visible("Added 2 kickers and 4 kicks.") and kicks_and_scores(phone) == shown
 }
 
 const al = Kicker { id: "al", name: "Al" }
@@ -210,7 +211,7 @@ test "an unknown kicker alone is a club, and can be logged for" {
   tab = open_without_jos_name()
   remove(tab, "Al")
   tab.visit("/")
-  for _ in 0..2 { tab.press_in(css("#pad"), "enter") }
+  log_goal(tab)
   tab.visit("/club")
   expect scores(tab) == ["Unknown kicker 3.1 (19)"] and not tab.is_visible("Start your own")
 }
@@ -268,7 +269,7 @@ test "renaming doesn't bring back someone whom another tab has just removed" {
 test "records and backups from before there were stand-ins still open" {
   tab = open_tab("/club")
   tab.store_file("kickers/al", `{"id":"al","name":"Al"}`.bytes)
-  choose_file(tab, `{"kickers":[{"id":"jo","name":"Jo"}],"entries":[]}`.bytes)
+  choose_file(tab, old_backup(first_jo, []))
   tab.reload()
   expect scores(tab) == ["Al 0.0 (0)", "Jo 0.0 (0)"] and warnings(tab).is_empty()
 }

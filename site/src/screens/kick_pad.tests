@@ -1,9 +1,11 @@
 import json
 import test_tabs { BrowserTab, css, open_tab }
+import ../old_formats { old_record }
 import ../rules/club { Club }
 import ../rules/helpers { shots, taken_as }
 import ../steps {
-  backup_of, choose_file, choose_kind, chosen_kind, enter_kicker, open_diary, tap_ground, tap_posts,
+  backup_of, choose_file, choose_kind, chosen_kind, enter_kicker, log_goal, open_diary, tap_ground,
+  tap_posts,
 }
 
 with test_tabs
@@ -73,7 +75,7 @@ test "the choice starts from the last kick to be logged, even if that was for an
   ])
   expect chosen_kind(tab) == :left_snap
   choose_kind(tab, :right_snap)
-  for _ in 0..2 { tab.press_in(css("#pad"), "enter") }
+  log_goal(tab)
   tab.visit("/")
   expect chosen_kind(tab) == :right_snap
 }
@@ -84,9 +86,7 @@ test "the choice stays when the last kick is removed, or another tab logs a diff
   first.click("Remove kick 2")
   second = open_tab("/")
   choose_kind(second, :right_snap)
-  for tab in [second, first] {
-    for _ in 0..2 { tab.press_in(css("#pad"), "enter") }
-  }
+  for tab in [second, first] { log_goal(tab) }
 
   expect chosen_kind(first) == :left_snap and chosen_kind(second) == :right_snap
   expect backed_up(first)
@@ -95,10 +95,7 @@ test "the choice stays when the last kick is removed, or another tab logs a diff
 
 test "a kick that was saved before there were kinds is Not recorded" {
   tab = open_diary("/", [])
-  tab.store_file(
-    "kicks/old",
-    `{"id":"old","kicker_id":"jo","day":"2027-03-01","turn":1,"kick":{"from":{"across":0,"out":300},"ending":{"crossed":50}}}`.bytes,
-  )
+  tab.store_file("kicks/old", old_record("old", 1, 5).bytes)
   tab.reload()
   expect backed_up(tab) == ["Jo: Behind, Not recorded"]
 }

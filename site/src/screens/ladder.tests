@@ -1,6 +1,6 @@
 import test_tabs { BrowserTab, css, open_tab }
 import ../rules/helpers { crossing, falling, shot, shots, spot, taken_as, two_footed, weak_left }
-import ../steps { enter_kicker, open_diary }
+import ../steps { enter_kicker, open_diary, outcomes, remove, rename, scoreboard }
 
 with test_tabs
 
@@ -46,8 +46,7 @@ test "a snap across the face is a sideways miss, once it outflies the far goal p
 
   kicks = List.filled(10, crossing(from, 0.0)) + List.filled(snaps, falling(from, landing))
   tab = open_diary("/", [("2027-03-01", kicks)])
-  expect tab.texts(css(".kicks strong"))
-    == List<Text>.filled(snaps, outcome) + List<Text>.filled(10, "Goal")
+  expect outcomes(tab) == List<Text>.filled(snaps, outcome) + List<Text>.filled(10, "Goal")
   tab.click("Club")
   cells = tab.texts(css("tbody td"))
   expect [cells[2], cells[5], cells[9]] == [accuracy, "15+ m", "10.0 (60)"]
@@ -74,7 +73,7 @@ test "walking in can raise accuracy and territory, and the ladder owns up to it"
 test "removing one kicker leaves another's kicks" {
   tab = open_diary("/club", [("2027-02-01", [shot(30)])])
   enter_kicker(tab, "Al")
-  for step in ["Change Al", "Remove", "Remove kicker"] { tab.click(step) }
+  remove(tab, "Al")
   expect tab.texts(css("tbody a")) == ["Jo"] and tab.has_text(css("tbody"), "1.0 (6)")
 }
 
@@ -98,10 +97,7 @@ test "the ladder is led by the straightest, and a name opens their territory" {
 test "a kicker is renamed, and is removed with their kicks only after a yes" {
   tab = open_diary("/club", [("2027-02-01", [shot(30)])])
   enter_kicker(tab, "Al")
-  tab.click("Change Jo")
-  tab.click("Rename")
-  tab.type("Name", "Joey")
-  tab.click("Save")
+  rename(tab, "Jo", "Joey")
   for answer in ["Cancel", "Remove kicker"] {
     expect tab.texts(css("tbody a")) == ["Al", "Joey"]
     expect tab.stored_file("kicks/2027-02-01-0") is not none
@@ -125,7 +121,7 @@ test "two feet that drift opposite ways aren't lumped, and a correction can chan
   tab.type("Kind of kick 40", "Right-foot set shot")
   expect tab.texts(css(".kicks li"))[0]
     == "Behind from 30 m, in front 4.0 m right Right-foot set shot −3.2"
-  expect tab.texts(css(".scoreboard dd")) == ["20", "20", "140"]
+  expect scoreboard(tab) == ["20", "20", "140"]
   tab.click("Club")
   expect jos_row(tab)
     == "Jo | Right-foot set shot | 70 | Can't tell yet | 670 m² | 30+ m | ±2.1 m | 2.2 m left | 40 | 20.20 (140)"

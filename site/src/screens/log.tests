@@ -3,16 +3,14 @@ import test_tabs { BrowserTab, css, open_blank_tab, open_tab, wait }
 import ../rules/helpers { hooked, shots, taken_as, two_footed }
 import ../rules/kind { Kind }
 import ../steps {
-  ask_to_fill_in, backup_of, choose_file, choose_kind, chosen_kind, enter_kicker, open_diary,
-  scoreboard, tap_ground, tap_posts,
+  ask_to_fill_in, backup_of, choose_file, choose_kind, chosen_kind, enter_kicker, listed_kicks,
+  log_goal, open_diary, outcomes, scoreboard, tap_ground, tap_posts,
 }
 
 with test_tabs
 
 // The sample club didn't train on this day.
 const quiet_day = "/?day=2027-02-28"
-
-fn outcomes(tab: BrowserTab) -> List<Text> { tab.texts(css(".kicks strong")) }
 
 fn prompt(tab: BrowserTab) -> Text { tab.texts(css(".prompt strong")).join("") }
 
@@ -25,7 +23,7 @@ test "each kind of kick is tapped in, and the board adds them up" {
   tap_ground(tab, -5.0, 9.0)
   expect outcomes(tab) == ["Short", "Wide", "Behind", "Behind", "Poster", "Goal", "Goal"]
   expect scoreboard(tab) == ["2", "3", "15"]
-  expect tab.texts(css(".kicks li div"))[0] == "Short from 49 m, 24° left carried 39 m"
+  expect listed_kicks(tab)[0] == "Short from 49 m, 24° left carried 39 m"
   expect tab.count(css("#ground .mark")) == 7 and tab.count(css("#posts .mark")) == 6
 }
 
@@ -61,7 +59,7 @@ test "a spot on an angle is sized up for the kicker, and one beyond their experi
 
   expect tab.texts(css(".shot header")) == ["25 m, 37° right Testing"]
   expect tab.texts(css(".shot dd")) == ["11.8°", "4.1 points", "75%"]
-  for _ in 0..2 { tab.press("enter") }
+  log_goal(tab)
   expect tab.attribute(css("#ground .mark"), "transform") == "translate(150 200) scale(1)"
 }
 
@@ -155,7 +153,7 @@ test "the keys can log a poster" {
   tab = open_tab(quiet_day)
   tab.press_in(css("#pad"), "enter")
   for key in ["right", "right", "right", "alt+right", "alt+right", "enter"] { tab.press(key) }
-  expect tab.texts(css(".kicks li div")) == ["Poster from 30 m, in front 3.2 m right"]
+  expect listed_kicks(tab) == ["Poster from 30 m, in front 3.2 m right"]
 }
 
 // Moves the cursor by this many decimetres, with the longest steps that fit.
@@ -186,10 +184,8 @@ test "the keys reach every place that a pointer can, to the nearest 10 cm" {
     == [across, out, end_across, end_out].map(it => some(it))
 }
 
-fn kicks(tab: BrowserTab) -> List<Text> { tab.texts(css(".kicks li div")) }
-
 fn expect_three_short_from_45(tab: BrowserTab) {
-  expect kicks(tab) == [40, 35, 37].map(it => "Short from 45 m, in front carried {it} m")
+  expect listed_kicks(tab) == [40, 35, 37].map(it => "Short from 45 m, in front carried {it} m")
   tab.click("Club")
   expect tab.texts(css("tbody td"))[4..6] == ["620 m²", "37 m"]
 }
@@ -228,7 +224,7 @@ test "the keys alone log three short kicks from one spot" {
 test "a landing that's tapped without Same spot is a new spot, and the prompt says so" {
   tab = open_diary("/", [])
   for out in [45.0, 8.0, 10.0] { tap_ground(tab, 0.0, out) }
-  expect kicks(tab) == ["Short from 45 m, in front carried 37 m"]
+  expect listed_kicks(tab) == ["Short from 45 m, in front carried 37 m"]
   expect prompt(tab) == "Where did it go from 10 m, in front?"
 }
 
@@ -263,7 +259,7 @@ test "whoever follows the prompt logs just the kicks that were taken, wherever t
 
   for name, theirs in taken {
     tab.type("Kicker", name)
-    expect kicks(tab) == theirs.reversed()
+    expect listed_kicks(tab) == theirs.reversed()
   }
 }
 
@@ -308,14 +304,14 @@ test "a kick's kind is corrected in its place, and is kept when it's put back" {
   tab = open_diary("/", [
     ("2027-03-01", taken_as(:left_snap, shots(2, 30, [-1.0, 1.0]) + shots(1, 25, [-5.0, 5.0]))),
   ])
-  (listed, board) = (kicks(tab), tab.texts(css(".scoreboard :is(dd, p)")))
+  (listed, board) = (listed_kicks(tab), tab.texts(css(".scoreboard :is(dd, p)")))
   tab.type("Kind of kick 1", "Not recorded")
   tab.type("Kind of kick 3", "Right-foot set shot")
   expect chosen_kind(tab) == :left_snap
   for step in ["Remove kick 3", "Put it back"] { tab.click(step) }
   tab.reload()
   expect kinds(tab) == [:unrecorded, :left_snap, :right_set_shot]
-  expect kicks(tab) == listed and tab.texts(css(".scoreboard :is(dd, p)")) == board
+  expect listed_kicks(tab) == listed and tab.texts(css(".scoreboard :is(dd, p)")) == board
 }
 
 test "a sample kick's kind can be corrected, and isn't saved" {
@@ -334,7 +330,7 @@ test "one kicker's unrecorded kicks get a kind after a yes, and a restore doesn'
   ])
   enter_kicker(tab, "Al")
   expect not tab.is_visible("Give them a kind")
-  for _ in 0..2 { tab.press_in(css("#pad"), "enter") }
+  log_goal(tab)
   tab.click("Club")
   earlier_backup = backup_of(tab)
   tab.click("Log")
@@ -362,7 +358,7 @@ test "a yes leaves alone what another tab corrected, removed or logged while the
   ask_to_fill_in(first, :right_snap)
   second.type("Kind of kick 1", "Left-foot snap")
   second.click("Remove kick 2")
-  for _ in 0..2 { second.press_in(css("#pad"), "enter") }
+  log_goal(second)
   first.click("Change kind")
   for tab in [first, second] { expect kinds(tab) == [:left_snap, :right_snap, :unrecorded] }
 }

@@ -1,4 +1,5 @@
 import test_tabs { BrowserTab, css, open_tab }
+import ../old_formats { later_jo, old_backup, old_record }
 import ../rules/helpers { falling, shots, spot, taken_as, weak_left }
 import ../rules/kick { Kick }
 import ../steps {
@@ -233,7 +234,7 @@ test "the matches of every kind make one verdict, and the screen can be narrowed
   expect tab.value("Showing") == "all"
 }
 
-fn all_that_shows(tab: BrowserTab) -> List<Text> {
+fn figures_and_chart(tab: BrowserTab) -> List<Text> {
   tab.texts(css(".spread, #sessions")) + heights(tab, ".accuracy circle", "cy")
 }
 
@@ -244,14 +245,14 @@ test "narrowed to one kind, the screen is as if the diary held only those kicks"
     ("2027-02-02", snaps(10, 1.0)),
     ("2027-02-03", short),
   ]
-  expected = all_that_shows(open_diary("/progress", nights))
+  expected = figures_and_chart(open_diary("/progress", nights))
   tab = open_diary("/progress", List.filled_by(9, i => ("2027-02-1{i}", set_shots(3))))
-  everything = all_that_shows(tab)
+  everything = figures_and_chart(tab)
   tab.type("Showing", "Left-foot snap")
-  expect all_that_shows(tab) == expected and expected != everything
+  expect figures_and_chart(tab) == expected and expected != everything
   expect tab.has_text(css(".judgement"), "This sets the latest 1 session against the 2 before.")
   tab.type("Showing", "All kinds")
-  expect all_that_shows(tab) == everything
+  expect figures_and_chart(tab) == everything
 }
 
 test "over all kinds, the sessions' range is the main kind's, which another's short kicks don't cut" {
@@ -270,20 +271,6 @@ test "over all kinds, the sessions' range is the main kind's, which another's sh
   expect tab.texts(css("#sessions td:last-child")) == ["22 m"]
 }
 
-// Jo's twelve kicks from 30 m, 5 m off, as the page wrote them before there were kinds.
-fn old_backup() -> List<u8> {
-  entries = List.filled_by(12, turn => {
-    `{"id":"old-TURN","kicker_id":"jo","day":"2027-02-01","turn":TURN,"kick":{"from":{"across":0,"out":300},"ending":{"crossed":ACROSS}}}`
-      .replace("TURN", "{turn}")
-      .replace("ACROSS", if turn % 2 == 0 { "-50" } else { "50" })
-  })
-
-  `{"kickers":[{"id":"jo","name":"Jo","is_stand_in":false}],"entries":[ENTRIES]}`.replace(
-    "ENTRIES",
-    entries.join(","),
-  ).bytes
-}
-
 // Each row of Territory's table, as far as its count of kicks.
 fn kinds_and_counts(tab: BrowserTab) -> List<Text> {
   tab.visit("/territory")
@@ -292,8 +279,14 @@ fn kinds_and_counts(tab: BrowserTab) -> List<Text> {
 
 test "an old backup's kicks are matched once they're given a kind, which then stays" {
   set_time_limit(120s)
+
+  // These are twelve kicks from 30 m, 5 m off.
+  backup = old_backup(later_jo, List.filled_by(12, turn => {
+    old_record("old-{turn}", turn, if turn % 2 == 0 { -5 } else { 5 }, day: "2027-02-01")
+  }))
+
   tab = open_tab("/club")
-  choose_file(tab, old_backup())
+  choose_file(tab, backup)
   expect kinds_and_counts(tab) == ["Not recorded", "12"]
   tab.click("Log")
   choose_kind(tab, :right_set_shot)
@@ -313,7 +306,7 @@ test "an old backup's kicks are matched once they're given a kind, which then st
 
   expect tab.has_text(css(".judgement"), "Over 12 matched shots, accuracy is up 40 marks")
   tab.click("Club")
-  choose_file(tab, old_backup())
+  choose_file(tab, backup)
   expect tab.is_visible("Added 0 kickers and 0 kicks.")
   phone = open_tab("/club", browser: "phone")
   choose_file(phone, backup_of(tab))
