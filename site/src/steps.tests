@@ -7,6 +7,9 @@ import ./rules/helpers { entry }
 import ./rules/kick { Kick }
 import ./rules/kind { Kind }
 
+// The sample club didn't train on this day.
+pub const quiet_day = "/?day=2027-02-28"
+
 // Opens the page with a saved kicker, Jo, who has a session on each of these days.
 pub fn open_diary(address: Str, sessions: [(Text, List<Kick>)]) -> BrowserTab {
   tab = open_tab(address)
@@ -105,4 +108,14 @@ pub fn chance_from(tab: BrowserTab, across: F64, out: F64) -> Text {
   tab.press_in(css("#pad"), "escape")
   tap_ground(tab, across, out)
   tab.texts(css(".shot dd"))[2]
+}
+
+// Every kick in the club's backup, in the order that they were logged.
+pub fn backed_up(tab: BrowserTab) -> List<Text> {
+  tab.click("Club")
+  club = json.decode<Club>(backup_of(tab).utf8_lossy())
+  club.entries.sorted_by(it => it.turn).map(entry => {
+    name = club.kicker(entry.kicker_id)?.name else "Nobody"
+    "{name}: {entry.kick.outcome().label}, {entry.kick.kind.label}"
+  })
 }
