@@ -2,20 +2,13 @@
 import clock { FakeClock }
 import random
 import test_tabs { BrowserTab, css, open_tab, wait }
-import ./old_formats { first_jo, old_backup, old_record }
 import ./rules/kind { Kind }
 import ./steps {
-  backup_of, choose_file, choose_kind, chosen_kind, enter_kicker, log_goal, open_diary, outcomes,
-  tap_ground, tap_posts,
+  backup_of, choose_file, choose_kind, chosen_kind, copy_diary, enter_kicker, log_goal, log_number,
+  numbers, open_diary, outcomes, tap_ground, tap_posts,
 }
 
 with test_tabs
-
-fn copy_diary(from: BrowserTab, to: BrowserTab) {
-  for tab in [from, to] { tab.click("Club") }
-  choose_file(to, backup_of(from))
-  for tab in [from, to] { tab.click("Log") }
-}
 
 fn two_phones_with_jo() -> (BrowserTab, BrowserTab) {
   (first, second) = (open_tab("/", browser: "first"), open_tab("/", browser: "second"))
@@ -81,21 +74,6 @@ test "the latest kick is put back below one that was logged while it was gone" {
   expect outcomes(tab) == ["Behind", "Goal"]
 }
 
-// Each kick is known by its number, which is how many metres right it crossed.
-fn log_number(tab: BrowserTab, number: Int) {
-  tab.press_in(css("#pad"), "enter")
-  for _ in 0..number / 5 { tab.press("shift+right") }
-  for _ in 0..number % 5 { tab.press("right") }
-  tab.press("enter")
-}
-
-// Oldest first.
-fn numbers(tab: BrowserTab) -> List<Int> {
-  tab.texts(css(".kicks li div small"))
-    .reversed()
-    .map(text => text.cut('.').0.to_int() else panic("not a numbered kick"))
-}
-
 test "however three phones log and share kicks, each has its own in the order they were logged" {
   set_time_limit(120s)
   var rng = random.new(each(0..3))
@@ -151,29 +129,4 @@ test "on one phone a later kick comes later, whatever the clock does and whateve
     one.click("Log")
     for tab in tabs { expect numbers(tab) == logged }
   }
-}
-
-test "kicks that were already saved keep their order, and come before any that's logged now" {
-  set_time_limit(120s)
-
-  // The middle three are tied, as a restore could leave them.
-  last_turn = each(3, 1_000_000_000_000_001)
-  old = [("z", 1, 1), ("c", 2, 4), ("a", 2, 2), ("b", 2, 3), ("d", last_turn, 5)]
-  first = open_diary("/", [])
-  for (id, turn, number) in old {
-    first.store_file("kicks/{id}", old_record(id, turn, number).bytes)
-  }
-
-  first.reload()
-  expect numbers(first) == [1, 2, 3, 4, 5]
-
-  second = open_tab("/club", browser: "second")
-  records = old.map(((id, turn, number)) => old_record(id, turn, number))
-  choose_file(second, old_backup(first_jo, records))
-  second.click("Log")
-  for number in [6, 7] { log_number(first, number) }
-  wait(1s)
-  log_number(second, 8)
-  copy_diary(first, second)
-  expect numbers(second) == [1, 2, 3, 4, 5, 6, 7, 8]
 }

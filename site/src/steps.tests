@@ -3,7 +3,7 @@ import clock { FakeClock }
 import json
 import test_tabs { BrowserTab, css, open_tab, role }
 import ./rules/club { Club, Entry, Kicker }
-import ./rules/helpers { entry }
+import ./rules/helpers { entry, jo }
 import ./rules/kick { Kick }
 import ./rules/kind { Kind }
 
@@ -13,7 +13,7 @@ pub const quiet_day = "/?day=2027-02-28"
 // Opens the page with a saved kicker, Jo, who has a session on each of these days.
 pub fn open_diary(address: Str, sessions: [(Text, List<Kick>)]) -> BrowserTab {
   tab = open_tab(address)
-  tab.store_file("kickers/jo", json.encode(Kicker { id: "jo", name: "Jo" }).bytes)
+  tab.store_file("kickers/jo", json.encode(jo).bytes)
   for (day, kicks) in sessions {
     for turn, kick in kicks {
       store_entry(tab, entry("{day}-{turn}", kick, day: day, turn: turn))
@@ -118,4 +118,35 @@ pub fn backed_up(tab: BrowserTab) -> List<Text> {
     name = club.kicker(entry.kicker_id)?.name else "Nobody"
     "{name}: {entry.kick.outcome().label}, {entry.kick.kind.label}"
   })
+}
+
+// Each kicker's name and score, from the ladder on Club.
+pub fn scores(tab: BrowserTab) -> List<Text> {
+  (names, totals) = (tab.texts(css("tbody a")), tab.texts(css("tbody td:nth-last-child(2)")))
+  List.filled_by(names.size, i => "{names[i]} {totals[i]}").sorted()
+}
+
+// The alerts at the top of the page.
+pub fn warnings(tab: BrowserTab) -> List<Text> { tab.texts(css("main .alert")) }
+
+// Each kick is known by its number, which is how many metres right it crossed.
+pub fn log_number(tab: BrowserTab, number: Int) {
+  tab.press_in(css("#pad"), "enter")
+  for _ in 0..number / 5 { tab.press("shift+right") }
+  for _ in 0..number % 5 { tab.press("right") }
+  tab.press("enter")
+}
+
+// The numbers of the kicks in the day's list, oldest first.
+pub fn numbers(tab: BrowserTab) -> List<Int> {
+  tab.texts(css(".kicks li div small"))
+    .reversed()
+    .map(text => text.cut('.').0.to_int() else panic("not a numbered kick"))
+}
+
+// Restores one phone's backup on another, and leaves them both on Log.
+pub fn copy_diary(from: BrowserTab, to: BrowserTab) {
+  for tab in [from, to] { tab.click("Club") }
+  choose_file(to, backup_of(from))
+  for tab in [from, to] { tab.click("Log") }
 }

@@ -1,6 +1,6 @@
 // Short ways for tests to write kicks. Every length is in metres.
 import time { Date }
-import ./club { Entry }
+import ./club { Entry, Kicker }
 import ./ground { Spot, metre }
 import ./kick { Kick }
 import ./kind { Kind }
@@ -26,6 +26,9 @@ pub fn taken_as(kind: Kind, kicks: [Kick]) -> List<Kick> {
 }
 
 pub fn date(text: Str) -> Date { Date.parse(text) else panic("not a date") }
+
+pub const al = Kicker { id: "al", name: "Al" }
+pub const jo = Kicker { id: "jo", name: "Jo" }
 
 // A kick as the diary has it. The usual day is the one on which a page's tests start.
 pub fn entry(

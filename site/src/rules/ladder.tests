@@ -1,7 +1,7 @@
 import random { Rng }
 import ./club { Entry }
 import ./ground { Spot }
-import ./helpers { entry, falling, shot }
+import ./helpers { entry, falling, jo, shot }
 import ./kick { Kick }
 import ./simulate { Boot }
 
@@ -19,7 +19,7 @@ test "on any day, a ball that drops short of the far goal post changes no figure
   }
 
   var rng = random.new(seed)
-  var club = Club { kickers: [Kicker { id: "jo", name: "Jo" }], entries: [] }
+  var club = Club { kickers: [jo], entries: [] }
   for turn in 0..rng.below(80) {
     kick = Kick { ..shot(30, 4.0 * rng.normal()), kind: Kind.all[rng.below(2)] }
     club.entries.push(entry("{turn}", kick, day: any_day(24, edit rng), turn: turn))
@@ -37,7 +37,7 @@ test "the ladder's figures are those of a diary that has only the main kind, wha
   seed: Int,
 ) {
   var rng = random.new(seed)
-  var mixed = Club { kickers: [Kicker { id: "jo", name: "Jo" }], entries: [] }
+  var mixed = Club { kickers: [jo], entries: [] }
   for turn in 0..rng.below(200) {
     kind = Kind.all[rng.below(3)]
     boot = Boot { drift: F64(Int(kind)), spread: 3.0, carry: 45.0 - 10.0 * F64(Int(kind)) }

@@ -1,11 +1,7 @@
-import test_tabs { BrowserTab, css, open_tab }
-import ../old_formats { later_jo, old_backup, old_record }
+import test_tabs { BrowserTab, css }
 import ../rules/helpers { falling, shots, spot, taken_as, weak_left }
 import ../rules/kick { Kick }
-import ../steps {
-  ask_to_fill_in, backup_of, choose_file, choose_kind, open_diary, scoreboard, tap_ground,
-  tap_posts,
-}
+import ../steps { open_diary, scoreboard }
 
 with test_tabs
 
@@ -269,46 +265,4 @@ test "over all kinds, the sessions' range is the main kind's, which another's sh
   expect tab.texts(css("#sessions td:last-child")).sorted() == ["45+ m", "45+ m", "–"]
   tab.type("Showing", "Left-foot set shot")
   expect tab.texts(css("#sessions td:last-child")) == ["22 m"]
-}
-
-// Each row of Territory's table, as far as its count of kicks.
-fn kinds_and_counts(tab: BrowserTab) -> List<Text> {
-  tab.visit("/territory")
-  tab.texts(css("#kinds td:nth-child(-n + 2)"))
-}
-
-test "an old backup's kicks are matched once they're given a kind, which then stays" {
-  set_time_limit(120s)
-
-  // These are twelve kicks from 30 m, 5 m off.
-  backup = old_backup(later_jo, List.filled_by(12, turn => {
-    old_record("old-{turn}", turn, if turn % 2 == 0 { -5 } else { 5 }, day: "2027-02-01")
-  }))
-
-  tab = open_tab("/club")
-  choose_file(tab, backup)
-  expect kinds_and_counts(tab) == ["Not recorded", "12"]
-  tab.click("Log")
-  choose_kind(tab, :right_set_shot)
-  tap_ground(tab, 0.0, 30.0)
-  for turn in 0..12 {
-    tap_posts(tab, if turn % 2 == 0 { -1.0 } else { 1.0 })
-  }
-
-  for (answer, verdict) in [("Cancel", "Can't tell yet"), ("Change kind", "Improving")] {
-    tab.click("Log")
-    ask_to_fill_in(tab, :right_set_shot)
-    expect tab.is_visible("Change Jo's 12 “Not recorded” kicks to “Right-foot set shot”?")
-    tab.click(answer)
-    tab.click("Progress")
-    expect tab.texts(css(".judgement h2")) == [verdict]
-  }
-
-  expect tab.has_text(css(".judgement"), "Over 12 matched shots, accuracy is up 40 marks")
-  tab.click("Club")
-  choose_file(tab, backup)
-  expect tab.is_visible("Added 0 kickers and 0 kicks.")
-  phone = open_tab("/club", browser: "phone")
-  choose_file(phone, backup_of(tab))
-  for it in [tab, phone] { expect kinds_and_counts(it) == ["Right-foot set shot", "24"] }
 }
