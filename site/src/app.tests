@@ -1,6 +1,7 @@
 import test_tabs { css, open_tab }
-import ./rules/helpers { crossing, hooked, shot, spot, taken_as }
-import ./steps { open_diary, rename }
+import ./rules/helpers { al, crossing, entry, hooked, shot, shots, spot, taken_as }
+import ./rules/kick { Kick }
+import ./steps { open_diary, rename, restore_club }
 
 with test_tabs
 
@@ -45,4 +46,33 @@ test "a kind that was picked for one kicker isn't carried over to the next" {
   tab.type("Showing", "Left-foot set shot")
   tab.type("Kicker", "Mick Russo")
   expect tab.value("Showing") == opening
+}
+
+test "a picked kind gives way while it has no kicks, and is shown again once it has" {
+  (address, usual) =
+    each(("/territory", "right_set_shot"), ("/practice", "right_set_shot"), ("/progress", "all"))
+  kicks = taken_as(:left_snap, [shot(30)]) + taken_as(:right_set_shot, shots(2, 30))
+  tab = open_diary(address, [("2027-03-01", kicks)])
+  tab.type("Showing", "Left-foot snap")
+  other = open_tab("/")
+  other.click("Remove kick 1")
+  expect tab.value("Showing") == usual
+  other.click("Put it back")
+  expect tab.value("Showing") == "left_snap"
+}
+
+test "every table sorts its scores by their points, and not by how they're written" {
+  (address, score_cells) = each(
+    ("/territory", "#kinds td:nth-child(3)"),
+    ("/progress", "#sessions td:nth-child(3)"),
+    ("/club", "tbody td:nth-last-child(2)"),
+  )
+
+  // The goal is of another kind and on another day, and on the ladder it's another kicker's.
+  (behinds, goal) = (shots(7, 30, [5.0]), taken_as(:left_snap, [shot(30)]))
+  sessions: List<(Text, List<Kick>)> = [("2027-02-01", behinds), ("2027-02-08", goal)]
+  tab = open_diary(address, if address == "/club" { sessions[..1] } else { sessions })
+  if address == "/club" { restore_club(tab, [al], [entry("1", kicker_id: "al")]) }
+  tab.click(css("th button", text: "Score"))
+  expect tab.texts(css(score_cells)) == ["1.0 (6)", "0.7 (7)"]
 }

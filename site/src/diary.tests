@@ -2,7 +2,7 @@ import test_tabs { BrowserTab, css, open_blank_tab, open_tab, wait }
 import ./rules/helpers { shot }
 import ./steps {
   enter_kicker, log_goal, nearly_midnight, open_diary, remove, rename, restore_club, scoreboard,
-  tap_ground, tap_posts,
+  scores, tap_ground, tap_posts,
 }
 
 with test_tabs
@@ -79,6 +79,22 @@ test "a spot goes with its kicker when another tab removes them" {
   expect first.is_visible("Where did you kick from?")
   tap_posts(first, 0.0)
   expect first.texts(css(".scoreboard h2")) == ["Al"] and first.count(css(".kicks li")) == 0
+}
+
+test "a tab says so when another replaces the sample" {
+  (first, second) = (open_tab("/"), open_tab("/"))
+  second.click("Start your own")
+  second.type("Name", "Jo")
+  second.click("Save")
+  expect notices(first).size == 1 and notices(second).is_empty()
+  expect first.is_visible("The sample was replaced in another tab, so this one moved to Jo.")
+}
+
+test "a tab doesn't blame another for a kicker whom it removed itself" {
+  tab = open_diary("/club", [])
+  enter_kicker(open_tab("/"), "Al")
+  remove(tab, "Jo")
+  expect scores(tab) == ["Al 0.0 (0)"] and notices(tab).is_empty()
 }
 
 // Something that can change who's in the club, or whose diary is open.

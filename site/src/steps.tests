@@ -126,7 +126,7 @@ pub fn scores(tab: BrowserTab) -> List<Text> {
   List.filled_by(names.size, i => "{names[i]} {totals[i]}").sorted()
 }
 
-// The alerts at the top of the page.
+// The page's own alerts, without its toasts.
 pub fn warnings(tab: BrowserTab) -> List<Text> { tab.texts(css("main .alert")) }
 
 // Each kick is known by its number, which is how many metres right it crossed.

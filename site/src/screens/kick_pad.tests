@@ -120,6 +120,20 @@ test "nothing is logged on a day that hasn't come, until it does" {
   expect prompt(tab) == "Where did you kick from?"
 }
 
+test "Space taps the pad, as Enter does" {
+  tab = open_diary("/", [])
+  for _ in 0..2 { tab.press_in(css("#pad"), "space") }
+  expect listed_kicks(tab) == ["Goal from 30 m, in front dead centre"]
+}
+
+test "a ball that lands beyond the far goal post is listed as across the face" {
+  tab = open_diary("/", [])
+  choose_kind(tab, :right_set_shot)
+  tap_ground(tab, 12.0, 9.0)
+  tap_ground(tab, -9.0, 3.0)
+  expect listed_kicks(tab) == ["Wide from 15 m, 53° right across the face"]
+}
+
 test "the keys can log a poster" {
   tab = open_tab(quiet_day)
   tab.press_in(css("#pad"), "enter")

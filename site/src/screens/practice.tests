@@ -32,6 +32,21 @@ test "the plan answers a kicker's drift, range and misses, and a spot opens read
     and tab.has_text(css(".kicks"), "Goal from 39 m, in front")
 }
 
+test "the stretch goes no farther than 60 m, even for someone who has kicked a longer goal" {
+  tab = open_diary("/practice", [("2027-02-22", taken_as(:right_set_shot, [shot(61)]))])
+  expect tab.texts(css(".drills h2"))[3] == "Stretch the leg" and stretch(tab) == "60 m, in front"
+  expect advice(tab, 4) == "You haven't found your limit yet. Try to make the distance 3 times."
+}
+
+test "the fifth spot is where an easy shot was missed" {
+  kicks = taken_as(:right_set_shot, [shot(20, 4.0)] + shots(10, 45))
+  tab = open_diary("/practice", [("2027-02-22", kicks)])
+  expect tab.texts(css(".drills h2"))[4] == "Unfinished business"
+  expect places(tab)[4] == "20 m, in front"
+  expect advice(tab, 5)
+    == "You missed from here lately, and would usually kick it. Try for 6 goals."
+}
+
 test "a plan stays put while it's being logged, until a new one is asked for" {
   tab = open_diary("/practice", [("2027-02-22", [shot(30)])])
   started = tab.texts(css(".drills strong"))

@@ -1,7 +1,7 @@
 import test_tabs { BrowserTab, css }
-import ../rules/helpers { falling, shots, spot, taken_as, weak_left }
+import ../rules/helpers { entry, falling, shots, spot, taken_as, weak_left }
 import ../rules/kick { Kick }
-import ../steps { open_diary, scoreboard }
+import ../steps { open_diary, scoreboard, store_entry }
 
 with test_tabs
 
@@ -188,6 +188,23 @@ test "straighter kicking from the same spot is improvement" {
   tab = open_two_nights(shots(20, 40, [-4.0, 4.0]), shots(20, 40, [-1.2, 1.2]))
   expect tab.has_text(css(".judgement"), "Over 20 matched shots, accuracy is up 21 marks")
   expect verdict_and_form(tab) == ["Improving", "Improving"]
+}
+
+test "wilder kicking is slipping, until a session of one short kick changes the halves" {
+  tab = open_two_nights(
+    taken_as(:right_set_shot, shots(20, 30, [1.0, -1.0])),
+    taken_as(:right_set_shot, shots(20, 30, [5.0, -5.0])),
+  )
+  expect tab.has_text(
+    css(".judgement"),
+    "Over 20 matched shots, accuracy is down 40 marks, which is more than luck usually gives.",
+  )
+  expect verdict_and_form(tab) == ["Slipping", "Slipping"]
+  expect tab.texts(css("tbody td"))[2] == "70"
+
+  short = Kick { ..falling(spot(0, 30), spot(0, 10)), kind: :right_set_shot }
+  store_entry(tab, entry("short", short, day: "2027-02-15"))
+  expect tab.texts(css("tbody td"))[2..4] == ["70", "Can't tell yet"]
 }
 
 test "walking in doesn't hide straighter kicking from both spots" {

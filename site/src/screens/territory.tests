@@ -5,7 +5,7 @@ import ../rules/helpers {
   crossing, entry, falling, hooked, shot, shots, spot, taken_as, two_footed, weak_left,
 }
 import ../rules/kick { Kick }
-import ../steps { chance_from, open_diary, restore_club }
+import ../steps { chance_from, open_diary, restore_club, warnings }
 
 with test_tabs
 
@@ -53,6 +53,26 @@ test "a new kicker is told that there's little to go on" {
   expect tab.texts(css(".value")) == ["450 m²", "20+ m", "±3.0 m", "0.3 m right"]
 }
 
+fn open_set_shots(kicks: [Kick]) -> BrowserTab {
+  open_diary("/territory", [("2027-02-22", taken_as(:right_set_shot, kicks))])
+}
+
+fn range_shown(tab: BrowserTab) -> Text { tab.texts(css(".value"))[1] }
+
+test "the page is still learning until the fifteenth full kick" {
+  expect warnings(open_set_shots(shots(14, 30)))
+    == ["Still learning. After only 14 full kicks, spread and drift lean on what's typical."]
+  expect warnings(open_set_shots(shots(15, 30))).is_empty()
+}
+
+test "short kicks alone give a range, and nothing to go on for spread and drift" {
+  tab = open_set_shots(List.filled(3, falling(spot(0, 40), spot(0, 10))))
+  expect tab.texts(css(".value"))[1..] == ["30 m", "–", "–"]
+  expect tab.texts(css(".figures dd.muted"))[3] == "Nothing to go on yet."
+  expect warnings(tab)
+    == ["Spread and drift need a kick that makes the distance from 10 m or more."]
+}
+
 test "a spot from which half of the kicks drop short isn't dependable, however straight the rest" {
   (goal, short) = (shot(30, 0.5), falling(spot(0, 30), spot(0, 4)))
   kicks = List.filled_by(40, i => if i % 2 == 0 { goal } else { short })
@@ -68,12 +88,6 @@ test "a spot from which half of the kicks drop short isn't dependable, however s
   tab.press_in(css("#pad"), "enter")
   expect tab.texts(css(".shot dd"))[2] == "53%"
 }
-
-fn open_set_shots(kicks: [Kick]) -> BrowserTab {
-  open_diary("/territory", [("2027-02-22", taken_as(:right_set_shot, kicks))])
-}
-
-fn range_shown(tab: BrowserTab) -> Text { tab.texts(css(".value"))[1] }
 
 test "one short kick from farther out doesn't halve the chance of a shot that's never missed" {
   tab = open_set_shots(shots(60, 30) + [falling(spot(0, 35), spot(0, 15))])
@@ -126,6 +140,19 @@ test "one shank in twenty doesn't halve a territory" {
 
   // 93% carry, 61 in 64 of those are usual, and 98% of those are straight.
   expect percent_from(tab, 0.0, 30.0) == 87
+}
+
+test "a shank is left out of spread and drift, but not out of accuracy" {
+  tab = open_set_shots(shots(19, 30, [1.0, -1.0]) + [shot(30, 15.0)])
+  expect tab.texts(css(".value"))[2..] == ["±1.6 m", "None"]
+  expect tab.texts(css(".figures dd.muted"))[2..] == [
+    "From 30 m, two kicks in three stay this close to their usual line, not counting 1 shank.",
+    "No more than luck would explain.",
+  ]
+
+  // That's nineteen marks of 90, and one of 0.
+  tab.click("Club")
+  expect tab.texts(css("tbody td"))[2] == "86"
 }
 
 test "one shank in five costs about a fifth of the chance" {
