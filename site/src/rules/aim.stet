@@ -67,8 +67,7 @@ pub data Aim { drift: Int, spread: Int, kicks_judged: Int, shanks: List<Miss> = 
 pub fn Aim.learn(kicks: [Kick]) -> Aim { Aim.fit(latest_misses(kicks)) }
 
 pub fn latest_misses(kicks: [Kick]) -> List<Miss> {
-  misses = kicks.filter_map(miss_of)
-  misses[max(misses.size - kicks_remembered, 0)..]
+  kicks.filter_map(miss_of).last_items(kicks_remembered)
 }
 
 fn Aim.fit(misses: [Miss]) -> Aim {

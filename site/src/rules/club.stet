@@ -197,13 +197,6 @@ pub fn Club.last_logged_kind(self, kicker_id: Str) -> Kind {
   theirs.max_by(entry => (entry.stamp(), entry.place()))?.kick.kind else :unrecorded
 }
 
-pub fn latest(sessions: [Session], count: Size) -> [Session] {
-  claim result.size == min(count, sessions.size)
-  claim result == sessions[sessions.size - result.size..]
-
-  sessions[max(sessions.size - count, 0)..]
-}
-
 // The earlier half of some sessions and the later half. An odd one goes with the earlier.
 pub fn halves(sessions: [Session]) -> ([Session], [Session]) {
   claim result.0 + result.1 == sessions and result.1.size == sessions.size / 2

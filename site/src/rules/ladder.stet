@@ -2,7 +2,7 @@
 import fields
 import time { Date }
 import ./club {
-  Club, Entry, Kicker, Session, kicks_in, latest, narrowed_to, progress_over, sessions_in_form,
+  Club, Entry, Kicker, Session, kicks_in, narrowed_to, progress_over, sessions_in_form,
 }
 import ./kick { Kick, of_kind }
 import ./kind { Kind }
@@ -53,13 +53,13 @@ pub fn Standing.of(club: Club, kicker: Kicker) -> Standing {
     accuracy: accuracy_over(narrowed_to(sessions, kind)),
     profile,
     territory: area(profile, :dependable),
-    form: progress_over(latest(sessions, sessions_in_form)).verdict,
+    form: progress_over(sessions.last_items(sessions_in_form)).verdict,
   }
 }
 
 fn accuracy_over(sessions: [Session]) -> Int? {
   nights = without_short_kicks(sessions)
-  marks = Marks.of(nights[max(nights.size - sessions_in_form, 0)..].flat_map(kicks => kicks))
+  marks = Marks.of(nights.last_items(sessions_in_form).flat_map(kicks => kicks))
 
   // One lucky kick shouldn't top the ladder.
   if marks.count >= fewest_compared { marks.accuracy() } else { none }

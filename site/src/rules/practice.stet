@@ -87,7 +87,7 @@ fn candidates(kicks: [Kick]) -> List<Drill> {
 
   learned = Profile.learn(kicks)
   profile = if kicks.is_empty() { typical } else { learned }
-  recent = kicks[max(kicks.size - kicks_considered, 0)..]
+  recent = kicks.last_items(kicks_considered)
   set_drills = [
     Drill {
       purpose: :groove,

@@ -21,8 +21,7 @@ pub fn main_kind(kicks: [Kick]) -> Kind {
   claim kicks.is_empty() or any kick in kicks { kick.kind == result }
 
   marked = kicks.filter(kick => miss_of(kick) is not none)
-  lately = marked[max(marked.size - kicks_remembered, 0)..]
-  commonest(lately) else kicks.last()?.kind else :unrecorded
+  commonest(marked.last_items(kicks_remembered)) else kicks.last()?.kind else :unrecorded
 }
 
 // No kind has more kicks than this one, and none that has as many comes after its last.

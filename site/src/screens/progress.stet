@@ -3,9 +3,7 @@ import ../diary
 import ../drawings/chart { Chart }
 import ../kind_select { KindFilter }
 import ../layout { Heading, Layout, NoKicksYet }
-import ../rules/club {
-  Session, halves, kicks_in, latest, narrowed_to, progress_over, sessions_in_form,
-}
+import ../rules/club { Session, halves, kicks_in, narrowed_to, progress_over, sessions_in_form }
 import ../rules/ground { in_metres }
 import ../rules/kind { Kind }
 import ../rules/pairing { widest_gap }
@@ -31,7 +29,7 @@ pub view ProgressScreen() at "/progress" in Layout {
 
   live range_kind = diary.kind_to_show(@only)
   live all_nights = nights(@sessions, @range_kind)
-  live span = if @shows_all { @sessions.size } else { min(sessions_in_form, @sessions.size) }
+  live span = if @shows_all { @sessions.size } else { sessions_in_form }
 
   task start_on_all_kinds {
     restart on diary.kicker.id
@@ -59,12 +57,12 @@ pub view ProgressScreen() at "/progress" in Layout {
             </div>
           }
         </header>
-        <div><Chart nights={@all_nights[@all_nights.size - @span..]}/></div>
+        <div><Chart nights={@all_nights.last_items(@span)}/></div>
         <p class="muted">
           "Accuracy replays each kick at the same angle from 30 m in front. Dead straight is 100, and every 10 cm off line costs a mark."
         </p>
       </div>
-      <Judgement sessions={latest(@sessions, @span)}/>
+      <Judgement sessions={@sessions.last_items(@span)}/>
     </div>
     <div class="card sessions"><SessionTable nights={@all_nights}/></div>
     if @only is none and diary.kinds.size > 1 {

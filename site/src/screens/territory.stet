@@ -7,7 +7,7 @@ import ../drawings/posts { Crossing, Posts, Scatter }
 import ../kind_select { ShownKind }
 import ../layout { Heading, Layout, NoKicksYet }
 import ../rules/aim { Aim, kicks_remembered, latest_misses, replay_distance }
-import ../rules/club { Session, halves, kicks_in, latest, narrowed_to, sessions_in_form }
+import ../rules/club { Session, halves, kicks_in, narrowed_to, sessions_in_form }
 import ../rules/ground { Spot, in_metres }
 import ../rules/kick { Kick, outcome_at }
 import ../rules/kind { Kind }
@@ -51,7 +51,7 @@ view TerritoryMap(sessions: [Session], profile: Profile) {
   live kicks = kicks_in(sessions)
 
   // The earlier outline is from where the progress screen divides "before" from "lately".
-  live sessions_ago = halves(latest(sessions, sessions_in_form)).1.size
+  live sessions_ago = halves(sessions.last_items(sessions_in_form)).1.size
   live earlier = Profile.learn(kicks_in(sessions[..sessions.size - @sessions_ago]))
 
   <figure class="frame">
@@ -60,7 +60,7 @@ view TerritoryMap(sessions: [Session], profile: Profile) {
       if @sessions_ago > 0 {
         <polygon class="earlier" points={points(outline(@earlier, :dependable))}/>
       }
-      for i, kick in @kicks[max(@kicks.size - kicks_remembered, 0)..] key i {
+      for i, kick in @kicks.last_items(kicks_remembered) key i {
         <Mark outcome={kick.outcome()} x={kick.from.across} y={kick.from.out} scale={0.8}/>
       }
     </Oval>
