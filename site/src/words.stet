@@ -18,7 +18,7 @@ pub fn chance(profile: Profile, from: Spot) -> Text {
 }
 
 pub fn range(known: Range) -> Text {
-  if known.is_limit { "{known.metres} m" } else { "{known.metres}+ m" }
+  if known.is_limit() { "{known.metres} m" } else { "{known.metres}+ m" }
 }
 
 pub fn spread(aim: Aim) -> Text {
@@ -81,4 +81,4 @@ expect [2.44, -0.25, -0.04].map(credit) == ["+2.4", "−0.3", "0.0"]
 expect spot(Spot { across: -300, out: 400 }) == "50 m, 37° left"
 expect metres(-7) == "0.7 m" and metres(120) == "12.0 m"
 expect drift(Aim { drift: -18, spread: 30, kicks_judged: 9 }) == "1.8 m left"
-expect range(Range { metres: 35, is_limit: false }) == "35+ m"
+expect range(Range { metres: 35, beyond: :untried }) == "35+ m"

@@ -130,7 +130,7 @@ fn least_practised(recent: [Kick], side: Side) -> Angle {
 
 // A known limit is edged past, and an unknown one is looked for in longer strides.
 fn stretch_distance(profile: Profile) -> Int {
-  metres = if profile.range.is_limit {
+  metres = if profile.range.is_limit() {
     profile.range.metres + 3
   } else {
     max(profile.range.metres + 5, 25)

@@ -2,7 +2,7 @@
 import ./aim { Aim, replay_distance, typical_spread }
 import ./ground { Spot, behind_post, goal_post, in_metres, metre, whole }
 import ./kick { Kick, post_reach }
-import ./range { Beyond, Carry, Range }
+import ./range { Carry, Range }
 
 // The standard deviation of how far a full-blooded kick carries, in metres.
 const carry_spread = 4.0
@@ -10,30 +10,16 @@ const carry_spread = 4.0
 // Someone who hasn't yet found their limit is taken to have this many metres in hand.
 const metres_in_hand = 6
 
-// `farthest` is how many metres out the farthest kick was taken from, however it went.
-pub data Profile {
-  aim: Aim,
-  range: Range,
-  carry: Carry = Carry.learn([]),
-  beyond: Beyond = :untried,
-  farthest: Int = 0,
-}
+pub data Profile { aim: Aim, range: Range, carry: Carry = Carry.learn([]) }
 
 // Par is what this kicker would average.
 pub const typical = Profile {
   aim: Aim { drift: 0, spread: typical_spread, kicks_judged: 0 },
-  range: Range { metres: 45, is_limit: true },
+  range: Range { metres: 45, beyond: :mostly_short },
 }
 
 pub fn Profile.learn(kicks: [Kick]) -> Profile {
-  range = Range.learn(kicks)
-  Profile {
-    aim: Aim.learn(kicks),
-    range,
-    carry: Carry.learn(kicks),
-    beyond: Beyond.learn(kicks, range),
-    farthest: kicks.map(kick => in_metres(kick.from.distance())).max() else 0,
-  }
+  Profile { aim: Aim.learn(kicks), range: Range.learn(kicks), carry: Carry.learn(kicks) }
 }
 
 pub fn Profile.chance_of_goal(self, from: Spot) -> F64 {
@@ -49,9 +35,12 @@ pub fn Profile.expected_points(self, from: Spot) -> F64 {
 
 // Whether a spot is so far beyond anything tried that its chances would be a guess.
 pub fn Profile.is_untried(self, from: Spot) -> Bool {
-  not @range.is_limit
-    and from.distance() > (@range.metres + metres_in_hand / 2) * metre
-    and in_metres(from.distance()) > @farthest
+  is_well_beyond = from.distance() > (@range.metres + metres_in_hand / 2) * metre
+  match @range.beyond {
+    :untried => is_well_beyond
+    :crossed_early(farthest) => is_well_beyond and in_metres(from.distance()) > farthest
+    :sometimes_short(_) | :mostly_short => false
+  }
 }
 
 // However a kick went, no spot that's as close to goal is untried.
@@ -88,7 +77,7 @@ fn Profile.chance_between(self, from: Spot, half_width: Int) -> F64 {
 }
 
 fn Profile.chance_to_carry(self, from: Spot) -> F64 {
-  usual_carry = @range.metres + (if @range.is_limit { 0 } else { metres_in_hand })
+  usual_carry = @range.metres + (if @range.is_limit() { 0 } else { metres_in_hand })
   to_spare = F64(usual_carry * metre - from.distance()) / F64(metre)
   by_range = normal_below(to_spare / carry_spread)
 

@@ -6,7 +6,7 @@ const hooker = Boot { drift: -2.0, spread: 2.5, carry: 40.0 }
 
 const hooker_profile = Profile {
   aim: Aim { drift: -20, spread: 25, kicks_judged: 60 },
-  range: Range { metres: 40, is_limit: true },
+  range: Range { metres: 40, beyond: :mostly_short },
 }
 
 test "a known kicker is learned from a season's kicks" {
@@ -19,7 +19,7 @@ test "a known kicker is learned from a season's kicks" {
 
   learned = Profile.learn(kicks)
   expect -30 <= learned.aim.drift <= -10 and 18 <= learned.aim.spread <= 33
-  expect 36 <= learned.range.metres <= 44 and learned.range.is_limit
+  expect 36 <= learned.range.metres <= 44 and learned.range.is_limit()
 }
 
 test "the chances match what a simulated kicker scores" {

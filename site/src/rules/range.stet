@@ -7,12 +7,14 @@ import ./kick { Kick }
 
 part proofs/range
 
-pub const trials_remembered = 10
+const trials_remembered = 10
 
 const thousand = 1000
 
-// What a kick was asked to carry, and how much of that it did, in metres.
-data Trial { asked: Int, carried: Int }
+// What one kick shows about the leg, in metres: how far out it was taken from, how much of that it
+// was asked to carry, and how much it did. The first two differ only for a miss on an angle that
+// crossed the line early, which might or might not have had the legs for the rest.
+data Trial { taken_from: Int, asked: Int, carried: Int }
 
 // A crooked ball can fly as far as the goal and still land in play. The leg wasn't to blame.
 fn drops_short(kick: Kick) -> Bool {
@@ -20,6 +22,7 @@ fn drops_short(kick: Kick) -> Bool {
 }
 
 fn trial_of(kick: Kick) -> Trial {
+  claim result.taken_from == in_metres(kick.from.distance())
   claim result.carried <= result.asked <= in_metres(kick.from.distance())
   claim if kick.outcome() == :goal {
     result.carried == in_metres(kick.from.distance())
@@ -35,38 +38,60 @@ fn trial_of(kick: Kick) -> Trial {
       and result.carried == min(in_metres(kick.flight()), result.asked - 1)
   }
 
-  distance = in_metres(kick.from.distance())
+  taken_from = in_metres(kick.from.distance())
   flight = in_metres(kick.flight())
 
   if drops_short(kick) {
-    return Trial { asked: distance, carried: min(flight, distance - 1) }
+    return Trial { taken_from, asked: taken_from, carried: min(flight, taken_from - 1) }
   }
 
-  // On an angle, a goal can cross the line a little before it has flown as far as the middle.
-  if kick.outcome() == :goal { return Trial { asked: distance, carried: distance } }
+  // On an angle, a goal can cross the line a little before it has flown as far as the middle. But a
+  // kick that was sliced out of bounds only shows that the ball got as far as the line.
+  carried = if kick.outcome() == :goal { taken_from } else { min(flight, taken_from) }
+  Trial { taken_from, asked: carried, carried }
+}
 
-  // A kick that was sliced out of bounds only shows that the ball got as far as the line.
-  Trial { asked: min(flight, distance), carried: min(flight, distance) }
+// How the last ten trials from some distance went, or as many as there have been.
+data Record { tries: Int, successes: Int }
+
+fn Record.of(tried: [Trial], succeeded: fn(Trial) -> Bool) -> Record {
+  latest = tried.last_items(trials_remembered)
+  Record { tries: latest.size, successes: latest.count(succeeded) }
+}
+
+// At least half of them succeeded.
+fn Record.is_good(self) -> Bool { @tries > 0 and 2 * @successes >= @tries }
+
+fn record_of_carrying(trials: [Trial], metres: Int) -> Record {
+  Record.of(trials.filter(trial => trial.asked >= metres), trial => trial.carried >= metres)
 }
 
 fn is_in_range(trials: [Trial], metres: Int) -> Bool {
-  mostly_carried(trials.filter(trial => trial.asked >= metres), metres)
+  record_of_carrying(trials, metres).is_good()
 }
 
-fn mostly_carried(trials: [Trial], metres: Int) -> Bool {
-  latest = trials[max(trials.size - trials_remembered, 0)..]
-  not latest.is_empty() and 2 * latest.count(trial => trial.carried >= metres) >= latest.size
-}
+// What the kicks that were taken from beyond the range show. `farthest` is how many metres out the
+// farthest of them was from.
+pub type Beyond =
+  // There have been none.
+  | untried
+  // All were misses on an angle that crossed the line early, so none has tested the leg.
+  | crossed_early(farthest: Int)
+  // Some have dropped short, though no more than half of the last ten.
+  | sometimes_short(farthest: Int)
+  // Over half of the last ten have dropped short.
+  | mostly_short
 
-// If `is_limit` is false, no kick from farther out has dropped short, so the true range may be
-// longer.
-pub data Range { metres: Int, is_limit: Bool }
+pub data Range { metres: Int, beyond: Beyond }
+
+// Until a kick from farther out has dropped short, the true range may be longer.
+pub fn Range.is_limit(self) -> Bool { @beyond is :sometimes_short(_) | :mostly_short }
 
 pub fn Range.learn(kicks: [Kick]) -> Range {
   claim result.metres >= 0
   claim every metres in 1..=result.metres { is_in_range(kicks.map(trial_of), metres) }
   claim not is_in_range(kicks.map(trial_of), result.metres + 1)
-  claim result.is_limit == any kick in kicks { trial_of(kick).asked > result.metres }
+  claim result.is_limit() == any kick in kicks { trial_of(kick).asked > result.metres }
 
   // Nobody is credited with a distance that they've never kicked, or kicked a goal from.
   claim result.metres == 0 or any kick in kicks {
@@ -74,32 +99,33 @@ pub fn Range.learn(kicks: [Kick]) -> Range {
       or (kick.outcome() == :goal and in_metres(kick.from.distance()) >= result.metres)
   }
 
-  trials = kicks.map(trial_of)
-  var metres = 0
-  while is_in_range(trials, metres + 1) { metres += 1 }
-  Range { metres, is_limit: trials.any(trial => trial.asked > metres) }
-}
-
-// What the latest kicks that were taken from beyond the range show. A miss on an angle can cross
-// the line early, and then leaves it unclear whether the ball had the legs.
-pub type Beyond = untried | mostly_short | unclear
-
-pub fn Beyond.learn(kicks: [Kick], range: Range) -> Beyond {
-  spec taken = kicks.filter(kick => in_metres(kick.from.distance()) > range.metres)
+  // What's said about the kicks from beyond the range is true of them.
+  spec taken = kicks.filter(kick => in_metres(kick.from.distance()) > result.metres)
   spec last_ten = taken[max(taken.size - 10, 0)..]
-  claim (result == :untried)
-    == every kick in kicks { in_metres(kick.from.distance()) <= range.metres }
+  claim (result.beyond == :untried)
+    == every kick in kicks { in_metres(kick.from.distance()) <= result.metres }
 
-  claim if result == :mostly_short {
+  claim if result.beyond is :crossed_early(farthest) | :sometimes_short(farthest) {
+    every kick in kicks { in_metres(kick.from.distance()) <= farthest }
+  }
+
+  claim if result.beyond == :mostly_short {
     2 * last_ten.count(kick => kick.outcome() == :short) > last_ten.size
   }
 
-  farther = kicks.filter(kick => in_metres(kick.from.distance()) > range.metres)
-  if farther.is_empty() { return :untried }
-  latest = farther[max(farther.size - trials_remembered, 0)..]
-  prove identical(latest, last_ten)
-  prove latest.count(drops_short) <= latest.count(kick => kick.outcome() == :short)
-  if 2 * latest.count(drops_short) > latest.size { :mostly_short } else { :unclear }
+  trials = kicks.map(trial_of)
+  var metres = 0
+  while is_in_range(trials, metres + 1) { metres += 1 }
+  proof failures_are_short_kicks(kicks, metres)
+  Range { metres, beyond: Beyond.of(trials, metres) }
+}
+
+fn Beyond.of(trials: [Trial], metres: Int) -> Beyond {
+  farther = trials.filter(trial => trial.taken_from > metres)
+  farthest = farther.map(trial => trial.taken_from).max() else return :untried
+  if farther.all(trial => trial.asked <= metres) { return :crossed_early(farthest) }
+  record = Record.of(farther, trial => trial.carried == trial.asked)
+  if record.is_good() { :sometimes_short(farthest) } else { :mostly_short }
 }
 
 // The range alone says too little about a distance. It can be in range while half of the kicks from
@@ -111,14 +137,12 @@ pub fn Carry.learn(kicks: [Kick]) -> Carry {
   trials = kicks.map(trial_of)
   var worst: List<Int> = [0], best: List<Int> = [thousand]
   for metres in 1..=(trials.map(trial => trial.asked).max() else 0) {
-    tried = trials.filter(trial => trial.asked >= metres)
-    latest = tried[max(tried.size - trials_remembered, 0)..]
-    carried = latest.count(trial => trial.carried >= metres)
+    record = record_of_carrying(trials, metres)
 
     // One more kick is counted, as short for the worst odds and as carried for the best, so that a
     // lone kick isn't the whole story.
-    worst.push((thousand * carried).ceil_div(latest.size + 1))
-    best.push(thousand * (carried + 1) / (latest.size + 1))
+    worst.push((thousand * record.successes).ceil_div(record.tries + 1))
+    best.push(thousand * (record.successes + 1) / (record.tries + 1))
   }
 
   // Nobody is likelier to carry a distance than a shorter one.
@@ -174,7 +198,7 @@ pub proof fn short_kicks_lower_range(kicks: [Kick], lately: [Kick], metres: Int)
   }
 
   claim Range.learn(kicks + lately).metres < metres
-  claim Range.learn(kicks + lately).is_limit
+  claim Range.learn(kicks + lately).is_limit()
 
   the_latest_trials_decide(kicks.map(trial_of), lately.map(trial_of), metres)
 }

@@ -2,15 +2,15 @@ import ./helpers { crossing, falling, shot, shots, spot }
 
 fn short(metres: Int, carried: Int) -> Kick { falling(spot(0, metres), spot(0, metres - carried)) }
 
-expect Range.learn([]) == Range { metres: 0, is_limit: false }
+expect Range.learn([]) == Range { metres: 0, beyond: :untried }
 
 test "until a kick falls short, the range is only a least" {
-  expect Range.learn([shot(20), shot(35)]) == Range { metres: 35, is_limit: false }
+  expect Range.learn([shot(20), shot(35)]) == Range { metres: 35, beyond: :untried }
 }
 
 test "short kicks set the limit at the middle carry" {
   kicks = [shot(30), short(50, 38), short(50, 44), short(50, 41)]
-  expect Range.learn(kicks) == Range { metres: 41, is_limit: true }
+  expect Range.learn(kicks) == Range { metres: 41, beyond: :mostly_short }
 }
 
 test "one mis-hit doesn't set the limit, and nor does one freak" {
@@ -23,7 +23,8 @@ test "a crooked short kick counts for the distance that it flew" {
 }
 
 test "a kick that's sliced out of bounds isn't credited with the distance to goal" {
-  expect Range.learn([crossing(spot(40, 20), 40.0)]) == Range { metres: 20, is_limit: false }
+  expect Range.learn([crossing(spot(40, 20), 40.0)])
+    == Range { metres: 20, beyond: :crossed_early(45) }
 }
 
 test "a goal counts for its whole distance, and a poster beside it only for what it flew" {
@@ -32,23 +33,24 @@ test "a goal counts for its whole distance, and a poster beside it only for what
 }
 
 test "most of the last ten from beyond the range have to drop short, for that to be said" {
-  (sliced, range) = (crossing(spot(26, 15), 7.0), Range { metres: 24, is_limit: true })
+  sliced = crossing(spot(26, 15), 7.0)
   kicks = List.filled(6, short(30, 20)) + List.filled(4, sliced) + shots(20, 24)
-  expect Beyond.learn(kicks, range) == :mostly_short
-  expect Beyond.learn(kicks + [sliced], range) == :unclear
+  expect Range.learn(kicks) == Range { metres: 24, beyond: :mostly_short }
+  expect Range.learn(kicks + [sliced]) == Range { metres: 24, beyond: :sometimes_short(30) }
 }
 
 test "a stronger leg replaces the old limit" {
   weak = List.filled(30, short(45, 35))
   expect Range.learn(weak + shots(4, 45)).metres == 35
-  expect Range.learn(weak + shots(5, 45)) == Range { metres: 45, is_limit: false }
+  expect Range.learn(weak + shots(5, 45)) == Range { metres: 45, beyond: :untried }
 }
 
 test "a weaker leg replaces the old range, on the sixth short kick" {
   strong = shots(30, 45)
   expect Range.learn(strong + List.filled(5, short(45, 35)))
-    == Range { metres: 45, is_limit: false }
-  expect Range.learn(strong + List.filled(6, short(45, 35))) == Range { metres: 35, is_limit: true }
+    == Range { metres: 45, beyond: :untried }
+  expect Range.learn(strong + List.filled(6, short(45, 35)))
+    == Range { metres: 35, beyond: :mostly_short }
 }
 
 test "one short kick can tip the range down" {
@@ -58,7 +60,7 @@ test "one short kick can tip the range down" {
 
 test "a season of close goals doesn't push the short kicks out of memory" {
   kicks = List.filled(3, short(45, 33)) + shots(200, 20)
-  expect Range.learn(kicks) == Range { metres: 33, is_limit: true }
+  expect Range.learn(kicks) == Range { metres: 33, beyond: :mostly_short }
 }
 
 test "a snap that flies past the goals and stays in play isn't a weak leg" {
@@ -66,12 +68,12 @@ test "a snap that flies past the goals and stays in play isn't a weak leg" {
   (landing, outcome) = each((spot(-8, 2), "Wide"), (spot(-3, 2), "Short"))
   snaps = List.filled(6, falling(spot(13, 7), landing))
   expect snaps[0].outcome().label == outcome
-  expect Range.learn(shots(20, 45) + snaps) == Range { metres: 45, is_limit: false }
+  expect Range.learn(shots(20, 45) + snaps) == Range { metres: 45, beyond: :untried }
 }
 
 test "a kick that flies 42 m doesn't set a limit of 39" {
   expect Range.learn([shot(30), falling(spot(28, 28), spot(-4, 1))])
-    == Range { metres: 40, is_limit: false }
+    == Range { metres: 40, beyond: :untried }
 }
 
 test "a mis-hit lowers the odds beyond where it landed, until ten kicks have followed it" {

@@ -36,7 +36,7 @@ test "each zone is drawn where its odds hold, even for a kicker who's better on 
 
 test "a drift costs territory, and so does a short leg" {
   drifter = Profile { ..typical, aim: Aim { ..typical.aim, drift: 25 } }
-  junior = Profile { ..typical, range: Range { metres: 18, is_limit: false } }
+  junior = Profile { ..typical, range: Range { metres: 18, beyond: :untried } }
   expect reach(drifter, :dependable, 0) < 240
   expect reach(junior, :dependable, 0) == 180
 }

@@ -165,9 +165,9 @@ fn reason(drill: Drill, profile: Profile) -> Text {
       "You drift {words.side(profile.aim.drift)}, so {correction(drill.spot, profile)}."
     :groove => "Settle into your routine from straight in front."
     :left_edge | :right_edge => "This is your least practised angle on that side."
-    :stretch if profile.beyond == :mostly_short =>
+    :stretch if profile.range.beyond == :mostly_short =>
       "Your kicks start to drop short at {profile.range.metres} m."
-    :stretch if profile.range.is_limit => "Your range is {profile.range.metres} m so far."
+    :stretch if profile.range.is_limit() => "Your range is {profile.range.metres} m so far."
     :stretch => "You haven't found your limit yet."
     :rematch => "You missed from here lately, and would usually kick it."
   }

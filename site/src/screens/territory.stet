@@ -12,6 +12,7 @@ import ../rules/ground { Spot, in_metres }
 import ../rules/kick { Kick, outcome_at }
 import ../rules/kind { Kind }
 import ../rules/profile { Profile }
+import ../rules/range { Range }
 import ../rules/territory { Zone, area, outline, reach }
 import ../words
 
@@ -87,7 +88,7 @@ view Figures(profile: Profile) {
     <Figure name="Territory" value="{area(profile, :dependable).with_commas()} m²">
       "Kicks two goals in three from up to {@in_front} m in front."
     </Figure>
-    <Figure name="Range" value={words.range(profile.range)}>{about_range(profile)}</Figure>
+    <Figure name="Range" value={words.range(profile.range)}>{about_range(profile.range)}</Figure>
     <Figure name="Spread" value={words.spread(@aim)}>{about_spread(@aim)}</Figure>
     <Figure name="Drift" value={words.drift(@aim)}>{about_drift(@aim)}</Figure>
   </dl>
@@ -104,11 +105,12 @@ view Figure(name: Str, value: Str, children: view()) {
   <div><dt>{name}</dt><dd class="value">{value}</dd><dd class="muted">children()</dd></div>
 }
 
-fn about_range(profile: Profile) -> Text {
-  match profile.beyond {
+fn about_range(range: Range) -> Text {
+  match range.beyond {
     :untried => "Hasn't tried from any farther yet."
     :mostly_short => "Beyond this, most kicks drop short, going by the latest tries."
-    :unclear => "Has kicked from as far as {profile.farthest} m. On an angle, a miss counts only as far as it flew."
+    :crossed_early(farthest) | :sometimes_short(farthest) =>
+      "Has kicked from as far as {farthest} m. On an angle, a miss counts only as far as it flew."
   }
 }
 

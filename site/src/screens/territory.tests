@@ -202,7 +202,7 @@ test "whatever is said about a range is true of the kicks, and of where they wer
 ) {
   kicks = runs.flat_map(((kick, streak)) => List.filled(streak, kick))
   learned = Profile.learn(kicks)
-  said = about_range(learned)
+  said = about_range(learned.range)
   farther = kicks.filter(kick => in_metres(kick.from.distance()) > learned.range.metres)
   latest = farther[max(farther.size - 10, 0)..]
   expect said.contains("Hasn't tried") == farther.is_empty()

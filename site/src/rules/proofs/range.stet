@@ -1,4 +1,4 @@
-// How new trials change whether a distance is in range.
+// How new trials change whether a distance is in range, and what those from beyond it show.
 part of range
 
 proof fn a_failure_brings_nothing_into_range(trials: [Trial], trial: Trial, metres: Int) {
@@ -12,7 +12,7 @@ proof fn a_failure_brings_nothing_into_range(trials: [Trial], trial: Trial, metr
       prove tried[start - 1..] == [tried[start - 1]] + tried[start..]
     }
 
-    prove not mostly_carried(tried + [trial], metres)
+    prove not Record.of(tried + [trial], it => it.carried >= metres).is_good()
   }
 }
 
@@ -27,7 +27,7 @@ proof fn a_success_takes_nothing_out_of_range(trials: [Trial], trial: Trial, met
       prove tried[start - 1..] == [tried[start - 1]] + tried[start..]
     }
 
-    prove mostly_carried(tried + [trial], metres)
+    prove Record.of(tried + [trial], it => it.carried >= metres).is_good()
   }
 }
 
@@ -50,4 +50,19 @@ proof fn the_latest_trials_decide(trials: [Trial], lately: [Trial], metres: Int)
   } else {
     prove (tried + lately)[start..] == lately[start - tried.size..]
   }
+}
+
+proof fn failures_are_short_kicks(kicks: [Kick], metres: Int) {
+  spec taken = kicks.filter(kick => in_metres(kick.from.distance()) > metres)
+  spec last_ten = taken[max(taken.size - 10, 0)..]
+  claim if Beyond.of(kicks.map(trial_of), metres) == :mostly_short {
+    2 * last_ten.count(kick => kick.outcome() == :short) > last_ten.size
+  }
+
+  farther = kicks.map(trial_of).filter(it => it.taken_from > metres)
+  prove identical(farther, taken.map(trial_of))
+  prove identical(farther.last_items(trials_remembered), last_ten.map(trial_of))
+  prove last_ten.map(trial_of).count(it => it.carried == it.asked)
+      + last_ten.count(kick => kick.outcome() == :short)
+    >= last_ten.size
 }
