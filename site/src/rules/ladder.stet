@@ -6,13 +6,17 @@ import ./club {
 }
 import ./kick { Kick, of_kind }
 import ./kind { Kind }
+import ./marks { Marks }
 import ./profile { Profile }
-import ./progress { Marks, Verdict, fewest_compared }
+import ./progress { Verdict }
 import ./repertoire { main_kind }
 import ./score { Score }
 import ./territory { area }
 
 part proofs/ladder
+
+// It takes this many marked kicks to have an accuracy, so that one lucky kick can't top the ladder.
+pub const fewest_to_rank = 10
 
 // Accuracy and form are over the latest sessions, and the score is over all of them. Accuracy,
 // the profile and the territory are those of the main kind.
@@ -60,9 +64,7 @@ pub fn Standing.of(club: Club, kicker: Kicker) -> Standing {
 fn accuracy_over(sessions: [Session]) -> Int? {
   nights = without_short_kicks(sessions)
   marks = Marks.of(nights.last_items(sessions_in_form).flat_map(kicks => kicks))
-
-  // One lucky kick shouldn't top the ladder.
-  if marks.count >= fewest_compared { marks.accuracy() } else { none }
+  if marks.count >= fewest_to_rank { marks.accuracy() } else { none }
 }
 
 // A night of nothing but short kicks says nothing about aim, so it mustn't push an older one out.

@@ -1,5 +1,5 @@
 // Turns taps into kicks. The first tap is where the kick was from, and the second is where it went.
-import ./ground { Spot, deepest, metre, widest }
+import ./ground { Spot, metre }
 import ./kick { Ending, Kick }
 
 // A second tap that's not this much nearer the goals is taken as a correction of the first.

@@ -1,8 +1,8 @@
 // Which earlier and later kicks are set against each other.
 //
 // Only their spots are known here, so how well a kick went can't sway whether it's picked.
+import ./difficulty { Difficulty }
 import ./ground { Spot, metre }
-import ./progress { Difficulty }
 
 part proofs/pairing
 

@@ -4,94 +4,23 @@
 // kick is marked on its angle alone, and it's compared only with a kick of the same kind and
 // difficulty from about the same distance.
 import fields
-import ./aim { miss_of }
-import ./ground { Spot, in_metres }
+import ./difficulty { Difficulty }
+import ./ground { Spot }
 import ./kick { Kick, of_kind }
 import ./kind { Kind }
-import ./luck { Gains, beats_any_luck, hundredths, squares_keep_order }
-import ./pairing { Pair, are_like_for_like, kicks_from, own_uses, pair_up }
+import ./luck { Gains, beats_any_luck, squares_keep_order }
+import ./marks { Marks, mark_of, no_marks, rounded }
+import ./pairing { Pair, are_like_for_like, kicks_from, pair_up }
 
 part proofs/progress
 
 // With fewer like-for-like kicks than this on each side, there's no verdict.
-pub const fewest_compared = 10
+pub const fewest_for_a_verdict = 10
 
 // A typical kicker's marks have a standard deviation of about 20. So over n kicks a side, a change
 // is two standard errors from nothing when n times its square reaches 2² × 2 × 20². A few kicks can
 // bunch by chance, so nobody is allowed less luck than this.
 const typical_luck = 3200
-
-pub table Difficulty | label: Str   | plays_like: Str {
-  simple             | "Simple"     | "under 20 m"
-  regulation         | "Regulation" | "20 to 29 m"
-  testing            | "Testing"    | "30 to 44 m"
-  tough              | "Tough"      | "45 m or more"
-}
-
-// The distance in front, in metres, from which the goals look as narrow as they do from here.
-pub fn plays_like(from: Spot) -> Int {
-  in_metres((from.across * from.across + from.out * from.out) / from.out)
-}
-
-pub fn Difficulty.of(from: Spot) -> Difficulty {
-  // Each grade is a circle that touches the middle of the goal line, 19.5, 29.5 or 44.5 m across.
-  spec square = from.across * from.across + from.out * from.out
-  claim Int(result) == [195, 295, 445].count(diameter => square >= diameter * from.out)
-
-  match plays_like(from) {
-    0..=19 => :simple
-    20..=29 => :regulation
-    30..=44 => :testing
-    else => :tough
-  }
-}
-
-// A dead straight kick gets 100, and it loses one for each 10 cm by which its replay misses.
-fn mark_of(kick: Kick) -> Int? {
-  claim (result is none) == (miss_of(kick) is none)
-  claim if result is some(mark) and miss_of(kick) is some(miss) {
-    mark + min(miss.abs(), 100) == 100
-  }
-
-  miss = try miss_of(kick)
-  max(100 - miss.abs(), 0)
-}
-
-pub data Marks { count: Int, total: Int, squares: Int } where count >= 0 and total >= 0
-
-const no_marks = Marks { count: 0, total: 0, squares: 0 }
-
-pub fn Marks.of(kicks: [Kick]) -> Marks {
-  marks = kicks.filter_map(mark_of)
-  Marks { count: marks.size, total: marks.sum(), squares: marks.sum(mark => mark * mark) }
-}
-
-fn Marks.plus(self, mark: Int) -> Marks {
-  Marks { count: @count + 1, total: @total + mark, squares: @squares + mark * mark }
-}
-
-// The average mark, to the nearest whole one.
-pub fn Marks.accuracy(self) -> Int? {
-  if @count == 0 { return none }
-  (2 * @total + @count) / (2 * @count)
-}
-
-// The average again, in hundredths of a mark.
-fn Marks.fine_average(self) -> Int {
-  claim (result - 100 * rounded(self)).abs() <= 50
-
-  hundredths * @total / @count
-}
-
-fn Marks.fine_variance(self) -> Int {
-  hundredths * hundredths * @squares / @count - @fine_average() * @fine_average()
-}
-
-// A short kick costs no marks, however crooked it was.
-pub proof fn short_kicks_leave_marks_alone(earlier: [Kick], kick: Kick, later: [Kick]) {
-  require kick.outcome() == :short, earlier.size + later.size < Size.max_items()
-  claim Marks.of(earlier + [kick] + later) == Marks.of(earlier + later)
-}
 
 // The earlier and later kicks of one difficulty that were matched with each other.
 pub data Comparison { difficulty: Difficulty, before: Marks, after: Marks }
@@ -104,10 +33,6 @@ type Match { pair: Pair, before: Marks, after: Marks }
 
 // The later spot's accuracy less the earlier one's.
 spec fn Match.gain(self) -> Int { rounded(@after) - rounded(@before) }
-
-spec fn rounded(marks: Marks) -> Int {
-  if marks.count == 0 { 0 } else { (2 * marks.total + marks.count) / (2 * marks.count) }
-}
 
 spec fn are_from(marks: Marks, kicks: [Kick], spot: Spot) -> Bool {
   marks.count == count_from(kicks, spot) and marks.total == total_from(kicks, spot)
@@ -446,7 +371,7 @@ spec fn total_from(kicks: [Kick], spot: Spot) -> Int {
 
 // `change` is from the rounded figures that the page shows, and `gains` has to bear it out.
 fn verdict_on(change: Int, gains: Gains) -> Verdict {
-  if gains.count < fewest_compared { return :unknown }
+  if gains.count < fewest_for_a_verdict { return :unknown }
   if change * change * gains.count < typical_luck or not gains.is_beyond_luck() { return :steady }
   if change > 0 and gains.total > 0 { return :improving }
   if change < 0 and gains.total < 0 { :slipping } else { :steady }

@@ -1,22 +1,10 @@
 import random { Rng }
-import ./helpers { crossing, falling, shot, shots, spot, taken_as }
+import ./helpers { crossing, falling, shots, spot, taken_as }
 import ./pairing { pair_up }
 import ./simulate { Boot }
 
 // Where a kick from this far out in front crosses the line, if its replay is to miss by this much.
 fn to_miss_by(miss: F64, out: Int) -> F64 { miss * F64(out) / 30.0 }
-
-expect plays_like(spot(0, 30)) == 30
-expect plays_like(spot(-20, 20)) == 40
-
-expect [19, 20, 29, 30, 44, 45].map(metres => Difficulty.of(spot(0, metres)))
-  == [:simple, :regulation, :regulation, :testing, :testing, :tough]
-
-test "accuracy averages the marks, and leaves out short and point-blank kicks" {
-  unmarked = [falling(spot(0, 40), spot(20, 20)), shot(5)]
-  expect Marks.of(unmarked).accuracy() is none
-  expect Marks.of(unmarked + shots(2, 30, [-1.5]) + shots(1, 30, [14.0])).accuracy() == 57
-}
 
 test "straighter kicking is improvement, and the reverse is a slip" {
   (loose, tight) = (shots(20, 30, [4.0]), shots(25, 30, [-2.0]))

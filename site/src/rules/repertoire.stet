@@ -5,7 +5,6 @@ import ./ground { Spot }
 import ./kick { Kick, of_kind }
 import ./kind { Kind }
 import ./profile { Profile }
-import ./progress { fewest_compared }
 import ./score { Score }
 import ./territory { area }
 
@@ -129,6 +128,9 @@ pub fn skills_in(kicks: [Kick]) -> List<Skill> {
   Kind.all.filter(kind => kicks.any(kick => kick.kind == kind)).map(kind => Skill.of(kicks, kind))
 }
 
+// It takes this many marked kicks for a kind to be a rival for the best.
+const fewest_to_compete = 10
+
 // The kinds that share the best chance of a goal, which is in whole percent.
 pub data Best { kinds: List<Kind>, percent: Int }
 
@@ -153,7 +155,7 @@ pub fn best_from(skills: [Skill], from: Spot) -> Best? {
   }
 
   known =
-    skills.filter(it => it.kind != :unrecorded and it.profile.aim.kicks_judged >= fewest_compared)
+    skills.filter(it => it.kind != :unrecorded and it.profile.aim.kicks_judged >= fewest_to_compete)
   if known.size < 2 { return none }
   chances = known.filter_map(it => it.profile.percent_from(from).map(percent => (it.kind, percent)))
   percent = try chances.map(it => it.1).max()

@@ -5,7 +5,7 @@ import ./club { Session, kicks_in }
 import ./ground { in_metres }
 import ./kick { Kick, of_kind }
 import ./kind { Kind }
-import ./progress { Marks }
+import ./marks { Marks }
 import ./range { Range }
 import ./score { Score }
 

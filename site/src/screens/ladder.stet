@@ -11,9 +11,8 @@ import ../naming
 import ../rules/aim { kicks_remembered }
 import ../rules/club { sessions_in_form }
 import ../rules/ground { in_metres }
-import ../rules/ladder { Standing }
+import ../rules/ladder { Standing, fewest_to_rank }
 import ../rules/pairing { widest_gap }
-import ../rules/progress { fewest_compared }
 import ../rules/territory { Zone }
 import ../words
 import ./backup { Backup }
@@ -57,7 +56,7 @@ pub view LadderScreen() at "/club" in Layout {
     "Accuracy, territory, range, spread and drift are for each kicker's main kind, which is the commonest in their last {kicks_remembered} marked kicks. Form, kicks and score cover all kinds."
   </p>
   <p class="muted">
-    "Accuracy is a mark out of 100 for how straight the kicks were, once {fewest_compared} have been marked. It and form cover each kicker's last {sessions_in_form} sessions, though accuracy skips any in which no kick of that kind made the distance. Walking in can raise accuracy, and so a place on the ladder. Form compares only shots of the same kind and difficulty, within {in_metres(widest_gap)} m in distance."
+    "Accuracy is a mark out of 100 for how straight the kicks were, once {fewest_to_rank} have been marked. It and form cover each kicker's last {sessions_in_form} sessions, though accuracy skips any in which no kick of that kind made the distance. Walking in can raise accuracy, and so a place on the ladder. Form compares only shots of the same kind and difficulty, within {in_metres(widest_gap)} m in distance."
   </p>
   <Backup/>
 }

@@ -9,10 +9,10 @@ import ../drawings/marks { MarkIcon }
 import ../kind_select { KindSelect }
 import ../layout { Heading, Layout }
 import ../rules/club { Entry, Session }
+import ../rules/difficulty { Difficulty }
 import ../rules/ground { Spot }
 import ../rules/kind { Kind }
 import ../rules/profile { credit, par }
-import ../rules/progress { Difficulty }
 import ../rules/repertoire { best_from }
 import ../rules/score { Score }
 import ../words

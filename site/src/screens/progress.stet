@@ -7,7 +7,7 @@ import ../rules/club { Session, halves, kicks_in, narrowed_to, progress_over, se
 import ../rules/ground { in_metres }
 import ../rules/kind { Kind }
 import ../rules/pairing { widest_gap }
-import ../rules/progress { Progress, comparisons, fewest_compared }
+import ../rules/progress { Progress, comparisons, fewest_for_a_verdict }
 import ../rules/summary { Summary, nights }
 import ../words
 import ./progress_tables { LikeForLike, SessionTable }
@@ -101,7 +101,7 @@ fn explain(progress: Progress) -> Text {
   direction = if progress.change < 0 { "down" } else { "up" }
   finding = "Over {progress.compared} matched shots, accuracy is {direction} {progress.change.abs().with_noun("mark", "marks")}"
   match progress.verdict {
-    :unknown => "It takes {fewest_compared} shots in each that match in kind, in difficulty and to within {in_metres(widest_gap)} m in distance, and there are {progress.compared}."
+    :unknown => "It takes {fewest_for_a_verdict} shots in each that match in kind, in difficulty and to within {in_metres(widest_gap)} m in distance, and there are {progress.compared}."
     :steady if progress.change == 0 =>
       "Over {progress.compared} matched shots, accuracy is unchanged."
     :steady => "{finding}, which could be luck."

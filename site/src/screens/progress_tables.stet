@@ -2,8 +2,9 @@
 import locale
 import extra/data_table { column }
 import ../rules/ground { in_metres }
+import ../rules/marks { Marks }
 import ../rules/pairing { widest_gap }
-import ../rules/progress { Comparison, Marks }
+import ../rules/progress { Comparison }
 import ../rules/summary { Night }
 import ../words
 
