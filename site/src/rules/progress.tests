@@ -1,5 +1,8 @@
 import random { Rng }
+import ./difficulty { Difficulty }
+import ./ground { Spot }
 import ./helpers { crossing, falling, shots, spot, taken_as }
+import ./marks { Marks }
 import ./pairing { pair_up }
 import ./simulate { Boot }
 

@@ -1,10 +1,10 @@
 // The figures behind the progress screen's verdict and chart.
 import locale
 import extra/data_table { column }
+import ../rules/comparison { Comparison }
 import ../rules/ground { in_metres }
 import ../rules/marks { Marks }
 import ../rules/pairing { widest_gap }
-import ../rules/progress { Comparison }
 import ../rules/summary { Night }
 import ../words
 
