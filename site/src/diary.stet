@@ -5,12 +5,14 @@ import page
 import storage
 import time { Date }
 import widgets/toasts
-import ./rules/club { Club, Entry, Kicker, Session, Stamp, kicks_in, no_stamp, with_stand_ins }
+import ./rules/club { Club, Entry, Kicker, with_stand_ins }
 import ./rules/kick { Kick }
 import ./rules/kind { Kind }
+import ./rules/order { Stamp, last_logged, latest_stamp, next_stamp, no_stamp }
 import ./rules/profile { Profile }
 import ./rules/repertoire { main_kind, skills_in }
 import ./rules/sample { sample_club }
+import ./rules/session { Session, kicks_in, sessions_of }
 
 pub var today = local_today()
 
@@ -54,7 +56,7 @@ pub live is_sample = @own_kickers.is_empty()
 pub live club = if @is_sample { @sample } else { @own_club }
 
 pub live kicker: Kicker = @club.kicker(@chosen_id.value) else @club.kickers[0]
-pub live sessions: List<Session> = @club.sessions_of(@kicker.id)
+pub live sessions: List<Session> = sessions_of(@club, @kicker.id)
 pub live chosen_kind = kind_chosen_by(@kicker.id)
 pub live skills = skills_in(kicks_in(@sessions))
 pub live kinds = @skills.map(skill => skill.kind)
@@ -123,7 +125,9 @@ fn report_a_lost_kicker() {
 pub fn choose(kicker_id: Str) { @chosen_id.set(kicker_id) }
 
 fn kind_chosen_by(kicker_id: Str) -> Kind {
-  @chosen_kinds.get(kicker_id) else @club.last_logged_kind(kicker_id)
+  @chosen_kinds.get(kicker_id)
+    else last_logged(@club.entries, kicker_id)?.kick.kind
+    else :unrecorded
 }
 
 // A kicker's last kick only says where their choice starts. It mustn't move when that kick is
@@ -157,14 +161,14 @@ pub fn remove_kicker(id: Str) {
   @saved_kickers.remove(id)
 }
 
-live latest_stamp = @club.latest_stamp()
+live latest = latest_stamp(@club.entries)
 
 // A removed kick can come back, by "Put it back" or a restore. Whatever was logged meanwhile has to
 // come after it, even if the clock has been set back.
 task remember_the_latest_stamp {
-  restart on @latest_stamp
+  restart on @latest
 
-  stamp = @latest_stamp
+  stamp = @latest
   @seen_in_tab = max(@seen_in_tab, stamp)
   if not @is_sample and stamp > @seen_in_browser.value {
     @seen_in_browser.change(seen => seen = max(seen, stamp))
@@ -173,7 +177,7 @@ task remember_the_latest_stamp {
 
 pub fn log(day: Date, kick: Kick) -> Entry {
   Stamp { logged_at, turn } =
-    @club.next_stamp(max(@seen_in_tab, @seen_in_browser.value), Clock.now().ms())
+    next_stamp(@club.entries, max(@seen_in_tab, @seen_in_browser.value), Clock.now().ms())
   entry = Entry { id: page.uuid(), kicker_id: @kicker.id, day, logged_at, turn, kick }
   put_entry(entry)
   entry

@@ -4,12 +4,8 @@ import time { Date }
 import unicode
 import ./kick { Kick }
 import ./kind { Kind }
-import ./progress { Progress }
 
 pub const longest_name = 30
-
-// A kicker's form is judged over this many of their latest sessions.
-pub const sessions_in_form = 8
 
 // Turns go up by one a kick, so only a damaged backup has one beyond this. Earlier versions of the
 // page wrote backups with turns a little over 10¹⁵, which have to restore.
@@ -24,7 +20,8 @@ pub const stand_in_name = "Unknown kicker"
 pub data Kicker { key id: Text, name: Name, is_stand_in: Bool = false }
 pub Kicker is Json
 
-// `logged_at` and `turn` are the kick's stamp. Kicks from before there were times have only a turn.
+// A kick as it's saved. `logged_at` and `turn` are its stamp, which order.stet explains. They're
+// two fields here because old records and backups have only a `turn`.
 pub data Entry {
   key id: Text,
   kicker_id: Text,
@@ -36,184 +33,13 @@ pub data Entry {
 
 pub Entry is Json
 
-// Puts kicks in the order that they were logged. The time is in milliseconds, and orders different
-// phones' kicks. It stands still while a phone's clock is behind it, and then the turn takes over.
-pub data Stamp { logged_at: Int, turn: Int }
-pub Stamp is Json
-pub Stamp is Ordered
-
-pub const no_stamp = Stamp { logged_at: 0, turn: 0 }
-
-pub fn Entry.stamp(self) -> Stamp { Stamp { logged_at: @logged_at, turn: @turn } }
-
 // Editing the kind in place made every kick slower to log, by nearly double with 30,000 of them.
 pub fn Entry.with_kind(self, kind: Kind) -> Entry { Entry { ..self, kick: Kick { ..@kick, kind } } }
 
 pub data Club { kickers: List<Kicker>, entries: List<Entry> }
 pub Club is Json
 
-// One kicker's kicks on one day.
-pub data Session { key day: Date, entries: List<Entry> }
-
-pub fn Session.kicks(self) -> List<Kick> { @entries.map(entry => entry.kick) }
-
-pub fn kicks_in(sessions: [Session]) -> List<Kick> {
-  claim result == sessions.flat_map(session => session.entries.map(entry => entry.kick))
-
-  sessions.flat_map(session => session.kicks())
-}
-
-// The sessions that there would be if the diary held only this kind of kick.
-pub fn narrowed_to(sessions: [Session], kind: Kind) -> List<Session> {
-  sessions.map(session => session.only(kind)).filter(session => not session.entries.is_empty())
-}
-
-fn Session.only(self, kind: Kind) -> Session {
-  Session { day: @day, entries: @entries.filter(entry => entry.kick.kind == kind) }
-}
-
-// Where a kick comes in its kicker's diary. The id settles a tie the same way on every phone.
-fn Entry.place(self) -> (Date, Int, Int, Str) { (@day, @logged_at, @turn, @id) }
-
-// The oldest comes first, in whatever order they were logged.
-pub fn Club.sessions_of(self, kicker_id: Str) -> List<Session> {
-  claim every later in 0..result.size {
-    every earlier in 0..later { result[earlier].day < result[later].day }
-  }
-
-  // A session has just that kicker's kicks on that day, each once.
-  claim every session in result {
-    session.entries.size > 0
-      and is_permutation(
-        session.entries,
-        @entries.filter(it => it.kicker_id == kicker_id and it.day == session.day),
-      )
-  }
-
-  // They go by time, then turn, and then id, which leaves nothing to the order of storage.
-  claim every session in result {
-    every i in 1..session.entries.size {
-      (one, next) = (session.entries[i - 1], session.entries[i])
-      (one.logged_at, one.turn, one.id[..]) <= (next.logged_at, next.turn, next.id[..])
-    }
-  }
-
-  // No day of theirs is left out.
-  claim every entry in @entries {
-    if entry.kicker_id == kicker_id {
-      any session in result { session.day == entry.day }
-    }
-  }
-
-  var own = @entries.filter(entry => entry.kicker_id == kicker_id)
-  own.sort_by(entry => entry.place())
-  sessions = split_by_day(own)
-  prove every session in sessions {
-    is_permutation(
-      session.entries,
-      @entries.filter(it => it.kicker_id == kicker_id and it.day == session.day),
-    )
-  } by {
-    permutation_filter(
-      own,
-      @entries.filter(entry => entry.kicker_id == kicker_id),
-      it => it.day == session.day,
-    )
-  }
-
-  sessions
-}
-
-fn split_by_day(entries: [Entry]) -> List<Session> {
-  proved require every later in 0..entries.size {
-    every earlier in 0..later { entries[earlier].place() <= entries[later].place() }
-  }
-
-  claim are_the_days_of(result, entries)
-
-  var sessions = List<Session>()
-  for at, entry in entries {
-    invariant are_the_days_of(sessions, entries[..at])
-    invariant every session in sessions { at > 0 and session.day <= entries[at - 1].day }
-
-    if edit sessions.last() is some(session) and session.day == entry.day {
-      session.entries.push(entry)
-    } else {
-      sessions.push(Session { day: entry.day, entries: [entry] })
-    }
-  }
-
-  sessions
-}
-
-spec fn are_the_days_of(sessions: [Session], entries: [Entry]) -> Bool {
-  (every later in 0..sessions.size {
-    every earlier in 0..later { sessions[earlier].day < sessions[later].day }
-  })
-    and (every session in sessions {
-      session.entries.size > 0
-        and identical(session.entries, entries.filter(it => it.day == session.day))
-    })
-    and every entry in entries {
-      any session in sessions { session.day == entry.day }
-    }
-}
-
 pub fn Club.kicker(self, id: Str) -> Kicker? { @kickers.first_where(it => it.id == id) }
-
-fn Club.next_turn(self) -> Int {
-  claim every entry in @entries { entry.turn < result }
-
-  (@entries.map(entry => entry.turn).max() else 0) + 1
-}
-
-pub fn Club.latest_stamp(self) -> Stamp {
-  claim every entry in @entries { entry.stamp() <= result }
-
-  @entries.map(entry => entry.stamp()).max() else no_stamp
-}
-
-// `seen` is the latest stamp that this phone has ever had. Its kick may be away, and come back.
-pub fn Club.next_stamp(self, seen: Stamp, now: Int) -> Stamp {
-  // Whatever the clock says, a new kick comes after every other.
-  claim seen < result and every entry in @entries { entry.stamp() < result }
-
-  // It has the clock's time, unless some kick has had a later one.
-  claim result.logged_at >= now
-  claim if now >= 0
-      and now >= seen.logged_at
-      and every entry in @entries { now >= entry.logged_at } {
-    result.logged_at == now
-  }
-
-  last = max(seen, @latest_stamp())
-  if now > last.logged_at { return Stamp { logged_at: now, turn: @next_turn() } }
-  Stamp { logged_at: last.logged_at, turn: max(last.turn + 1, @next_turn()) }
-}
-
-// The last kick to be logged may have been for an earlier day.
-pub fn Club.last_logged_kind(self, kicker_id: Str) -> Kind {
-  theirs = @entries.filter(entry => entry.kicker_id == kicker_id)
-  theirs.max_by(entry => (entry.stamp(), entry.place()))?.kick.kind else :unrecorded
-}
-
-// The earlier half of some sessions and the later half. An odd one goes with the earlier.
-pub fn halves(sessions: [Session]) -> ([Session], [Session]) {
-  claim result.0 + result.1 == sessions and result.1.size == sessions.size / 2
-
-  middle = sessions.size.ceil_div(2)
-  (sessions[..middle], sessions[middle..])
-}
-
-pub fn progress_over(sessions: [Session]) -> Progress {
-  // The newest half of the sessions are set against all of those before them.
-  spec middle_session = sessions.size - sessions.size / 2
-  claim result
-    == Progress.between(kicks_in(sessions[..middle_session]), kicks_in(sessions[middle_session..]))
-
-  (before, after) = halves(sessions)
-  Progress.between(kicks_in(before), kicks_in(after))
-}
 
 pub type NameProblem = blank | too_long | taken
 

@@ -1,6 +1,6 @@
 // Short ways for tests to write kicks. Every length is in metres.
 import time { Date }
-import ./club { Entry, Kicker }
+import ./club { Club, Entry, Kicker }
 import ./ground { Spot, metre }
 import ./kick { Kick }
 import ./kind { Kind }
@@ -53,3 +53,14 @@ pub const two_footed = taken_as(:right_set_shot, shots(20, 30, [-2.0, -4.0]))
 // Ten right-foot goals from 45 m, and then twelve left-foot kicks from 30 m that land 8 m out.
 pub const weak_left = taken_as(:right_set_shot, shots(10, 45))
   + taken_as(:left_set_shot, List.filled(12, falling(spot(0, 30), spot(0, 8))))
+
+// Two kickers whose kicks are stored out of order.
+pub const two_kickers = Club {
+  kickers: [Kicker { id: "t", name: "Tash" }, Kicker { id: "m", name: "Mick" }],
+  entries: [
+    entry("c", kicker_id: "t", day: "2027-02-09", turn: 3),
+    entry("x", kicker_id: "m", day: "2027-02-09", turn: 2),
+    entry("a", kicker_id: "t", day: "2027-02-02", turn: 7),
+    entry("b", kicker_id: "t", day: "2027-02-09", turn: 1),
+  ],
+}

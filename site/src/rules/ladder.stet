@@ -1,16 +1,15 @@
 // The club's kickers, side by side.
 import fields
 import time { Date }
-import ./club {
-  Club, Entry, Kicker, Session, kicks_in, narrowed_to, progress_over, sessions_in_form,
-}
+import ./club { Club, Entry, Kicker }
 import ./kick { Kick, of_kind }
 import ./kind { Kind }
 import ./marks { Marks }
 import ./profile { Profile }
-import ./progress { Verdict }
+import ./progress { Verdict, progress_over, sessions_in_form }
 import ./repertoire { main_kind }
 import ./score { Score }
+import ./session { Session, kicks_in, narrowed_to, sessions_of }
 import ./territory { area }
 
 part proofs/ladder
@@ -35,7 +34,7 @@ pub data Standing {
 pub Standing is fields.Fields
 
 pub fn Standing.of(club: Club, kicker: Kicker) -> Standing {
-  spec theirs = club.sessions_of(kicker.id)
+  spec theirs = sessions_of(club, kicker.id)
   claim result.form == progress_over(theirs[max(theirs.size - 8, 0)..]).verdict
   claim result.kind == main_kind(kicks_in(theirs))
   claim result.accuracy == accuracy_over(narrowed_to(theirs, result.kind))
@@ -44,7 +43,7 @@ pub fn Standing.of(club: Club, kicker: Kicker) -> Standing {
   // The ladder learns from every kick of that kind, as the other screens do.
   claim result.profile == Profile.learn(of_kind(kicks_in(theirs), result.kind))
 
-  sessions = club.sessions_of(kicker.id)
+  sessions = sessions_of(club, kicker.id)
   kicks = kicks_in(sessions)
   kind = main_kind(kicks)
   (profile, score) = (Profile.learn(of_kind(kicks, kind)), Score.of(kicks))

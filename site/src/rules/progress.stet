@@ -12,8 +12,12 @@ import ./luck { Gains, beats_any_luck, squares_keep_order }
 import ./matching {
   count_from, gains_in, is_straighter_in_some_kind, is_unchanged_in_every_kind, match_up,
 }
+import ./session { Session, kicks_in }
 
 part proofs/progress
+
+// A kicker's form is judged over this many of their latest sessions.
+pub const sessions_in_form = 8
 
 // With fewer like-for-like kicks than this on each side, there's no verdict.
 pub const fewest_for_a_verdict = 10
@@ -27,6 +31,24 @@ pub type Verdict = unknown | slipping | steady | improving
 
 // `change` is in marks, and `compared` is how many kicks on each side it rests on.
 pub data Progress { verdict: Verdict, change: Int, compared: Int }
+
+// The earlier half of some sessions and the later half. An odd one goes with the earlier.
+pub fn halves(sessions: [Session]) -> ([Session], [Session]) {
+  claim result.0 + result.1 == sessions and result.1.size == sessions.size / 2
+
+  middle = sessions.size.ceil_div(2)
+  (sessions[..middle], sessions[middle..])
+}
+
+pub fn progress_over(sessions: [Session]) -> Progress {
+  // The newest half of the sessions are set against all of those before them.
+  spec middle_session = sessions.size - sessions.size / 2
+  claim result
+    == Progress.between(kicks_in(sessions[..middle_session]), kicks_in(sessions[middle_session..]))
+
+  (before, after) = halves(sessions)
+  Progress.between(kicks_in(before), kicks_in(after))
+}
 
 pub fn Progress.between(before: [Kick], after: [Kick]) -> Progress {
   spec all = match_up(before, after)

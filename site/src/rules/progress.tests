@@ -1,13 +1,19 @@
 import random { Rng }
 import ./difficulty { Difficulty }
 import ./ground { Spot }
-import ./helpers { crossing, falling, shots, spot, taken_as }
+import ./helpers { crossing, date, falling, shots, spot, taken_as }
 import ./marks { Marks }
 import ./pairing { pair_up }
 import ./simulate { Boot }
 
 // Where a kick from this far out in front crosses the line, if its replay is to miss by this much.
 fn to_miss_by(miss: F64, out: Int) -> F64 { miss * F64(out) / 30.0 }
+
+test "halves share out every session" {
+  sessions = List.filled(each(0..6), Session { day: date("2027-02-02"), entries: [] })
+  (before, after) = halves(sessions)
+  expect before.size + after.size == sessions.size and before.size - after.size is 0 | 1
+}
 
 test "straighter kicking is improvement, and the reverse is a slip" {
   (loose, tight) = (shots(20, 30, [4.0]), shots(25, 30, [-2.0]))

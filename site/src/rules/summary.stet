@@ -1,13 +1,13 @@
 // The plain figures for a run of kicks, and for each session of a diary.
 import fields
 import time { Date }
-import ./club { Session, kicks_in }
 import ./ground { in_metres }
 import ./kick { Kick, of_kind }
 import ./kind { Kind }
 import ./marks { Marks }
 import ./range { Range }
 import ./score { Score }
+import ./session { Session, kicks_in }
 
 // Points against par are left out. Someone who is below par gets nearer to it just by walking in,
 // so they would make a false trend.

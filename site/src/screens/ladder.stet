@@ -9,10 +9,10 @@ import ../drawings/oval { Thumbnail }
 import ../layout { Layout }
 import ../naming
 import ../rules/aim { kicks_remembered }
-import ../rules/club { sessions_in_form }
 import ../rules/ground { in_metres }
 import ../rules/ladder { Standing, fewest_to_rank }
 import ../rules/pairing { widest_gap }
+import ../rules/progress { sessions_in_form }
 import ../rules/territory { Zone }
 import ../words
 import ./backup { Backup }

@@ -8,13 +8,14 @@ import ../diary
 import ../drawings/marks { MarkIcon }
 import ../kind_select { KindSelect }
 import ../layout { Heading, Layout }
-import ../rules/club { Entry, Session }
+import ../rules/club { Entry }
 import ../rules/difficulty { Difficulty }
 import ../rules/ground { Spot }
 import ../rules/kind { Kind }
 import ../rules/profile { credit, par }
 import ../rules/repertoire { best_from }
 import ../rules/score { Score }
+import ../rules/session { Session }
 import ../words
 import ./backup { Reminder }
 import ./kick_pad { KickPad, KindChoice }

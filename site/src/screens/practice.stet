@@ -7,12 +7,12 @@ import ../drawings/oval { Oval }
 import ../kind_select { ShownKind }
 import ../layout { Heading, Layout }
 import ../rules/card { Card, Move, is_movable }
-import ../rules/club { kicks_in }
 import ../rules/ground { Spot, whole }
 import ../rules/kick { Kick, of_kind }
 import ../rules/kind { Kind }
 import ../rules/practice { Drill, Purpose, kicks_a_drill }
 import ../rules/profile { Profile }
+import ../rules/session { kicks_in }
 import ../rules/territory { Zone }
 import ../words
 import ./kick_pad

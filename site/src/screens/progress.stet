@@ -3,12 +3,12 @@ import ../diary
 import ../drawings/chart { Chart }
 import ../kind_select { KindFilter }
 import ../layout { Heading, Layout, NoKicksYet }
-import ../rules/club { Session, halves, kicks_in, narrowed_to, progress_over, sessions_in_form }
 import ../rules/comparison { comparisons }
 import ../rules/ground { in_metres }
 import ../rules/kind { Kind }
 import ../rules/pairing { widest_gap }
-import ../rules/progress { Progress, fewest_for_a_verdict }
+import ../rules/progress { Progress, fewest_for_a_verdict, halves, progress_over, sessions_in_form }
+import ../rules/session { Session, kicks_in, narrowed_to }
 import ../rules/summary { Summary, nights }
 import ../words
 import ./progress_tables { LikeForLike, SessionTable }

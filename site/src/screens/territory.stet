@@ -7,12 +7,13 @@ import ../drawings/posts { Crossing, Posts, Scatter }
 import ../kind_select { ShownKind }
 import ../layout { Heading, Layout, NoKicksYet }
 import ../rules/aim { Aim, kicks_remembered, latest_misses, replay_distance }
-import ../rules/club { Session, halves, kicks_in, narrowed_to, sessions_in_form }
 import ../rules/ground { Spot, in_metres }
 import ../rules/kick { Kick, outcome_at }
 import ../rules/kind { Kind }
 import ../rules/profile { Profile }
+import ../rules/progress { halves, sessions_in_form }
 import ../rules/range { Range }
+import ../rules/session { Session, kicks_in, narrowed_to }
 import ../rules/territory { Zone, area, outline, reach }
 import ../words
 
