@@ -5,14 +5,17 @@ import page
 import storage
 import time { Date }
 import widgets/toasts
-import ./rules/club { Club, Entry, Kicker, with_stand_ins }
+import ./rules/backup { missing_from }
+import ./rules/club { Club, Entry, Kicker }
 import ./rules/kick { Kick }
 import ./rules/kind { Kind }
+import ./rules/names { check_name, free_name }
 import ./rules/order { Stamp, last_logged, latest_stamp, next_stamp, no_stamp }
 import ./rules/profile { Profile }
 import ./rules/repertoire { main_kind, skills_in }
 import ./rules/sample { sample_club }
 import ./rules/session { Session, kicks_in, sessions_of }
+import ./rules/stand_ins { names_lost_since, with_stand_ins }
 
 pub var today = local_today()
 
@@ -143,14 +146,14 @@ pub fn choose_kind(kind: Kind) { @chosen_kinds[@kicker.id] = kind }
 
 pub fn add_kicker(typed_name: Str) {
   id = page.uuid()
-  @saved_kickers.set(id, Kicker { id, name: @own_club.check_name(typed_name, id) })
+  @saved_kickers.set(id, Kicker { id, name: check_name(@own_club.kickers, typed_name, id) })
   choose(id)
 }
 
 pub fn rename_kicker(id: Str, typed_name: Str) {
   // Another tab may have removed them while the name was being typed.
   if @own_club.kicker(id) is none { return }
-  @saved_kickers.set(id, Kicker { id, name: @own_club.check_name(typed_name, id) })
+  @saved_kickers.set(id, Kicker { id, name: check_name(@own_club.kickers, typed_name, id) })
 }
 
 pub fn remove_kicker(id: Str) {
@@ -215,9 +218,9 @@ pub fn remove_entry(id: Str) {
 
 // Returns what was added, and how many stand-ins got their names back.
 pub fn restore(backup: Club) -> (Club, Int) {
-  (missing, named) = (@own_club.missing_from(backup), @own_club.names_lost_since(backup))
+  (missing, named) = (missing_from(@own_club, backup), names_lost_since(@own_club, backup))
   for found in named + missing.kickers {
-    @saved_kickers.set(found.id, Kicker { ..found, name: @own_club.free_name(found) })
+    @saved_kickers.set(found.id, Kicker { ..found, name: free_name(@own_club.kickers, found) })
   }
 
   for entry in missing.entries { @saved_entries.set(entry.id, entry) }

@@ -5,7 +5,7 @@ import widgets/dialog
 import widgets/toasts
 import ./diary
 import ./naming { NameDialog }
-import ./rules/club { stand_in_name }
+import ./rules/stand_ins { stand_in_name }
 
 pub view Layout(children: view()) {
   <div class="shell">

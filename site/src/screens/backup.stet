@@ -8,6 +8,7 @@ import time { Date }
 import uploads
 import widgets/toasts
 import ../diary
+import ../rules/backup { for_backup, is_sound }
 import ../rules/club { Club }
 import ../rules/reminder { is_backup_due }
 
@@ -19,7 +20,7 @@ pub live is_due =
 
 fn download() {
   diary.read_the_calendar()
-  text = json.encode(diary.own_club.for_backup())
+  text = json.encode(for_backup(diary.own_club))
   Files.download(File([text], "goal-kicking-{diary.today}.json"))
   @last_download.set(diary.today)
 }
@@ -28,7 +29,7 @@ action restore(file: File) {
   queue if running
 
   text = (await Files.read_text(file)) else ""
-  if json.try_decode<Club>(text) is some(whole) and whole.without_strays().is_sound() {
+  if json.try_decode<Club>(text) is some(whole) and is_sound(whole.without_strays()) {
     add_from(whole)
   } else {
     toasts.show("That file isn't a backup of this diary. Nothing was changed.", kind: :error)

@@ -1,7 +1,8 @@
 // Downloading a backup, and restoring one.
 import json
 import test_tabs { BrowserTab, open_tab }
-import ../rules/club { Club, Kicker, highest_turn }
+import ../rules/backup { highest_turn }
+import ../rules/club { Club, Kicker }
 import ../rules/helpers { al, crossing, entry, falling, jo, shot, spot }
 import ../steps {
   backup_of, choose_file, enter_kicker, listed_kicks, log_goal, open_diary, restore_club,
