@@ -1,7 +1,6 @@
 // A football club's log of shots at goal. Each screen has a file in screens/.
 import calls { CallError }
 import widgets/dialog
-import ./diary
 import ./keeping { BrowserKeeper, Keeper }
 import ./layout { Layout }
 import ./screens/ladder
@@ -9,6 +8,7 @@ import ./screens/log
 import ./screens/practice
 import ./screens/progress
 import ./screens/territory
+import ./state/diary
 
 with Keeper = BrowserKeeper {}
 

@@ -1,6 +1,6 @@
 // A browser may clear a site that hasn't been used for a while, unless it has agreed to keep it.
 import browser
-import ./diary
+import ./state/diary
 
 // It's a port so that tests can see the request, and choose the answer.
 pub port Keeper {

@@ -1,6 +1,6 @@
 // Fields for picking a kind of kick.
-import ./diary
 import ./rules/kind { Kind }
+import ./state/diary
 
 pub view KindSelect(kind: Kind, kinds: [Kind] = Kind.all, on.pick: Kind, ...select) {
   <select value={kind} on.change={on.pick(value)} ...>

@@ -3,9 +3,9 @@ import icons { Icon }
 import router
 import widgets/dialog
 import widgets/toasts
-import ./diary
 import ./naming { NameDialog }
 import ./rules/stand_ins { stand_in_name }
+import ./state/diary
 
 pub view Layout(children: view()) {
   <div class="shell">

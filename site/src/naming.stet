@@ -1,8 +1,8 @@
 // The dialog that names a new kicker, or renames one.
 import widgets/dialog
-import ./diary
 import ./rules/club { Kicker, longest_name }
 import ./rules/names { NameProblem }
+import ./state/diary
 
 type Request = add | rename(Kicker)
 

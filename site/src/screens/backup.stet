@@ -7,22 +7,23 @@ import storage
 import time { Date }
 import uploads
 import widgets/toasts
-import ../diary
 import ../rules/backup { for_backup, is_sound }
 import ../rules/club { Club }
 import ../rules/reminder { is_backup_due }
+import ../state/calendar
+import ../state/diary
 
 // If the day can't be saved, the worst that follows is an early reminder.
 live last_download = storage.slot<Date?>("last-backup", none, shows_notice: false)
 
 pub live is_due =
-  not diary.is_sample and is_backup_due(diary.club, @last_download.value, diary.today)
+  not diary.is_sample and is_backup_due(diary.club, @last_download.value, calendar.today)
 
 fn download() {
-  diary.read_the_calendar()
+  calendar.refresh()
   text = json.encode(for_backup(diary.own_club))
-  Files.download(File([text], "goal-kicking-{diary.today}.json"))
-  @last_download.set(diary.today)
+  Files.download(File([text], "goal-kicking-{calendar.today}.json"))
+  @last_download.set(calendar.today)
 }
 
 action restore(file: File) {

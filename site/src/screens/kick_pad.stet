@@ -2,7 +2,6 @@
 import icons { Icon }
 import time { Date }
 import widgets/toasts
-import ../diary
 import ../drawings/marks { Ball, Flight, GoalFace, Mark, ZoneShape }
 import ../drawings/oval { Oval, ground_point }
 import ../drawings/posts { Crossing, Posts, Scatter, Sight, Umpire, line_point }
@@ -13,6 +12,10 @@ import ../rules/kick { Ending, Kick }
 import ../rules/kind { Kind }
 import ../rules/pad { Pad, Tap, point_of, target_at }
 import ../rules/profile { credit }
+import ../state/calendar
+import ../state/diary
+import ../state/kind_choice
+import ../state/logging
 import ../words
 
 const after_a_kick =
@@ -26,7 +29,7 @@ var last_logged_id = ""
 
 live pending: Tap? = @cursor.map(target => @pad.meaning_of(target))
 
-pub live profile = diary.profile_of(diary.chosen_kind)
+pub live profile = diary.profile_of(kind_choice.kind)
 
 // The spot to describe: the one that's chosen, or else one that's about to be.
 pub live spot_in_view: Spot? = match (@pad, @pending) {
@@ -47,13 +50,13 @@ task clear_a_lost_kickers_spot {
 
 // With no day chosen, a kick goes on the day that it is now, which may not be the one last drawn.
 fn tap(target: Ending, chosen_day: Date?) {
-  diary.read_the_calendar()
-  day = chosen_day else diary.today
-  if day > diary.today { return }
+  calendar.refresh()
+  day = chosen_day else calendar.today
+  if day > calendar.today { return }
   match @pad.meaning_of(target) {
     :lines_up(spot) => line_up(spot)
     :logs(kick) => {
-      @last_logged_id = diary.log(day, Kick { ..kick, kind: diary.chosen_kind }).id
+      @last_logged_id = logging.log(day, Kick { ..kick, kind: kind_choice.kind }).id
       (@pad, @cursor) = (:kicked(kick.from), none)
     }
     :needs_a_spot => toasts.show("First tap the ground where the kick was taken.")
@@ -96,7 +99,7 @@ fn press(event: KeyEvent, chosen_day: Date?) {
     "ArrowDown" => @cursor = target_at(across, out + step)
     "Enter" | " " => if not event.repeat { tap(key_cursor(), chosen_day) }
     "Escape" => clear_spot()
-    else => diary.choose_kind(kind_for_key(event) else return)
+    else => kind_choice.choose(kind_for_key(event) else return)
   }
 
   event.prevent_default()
@@ -121,14 +124,14 @@ fn kick_again(event: PointerEvent, spot: Spot) {
 }
 
 pub view KickPad(chosen_day: Date?, entries: [Entry]) {
-  live day = chosen_day else diary.today
+  live day = chosen_day else calendar.today
   live just_logged = if @pad is :kicked(_) {
     entries.first_where(it => it.id == @last_logged_id)
   } else {
     none
   }
 
-  <div class="frame" class.closed={@day > diary.today}>
+  <div class="frame" class.closed={@day > calendar.today}>
     <Prompt day={@day} just_logged={@just_logged}/>
     <div
       id="pad"
@@ -161,17 +164,17 @@ pub view KindChoice() {
   <div class="choice dark">
     <label>
       "Kind of kick"
-      <KindSelect kind={diary.chosen_kind} on.pick={diary.choose_kind(value)}/>
+      <KindSelect kind={kind_choice.kind} on.pick={kind_choice.choose(value)}/>
     </label>
     <small class="wide-only">"Pad keys 0–6"</small>
-    <span class="sr-only" aria-live="polite">{diary.chosen_kind.label}</span>
+    <span class="sr-only" aria-live="polite">{kind_choice.kind.label}</span>
   </div>
 }
 
 view Prompt(day: Date, just_logged: Entry?) {
   <div class="prompt dark">
     <p role="status">
-      if day > diary.today {
+      if day > calendar.today {
         <strong>"That day hasn't come yet. "</strong>
         <span>"Choose today or earlier."</span>
       } else if just_logged is some(entry) {
@@ -189,7 +192,7 @@ view Prompt(day: Date, just_logged: Entry?) {
         </span>
       }
     </p>
-    if @pad is :kicked(spot) and day <= diary.today {
+    if @pad is :kicked(spot) and day <= calendar.today {
       <button class="small" on.click={kick_again(event, spot)}>"Same spot"</button>
     }
     if just_logged is some(entry) {

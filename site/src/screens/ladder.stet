@@ -3,7 +3,6 @@ import icons { Icon }
 import extra/data_table { actions_column, column }
 import widgets/dialog
 import widgets/menus
-import ../diary
 import ../drawings/marks { ZoneShape }
 import ../drawings/oval { Thumbnail }
 import ../layout { Layout }
@@ -14,6 +13,7 @@ import ../rules/ladder { Standing, fewest_to_rank }
 import ../rules/pairing { widest_gap }
 import ../rules/progress { sessions_in_form }
 import ../rules/territory { Zone }
+import ../state/diary
 import ../words
 import ./backup { Backup }
 

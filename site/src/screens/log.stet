@@ -4,7 +4,6 @@ import time { Date }
 import widgets/dialog
 import widgets/menus
 import widgets/toasts
-import ../diary
 import ../drawings/marks { MarkIcon }
 import ../kind_select { KindSelect }
 import ../layout { Heading, Layout }
@@ -16,12 +15,14 @@ import ../rules/profile { credit, par }
 import ../rules/repertoire { best_from }
 import ../rules/score { Score }
 import ../rules/session { Session }
+import ../state/calendar
+import ../state/diary
 import ../words
 import ./backup { Reminder }
 import ./kick_pad { KickPad, KindChoice }
 
 pub view LogScreen(edit day: Date? = none) at "/" in Layout {
-  live shown_day = @day else diary.today
+  live shown_day = @day else calendar.today
   live session = diary.sessions.first_where(it => it.day == @shown_day)
     else Session { day: @shown_day, entries: [] }
 
@@ -38,9 +39,9 @@ pub view LogScreen(edit day: Date? = none) at "/" in Layout {
         <input
           type="date"
           aria-label="Day"
-          max="{diary.today}"
+          max="{calendar.today}"
           value={@shown_day}
-          on.change={@day = if value == diary.today { none } else { value }}
+          on.change={@day = if value == calendar.today { none } else { value }}
         />
       </Scoreboard>
       <Shot from={kick_pad.spot_in_view}/>

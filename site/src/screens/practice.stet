@@ -1,7 +1,6 @@
 // The spots for the chosen kicker's next practice, on a map and as a card to take out.
 import icons { Icon }
 import time { Date }
-import ../diary
 import ../drawings/marks { ZoneLegend, ZoneShape }
 import ../drawings/oval { Oval }
 import ../kind_select { ShownKind }
@@ -14,6 +13,9 @@ import ../rules/practice { Drill, Purpose, kicks_a_drill }
 import ../rules/profile { Profile }
 import ../rules/session { kicks_in }
 import ../rules/territory { Zone }
+import ../state/calendar
+import ../state/diary
+import ../state/kind_choice
 import ../words
 import ./kick_pad
 
@@ -26,7 +28,7 @@ var held = Map<(Text, Date, Kind), HeldPlan>()
 // The kind of plan that each kicker last logged from or moved a spot in, by their id.
 var last_used = Map<Text, Kind>()
 
-fn is_held(kind: Kind) -> Bool { @held.has((diary.kicker.id, diary.today, kind)) }
+fn is_held(kind: Kind) -> Bool { @held.has((diary.kicker.id, calendar.today, kind)) }
 
 fn kind_in_use() -> Kind? {
   kind = try @last_used.get(diary.kicker.id)
@@ -44,7 +46,7 @@ pub view PracticeScreen() at "/practice" in Layout {
     diary.kind_to_show(@picked)
   }
 
-  live plan_key = (diary.kicker.id, diary.today, @kind)
+  live plan_key = (diary.kicker.id, calendar.today, @kind)
   live all_kicks = of_kind(kicks_in(diary.sessions), @kind)
   live planned_from: List<Kick> = @held.get(@plan_key)?.planned_from else @all_kicks
   live learned = Profile.learn(@planned_from)
@@ -64,7 +66,7 @@ pub view PracticeScreen() at "/practice" in Layout {
 
   fn start_logging(spot: Spot) {
     hold(@card)
-    if @kind != :unrecorded { diary.choose_kind(@kind) }
+    if @kind != :unrecorded { kind_choice.choose(@kind) }
     kick_pad.line_up(spot)
   }
 

@@ -1,5 +1,4 @@
 // Whether the chosen kicker is getting better, and the sessions that say so.
-import ../diary
 import ../drawings/chart { Chart }
 import ../kind_select { KindFilter }
 import ../layout { Heading, Layout, NoKicksYet }
@@ -10,6 +9,7 @@ import ../rules/pairing { widest_gap }
 import ../rules/progress { Progress, fewest_for_a_verdict, halves, progress_over, sessions_in_form }
 import ../rules/session { Session, kicks_in, narrowed_to }
 import ../rules/summary { Summary, nights }
+import ../state/diary
 import ../words
 import ./progress_tables { LikeForLike, SessionTable }
 

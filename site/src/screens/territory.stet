@@ -1,6 +1,5 @@
 // What the diary has learned about the chosen kicker, and where that makes them dependable.
 import extra/data_table { column }
-import ../diary
 import ../drawings/marks { Mark, OutcomeLegend, ZoneLegend, ZoneShape, points }
 import ../drawings/oval { Oval }
 import ../drawings/posts { Crossing, Posts, Scatter }
@@ -15,6 +14,7 @@ import ../rules/progress { halves, sessions_in_form }
 import ../rules/range { Range }
 import ../rules/session { Session, kicks_in, narrowed_to }
 import ../rules/territory { Zone, area, outline, reach }
+import ../state/diary
 import ../words
 
 // With fewer kicks than this, the figures are still close to a typical kicker's.

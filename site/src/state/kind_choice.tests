@@ -1,4 +1,3 @@
-// The kind of kick that's chosen on Log.
 import test_tabs { css, open_tab }
 import ../rules/helpers { shots, taken_as }
 import ../steps {

@@ -2,8 +2,8 @@
 import clock { FakeClock }
 import random
 import test_tabs { BrowserTab, css, open_tab, wait }
-import ./rules/kind { Kind }
-import ./steps {
+import ../rules/kind { Kind }
+import ../steps {
   backup_of, choose_file, choose_kind, chosen_kind, copy_diary, enter_kicker, log_goal, log_number,
   numbers, open_diary, outcomes, tap_ground, tap_posts,
 }

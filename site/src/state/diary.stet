@@ -3,38 +3,27 @@
 import locale
 import page
 import storage
-import time { Date }
 import widgets/toasts
-import ./rules/backup { missing_from }
-import ./rules/club { Club, Entry, Kicker }
-import ./rules/kick { Kick }
-import ./rules/kind { Kind }
-import ./rules/names { check_name, free_name }
-import ./rules/order { Stamp, last_logged, latest_stamp, next_stamp, no_stamp }
-import ./rules/profile { Profile }
-import ./rules/repertoire { main_kind, skills_in }
-import ./rules/sample { sample_club }
-import ./rules/session { Session, kicks_in, sessions_of }
-import ./rules/stand_ins { names_lost_since, with_stand_ins }
-
-pub var today = local_today()
+import ../rules/backup { missing_from }
+import ../rules/club { Club, Entry, Kicker }
+import ../rules/kind { Kind }
+import ../rules/names { check_name, free_name }
+import ../rules/profile { Profile }
+import ../rules/repertoire { main_kind, skills_in }
+import ../rules/sample { sample_club }
+import ../rules/session { Session, kicks_in, sessions_of }
+import ../rules/stand_ins { names_lost_since, with_stand_ins }
+import ./calendar
 
 // Each kick has a record of its own, so that two tabs can log at once and lose nothing.
 live saved_kickers = storage.records<Kicker>("kickers", on.outside_change: report_a_lost_kicker())
 live saved_entries = storage.records<Entry>("kicks")
 
 // The sample stands in until the club has a kicker. It can be played with, and is never saved.
-var sample = sample_club(@today)
-
-// The latest stamp that this tab has seen, and that any in this browser has outside the sample.
-var seen_in_tab = no_stamp
-live seen_in_browser = storage.slot("latest-stamp", no_stamp, shows_notice: false)
+var sample = sample_club(calendar.today)
 
 // Each tab has its own choice, so that one tab can't switch kickers under another's finger.
 live chosen_id = storage.slot("kicker", "", area: :tab)
-
-// The kind of kick that each kicker is logging, by their id.
-var chosen_kinds = Map<Text, Kind>()
 
 // The open kicker and whether they're the sample's, kept to say who it was once they've gone.
 var last_shown: (Kicker, Bool)? = none
@@ -60,7 +49,6 @@ pub live club = if @is_sample { @sample } else { @own_club }
 
 pub live kicker: Kicker = @club.kicker(@chosen_id.value) else @club.kickers[0]
 pub live sessions: List<Session> = sessions_of(@club, @kicker.id)
-pub live chosen_kind = kind_chosen_by(@kicker.id)
 pub live skills = skills_in(kicks_in(@sessions))
 pub live kinds = @skills.map(skill => skill.kind)
 
@@ -76,28 +64,6 @@ pub fn profile_of(kind: Kind) -> Profile {
 fn by_name(take kickers: List<Kicker>) -> List<Kicker> {
   locale.sort_by(edit kickers, it => it.name)
   kickers
-}
-
-fn local_today() -> Date {
-  locale.local_date(Clock.now()) else panic("the device's clock is out of range")
-}
-
-pub fn read_the_calendar() { @today = local_today() }
-
-task follow_the_calendar {
-  loop {
-    await sleep(1m)
-    read_the_calendar()
-  }
-}
-
-// A phone may have the page open from one training night to the next, and its timers stand still
-// while it's asleep.
-task catch_up_on_waking {
-  loop {
-    await Window.wait_for(["visibilitychange"])
-    read_the_calendar()
-  }
 }
 
 // Whoever is shown for being first in the list has to stay shown when a new name sorts above
@@ -127,23 +93,6 @@ fn report_a_lost_kicker() {
 
 pub fn choose(kicker_id: Str) { @chosen_id.set(kicker_id) }
 
-fn kind_chosen_by(kicker_id: Str) -> Kind {
-  @chosen_kinds.get(kicker_id)
-    else last_logged(@club.entries, kicker_id)?.kick.kind
-    else :unrecorded
-}
-
-// A kicker's last kick only says where their choice starts. It mustn't move when that kick is
-// undone or corrected, or another tab logs a later one.
-task keep_the_kinds {
-  run while not @is_loading
-  restart on @club.kickers
-
-  for member in @club.kickers { @chosen_kinds[member.id] = kind_chosen_by(member.id) }
-}
-
-pub fn choose_kind(kind: Kind) { @chosen_kinds[@kicker.id] = kind }
-
 pub fn add_kicker(typed_name: Str) {
   id = page.uuid()
   @saved_kickers.set(id, Kicker { id, name: check_name(@own_club.kickers, typed_name, id) })
@@ -162,28 +111,6 @@ pub fn remove_kicker(id: Str) {
   }
 
   @saved_kickers.remove(id)
-}
-
-live latest = latest_stamp(@club.entries)
-
-// A removed kick can come back, by "Put it back" or a restore. Whatever was logged meanwhile has to
-// come after it, even if the clock has been set back.
-task remember_the_latest_stamp {
-  restart on @latest
-
-  stamp = @latest
-  @seen_in_tab = max(@seen_in_tab, stamp)
-  if not @is_sample and stamp > @seen_in_browser.value {
-    @seen_in_browser.change(seen => seen = max(seen, stamp))
-  }
-}
-
-pub fn log(day: Date, kick: Kick) -> Entry {
-  Stamp { logged_at, turn } =
-    next_stamp(@club.entries, max(@seen_in_tab, @seen_in_browser.value), Clock.now().ms())
-  entry = Entry { id: page.uuid(), kicker_id: @kicker.id, day, logged_at, turn, kick }
-  put_entry(entry)
-  entry
 }
 
 pub fn put_entry(entry: Entry) {
