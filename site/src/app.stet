@@ -8,15 +8,15 @@ import ./screens/log
 import ./screens/practice
 import ./screens/progress
 import ./screens/territory
-import ./state/diary
+import ./state/store
 
 with Keeper = BrowserKeeper {}
 
 // Removing a kicker takes their whole diary with them.
-claim before diary.remove_kicker(_) { dialog.confirm returned true }
+claim before store.remove_kicker(_) { dialog.confirm returned true }
 
 // Once they have a kind, a kicker's old kicks can only be changed back one at a time.
-claim before diary.fill_in_kinds(_, _) { dialog.confirm returned true }
+claim before store.fill_in_kinds(_, _) { dialog.confirm returned true }
 
 view NotFound(error: CallError) at else in Layout {
   <title>"Not found · Goal Kicking Diary"</title>

@@ -1,6 +1,6 @@
 // A browser may clear a site that hasn't been used for a while, unless it has agreed to keep it.
 import browser
-import ./state/diary
+import ./state/store
 
 // It's a port so that tests can see the request, and choose the answer.
 pub port Keeper {
@@ -19,7 +19,7 @@ pub BrowserKeeper is Keeper {
 
 // Some browsers put the question to the person, so it waits until there's something to lose.
 task ask_to_keep_the_diary {
-  run while not diary.is_sample
+  run while not store.is_sample
 
   _ = await Keeper.ask_to_keep_storage()
 }

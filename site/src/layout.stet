@@ -6,6 +6,7 @@ import widgets/toasts
 import ./naming { NameDialog }
 import ./rules/stand_ins { stand_in_name }
 import ./state/diary
+import ./state/store
 
 pub view Layout(children: view()) {
   <div class="shell">
@@ -25,8 +26,8 @@ pub view Layout(children: view()) {
         <a href="/club" aria-current={current("club")}><Icon name={icons.users}/>"Club"</a>
       </nav>
     </header>
-    <main class="flow" aria-busy={diary.is_loading}>
-      if not diary.is_loading {
+    <main class="flow" aria-busy={store.is_loading}>
+      if not store.is_loading {
         <Notices/>
         children()
       }
@@ -42,24 +43,24 @@ fn current(segment: Str) -> Str? {
 }
 
 view Notices() {
-  if diary.is_unavailable {
+  if store.is_unavailable {
     <p class="alert danger" role="alert">"This browser won't let the diary save anything."</p>
-  } else if diary.has_failed_to_save {
+  } else if store.has_failed_to_save {
     <p class="alert danger" role="alert">
       "Your latest changes aren't saved. Free some space, or download a backup before you close this page."
     </p>
   }
-  if diary.unreadable_count > 0 {
+  if store.unreadable_count > 0 {
     <p class="alert warning" role="alert">
-      "The figures leave out {diary.unreadable_count.with_noun("saved record", "saved records")} that couldn't be read."
+      "The figures leave out {store.unreadable_count.with_noun("saved record", "saved records")} that couldn't be read."
     </p>
   }
-  if diary.stand_in_count > 0 {
+  if store.stand_in_count > 0 {
     <p class="alert warning" role="alert">
-      "“{stand_in_name}” stands in for {diary.stand_in_count.with_noun("kicker whose record", "kickers whose records")} couldn't be read. Their kicks still count. Rename them on Club, or restore an earlier backup."
+      "“{stand_in_name}” stands in for {store.stand_in_count.with_noun("kicker whose record", "kickers whose records")} couldn't be read. Their kicks still count. Rename them on Club, or restore an earlier backup."
     </p>
   }
-  if diary.is_sample {
+  if store.is_sample {
     <p class="sample">
       <span>"This is a sample club. Have a kick: nothing here is saved."</span>
       <button class="primary small" on.click={naming.ask_for_new_kicker()}>"Start your own"</button>
@@ -74,7 +75,7 @@ pub view Heading(title: Str, children: view()) {
     <h1>{title}</h1>
     <p class="muted">children()</p>
     <select aria-label="Kicker" value={diary.kicker.id} on.change={diary.choose(value)}>
-      for kicker in diary.club.kickers { <option value={kicker.id}>{kicker.name}</option> }
+      for kicker in store.club.kickers { <option value={kicker.id}>{kicker.name}</option> }
     </select>
     <button class="icon" aria-label="Add kicker" on.click={naming.ask_for_new_kicker()}>
       <Icon name={icons.user_plus}/>

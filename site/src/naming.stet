@@ -3,6 +3,7 @@ import widgets/dialog
 import ./rules/club { Kicker, longest_name }
 import ./rules/names { NameProblem }
 import ./state/diary
+import ./state/store
 
 type Request = add | rename(Kicker)
 
@@ -42,7 +43,7 @@ view NameForm(asked: Request) {
       <input autofocus autocomplete="off" value={edit @typed} on.input={@problem = none}/>
     </label>
     if @problem is some(refusal) { <p class="danger" role="alert">{explain(refusal)}</p> }
-    if diary.is_sample {
+    if store.is_sample {
       <p class="muted">"Your first kicker takes the place of the sample club."</p>
     }
     <footer>
@@ -54,8 +55,8 @@ view NameForm(asked: Request) {
 
 fn save(asked: Request, typed: Str) {
   match asked {
-    :add => diary.add_kicker(typed)
-    :rename(kicker) => diary.rename_kicker(kicker.id, typed)
+    :add => diary.choose(store.add_kicker(typed))
+    :rename(kicker) => store.rename_kicker(kicker.id, typed)
   }
 }
 

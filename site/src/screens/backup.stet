@@ -11,17 +11,17 @@ import ../rules/backup { for_backup, is_sound }
 import ../rules/club { Club }
 import ../rules/reminder { is_backup_due }
 import ../state/calendar
-import ../state/diary
+import ../state/store
 
 // If the day can't be saved, the worst that follows is an early reminder.
 live last_download = storage.slot<Date?>("last-backup", none, shows_notice: false)
 
 pub live is_due =
-  not diary.is_sample and is_backup_due(diary.club, @last_download.value, calendar.today)
+  not store.is_sample and is_backup_due(store.club, @last_download.value, calendar.today)
 
 fn download() {
   calendar.refresh()
-  text = json.encode(for_backup(diary.own_club))
+  text = json.encode(for_backup(store.own_club))
   Files.download(File([text], "goal-kicking-{calendar.today}.json"))
   @last_download.set(calendar.today)
 }
@@ -39,7 +39,7 @@ action restore(file: File) {
 
 fn add_from(whole: Club) {
   backup = whole.without_strays()
-  (added, names) = diary.restore(backup)
+  (added, names) = store.restore(backup)
   var report = "Added {added.kickers.size.with_noun("kicker", "kickers")} and {kick_count(added.entries.size)}."
   if names > 0 {
     report += " Brought back {names.with_noun("name", "names")}."
@@ -73,7 +73,7 @@ pub view Backup() {
       }
     </p>
     <div class="row">
-      <button disabled={diary.is_sample} on.click={download()}>
+      <button disabled={store.is_sample} on.click={download()}>
         <Icon name={icons.download}/>"Download a backup"
       </button>
       <uploads.FileButton

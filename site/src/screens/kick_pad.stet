@@ -16,6 +16,8 @@ import ../state/calendar
 import ../state/diary
 import ../state/kind_choice
 import ../state/logging
+import ../state/lost_kicker
+import ../state/store
 import ../words
 
 const after_a_kick =
@@ -43,7 +45,7 @@ fn clear_spot() { (@pad, @cursor) = (:empty, none) }
 
 // Otherwise the next tap would log one person's kick for another.
 task clear_a_lost_kickers_spot {
-  restart on diary.kickers_lost
+  restart on lost_kicker.count
 
   clear_spot()
 }
@@ -112,7 +114,7 @@ fn kind_for_key(event: KeyEvent) -> Kind? {
 }
 
 fn undo(entry: Entry) {
-  diary.remove_entry(entry.id)
+  store.remove_entry(entry.id)
   line_up(entry.kick.from)
 }
 

@@ -14,11 +14,12 @@ import ../rules/pairing { widest_gap }
 import ../rules/progress { sessions_in_form }
 import ../rules/territory { Zone }
 import ../state/diary
+import ../state/store
 import ../words
 import ./backup { Backup }
 
 pub view LadderScreen() at "/club" in Layout {
-  live standings = diary.club.kickers.map(kicker => Standing.of(diary.club, kicker))
+  live standings = store.club.kickers.map(kicker => Standing.of(store.club, kicker))
   live columns = [
     column("kicker.name", "Kicker"),
     column("kind", "Main kind"),
@@ -80,7 +81,7 @@ view Cell(standing: Standing, field: Str) {
     "kicker.name" => <a href="/territory" on.click={diary.choose(standing.kicker.id)}>
       {standing.kicker.name}
     </a>
-    "actions" => if not diary.is_sample { <Changes standing={standing}/> }
+    "actions" => if not store.is_sample { <Changes standing={standing}/> }
     "kind" => "{standing.kind.label}"
     "kicks" => "{standing.kicks.with_commas()}"
     "points" => "{standing.score}"
@@ -112,5 +113,5 @@ action ask_to_remove(standing: Standing) {
     is_destructive: true,
   )
 
-  if is_sure { diary.remove_kicker(standing.kicker.id) }
+  if is_sure { store.remove_kicker(standing.kicker.id) }
 }

@@ -17,6 +17,7 @@ import ../rules/score { Score }
 import ../rules/session { Session }
 import ../state/calendar
 import ../state/diary
+import ../state/store
 import ../words
 import ./backup { Reminder }
 import ./kick_pad { KickPad, KindChoice }
@@ -96,8 +97,8 @@ view Shot(from: Spot?) {
 action remove(entry: Entry) {
   overlap if running
 
-  diary.remove_entry(entry.id)
-  if await toasts.show_with_button("Kick removed.", "Put it back") { diary.put_entry(entry) }
+  store.remove_entry(entry.id)
+  if await toasts.show_with_button("Kick removed.", "Put it back") { store.put_entry(entry) }
 }
 
 view Kicks(entries: [Entry]) {
@@ -117,7 +118,7 @@ view Kicks(entries: [Entry]) {
           <KindSelect
             aria-label="Kind of kick {i + 1}"
             kind={kick.kind}
-            on.pick={diary.correct_kind(entry.id, value)}
+            on.pick={store.correct_kind(entry.id, value)}
           />
           <span class="number">{words.credit(credit([kick]))}</span>
           <button
@@ -164,5 +165,5 @@ action ask_to_fill_in(kind: Kind) {
     accept: "Change kind",
   )
 
-  if is_sure { diary.fill_in_kinds(counted, kind) }
+  if is_sure { store.fill_in_kinds(counted, kind) }
 }

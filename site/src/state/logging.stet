@@ -6,12 +6,13 @@ import ../rules/club { Entry }
 import ../rules/kick { Kick }
 import ../rules/order { Stamp, latest_stamp, next_stamp, no_stamp }
 import ./diary
+import ./store
 
 // The latest stamp that this tab has seen, and that any in this browser has outside the sample.
 var seen_in_tab = no_stamp
 live seen_in_browser = storage.slot("latest-stamp", no_stamp, shows_notice: false)
 
-live latest = latest_stamp(diary.club.entries)
+live latest = latest_stamp(store.club.entries)
 
 // A removed kick can come back, by "Put it back" or a restore. Whatever was logged meanwhile has to
 // come after it, even if the clock has been set back.
@@ -20,15 +21,15 @@ task remember_the_latest_stamp {
 
   stamp = @latest
   @seen_in_tab = max(@seen_in_tab, stamp)
-  if not diary.is_sample and stamp > @seen_in_browser.value {
+  if not store.is_sample and stamp > @seen_in_browser.value {
     @seen_in_browser.change(seen => seen = max(seen, stamp))
   }
 }
 
 pub fn log(day: Date, kick: Kick) -> Entry {
   Stamp { logged_at, turn } =
-    next_stamp(diary.club.entries, max(@seen_in_tab, @seen_in_browser.value), Clock.now().ms())
+    next_stamp(store.club.entries, max(@seen_in_tab, @seen_in_browser.value), Clock.now().ms())
   entry = Entry { id: page.uuid(), kicker_id: diary.kicker.id, day, logged_at, turn, kick }
-  diary.put_entry(entry)
+  store.put_entry(entry)
   entry
 }
