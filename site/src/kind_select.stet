@@ -8,6 +8,22 @@ pub view KindSelect(kind: Kind, kinds: [Kind] = Kind.all, on.pick: Kind, ...sele
   </select>
 }
 
+// The kind that has been picked for a screen to show. It starts afresh when the screen opens and
+// when the kicker changes, and it's none for as long as it isn't among those offered.
+pub helper kind_picker(offered: List<Kind>, starts_on: Kind? = none) {
+  var picked = starts_on
+
+  pub live kind = offered.first_where(it => @picked == it)
+
+  pub fn pick(choice: Kind?) { @picked = choice }
+
+  task start_afresh {
+    restart on diary.kicker.id
+
+    @picked = starts_on
+  }
+}
+
 // Says which kind a screen is showing, and offers the others.
 pub view ShownKind(kind: Kind, kinds: [Kind], on.pick: Kind) {
   <label class="kind-bar">

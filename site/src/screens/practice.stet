@@ -1,71 +1,41 @@
 // The spots for the chosen kicker's next practice, on a map and as a card to take out.
 import icons { Icon }
-import time { Date }
 import ../drawings/marks { ZoneLegend, ZoneShape }
 import ../drawings/oval { Oval }
-import ../kind_select { ShownKind }
+import ../kind_select { ShownKind, kind_picker }
 import ../layout { Heading, Layout }
 import ../rules/card { Card, Move, is_movable }
 import ../rules/ground { Spot, whole }
-import ../rules/kick { Kick, of_kind }
-import ../rules/kind { Kind }
 import ../rules/practice { Drill, Purpose, kicks_a_drill }
 import ../rules/profile { Profile }
-import ../rules/session { kicks_in }
 import ../rules/territory { Zone }
-import ../state/calendar
 import ../state/diary
 import ../state/kind_choice
+import ../state/plans { Plan }
 import ../words
 import ./kick_pad
 
-// Every kick changes the plan. So once someone logs from theirs or moves a spot, it's held for the
-// day, with the kicks that it was made from, under their id, the date and its kind.
-data HeldPlan { card: Card, planned_from: List<Kick> }
-
-var held = Map<(Text, Date, Kind), HeldPlan>()
-
-// The kind of plan that each kicker last logged from or moved a spot in, by their id.
-var last_used = Map<Text, Kind>()
-
-fn is_held(kind: Kind) -> Bool { @held.has((diary.kicker.id, calendar.today, kind)) }
-
-fn kind_in_use() -> Kind? {
-  kind = try @last_used.get(diary.kicker.id)
-  if is_held(kind) { kind } else { none }
-}
-
 pub view PracticeScreen() at "/practice" in Layout {
-  var picked = kind_in_use()
+  live picker = kind_picker(plans.kinds, starts_on: plans.kind_in_use)
+  live kind = @picker.kind else diary.main_kind
+  live plan = plans.plan_for(@kind)
+  live card = @plan.card
 
-  // A plan may be held for a kind that has no kicks, as a newcomer's first is.
-  live kinds = Kind.all.filter(it => diary.kinds.has(it) or is_held(it))
-  live kind = if @picked is some(kind) and is_held(kind) {
-    kind
-  } else {
-    diary.kind_to_show(@picked)
-  }
-
-  live plan_key = (diary.kicker.id, calendar.today, @kind)
-  live all_kicks = of_kind(kicks_in(diary.sessions), @kind)
-  live planned_from: List<Kick> = @held.get(@plan_key)?.planned_from else @all_kicks
+  // This is separate so that moving a spot doesn't learn the kicker afresh.
+  live planned_from = @plan.planned_from
   live learned = Profile.learn(@planned_from)
-  live card: Card = @held.get(@plan_key)?.card else Card.of(@all_kicks)
 
-  task start_on_the_plan_in_use {
-    restart on diary.kicker.id
-
-    @picked = kind_in_use()
-  }
-
+  // The screen stays on this plan, even if the main kind then changes.
   fn hold(card: Card) {
-    @held[@plan_key] = HeldPlan { card, planned_from: @planned_from }
-    @last_used[diary.kicker.id] = @kind
-    @picked = @kind
+    plans.hold(Plan { ..@plan, card })
+    @picker.pick(@kind)
   }
 
   fn start_logging(spot: Spot) {
     hold(@card)
+
+    // A newcomer's plan is "Not recorded" only for want of kicks. Choosing that at each spot would
+    // undo the kind that they've chosen on Log, so such a plan leaves the choice alone.
     if @kind != :unrecorded { kind_choice.choose(@kind) }
     kick_pad.line_up(spot)
   }
@@ -74,7 +44,7 @@ pub view PracticeScreen() at "/practice" in Layout {
     "{@card.drills.size} spots for {diary.kicker.name}, with {kicks_a_drill} kicks from each."
   </Heading>
   if not diary.kinds.is_empty() {
-    <ShownKind kind={@kind} kinds={@kinds} on.pick={@picked = value}/>
+    <ShownKind kind={@kind} kinds={plans.kinds} on.pick={@picker.pick(value)}/>
   }
   <div class="spread">
     <figure class="frame">
@@ -109,12 +79,10 @@ pub view PracticeScreen() at "/practice" in Layout {
           </DrillRow>
         }
       </ol>
-      if @card.has_been_moved or @planned_from != @all_kicks {
+      if plans.can_renew(@plan) {
         <p class="row muted held">
           "These spots stay put while you log them."
-          <button class="small" on.click={_ = @held.swap_remove(@plan_key)}>
-            "Plan the next practice"
-          </button>
+          <button class="small" on.click={plans.renew(@kind)}>"Plan the next practice"</button>
         </p>
       }
     </div>

@@ -1,10 +1,9 @@
 // Whether the chosen kicker is getting better, and the sessions that say so.
 import ../drawings/chart { Chart }
-import ../kind_select { KindFilter }
+import ../kind_select { KindFilter, kind_picker }
 import ../layout { Heading, Layout, NoKicksYet }
 import ../rules/comparison { comparisons }
 import ../rules/ground { in_metres }
-import ../rules/kind { Kind }
 import ../rules/pairing { widest_gap }
 import ../rules/progress { Progress, fewest_for_a_verdict, halves, progress_over, sessions_in_form }
 import ../rules/session { Session, kicks_in, narrowed_to }
@@ -18,25 +17,18 @@ const noticeably_closer = 3
 
 pub view ProgressScreen() at "/progress" in Layout {
   var shows_all = false
-  var picked: Kind? = none
 
-  // The kicker may no longer have any kicks of the kind that was picked.
-  live only = diary.kinds.first_where(kind => @picked == kind)
+  live picker = kind_picker(diary.kinds)
+  live only = @picker.kind
   live sessions = if @only is some(kind) {
     narrowed_to(diary.sessions, kind)
   } else {
     diary.sessions
   }
 
-  live range_kind = diary.kind_to_show(@only)
+  live range_kind = @only else diary.main_kind
   live all_nights = nights(@sessions, @range_kind)
   live span = if @shows_all { @sessions.size } else { sessions_in_form }
-
-  task start_on_all_kinds {
-    restart on diary.kicker.id
-
-    @picked = none
-  }
 
   <Heading title="Progress">
     "The verdict is like for like, though walking in or changing kinds can raise accuracy."
@@ -44,7 +36,7 @@ pub view ProgressScreen() at "/progress" in Layout {
   if @sessions.is_empty() {
     <NoKicksYet/>
   } else {
-    <KindFilter only={@only} on.pick={@picked = value}/>
+    <KindFilter only={@only} on.pick={@picker.pick(value)}/>
     <div class="spread">
       <div class="card stack">
         <header>

@@ -3,12 +3,11 @@ import extra/data_table { column }
 import ../drawings/marks { Mark, OutcomeLegend, ZoneLegend, ZoneShape, points }
 import ../drawings/oval { Oval }
 import ../drawings/posts { Crossing, Posts, Scatter }
-import ../kind_select { ShownKind }
+import ../kind_select { ShownKind, kind_picker }
 import ../layout { Heading, Layout, NoKicksYet }
 import ../rules/aim { Aim, kicks_remembered, latest_misses, replay_distance }
 import ../rules/ground { Spot, in_metres }
 import ../rules/kick { Kick, outcome_at }
-import ../rules/kind { Kind }
 import ../rules/profile { Profile }
 import ../rules/progress { halves, sessions_in_form }
 import ../rules/range { Range }
@@ -27,19 +26,18 @@ pub view TerritoryScreen() at "/territory" in Layout {
   if diary.sessions.is_empty() {
     <NoKicksYet/>
   } else {
-    <OneKind key={diary.kicker.id}/>
+    <OneKind/>
     <div class="card kinds"><SkillTable/></div>
   }
 }
 
 view OneKind() {
-  var picked: Kind? = none
-
-  live kind = diary.kind_to_show(@picked)
+  live picker = kind_picker(diary.kinds)
+  live kind = @picker.kind else diary.main_kind
   live sessions = narrowed_to(diary.sessions, @kind)
   live profile = diary.profile_of(@kind)
 
-  <ShownKind kind={@kind} kinds={diary.kinds} on.pick={@picked = value}/>
+  <ShownKind kind={@kind} kinds={diary.kinds} on.pick={@picker.pick(value)}/>
   <div class="spread">
     <TerritoryMap sessions={@sessions} profile={@profile}/>
     <div class="stack">

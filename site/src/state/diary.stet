@@ -3,7 +3,7 @@ import storage
 import ../rules/club { Kicker }
 import ../rules/kind { Kind }
 import ../rules/profile { Profile }
-import ../rules/repertoire { main_kind, skills_in }
+import ../rules/repertoire { skills_in }
 import ../rules/session { Session, kicks_in, sessions_of }
 import ./lost_kicker
 import ./store
@@ -15,11 +15,7 @@ pub live kicker: Kicker = store.club.kicker(@chosen_id.value) else store.club.ki
 pub live sessions: List<Session> = sessions_of(store.club, @kicker.id)
 pub live skills = skills_in(kicks_in(@sessions))
 pub live kinds = @skills.map(skill => skill.kind)
-
-// A screen shows the main kind, unless another has been picked that the kicker still has.
-pub fn kind_to_show(picked: Kind?) -> Kind {
-  if picked is some(kind) and @kinds.has(kind) { kind } else { main_kind(kicks_in(@sessions)) }
-}
+pub live main_kind = repertoire.main_kind(kicks_in(@sessions))
 
 pub fn profile_of(kind: Kind) -> Profile {
   @skills.first_where(it => it.kind == kind)?.profile else Profile.learn([])
