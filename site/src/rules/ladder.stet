@@ -7,28 +7,24 @@ import ./kind { Kind }
 import ./marks { Marks }
 import ./profile { Profile }
 import ./progress { Verdict, progress_over, sessions_in_form }
-import ./repertoire { main_kind }
+import ./repertoire { Skill, main_kind }
 import ./score { Score }
 import ./session { Session, kicks_in, narrowed_to, sessions_of }
-import ./territory { area }
 
 part proofs/ladder
 
 // It takes this many marked kicks to have an accuracy, so that one lucky kick can't top the ladder.
 pub const fewest_to_rank = 10
 
-// Accuracy and form are over the latest sessions, and the score is over all of them. Accuracy,
-// the profile and the territory are those of the main kind.
+// `main` and `accuracy` are for the main kind, and the rest cover all kinds. Accuracy and form are
+// over the latest sessions.
 pub data Standing {
   kicker: Kicker,
-  kind: Kind,
-  kicks: Int,
-  points: Int,
-  score: Text,
+  main: Skill,
   accuracy: Int?,
-  profile: Profile,
-  territory: Int,
   form: Verdict,
+  kicks: Int,
+  score: Score,
 }
 
 pub Standing is fields.Fields
@@ -36,33 +32,29 @@ pub Standing is fields.Fields
 pub fn Standing.of(club: Club, kicker: Kicker) -> Standing {
   spec theirs = sessions_of(club, kicker.id)
   claim result.form == progress_over(theirs[max(theirs.size - 8, 0)..]).verdict
-  claim result.kind == main_kind(kicks_in(theirs))
-  claim result.accuracy == accuracy_over(narrowed_to(theirs, result.kind))
-  claim result.points == kicks_in(theirs).sum(kick => kick.outcome().points)
+  claim result.main.kind == main_kind(kicks_in(theirs))
+  claim result.accuracy == accuracy_of(result.main.kind, theirs)
+  claim result.score.total == kicks_in(theirs).sum(kick => kick.outcome().points)
 
   // The ladder learns from every kick of that kind, as the other screens do.
-  claim result.profile == Profile.learn(of_kind(kicks_in(theirs), result.kind))
+  claim result.main.profile == Profile.learn(of_kind(kicks_in(theirs), result.main.kind))
 
   sessions = sessions_of(club, kicker.id)
   kicks = kicks_in(sessions)
   kind = main_kind(kicks)
-  (profile, score) = (Profile.learn(of_kind(kicks, kind)), Score.of(kicks))
   Standing {
     kicker,
-    kind,
-    kicks: kicks.size,
-    points: score.total,
-    score: score.written(),
-    accuracy: accuracy_over(narrowed_to(sessions, kind)),
-    profile,
-    territory: area(profile, :dependable),
+    main: Skill.of(kicks, kind),
+    accuracy: accuracy_of(kind, sessions),
     form: progress_over(sessions.last_items(sessions_in_form)).verdict,
+    kicks: kicks.size,
+    score: Score.of(kicks),
   }
 }
 
-fn accuracy_over(sessions: [Session]) -> Int? {
-  nights = without_short_kicks(sessions)
-  marks = Marks.of(nights.last_items(sessions_in_form).flat_map(kicks => kicks))
+fn accuracy_of(kind: Kind, sessions: [Session]) -> Int? {
+  counted = without_short_kicks(narrowed_to(sessions, kind))
+  marks = Marks.of(counted.last_items(sessions_in_form).flat_map(kicks => kicks))
   if marks.count >= fewest_to_rank { marks.accuracy() } else { none }
 }
 
@@ -73,33 +65,8 @@ fn without_short_kicks(sessions: [Session]) -> List<List<Kick>> {
     .filter(kicks => not kicks.is_empty())
 }
 
-// A short kick leaves the ladder's accuracy alone, wherever it comes in a session, and even if it
-// makes a session of its own.
-pub proof fn short_kicks_leave_accuracy_alone(
-  earlier: [Session],
-  later: [Session],
-  day: Date,
-  before: [Entry],
-  short: Entry,
-  after: [Entry],
-) {
-  require short.kick.outcome() == :short
-  require earlier.size + later.size < Size.max_items(), before.size + after.size < Size.max_items()
-
-  spec with_it = earlier + [Session { day, entries: before + [short] + after }] + later
-  spec without_it = earlier + [Session { day, entries: before + after }] + later
-  claim accuracy_over(with_it) == accuracy_over(without_it)
-  claim if before.is_empty() and after.is_empty() {
-    accuracy_over(with_it) == accuracy_over(earlier + later)
-  }
-
-  prove without_short_kicks(with_it) == without_short_kicks(without_it)
-  if before.is_empty() and after.is_empty() {
-    prove without_short_kicks(without_it) == without_short_kicks(earlier + later)
-  }
-}
-
-// The same goes for each kind's accuracy, which no kick of another kind changes either.
+// Neither a short kick nor one of another kind changes a kind's accuracy, wherever it comes in a
+// session, and even if it makes a session of its own.
 pub proof fn only_its_own_kicks_change_a_kinds_accuracy(
   earlier: [Session],
   later: [Session],
@@ -114,9 +81,9 @@ pub proof fn only_its_own_kicks_change_a_kinds_accuracy(
 
   spec with_it = earlier + [Session { day, entries: before + [extra] + after }] + later
   spec without_it = earlier + [Session { day, entries: before + after }] + later
-  claim accuracy_over(narrowed_to(with_it, kind)) == accuracy_over(narrowed_to(without_it, kind))
+  claim accuracy_of(kind, with_it) == accuracy_of(kind, without_it)
   claim if before.is_empty() and after.is_empty() {
-    accuracy_over(narrowed_to(with_it, kind)) == accuracy_over(narrowed_to(earlier + later, kind))
+    accuracy_of(kind, with_it) == accuracy_of(kind, earlier + later)
   }
 
   (one, other) =

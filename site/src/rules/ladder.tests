@@ -30,7 +30,7 @@ test "on any day, a ball that drops short of the far goal post changes no figure
     (Kick { ..falling(from, landing), kind }, any_day(28, edit rng), rng.below(80))
   club.entries.push(entry("{turn}", short, day: day, turn: turn))
   after = Standing.of(club, club.kickers[0])
-  expect after.accuracy == before.accuracy and after.profile.aim == before.profile.aim
+  expect after.accuracy == before.accuracy and after.main.profile.aim == before.main.profile.aim
 }
 
 test "the ladder's figures are those of a diary that has only the main kind, whatever it's called" (
@@ -50,10 +50,10 @@ test "the ladder's figures are those of a diary that has only the main kind, wha
   whole = Standing.of(mixed, mixed.kickers[0])
   renamed = Kind.all[rng.below(Kind.all.size)]
   entries = mixed.entries
-    .filter(it => it.kick.kind == whole.kind)
+    .filter(it => it.kick.kind == whole.main.kind)
     .map(it => Entry { ..it, kick: Kick { ..it.kick, kind: renamed } })
   alone = Standing.of(Club { ..mixed, entries }, mixed.kickers[0])
-  expect (whole.accuracy, whole.profile, whole.territory)
-    == (alone.accuracy, alone.profile, alone.territory)
+  expect (whole.accuracy, whole.main.profile, whole.main.territory)
+    == (alone.accuracy, alone.main.profile, alone.main.territory)
   expect whole.kicks == mixed.entries.size
 }

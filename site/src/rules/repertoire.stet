@@ -69,29 +69,20 @@ pub proof fn short_kicks_leave_the_main_kind_alone(earlier: [Kick], short: Kick,
 }
 
 // What one kind's kicks come to.
-pub data Skill {
-  key kind: Kind,
-  kicks: Int,
-  points: Int,
-  score: Text,
-  profile: Profile,
-  territory: Int,
-}
-
+pub data Skill { key kind: Kind, kicks: Int, score: Score, profile: Profile, territory: Int }
 pub Skill is fields.Fields
 
 pub fn Skill.of(kicks: [Kick], kind: Kind) -> Skill {
   claim result.kind == kind and result.kicks == count_of(kicks, kind)
-  claim result.points == kicks.sum(it => if it.kind == kind { it.outcome().points } else { 0 })
+  claim result.score.total == kicks.sum(it => if it.kind == kind { it.outcome().points } else { 0 })
   claim result.profile == Profile.learn(kicks.filter(it => it.kind == kind))
 
   own = of_kind(kicks, kind)
-  (profile, score) = (Profile.learn(own), Score.of(own))
+  profile = Profile.learn(own)
   Skill {
     kind,
     kicks: own.size,
-    points: score.total,
-    score: score.written(),
+    score: Score.of(own),
     profile,
     territory: area(profile, :dependable),
   }

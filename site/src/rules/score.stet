@@ -1,8 +1,11 @@
 // A score, as it goes up on the board: goals, behinds and the total.
+import fields
 import ./kick { Kick }
 
 pub type Score { pub readonly goals: Int, pub readonly behinds: Int, pub readonly total: Int }
   claim @total == 6 * @goals + @behinds
+
+pub Score is fields.Fields
 
 pub fn Score.of(kicks: [Kick]) -> Score {
   claim result.goals == kicks.count(kick => kick.outcome().points == 6)

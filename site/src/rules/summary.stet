@@ -13,8 +13,7 @@ import ./session { Session, kicks_in }
 // so they would make a false trend.
 pub data Summary {
   kicks: Int,
-  points: Int,
-  score: Text,
+  score: Score,
   goal_percent: Int,
   accuracy: Int?,
   average_metres: Int,
@@ -26,8 +25,7 @@ pub fn Summary.of(kicks: [Kick]) -> Summary {
   score = Score.of(kicks)
   Summary {
     kicks: kicks.size,
-    points: score.total,
-    score: score.written(),
+    score,
     goal_percent: (200 * score.goals + kicks.size) / (2 * kicks.size),
     accuracy: Marks.of(kicks).accuracy(),
     average_metres: in_metres(kicks.sum(kick => kick.from.distance()) / kicks.size),

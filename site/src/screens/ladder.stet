@@ -22,15 +22,15 @@ pub view LadderScreen() at "/club" in Layout {
   live standings = store.club.kickers.map(kicker => Standing.of(store.club, kicker))
   live columns = [
     column("kicker.name", "Kicker"),
-    column("kind", "Main kind"),
+    column("main.kind", "Main kind"),
     column("accuracy", "Accuracy"),
     column("form", "Form"),
-    column("territory", "Territory"),
-    column("profile.range.metres", "Range"),
-    column("profile.aim.spread", "Spread"),
-    column("profile.aim.drift", "Drift"),
+    column("main.territory", "Territory"),
+    column("main.profile.range.metres", "Range"),
+    column("main.profile.aim.spread", "Spread"),
+    column("main.profile.aim.drift", "Drift"),
     column("kicks", "Kicks"),
-    column("points", "Score"),
+    column("score.total", "Score"),
     actions_column("Changes"),
   ]
   live table = data_table.table(@standings, it => it.kicker.id, @columns, default_sort: "-accuracy")
@@ -65,32 +65,33 @@ pub view LadderScreen() at "/club" in Layout {
 view TerritoryTile(standing: Standing) {
   <a class="frame" href="/territory" on.click={diary.choose(standing.kicker.id)}>
     <Thumbnail>
-      for zone in Zone.all { <ZoneShape profile={standing.profile} zone={zone}/> }
+      for zone in Zone.all { <ZoneShape profile={standing.main.profile} zone={zone}/> }
     </Thumbnail>
     <span>
       <strong>{standing.kicker.name}</strong>
-      <small>"{standing.territory.with_commas()} m²"</small>
+      <small>"{standing.main.territory.with_commas()} m²"</small>
     </span>
   </a>
 }
 
 view Cell(standing: Standing, field: Str) {
-  live aim = standing.profile.aim
+  live aim = standing.main.profile.aim
 
   match field {
     "kicker.name" => <a href="/territory" on.click={diary.choose(standing.kicker.id)}>
       {standing.kicker.name}
     </a>
     "actions" => if not store.is_sample { <Changes standing={standing}/> }
-    "kind" => "{standing.kind.label}"
+    "main.kind" => "{standing.main.kind.label}"
     "kicks" => "{standing.kicks.with_commas()}"
-    "points" => "{standing.score}"
+    "score.total" => "{standing.score.written()}"
     "accuracy" => <strong>{words.accuracy(standing.accuracy)}</strong>
     "form" => <span class="badge {words.tone(standing.form)}">{words.verdict(standing.form)}</span>
-    "territory" if standing.kicks > 0 => "{standing.territory.with_commas()} m²"
-    "profile.range.metres" if standing.kicks > 0 => "{words.range(standing.profile.range)}"
-    "profile.aim.spread" => "{words.spread(@aim)}"
-    "profile.aim.drift" => "{words.drift(@aim)}"
+    "main.territory" if standing.kicks > 0 => "{standing.main.territory.with_commas()} m²"
+    "main.profile.range.metres"
+      if standing.kicks > 0 => "{words.range(standing.main.profile.range)}"
+    "main.profile.aim.spread" => "{words.spread(@aim)}"
+    "main.profile.aim.drift" => "{words.drift(@aim)}"
     else => "–"
   }
 }

@@ -44,7 +44,7 @@ pub view SessionTable(nights: List<Night>) {
   live columns = [
     column("day", "Session"),
     column("summary.kicks", "Kicks"),
-    column("summary.points", "Score"),
+    column("summary.score.total", "Score"),
     column("summary.goal_percent", "Goals"),
     column("summary.average_metres", "Average distance"),
     column("summary.accuracy", "Accuracy"),
@@ -56,7 +56,7 @@ pub view SessionTable(nights: List<Night>) {
     view cell(night, field) {
       match field {
         "day" => <a href="/?day={night.day}">{locale.date(night.day)}</a>
-        "summary.points" => "{night.summary.score}"
+        "summary.score.total" => "{night.summary.score.written()}"
         "summary.goal_percent" => "{night.summary.goal_percent}%"
         "summary.average_metres" => "{night.summary.average_metres} m"
         "summary.accuracy" => <strong>{words.accuracy(night.summary.accuracy)}</strong>

@@ -145,7 +145,7 @@ view SkillTable() {
   live columns = [
     column("kind", "Kind"),
     column("kicks", "Kicks"),
-    column("points", "Score"),
+    column("score.total", "Score"),
     column("profile.range.metres", "Range"),
     column("profile.aim.spread", "Spread"),
     column("profile.aim.drift", "Drift"),
@@ -158,7 +158,7 @@ view SkillTable() {
       match field {
         "kind" => <strong>{skill.kind.label}</strong>
         "kicks" => "{skill.kicks.with_commas()}"
-        "points" => "{skill.score}"
+        "score.total" => "{skill.score.written()}"
         "profile.range.metres" => "{words.range(skill.profile.range)}"
         "profile.aim.spread" => "{words.spread(skill.profile.aim)}"
         "profile.aim.drift" => "{words.drift(skill.profile.aim)}"
