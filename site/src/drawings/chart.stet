@@ -2,7 +2,7 @@
 //
 // Places are percentages, so that the chart stretches to any width and its words keep their size.
 import locale
-import ../rules/summary { Night }
+import ../rules/summary { SessionSummary }
 
 const most_labels = 8
 
@@ -12,7 +12,7 @@ fn x_of(position: Int, count: Int) -> Text {
 
 fn y_of(value: Int) -> Text { "{100 - value}%" }
 
-pub view Chart(nights: [Night]) {
+pub view Chart(sessions: [SessionSummary]) {
   <ul class="legend">
     <li><span class="key accuracy"></span>"Accuracy, out of 100"</li>
     <li><span class="key goals"></span>"Goals, %"</li>
@@ -27,27 +27,29 @@ pub view Chart(nights: [Night]) {
       <line class="grid" x2="100%" y1={y_of(value)} y2={y_of(value)}/>
       <text class="scale" x="-8" y={y_of(value)} dy="4">"{value}"</text>
     }
-    <Distances nights={nights}/>
-    <g class="goals"><Series values={nights.map(night => some(night.summary.goal_percent))}/></g>
-    <g class="accuracy"><Series values={nights.map(night => night.summary.accuracy)}/></g>
+    <Distances sessions={sessions}/>
+    <g class="goals">
+      <Series values={sessions.map(session => some(session.summary.goal_percent))}/>
+    </g>
+    <g class="accuracy"><Series values={sessions.map(session => session.summary.accuracy)}/></g>
   </svg>
 }
 
-view Distances(nights: [Night]) {
-  live label_every = max(nights.size.ceil_div(most_labels), 1)
+view Distances(sessions: [SessionSummary]) {
+  live label_every = max(sessions.size.ceil_div(most_labels), 1)
 
-  for i, night in nights {
-    x = x_of(i, nights.size)
+  for i, session in sessions {
+    x = x_of(i, sessions.size)
     <line
       class="distance"
       x1={x}
       x2={x}
       y1="100%"
-      y2={y_of(night.summary.average_metres)}
-      stroke-width={min(200 / nights.size + 1, 28)}
+      y2={y_of(session.summary.average_metres)}
+      stroke-width={min(200 / sessions.size + 1, 28)}
     />
     if i % @label_every == 0 {
-      <text class="day" x={x} y="100%" dy="18">{locale.date(night.day, :month_and_day)}</text>
+      <text class="day" x={x} y="100%" dy="18">{locale.date(session.day, :month_and_day)}</text>
     }
   }
 }

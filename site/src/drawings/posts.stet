@@ -2,7 +2,7 @@
 import ../rules/ground { Across, Spot, behind_post, goal_post, whole }
 import ../rules/kick { Outcome }
 import ../rules/profile { Profile }
-import ./marks { Mark }
+import ./overlays { OutcomeSymbol }
 
 const half_view = 160
 const turf = 54
@@ -66,7 +66,7 @@ fn bell(profile: Profile, from: Spot) -> Text {
 
 // A ball crossing the line. Its height means nothing, and only keeps it clear of its neighbours.
 pub view Crossing(across: Int, outcome: Outcome, number: Int) {
-  <Mark
+  <OutcomeSymbol
     outcome={outcome}
     x={across.clamp(4 - half_view, half_view - 4)}
     y={turf - 6 - number * 13 % 36}

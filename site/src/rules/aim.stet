@@ -11,7 +11,7 @@ pub const replay_distance = 30 * metre
 // Any closer, and a slip of the finger on the screen outweighs the kick.
 pub const point_blank = 10 * metre
 
-// One shank shouldn't undo a night's work, so no kick counts as missing by more than this.
+// One wild kick shouldn't undo a session's work, so none counts as missing by more than this.
 const worst_miss = 15 * metre
 
 // However tightly someone's usual kicks are bunched, a shank is more than this far from them, and

@@ -58,7 +58,7 @@ fn accuracy_of(kind: Kind, sessions: [Session]) -> Int? {
   if marks.count >= fewest_to_rank { marks.accuracy() } else { none }
 }
 
-// A night of nothing but short kicks says nothing about aim, so it mustn't push an older one out.
+// A session of nothing but short kicks says nothing about aim, so it mustn't push an older one out.
 fn without_short_kicks(sessions: [Session]) -> List<List<Kick>> {
   sessions
     .map(session => session.kicks().filter(kick => kick.outcome() != :short))
@@ -88,11 +88,11 @@ pub proof fn only_its_own_kicks_change_a_kinds_accuracy(
 
   (one, other) =
     (Session { day, entries: before + [extra] + after }, Session { day, entries: before + after })
-  nights_join(earlier, [one], later, kind)
-  nights_join(earlier, [other], later, kind)
-  nights_join(earlier, [], later, kind)
-  one_night(one, kind)
-  one_night(other, kind)
+  sessions_join(earlier, [one], later, kind)
+  sessions_join(earlier, [other], later, kind)
+  sessions_join(earlier, [], later, kind)
+  one_session(one, kind)
+  one_session(other, kind)
   full_kicks_join(before, [extra], after, kind)
   full_kicks_join(before, [], after, kind)
   prove identical(full_kicks(one.entries, kind), full_kicks(other.entries, kind))

@@ -216,11 +216,11 @@ test "luck earns few verdicts from set spots, whose averages hide the scatter" {
   )
 }
 
-test "luck earns few verdicts for someone who's either dead straight or shanks it" {
-  (shanks_in_20, count, spots) = (each(1, 3, 6, 10), each(10, 30), each(1, 30))
+test "luck earns few verdicts for someone who's either dead straight or 15 m wide" {
+  (wild_in_20, count, spots) = (each(1, 3, 6, 10), each(10, 30), each(1, 30))
   expect_little_luck((edit rng) => List.filled_by(count, i => {
     from = Spot { across: 0, out: 300 + i % spots }
-    crossing(from, if rng.below(20) < shanks_in_20 { 15.0 } else { 0.0 })
+    crossing(from, if rng.below(20) < wild_in_20 { 15.0 } else { 0.0 })
   }))
 }
 

@@ -9,9 +9,9 @@ import ./simulate { Boot }
 
 const seed = 16
 const weeks = 8
-const kicks_a_night = 18
+const kicks_a_session = 18
 
-// How someone kicks on one night, and how many metres back they're willing to go.
+// How someone kicks in one session, and how many metres back they're willing to go.
 data Form { boot: Boot, farthest: F64 }
 
 // A second kind of kick, and how many metres it adds to someone's usual drift, spread and carry.
@@ -65,7 +65,7 @@ const characters: List<Character> = [
   },
 ]
 
-// The same club every time, whose last training night is `today`.
+// The same club every time, whose last session is `today`.
 pub fn sample_club(today: Date) -> Club {
   var club = Club { kickers: [], entries: [] }
   for number, character in characters {
@@ -74,7 +74,7 @@ pub fn sample_club(today: Date) -> Club {
     var rng = random.stream(seed, number)
     for week in 0..weeks {
       day = today.plus_days(7 * (week + 1 - weeks)) else continue
-      for _ in 0..kicks_a_night {
+      for _ in 0..kicks_a_session {
         turn = club.entries.size
         kick = character.kick(week, turn % 3 == 0, edit rng)
         club.entries.push(Entry { id: "sample-kick-{turn}", kicker_id, day, turn, kick })
@@ -87,11 +87,11 @@ pub fn sample_club(today: Date) -> Club {
 
 fn Character.kick(self, week: Int, is_sideline: Bool, edit rng: Rng) -> Kick {
   taken = if is_sideline { @sideline } else { Sideline { kind: @usual } }
-  var tonight = @form_in(week)
-  tonight.boot.drift += taken.drift
-  tonight.boot.spread += taken.spread
-  tonight.boot.carry += taken.carry
-  Kick { ..tonight.kick(edit rng), kind: taken.kind }
+  var this_week = @form_in(week)
+  this_week.boot.drift += taken.drift
+  this_week.boot.spread += taken.spread
+  this_week.boot.carry += taken.carry
+  Kick { ..this_week.kick(edit rng), kind: taken.kind }
 }
 
 fn Character.form_in(self, week: Int) -> Form {

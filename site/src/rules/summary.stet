@@ -34,13 +34,13 @@ pub fn Summary.of(kicks: [Kick]) -> Summary {
 
 // Kinds don't share a range. So `range` is one kind's, as it stood at the end of that day, and is
 // none until that kind has been used.
-pub data Night { key day: Date, summary: Summary, range: Range? }
-pub Night is fields.Fields
+pub data SessionSummary { key day: Date, summary: Summary, range: Range? }
+pub SessionSummary is fields.Fields
 
-pub fn nights(sessions: [Session], range_of: Kind) -> List<Night> {
+pub fn summarise(sessions: [Session], range_of: Kind) -> List<SessionSummary> {
   List.filled_by(sessions.size, i => {
     so_far = of_kind(kicks_in(sessions[..=i]), range_of)
-    Night {
+    SessionSummary {
       day: sessions[i].day,
       summary: Summary.of(sessions[i].kicks()),
       range: if so_far.is_empty() { none } else { Range.learn(so_far) },

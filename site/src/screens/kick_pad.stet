@@ -2,8 +2,8 @@
 import icons { Icon }
 import time { Date }
 import widgets/toasts
-import ../drawings/marks { Ball, Flight, GoalFace, Mark, ZoneShape }
 import ../drawings/oval { Oval, ground_point }
+import ../drawings/overlays { Ball, Flight, GoalFace, OutcomeSymbol, ZoneShape }
 import ../drawings/posts { Crossing, Posts, Scatter, Sight, Umpire, line_point }
 import ../kind_select { KindSelect }
 import ../rules/club { Entry }
@@ -225,7 +225,11 @@ view Ground(entries: [Entry], just_logged: Entry?) {
     <ZoneShape profile={@profile} zone={:dependable}/>
     for entry in entries { <Flight kick={entry.kick}/> }
     for entry in entries {
-      <Mark outcome={entry.kick.outcome()} x={entry.kick.from.across} y={entry.kick.from.out}/>
+      <OutcomeSymbol
+        outcome={entry.kick.outcome()}
+        x={entry.kick.from.across}
+        y={entry.kick.from.out}
+      />
     }
     if just_logged is some(entry) {
       <Flight key={entry.id} class="latest" pathLength="1" kick={entry.kick}/>

@@ -11,7 +11,7 @@ with test_tabs
 
 fn prompt(tab: BrowserTab) -> Text { tab.texts(css(".prompt strong")).join("") }
 
-test "each kind of kick is tapped in, and the board adds them up" {
+test "a kick of each outcome is tapped in, and the board adds them up" {
   tab = open_tab(quiet_day)
   expect scoreboard(tab) == ["0", "0", "0"] and tab.is_visible("No kicks logged on this day.")
   tap_ground(tab, 0.0, 30.0)
@@ -21,7 +21,7 @@ test "each kind of kick is tapped in, and the board adds them up" {
   expect outcomes(tab) == ["Short", "Wide", "Behind", "Behind", "Poster", "Goal", "Goal"]
   expect scoreboard(tab) == ["2", "3", "15"]
   expect listed_kicks(tab)[0] == "Short from 49 m, 24° left carried 39 m"
-  expect tab.count(css("#ground .mark")) == 7 and tab.count(css("#posts .mark")) == 6
+  expect tab.count(css("#ground .symbol")) == 7 and tab.count(css("#posts .symbol")) == 6
 }
 
 test "the keys log a kick, and its figures and drawing are exact" {

@@ -3,8 +3,8 @@ import icons { Icon }
 import extra/data_table { actions_column, column }
 import widgets/dialog
 import widgets/menus
-import ../drawings/marks { ZoneShape }
 import ../drawings/oval { Thumbnail }
+import ../drawings/overlays { ZoneShape }
 import ../layout { Layout }
 import ../naming
 import ../rules/aim { kicks_remembered }

@@ -27,7 +27,7 @@ test "accuracy and form forget all but the last eight sessions" {
     == ["Jo", "Not recorded", "80", "Steady"]
 }
 
-test "a night with only a short kick doesn't change accuracy" {
+test "a session with only a short kick doesn't change accuracy" {
   // The oldest of the eight sessions has marks of 20, and the rest have 100.
   sessions =
     List.filled_by(8, i => ("2027-02-{10 + i}", shots(2, 30, [if i == 0 { 8.0 } else { 0.0 }])))
@@ -134,7 +134,7 @@ test "short kicks with a weak foot don't cut the main kind's range" {
   expect tab.texts(css(".gallery a")) == ["Jo 1,920 m²"]
 }
 
-test "nights of another kind don't push the main kind's sessions out of its accuracy" {
+test "sessions of another kind don't push the main kind's sessions out of its accuracy" {
   snaps = List.filled_by(8, i => ("2027-02-{11 + i}", taken_as(:left_snap, shots(1, 30))))
   tab = open_diary(
     "/club",

@@ -4,7 +4,7 @@ import time { Date }
 import widgets/dialog
 import widgets/menus
 import widgets/toasts
-import ../drawings/marks { MarkIcon }
+import ../drawings/overlays { OutcomeIcon }
 import ../kind_select { KindSelect }
 import ../layout { Heading, Layout }
 import ../rules/club { Entry }
@@ -109,7 +109,7 @@ view Kicks(entries: [Entry]) {
       for i, entry in reverse entries {
         kick = entry.kick
         <li>
-          <MarkIcon outcome={kick.outcome()}/>
+          <OutcomeIcon outcome={kick.outcome()}/>
           <div>
             <strong>{kick.outcome().label}</strong>
             " from {words.spot(kick.from)} "

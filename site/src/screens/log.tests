@@ -22,7 +22,7 @@ test "a spot on an angle is sized up for the kicker, and one beyond their experi
   expect tab.texts(css(".shot header")) == ["25 m, 37° right Testing"]
   expect tab.texts(css(".shot dd")) == ["11.8°", "4.1 points", "75%"]
   log_goal(tab)
-  expect tab.attribute(css("#ground .mark"), "transform") == "translate(150 200) scale(1)"
+  expect tab.attribute(css("#ground .symbol"), "transform") == "translate(150 200) scale(1)"
 }
 
 test "a removed kick can be put back in its place" {

@@ -1,7 +1,7 @@
 // The spots for the chosen kicker's next practice, on a map and as a card to take out.
 import icons { Icon }
-import ../drawings/marks { ZoneLegend, ZoneShape }
 import ../drawings/oval { Oval }
+import ../drawings/overlays { ZoneLegend, ZoneShape }
 import ../kind_select { ShownKind, kind_picker }
 import ../layout { Heading, Layout }
 import ../rules/card { Card, Move, is_movable }

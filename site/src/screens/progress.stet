@@ -7,7 +7,7 @@ import ../rules/ground { in_metres }
 import ../rules/pairing { widest_gap }
 import ../rules/progress { Progress, fewest_for_a_verdict, halves, progress_over, sessions_in_form }
 import ../rules/session { Session, kicks_in, narrowed_to }
-import ../rules/summary { Summary, nights }
+import ../rules/summary { Summary, summarise }
 import ../state/diary
 import ../words
 import ./progress_tables { LikeForLike, SessionTable }
@@ -27,7 +27,7 @@ pub view ProgressScreen() at "/progress" in Layout {
   }
 
   live range_kind = @only else diary.main_kind
-  live all_nights = nights(@sessions, @range_kind)
+  live summaries = summarise(@sessions, @range_kind)
   live span = if @shows_all { @sessions.size } else { sessions_in_form }
 
   <Heading title="Progress">
@@ -50,14 +50,14 @@ pub view ProgressScreen() at "/progress" in Layout {
             </div>
           }
         </header>
-        <div><Chart nights={@all_nights.last_items(@span)}/></div>
+        <div><Chart sessions={@summaries.last_items(@span)}/></div>
         <p class="muted">
           "Accuracy replays each kick at the same angle from 30 m in front. Dead straight is 100, and every 10 cm off line costs a mark."
         </p>
       </div>
       <Judgement sessions={@sessions.last_items(@span)}/>
     </div>
-    <div class="card sessions"><SessionTable nights={@all_nights}/></div>
+    <div class="card sessions"><SessionTable sessions={@summaries}/></div>
     if @only is none and diary.kinds.size > 1 {
       <p class="muted">
         "Range is for the main kind: {@range_kind.label}. The other figures cover all kinds."

@@ -27,7 +27,7 @@ test "walking in raises the goals, and the verdict says why that isn't improveme
 }
 
 test "a few steps in are still matched, and the goals that they bring are explained" {
-  tab = open_two_nights(shots(10, 23, [3.4]), shots(10, 20, [3.0]))
+  tab = open_two_sessions(shots(10, 23, [3.4]), shots(10, 20, [3.0]))
   expect tab.texts(css(".judgement > :is(h2, p)")) == [
     "Steady",
     "This sets the latest 1 session against the 1 before. Over 10 matched shots, accuracy is down 1 mark, which could be luck.",
@@ -66,7 +66,7 @@ test "the last eight sessions are judged, unless all are asked for" {
 }
 
 test "the verdict and its table split the same sessions, and an odd one counts as earlier" {
-  // The nights' marks are 10, 20 and so on up to 90, and they were logged newest first.
+  // The sessions' marks are 10, 20 and so on up to 90, and they were logged newest first.
   tab = open_diary(
     "/progress",
     List.filled_by(9, i => ("2027-02-{20 - i}", shots(10, 30, [F64(i + 1)]))),
@@ -91,8 +91,8 @@ test "the verdict and its table split the same sessions, and an odd one counts a
   expect tab.texts(css("tbody td"))[..4] == ["Jo", "Not recorded", "55", "Improving"]
 }
 
-test "a wild kicker's better night could be luck" {
-  tab = open_two_nights(shots(4, 30) + shots(6, 30, [12.0]), shots(7, 30) + shots(3, 30, [12.0]))
+test "a wild kicker's better session could be luck" {
+  tab = open_two_sessions(shots(4, 30) + shots(6, 30, [12.0]), shots(7, 30) + shots(3, 30, [12.0]))
   expect tab.has_text(
     css(".judgement"),
     "Over 10 matched shots, accuracy is up 30 marks, which could be luck.",
@@ -110,11 +110,11 @@ test "too little to go on gets no verdict" {
   expect tab.texts(css(".judgement h2")) == ["Can't tell yet"]
 }
 
-// Jo's marks are 70 from 44 m and 90 from 30 m, on both of these nights.
+// Jo's marks are 70 from 44 m and 90 from 30 m, on both of these sessions.
 const mostly_long = shots(30, 44, [-4.4, 4.4]) + shots(10, 30, [-1.0, 1.0])
 const mostly_close = shots(10, 44, [-4.4, 4.4]) + shots(30, 30, [-1.0, 1.0])
 
-fn open_two_nights(first: List<Kick>, second: List<Kick>) -> BrowserTab {
+fn open_two_sessions(first: List<Kick>, second: List<Kick>) -> BrowserTab {
   open_diary("/progress", [("2027-02-01", first), ("2027-02-08", second)])
 }
 
@@ -126,7 +126,7 @@ fn verdict_and_form(tab: BrowserTab) -> List<Text> {
 }
 
 test "taking more of the close shots raises accuracy, but not the verdict or its table" {
-  tab = open_two_nights(mostly_long, mostly_close)
+  tab = open_two_sessions(mostly_long, mostly_close)
   expect tab.texts(css("#sessions tbody tr")) == [
     "Feb 8, 2027 40 30.10 (190) 75% 34 m 85 44+ m",
     "Feb 1, 2027 40 10.30 (90) 25% 41 m 75 44+ m",
@@ -146,7 +146,7 @@ test "taking more of the close shots raises accuracy, but not the verdict or its
 
 test "each grade has its own row, of scattered shots that were matched" {
   // The kicks from 60 m and 52 m have no match, and nor do two of those from 26 m.
-  tab = open_two_nights(
+  tab = open_two_sessions(
     shots(4, 15, [-1.5, 1.5])
       + shots(6, 24, [-2.4, 2.4])
       + shots(5, 60, [-12.0, 12.0])
@@ -165,11 +165,11 @@ test "each grade has its own row, of scattered shots that were matched" {
 }
 
 test "taking more of the long shots isn't slipping" {
-  expect verdict_and_form(open_two_nights(mostly_close, mostly_long)) == ["Steady", "Steady"]
+  expect verdict_and_form(open_two_sessions(mostly_close, mostly_long)) == ["Steady", "Steady"]
 }
 
 test "walking in among the toughest shots isn't improvement either" {
-  tab = open_two_nights(
+  tab = open_two_sessions(
     shots(30, 55, [-5.5, 5.5]) + shots(10, 45, [-1.5, 1.5]),
     shots(10, 55, [-5.5, 5.5]) + shots(30, 45, [-1.5, 1.5]),
   )
@@ -178,20 +178,23 @@ test "walking in among the toughest shots isn't improvement either" {
 
 test "shots of one grade aren't matched if their distances are far apart" {
   (far, far_off, near, near_off) = each((44, 4.4, 30, 1.0), (40, 4.0, 36, 1.2))
-  tab = open_two_nights(shots(20, far, [-far_off, far_off]), shots(20, near, [-near_off, near_off]))
+  tab = open_two_sessions(
+    shots(20, far, [-far_off, far_off]),
+    shots(20, near, [-near_off, near_off]),
+  )
   expect tab.texts(css("#like-for-like tbody tr"))[2] == "Testing 30 to 44 m – 0 kicks – 0 kicks –"
   expect tab.has_text(css(".judgement"), "there are 0.")
   expect verdict_and_form(tab) == ["Can't tell yet", "Can't tell yet"]
 }
 
 test "straighter kicking from the same spot is improvement" {
-  tab = open_two_nights(shots(20, 40, [-4.0, 4.0]), shots(20, 40, [-1.2, 1.2]))
+  tab = open_two_sessions(shots(20, 40, [-4.0, 4.0]), shots(20, 40, [-1.2, 1.2]))
   expect tab.has_text(css(".judgement"), "Over 20 matched shots, accuracy is up 21 marks")
   expect verdict_and_form(tab) == ["Improving", "Improving"]
 }
 
 test "wilder kicking is slipping, until a session of one short kick changes the halves" {
-  tab = open_two_nights(
+  tab = open_two_sessions(
     taken_as(:right_set_shot, shots(20, 30, [1.0, -1.0])),
     taken_as(:right_set_shot, shots(20, 30, [5.0, -5.0])),
   )
@@ -208,7 +211,7 @@ test "wilder kicking is slipping, until a session of one short kick changes the 
 }
 
 test "walking in doesn't hide straighter kicking from both spots" {
-  tab = open_two_nights(mostly_long, shots(10, 44) + shots(30, 30))
+  tab = open_two_sessions(mostly_long, shots(10, 44) + shots(30, 30))
   expect verdict_and_form(tab) == ["Improving", "Improving"]
 }
 
@@ -221,7 +224,7 @@ fn snaps(count: Size, metres_off: F64) -> List<Kick> {
 test "changing the mix of kinds is neither improving nor slipping" {
   (mostly_snaps, mostly_set) = (set_shots(10) + snaps(30, 5.0), set_shots(30) + snaps(10, 5.0))
   (first, second) = each((mostly_snaps, mostly_set), (mostly_set, mostly_snaps))
-  tab = open_two_nights(first, second)
+  tab = open_two_sessions(first, second)
   expect tab.has_text(css(".judgement"), "Over 20 matched shots, accuracy is unchanged.")
   expect tab.texts(css("#like-for-like tbody tr"))[2]
     == "Testing 30 to 44 m 70 20 kicks 70 20 kicks 0"
@@ -229,13 +232,13 @@ test "changing the mix of kinds is neither improving nor slipping" {
 }
 
 test "kicks of different kinds aren't matched" {
-  tab = open_two_nights(snaps(20, 5.0), set_shots(20))
+  tab = open_two_sessions(snaps(20, 5.0), set_shots(20))
   expect tab.has_text(css(".judgement"), "there are 0.")
   expect verdict_and_form(tab) == ["Can't tell yet", "Can't tell yet"]
 }
 
 test "the matches of every kind make one verdict, and the screen can be narrowed to one kind" {
-  tab = open_two_nights(set_shots(10) + snaps(10, 5.0), set_shots(10) + snaps(10, 1.0))
+  tab = open_two_sessions(set_shots(10) + snaps(10, 5.0), set_shots(10) + snaps(10, 1.0))
   expect tab.has_text(css(".judgement"), "Over 20 matched shots, accuracy is up 20 marks")
   expect tab.value("Showing") == "all" and tab.texts(css(".judgement h2")) == ["Improving"]
   tab.type("Showing", "Left-foot snap")
@@ -253,12 +256,12 @@ fn figures_and_chart(tab: BrowserTab) -> List<Text> {
 
 test "narrowed to one kind, the screen is as if the diary held only those kicks" {
   short = taken_as(:left_snap, [falling(spot(0, 45), spot(0, 12))])
-  nights: List<(Text, List<Kick>)> = [
+  sessions: List<(Text, List<Kick>)> = [
     ("2027-02-01", snaps(10, 5.0)),
     ("2027-02-02", snaps(10, 1.0)),
     ("2027-02-03", short),
   ]
-  expected = figures_and_chart(open_diary("/progress", nights))
+  expected = figures_and_chart(open_diary("/progress", sessions))
   tab = open_diary("/progress", List.filled_by(9, i => ("2027-02-1{i}", set_shots(3))))
   everything = figures_and_chart(tab)
   tab.type("Showing", "Left-foot snap")

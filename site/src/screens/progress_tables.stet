@@ -5,7 +5,7 @@ import ../rules/comparison { Comparison }
 import ../rules/ground { in_metres }
 import ../rules/marks { Marks }
 import ../rules/pairing { widest_gap }
-import ../rules/summary { Night }
+import ../rules/summary { SessionSummary }
 import ../words
 
 pub view LikeForLike(comparisons: List<Comparison>) {
@@ -40,7 +40,7 @@ view MarksCell(marks: Marks) {
   </span>
 }
 
-pub view SessionTable(nights: List<Night>) {
+pub view SessionTable(sessions: List<SessionSummary>) {
   live columns = [
     column("day", "Session"),
     column("summary.kicks", "Kicks"),
@@ -50,18 +50,19 @@ pub view SessionTable(nights: List<Night>) {
     column("summary.accuracy", "Accuracy"),
     column("range.metres", "Range"),
   ]
-  live table = data_table.table(nights, night => "{night.day}", @columns, default_sort: "-day")
+  live table =
+    data_table.table(sessions, session => "{session.day}", @columns, default_sort: "-day")
 
   <data_table.Table id="sessions" table={@table} label="Sessions">
-    view cell(night, field) {
+    view cell(session, field) {
       match field {
-        "day" => <a href="/?day={night.day}">{locale.date(night.day)}</a>
-        "summary.score.total" => "{night.summary.score.written()}"
-        "summary.goal_percent" => "{night.summary.goal_percent}%"
-        "summary.average_metres" => "{night.summary.average_metres} m"
-        "summary.accuracy" => <strong>{words.accuracy(night.summary.accuracy)}</strong>
-        "range.metres" => if night.range is some(known) { "{words.range(known)}" } else { "–" }
-        else => "{@table.cell_text(night, field)}"
+        "day" => <a href="/?day={session.day}">{locale.date(session.day)}</a>
+        "summary.score.total" => "{session.summary.score.written()}"
+        "summary.goal_percent" => "{session.summary.goal_percent}%"
+        "summary.average_metres" => "{session.summary.average_metres} m"
+        "summary.accuracy" => <strong>{words.accuracy(session.summary.accuracy)}</strong>
+        "range.metres" => if session.range is some(known) { "{words.range(known)}" } else { "–" }
+        else => "{@table.cell_text(session, field)}"
       }
     }
   </data_table.Table>

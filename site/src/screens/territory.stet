@@ -1,7 +1,7 @@
 // What the diary has learned about the chosen kicker, and where that makes them dependable.
 import extra/data_table { column }
-import ../drawings/marks { Mark, OutcomeLegend, ZoneLegend, ZoneShape, points }
 import ../drawings/oval { Oval }
+import ../drawings/overlays { OutcomeLegend, OutcomeSymbol, ZoneLegend, ZoneShape, points }
 import ../drawings/posts { Crossing, Posts, Scatter }
 import ../kind_select { ShownKind, kind_picker }
 import ../layout { Heading, Layout, NoKicksYet }
@@ -61,7 +61,7 @@ view TerritoryMap(sessions: [Session], profile: Profile) {
         <polygon class="earlier" points={points(outline(@earlier, :dependable))}/>
       }
       for i, kick in @kicks.last_items(kicks_remembered) key i {
-        <Mark outcome={kick.outcome()} x={kick.from.across} y={kick.from.out} scale={0.8}/>
+        <OutcomeSymbol outcome={kick.outcome()} x={kick.from.across} y={kick.from.out} scale={0.8}/>
       }
     </Oval>
     <figcaption class="keys">

@@ -27,16 +27,16 @@ test "the figures and the drawings are those of the kicker's diary" {
   expect front_of(tab, "[data-zone=certain]") == "0,256"
   expect front_of(tab, "[data-zone=dependable]") == "0,300"
   expect (tab.attribute(css(".scatter"), "points") else "").contains(" -18,10.0 ")
-  expect tab.count(css("#replays .mark")) == 36 and tab.count(css(".earlier")) == 0
-  expect tab.attribute(css("#replays :nth-child(2 of .mark)"), "transform")
+  expect tab.count(css("#replays .symbol")) == 36 and tab.count(css(".earlier")) == 0
+  expect tab.attribute(css("#replays :nth-child(2 of .symbol)"), "transform")
     == "translate(-30 35) scale(0.3)"
 }
 
 test "a crooked short kick sets the range, and leaves the spread and drift alone" {
-  shank = falling(spot(-9, 44), spot(12, 16))
-  tab = open_diary("/territory", [("2027-02-22", hooked), ("2027-03-01", [shank])])
+  short = falling(spot(-9, 44), spot(12, 16))
+  tab = open_diary("/territory", [("2027-02-22", hooked), ("2027-03-01", [short])])
   expect tab.texts(css(".value"))[1..] == ["35 m", "±1.4 m", "1.8 m left"]
-  expect tab.count(css("#replays .mark")) == 36 and tab.count(css("#ground .mark")) == 37
+  expect tab.count(css("#replays .symbol")) == 36 and tab.count(css("#ground .symbol")) == 37
   expect tab.attribute(css("#ground [data-outcome=short]"), "transform")
     == "translate(-90 440) scale(0.8)"
   expect tab.is_visible("Dependable 1 session ago") and front_of(tab, ".earlier") == "0,300"
@@ -136,7 +136,8 @@ test "one shank in twenty doesn't halve a territory" {
   expect tab.is_visible(
     "From 30 m, two kicks in three stay this close to their usual line, not counting 3 shanks."
   )
-  expect tab.has_text(css("#kinds tbody"), "57.0 (342)") and tab.count(css("#replays .mark")) == 60
+  expect tab.has_text(css("#kinds tbody"), "57.0 (342)")
+    and tab.count(css("#replays .symbol")) == 60
 
   // 93% carry, 61 in 64 of those are usual, and 98% of those are straight.
   expect percent_from(tab, 0.0, 30.0) == 87
@@ -263,7 +264,7 @@ fn picture(tab: BrowserTab) -> List<Text> {
   ]
   tab.texts(css(".spread"))
     + shapes.map(shape => tab.attribute(css(shape), "points") else "")
-    + ["#ground .mark", "#replays .mark"].map(marks => "{tab.count(css(marks))}")
+    + ["#ground .symbol", "#replays .symbol"].map(symbols => "{tab.count(css(symbols))}")
 }
 
 test "a kind is drawn as if the diary held only its kicks, down to its earlier outline" {
@@ -294,5 +295,5 @@ test "the main kind is shown again for another kicker, or once the picked kind h
   other = open_tab("/")
   other.type("Kicker", "Al")
   other.click("Remove kick 1")
-  expect tab.value("Showing") == "left_set_shot" and tab.count(css("#ground .mark")) == 2
+  expect tab.value("Showing") == "left_set_shot" and tab.count(css("#ground .symbol")) == 2
 }

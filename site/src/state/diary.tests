@@ -8,7 +8,7 @@ test "the chosen kicker's territory is shown, and they stay chosen after a reloa
   tab.type("Kicker", "Priya Nair")
   tab.reload()
   expect tab.name_of(css("#ground")) == "Priya Nair's territory"
-  expect tab.count(css("#ground .zone")) == 3 and tab.count(css("#ground .mark")) == 60
+  expect tab.count(css("#ground .zone")) == 3 and tab.count(css("#ground .symbol")) == 60
 }
 
 test "two tabs log in turn, each for its own kicker, and lose nothing" {

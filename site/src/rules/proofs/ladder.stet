@@ -1,7 +1,7 @@
-// What the proofs about the ladder need: a kind's nights can be worked out a piece at a time.
+// What the proofs about the ladder need: a kind's sessions can be worked out a piece at a time.
 part of ladder
 
-proof fn nights_join(earlier: [Session], middle: [Session], later: [Session], kind: Kind) {
+proof fn sessions_join(earlier: [Session], middle: [Session], later: [Session], kind: Kind) {
   require earlier.size + middle.size + later.size <= Size.max_items()
   claim identical(
     without_short_kicks(narrowed_to(earlier + middle + later, kind)),
@@ -30,13 +30,13 @@ proof fn full_kicks_join(before: [Entry], middle: [Entry], after: [Entry], kind:
   )
 }
 
-proof fn one_night(session: Session, kind: Kind) {
-  spec nights = without_short_kicks(narrowed_to([session], kind))
+proof fn one_session(session: Session, kind: Kind) {
+  spec counted = without_short_kicks(narrowed_to([session], kind))
   spec full = full_kicks(session.entries, kind)
   claim if full.is_empty() {
-    nights.is_empty()
+    counted.is_empty()
   } else {
-    nights.size == 1 and identical(nights[0], full)
+    counted.size == 1 and identical(counted[0], full)
   }
 
   (own, narrowed) =

@@ -13,20 +13,22 @@ table shape(outcome: Outcome) -> Str {
   :short             => "M -8 -6 H 8 L 0 8 Z"
 }
 
-pub view Mark(outcome: Outcome, x: Int = 0, y: Int = 0, scale: F64 = 1.0) {
-  <g class="mark" data-outcome={outcome.name} transform="translate({x} {y}) scale({scale})">
+pub view OutcomeSymbol(outcome: Outcome, x: Int = 0, y: Int = 0, scale: F64 = 1.0) {
+  <g class="symbol" data-outcome={outcome.name} transform="translate({x} {y}) scale({scale})">
     <path d={shape(outcome)}/>
   </g>
 }
 
-pub view MarkIcon(outcome: Outcome) {
-  <svg class="icon" viewBox="-10 -10 20 20" aria-hidden="true"><Mark outcome={outcome}/></svg>
+pub view OutcomeIcon(outcome: Outcome) {
+  <svg class="icon" viewBox="-10 -10 20 20" aria-hidden="true">
+    <OutcomeSymbol outcome={outcome}/>
+  </svg>
 }
 
 pub view OutcomeLegend() {
   <ul class="legend">
     for outcome in [Outcome.goal, :behind, :wide, :short] {
-      <li><MarkIcon outcome={outcome}/>{outcome.label}</li>
+      <li><OutcomeIcon outcome={outcome}/>{outcome.label}</li>
     }
   </ul>
 }

@@ -1,8 +1,8 @@
-.mark { stroke: #12261b; stroke-width: 1.5; stroke-linejoin: round }
-.mark[data-outcome=goal] { fill: var(--wattle) }
-.mark:is([data-outcome=behind], [data-outcome=poster]) { fill: var(--chalk) }
-.mark[data-outcome=wide] { fill: #ff7a66 }
-.mark[data-outcome=short] { fill: #8fd3ff }
+.symbol { stroke: #12261b; stroke-width: 1.5; stroke-linejoin: round }
+.symbol[data-outcome=goal] { fill: var(--wattle) }
+.symbol:is([data-outcome=behind], [data-outcome=poster]) { fill: var(--chalk) }
+.symbol[data-outcome=wide] { fill: #ff7a66 }
+.symbol[data-outcome=short] { fill: #8fd3ff }
 .icon { width: 1rem; height: 1rem; flex: none }
 
 .zone { fill: #f4f7a8; fill-opacity: 0.22; stroke-linejoin: round }
@@ -17,6 +17,6 @@ polygon.zone[data-zone=dependable] { stroke: var(--wattle); stroke-width: 4 }
 .ball path { stroke: var(--chalk); stroke-width: 1.5 }
 
 @media (max-width: 40rem) {
-  .mark path, .ball > * { scale: 1.5 }
-  .icon .mark path { scale: 1 }
+  .symbol path, .ball > * { scale: 1.5 }
+  .icon .symbol path { scale: 1 }
 }
