@@ -7,7 +7,7 @@ import ./kind { Kind }
 import ./marks { Marks }
 import ./range { Range }
 import ./score { Score }
-import ./session { Session, kicks_in }
+import ./session { Session }
 
 // Points against par are left out. Someone who is below par gets nearer to it just by walking in,
 // so they would make a false trend.
@@ -38,12 +38,16 @@ pub data SessionSummary { key day: Date, summary: Summary, range: Range? }
 pub SessionSummary is fields.Fields
 
 pub fn summarise(sessions: [Session], range_of: Kind) -> List<SessionSummary> {
-  List.filled_by(sessions.size, i => {
-    so_far = of_kind(kicks_in(sessions[..=i]), range_of)
-    SessionSummary {
-      day: sessions[i].day,
-      summary: Summary.of(sessions[i].kicks()),
+  var summaries = List<SessionSummary>(), so_far = List<Kick>()
+  for session in sessions {
+    kicks = session.kicks()
+    so_far += of_kind(kicks, range_of)
+    summaries.push(SessionSummary {
+      day: session.day,
+      summary: Summary.of(kicks),
       range: if so_far.is_empty() { none } else { Range.learn(so_far) },
-    }
-  })
+    })
+  }
+
+  summaries
 }
