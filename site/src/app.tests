@@ -1,9 +1,42 @@
 import test_tabs { css, open_tab }
 import ./rules/helpers { al, crossing, entry, hooked, shot, shots, spot, taken_as }
 import ./rules/kick { Kick }
-import ./steps { open_diary, rename, restore_club }
+import ./steps { choose_kind, listed_kicks, open_diary, rename, restore_club, scoreboard }
 
 with test_tabs
+
+test "README.md's example gives the figures that it says" {
+  tab = open_tab("/")
+  tab.click("Start your own")
+  tab.type("Name", "Jo")
+  tab.click("Save")
+  tab.focus("Kind of kick")
+  choose_kind(tab, :right_set_shot)
+  tab.press("tab")
+  for keys in [
+    "enter enter",
+    "enter shift+right enter",
+    "enter left enter",
+    "shift+down shift+down shift+down enter shift+down shift+down enter",
+  ] {
+    for key in keys.words() { tab.press(key) }
+  }
+
+  expect listed_kicks(tab).reversed() == [
+    "Goal from 30 m, in front dead centre",
+    "Behind from 30 m, in front 5.0 m right",
+    "Goal from 30 m, in front 1.0 m left",
+    "Short from 45 m, in front carried 35 m",
+  ]
+  expect scoreboard(tab) == ["2", "1", "13"] and tab.is_visible("4 kicks, −1.2 against par")
+  tab.click("Territory")
+  expect tab.texts(css(".value")) == ["690 m²", "35 m", "±3.1 m", "0.5 m right"]
+  tab.click("Practice")
+  spots = tab.texts(css(".drills strong"))
+  expect spots.size == 4 and spots[0] == "28 m, in front"
+  tab.click("Progress")
+  expect tab.texts(css(".judgement h2")) == ["Can't tell yet"]
+}
 
 test "a wrong address leads back to the ground" {
   tab = open_tab("/nowhere")
