@@ -61,32 +61,6 @@ pub fn by_difficulty(matches: [Match]) -> List<Comparison> {
   rows
 }
 
-// The average of the rows' changes, with each counted once for each of its pairs.
-pub fn average_change(rows: [Comparison]) -> Int {
-  proved require every row in rows {
-    row.after.count == row.before.count
-      and (if row.before.count == 0 { row.after.total == row.before.total })
-  }
-
-  spec pairs = rows.sum(row => row.before.count)
-  spec whole_gain = rows.sum(row => row.after.total - row.before.total)
-  claim if pairs > 0 { (result * pairs - whole_gain).abs() < 2 * pairs } else { result == 0 }
-  claim (if result > 0 { whole_gain > 0 }) and (if result < 0 { whole_gain < 0 })
-
-  var compared = 0, gained = 0
-  for at, row in rows {
-    invariant compared == rows[..at].sum(it => it.before.count) and compared >= 0
-    invariant (gained - rows[..at].sum(it => it.after.total - it.before.total)).abs()
-      < max(compared, 1)
-
-    gain = row.change() else continue
-    compared += row.before.count
-    gained += gain * row.before.count
-  }
-
-  if compared == 0 { 0 } else { gained / compared }
-}
-
 // Whether a row has all the matches of its difficulty, and no others.
 spec fn adds_up(row: Comparison, matches: [Match]) -> Bool {
   row.before.count == count_in(matches, row.difficulty)

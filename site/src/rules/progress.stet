@@ -4,7 +4,7 @@
 // kick is marked on its angle alone, and it's compared only with a kick of the same kind and
 // difficulty from about the same distance. Those are in marks.stet and matching.stet, and this file
 // gives the verdict.
-import ./comparison { average_change, by_difficulty }
+import ./comparison { Comparison, by_difficulty }
 import ./ground { Spot }
 import ./kick { Kick, of_kind }
 import ./kind { Kind }
@@ -115,6 +115,32 @@ pub fn Progress.between(before: [Kick], after: [Kick]) -> Progress {
   }
 
   Progress { verdict, change, compared: matches.size }
+}
+
+// The average of the rows' changes, with each counted once for each of its pairs.
+fn average_change(rows: [Comparison]) -> Int {
+  proved require every row in rows {
+    row.after.count == row.before.count
+      and (if row.before.count == 0 { row.after.total == row.before.total })
+  }
+
+  spec pairs = rows.sum(row => row.before.count)
+  spec whole_gain = rows.sum(row => row.after.total - row.before.total)
+  claim if pairs > 0 { (result * pairs - whole_gain).abs() < 2 * pairs } else { result == 0 }
+  claim (if result > 0 { whole_gain > 0 }) and (if result < 0 { whole_gain < 0 })
+
+  var compared = 0, gained = 0
+  for at, row in rows {
+    invariant compared == rows[..at].sum(it => it.before.count) and compared >= 0
+    invariant (gained - rows[..at].sum(it => it.after.total - it.before.total)).abs()
+      < max(compared, 1)
+
+    gain = row.change() else continue
+    compared += row.before.count
+    gained += gain * row.before.count
+  }
+
+  if compared == 0 { 0 } else { gained / compared }
 }
 
 // `change` is from the rounded figures that the page shows, and `gains` has to bear it out.
